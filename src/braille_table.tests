@@ -1,0 +1,42 @@
+import ./fixtures { ueb }
+
+fn in_ueb(print: Str) -> Text { ueb().translate(print).unicode() }
+
+test "letters, capitals and signs of several cells" {
+  expect in_ueb("sin x") == "⠎⠊⠝\u{2800}⠭"
+  expect in_ueb("F(π)") == "⠠⠋⠐⠣⠨⠏⠐⠜"
+  expect in_ueb("Δ") == "⠠⠨⠙"
+}
+
+test "a number has one indicator, and a letter after it isn't read as a digit" {
+  expect in_ueb("12.5") == "⠼⠁⠃⠲⠑"
+  expect in_ueb(".5") == "⠼⠲⠑"
+  expect in_ueb("1 2") == "⠼⠁\u{2800}⠼⠃"
+  expect in_ueb("2a") == "⠼⠃⠰⠁"
+  expect in_ueb("2.a") == "⠼⠃⠲⠰⠁"
+  expect in_ueb("2x") == "⠼⠃⠭"
+  expect in_ueb("2A") == "⠼⠃⠠⠁"
+}
+
+test "a negative number takes the minus sign, or else the hyphen" {
+  expect ueb().translate_number("-1").unicode() == "⠐⠤⠼⠁"
+  expect parse("1 2\n- 36").translate_number("-1").unicode() == "⠤⠂"
+}
+
+test "Unicode braille is kept, and an accent may be spelled either way" {
+  expect in_ueb("x⠘⠆") == "⠭⠘⠆"
+  expect parse("\u{feff}é 123456\r\n").translate("e\u{301}").unicode() == "⠿"
+}
+
+test "a character is never dropped, and nor is its case" {
+  expect in_ueb("a€") fails Untranslatable { character: '€', .. }
+  expect parse("f 124").translate("F") fails Untranslatable { character: 'F', .. }
+}
+
+test "a mistake in the table is reported with its line" {
+  expect parse("// note\n\na") fails BadTable { line: 3, mistake: :not_an_entry }
+  expect parse("ab 1") fails BadTable { line: 1, mistake: :unknown_name }
+  expect parse("a 1\na 2") fails BadTable { line: 2, mistake: :repeated }
+  expect parse("number 1\nnumber 2") fails BadTable { line: 2, mistake: :repeated }
+  expect parse(each("a 17", "a 11", "a 1-", "a 0")) fails BadTable { line: 1, mistake: :bad_dots }
+}
