@@ -62,6 +62,27 @@ pub spec fn stays_away(rect: Rect, margin: Int, from: Point, to: Point) -> Bool 
   every part: Int, whole: Int { not is_near_at(rect, margin, from, to, part, whole) }
 }
 
+// A segment that stays away from a rectangle stays further away from what's inset in it.
+pub proof fn stays_away_from_part(
+  outer: Rect,
+  inner: Rect,
+  inset: Int,
+  margin: Int,
+  from: Point,
+  to: Point,
+) {
+  require stays_away(outer, margin, from, to)
+  require outer.left + inset <= inner.left, inner.right + inset <= outer.right
+  require outer.top + inset <= inner.top, inner.bottom + inset <= outer.bottom
+  claim stays_away(inner, inset + margin, from, to)
+
+  prove every part: Int, whole: Int {
+    if is_near_at(inner, inset + margin, from, to, part, whole) {
+      is_near_at(outer, margin, from, to, part, whole)
+    }
+  }
+}
+
 pub fn Rect.is_clear_of(self, from: Point, to: Point, margin: Int) -> Bool {
   claim if result { stays_away(self, margin, from, to) }
 
