@@ -1,0 +1,40 @@
+// Writes a page as SVG, in black alone. One unit is one millimeter, and nothing is transformed.
+import markup
+import ./braille { Label }
+import ./geometry { Point, in_mm }
+import ./page { Line, Page }
+
+pub fn render(page: Page, title: Str) -> Text {
+  (width, height) = (in_mm(page.paper.width()), in_mm(page.paper.height()))
+  document: Html = """
+    <svg xmlns="http://www.w3.org/2000/svg" width="{width}mm" height="{height}mm" viewBox="0 0 {width} {height}">
+    <title>{title}</title>
+    <g fill="none" stroke="black" stroke-linecap="round" stroke-linejoin="round">
+    {page.lines.map(render_line)}</g>
+    <g fill="black">
+    {page.labels.map(render_label)}</g>
+    </svg>
+
+    """
+  document.xml()
+}
+
+fn render_line(line: Line) -> Html {
+  // Some printers drop a line of no length, so a dot is written as a circle.
+  if line.points.all(point => point == line.points[0]) {
+    return "<g fill=\"black\" stroke=\"none\">{circle(line.points[0], line.width / 2)}</g>\n"
+  }
+
+  points = line.points.map(point => "{in_mm(point.x)},{in_mm(point.y)}").join(" ")
+  "<polyline stroke-width=\"{in_mm(line.width)}\" points=\"{points}\"/>\n"
+}
+
+// The print goes in a title, which a screen reader can speak and a printer doesn't print.
+fn render_label(label: Label) -> Html {
+  dots = label.dots().map(dot => circle(dot, braille.dot_radius))
+  "<g><title>{label.phrase.print}</title>{dots}</g>\n"
+}
+
+fn circle(center: Point, radius: Int) -> Html {
+  "<circle cx=\"{in_mm(center.x)}\" cy=\"{in_mm(center.y)}\" r=\"{in_mm(radius)}\"/>"
+}
