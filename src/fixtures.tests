@@ -1,6 +1,33 @@
 // Values that the tests of several modules share.
+import ./axes { Axes, Captions }
 import ./braille_table { Table }
+import ./geometry { mm }
+import ./scale { Range }
+import ./style { Style }
 
 pub const ueb_text: Str = embed "../tables/ueb.txt"
 
 pub fn ueb() -> Table { braille_table.parse(ueb_text) }
+
+pub const usual_style = Style {
+  paper: :a4,
+  is_portrait: false,
+  line_width: mm,
+  line_gap: 3 * mm,
+  dash_gap: 2 * mm,
+  braille_gap: 3 * mm,
+  long_stretch: 20 * mm,
+}
+
+// Axes that both run from 0 to 10.
+pub fn ten_by_ten(sizes: Style = usual_style) -> Axes {
+  table = ueb()
+  captions = Captions {
+    title: table.translate("Graph"),
+    x_name: table.translate("x"),
+    y_name: table.translate("y"),
+  }
+
+  range = Range { low: 0.0, high: 10.0 }
+  axes.lay_out(sizes, table, captions, range, range, 10 * mm)
+}
