@@ -1,0 +1,54 @@
+// Turns a curve's samples into strokes on the paper, and cuts off what's outside the axes.
+import ./axes { Axes }
+import ./geometry { Point }
+import ./samples { Curve, Sample }
+import ./scale { Range }
+import ./stroke { Stroke }
+
+// There's a stroke for each time that a branch enters the plot.
+pub fn plot(curve: Curve, axes: Axes) -> List<Stroke> {
+  (x_window, y_window) = (axes.x.window(), axes.y.window())
+  var runs = List<List<Point>>()
+  for branch in curve.branches {
+    var is_drawing = false
+    for index, sample in branch {
+      // The first segment has no length, so that a lone sample is drawn too.
+      whole = Segment { from: branch[max(index - 1, 0)], to: sample }
+      visible = whole.within(x_window, y_window) else continue
+      if not is_drawing { runs.push([axes.point_of(visible.from)]) }
+      runs[runs.size - 1].push(axes.point_of(visible.to))
+      is_drawing = visible.to == sample
+    }
+  }
+
+  runs.map(points => Stroke(points))
+}
+
+data Segment { from: Sample, to: Sample }
+
+fn Segment.within(self, x_window: Range, y_window: Range) -> Segment? {
+  narrowed = try @within_x(x_window)
+  narrowed.transposed().within_x(y_window)?.transposed()
+}
+
+fn Segment.transposed(self) -> Segment {
+  Segment { from: Sample { x: @from.y, y: @from.x }, to: Sample { x: @to.y, y: @to.x } }
+}
+
+fn Segment.within_x(self, window: Range) -> Segment? {
+  if max(@from.x, @to.x) < window.low or min(@from.x, @to.x) > window.high { return none }
+  Segment { from: slide_into(window, @from, @to), to: slide_into(window, @to, @from) }
+}
+
+// Moves one end of a segment toward the other until its x is in the window.
+fn slide_into(window: Range, end: Sample, other: Sample) -> Sample {
+  if window.has(end.x) { return end }
+  x = if end.x < window.low { window.low } else { window.high }
+
+  // Near a pole, a value can be so large that a difference would overflow unless it's halved, and
+  // that measuring from that end would lose all precision.
+  (near, far) = if end.x.abs() < other.x.abs() { (end, other) } else { (other, end) }
+  share = (x / 2.0 - near.x / 2.0) / (far.x / 2.0 - near.x / 2.0)
+  half_rise = (far.y / 2.0 - near.y / 2.0) * share
+  Sample { x, y: near.y + half_rise + half_rise }
+}

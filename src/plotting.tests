@@ -1,0 +1,25 @@
+import ./fixtures { ten_by_ten }
+
+fn strokes_of(rows: Str) -> List<List<Point>> {
+  curve = samples.parse("x,f\n{rows.replace(" ", "\n")}").curves[0]
+  plot(curve, ten_by_ten()).map(stroke => stroke.points)
+}
+
+fn at(x: F64, y: F64) -> Point { ten_by_ten().point_of(Sample { x, y }) }
+
+test "samples are joined in order, except across a missing value" {
+  expect strokes_of("0,0 10,10 5,0") == [[at(0.0, 0.0), at(10.0, 10.0), at(5.0, 0.0)]]
+  expect strokes_of("0,1 1,1 2, 3,4") == [[at(0.0, 1.0), at(1.0, 1.0)], [at(3.0, 4.0)]]
+}
+
+test "a curve stops where it leaves the plot, and starts again where it returns" {
+  expect strokes_of("0,0 4,20 8,0")
+    == [[at(0.0, 0.0), at(2.0, 10.0)], [at(6.0, 10.0), at(8.0, 0.0)]]
+  expect strokes_of("-7,10 23,10") == [[at(0.0, 10.0), at(10.0, 10.0)]]
+  expect strokes_of("-5,8 2,15").is_empty()
+}
+
+test "huge values are cut off in the right place" {
+  expect strokes_of("1,1.7e308 3,-1.7e308") == [[at(2.0, 10.0), at(2.0, 0.0)]]
+  expect strokes_of("0,0 2e300,1e300") == [[at(0.0, 0.0), at(10.0, 5.0)]]
+}

@@ -1,0 +1,86 @@
+// A run of joined points on the paper, whose places are named by their distance along it.
+import ./geometry { Point }
+
+// The part of a stroke between two distances from its start.
+pub data Stretch { from: Int, to: Int }
+
+pub fn Stretch.length(self) -> Int { @to - @from }
+pub fn Stretch.middle(self) -> Int { (@from + @to) / 2 }
+
+// `distances[i]` is how far along the stroke `points[i]` is.
+pub type Stroke { pub readonly points: List<Point>, distances: List<Int> }
+
+// No finger can feel finer detail than this, and rounding would make up much of its length.
+const finest_detail = 100
+
+pub fn Stroke.new(points: [Point]) -> Stroke {
+  require not points.is_empty()
+
+  var stroke = Stroke { points: [points[0]], distances: [0] }
+  for index, point in points {
+    step = stroke.end().distance_to(point)
+    if step >= finest_detail or (step > 0 and index == points.size - 1) {
+      stroke.distances.push(stroke.length() + step)
+      stroke.points.push(point)
+    }
+  }
+
+  stroke
+}
+
+pub fn Stroke.start(self) -> Point { @points[0] }
+pub fn Stroke.end(self) -> Point { @points[@points.size - 1] }
+pub fn Stroke.length(self) -> Int { @distances[@distances.size - 1] }
+
+pub fn Stroke.point_at(self, distance: Int) -> Point {
+  require 0 <= distance <= @length()
+
+  next = @distances.partition_point(at => at <= distance)
+  if next == @points.size { @end() } else { @point_before(next, distance) }
+}
+
+fn Stroke.point_before(self, next: Int, distance: Int) -> Point {
+  start = @distances[next - 1]
+  @points[next - 1].toward(@points[next], distance - start, @distances[next] - start)
+}
+
+// The two ends of a stretch, and every corner between them.
+pub fn Stroke.points_in(self, stretch: Stretch) -> List<Point> {
+  var points: List<Point> = [@point_at(stretch.from)]
+  first = @distances.partition_point(at => at <= stretch.from)
+  for index in first..@distances.partition_point(at => at < stretch.to) {
+    points.push(@points[index])
+  }
+
+  points.push(@point_at(stretch.to))
+  points
+}
+
+// Visits both ends and the places every `step` between them, in order, each with its distance.
+pub fn Stroke.walk(self, step: Int, visit: fn(Int, Point)) {
+  var distance = 0
+  for next in 1..@points.size {
+    while distance < @distances[next] {
+      visit(distance, @point_before(next, distance))
+      distance += step
+    }
+  }
+
+  visit(@length(), @end())
+}
+
+test "places are found by their distance along a stroke" {
+  corner = Point { x: 3000, y: 4000 }
+  stroke = Stroke([Point { x: 0, y: 0 }, Point { x: 1, y: 0 }, corner, Point { x: 3000, y: 0 }])
+  expect stroke.points.size == 3 and stroke.length() == 9000
+  expect stroke.points_in(Stretch { from: 2500, to: 6000 })
+    == [Point { x: 1500, y: 2000 }, corner, Point { x: 3000, y: 3000 }]
+  var visited = List<(Int, Int)>()
+  stroke.walk(4000, (distance, point) => visited.push((distance, point.y)))
+  expect visited == [(0, 0), (4000, 3200), (8000, 1000), (9000, 0)]
+}
+
+test "one point is a stroke of no length" {
+  point = Point { x: 5, y: 5 }
+  expect Stroke([point, point]).points_in(Stretch { from: 0, to: 0 }) == [point, point]
+}
