@@ -1,0 +1,38 @@
+import ./geometry { mm }
+
+const square = Rect { left: 0, top: 0, right: 25_500, bottom: 25_500 }
+
+// The exact distance from a point to a segment, by projecting onto it.
+fn distance_to_segment(point: Point, from: Point, to: Point) -> F64 {
+  (x, y) = (F64(point.x - from.x), F64(point.y - from.y))
+  (across, down) = (F64(to.x - from.x), F64(to.y - from.y))
+  if from == to { return x.hypot(y) }
+  share = ((x * across + y * down) / (across * across + down * down)).clamp(0.0, 1.0)
+  (x - share * across).hypot(y - share * down)
+}
+
+test "a zone has every point within reach, and none that's 0.4 mm beyond it" (
+  ends: [u8; 4],
+  size: u8,
+) {
+  from = Point { x: Int(ends[0]) * 99, y: Int(ends[1]) * 99 }
+  to = Point { x: Int(ends[2]) * 99, y: Int(ends[3]) * 99 }
+  reach = 200 + Int(size) * 23
+  zone = Zone.around([Stroke([from, to])], square, reach)
+  for x in 0..square.right by 317 {
+    for y in 0..square.bottom by 317 {
+      distance = distance_to_segment(Point { x, y }, from, to)
+
+      // A point stands for the half step on either side of it.
+      if distance < F64(reach + pixel / 2) { expect zone.has(Point { x, y }) }
+      if distance > F64(reach + 400) { expect not zone.has(Point { x, y }) }
+    }
+  }
+}
+
+test "near stretches take in clear parts that are too small to follow" {
+  line = Stroke([Point { x: 0, y: 0 }, Point { x: 100 * mm, y: 0 }])
+  stretches = near_stretches(line, 4 * mm, (_, point) => point.x / mm is 2 | 30 | 33 | 50 | 97)
+  expect stretches.map(stretch => (stretch.from, stretch.to))
+    == [(0, 3000), (29_900, 34_000), (49_900, 51_000), (96_900, 100_000)]
+}
