@@ -1,0 +1,36 @@
+// The textures that tell lines apart. Dashes and dots are cut here and not by the printer, so that
+// their gaps are known and every line starts and ends with ink.
+import ./stroke { Stretch }
+
+// A sheet gives these out in order, so it holds at most this many curves.
+pub table Texture | title: Str {
+  solid           | "solid"
+  dashed          | "dashed"
+  dotted          | "dotted"
+  dash_dot        | "dash-dot"
+}
+
+// The parts of a stretch that get ink, with at least `space` between them. A dot has no length.
+pub fn Texture.marks(self, stretch: Stretch, space: Int) -> List<Stretch> {
+  (dash, period) = match self {
+    :solid => return [stretch]
+    :dashed => (2 * space, 3 * space)
+    :dotted => (0, space)
+    :dash_dot => (4 * space, 6 * space)
+  }
+
+  // What's left over lengthens the dashes, since a wider space could be taken for a break.
+  length = stretch.length() - dash
+  repeats = length / period
+  if repeats <= 0 { return [stretch] }
+  var marks = List<Stretch>()
+  for repeat in 0..repeats {
+    from = stretch.from + length * repeat / repeats
+    next = stretch.from + length * (repeat + 1) / repeats
+    marks.push(Stretch { from, to: if dash == 0 { from } else { next - (period - dash) } })
+    if self is :dash_dot { marks.push(Stretch { from: next - space, to: next - space }) }
+  }
+
+  marks.push(Stretch { from: stretch.to - dash, to: stretch.to })
+  marks
+}
