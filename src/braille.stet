@@ -27,6 +27,10 @@ pub fn Phrase.width(self) -> Int {
   if @cells.is_empty() { 0 } else { (@cells.size - 1) * cell_pitch + cell_width }
 }
 
+pub fn Phrase.followed_by(self, next: Phrase) -> Phrase {
+  Phrase { print: @print + next.print, cells: @cells + next.cells }
+}
+
 pub fn Phrase.unicode(self) -> Text {
   var text = ""
   for cell in @cells {

@@ -102,6 +102,13 @@ pub fn Table.translate_number(self, number: Str) -> Phrase {
   Phrase { print: number, cells: @translate(spelled).cells }
 }
 
+// The small letters that take one cell each, in the table's order.
+pub fn Table.letters(self) -> List<Phrase> {
+  @characters
+    .filter((character, cells) => unicode.is_lower(character) and cells.size == 1)
+    .map((character, cells) => Phrase { print: "{character}", cells })
+}
+
 fn Table.sign(self, character: Char) -> List<Cell>? {
   if @characters.get(character) is some(cells) { return cells }
   if character.is_space() { return [braille.blank] }
