@@ -1,9 +1,11 @@
 // Values that the tests of several modules share.
 import ./axes { Axes, Captions }
 import ./braille_table { Table }
-import ./geometry { mm }
+import ./geometry { Point, mm }
 import ./scale { Range }
+import ./stroke { Stroke }
 import ./style { Style }
+import ./track { Track }
 
 pub const ueb_text: Str = embed "../tables/ueb.txt"
 
@@ -30,4 +32,10 @@ pub fn ten_by_ten(sizes: Style = usual_style) -> Axes {
 
   range = Range { low: 0.0, high: 10.0 }
   axes.lay_out(sizes, table, captions, range, range, 10 * mm)
+}
+
+// A track on `ten_by_ten`, whose corners are given in millimeters from the paper's top left.
+pub fn track_through(corners: [(Int, Int)]) -> Track {
+  points = corners.map(((x, y)) => Point { x: x * mm, y: y * mm })
+  Track(ueb().translate("ab"), [Stroke(points)], ten_by_ten().plot, usual_style)
 }
