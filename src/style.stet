@@ -1,6 +1,6 @@
 // The paper and the sizes that suit one reader's fingers. Lengths are in micrometers.
-import ./braille
-import ./geometry { Rect, mm }
+import ./braille { Label, Phrase }
+import ./geometry { Point, Rect, mm }
 import ./page { Page }
 
 pub table Paper | title: Str | short_side: Int | long_side: Int {
@@ -31,6 +31,11 @@ pub fn Style.blank_page(self) -> Page {
 }
 
 pub fn Style.printable(self) -> Rect { @blank_page().paper.grown(-margin) }
+
+// Where a sheet's number goes.
+pub fn Style.at_top_right(self, phrase: Phrase) -> Label {
+  Label { corner: Point { x: @printable().right - phrase.width(), y: @printable().top }, phrase }
+}
 
 // The least distance between the centers of two lines.
 pub fn Style.line_spacing(self) -> Int { @line_gap + @line_width }

@@ -1,0 +1,136 @@
+// Shares out the curves among sheets, and draws them there.
+import ./axes { Axes }
+import ./braille { Label, Phrase }
+import ./braille_table { Table }
+import ./geometry { Point }
+import ./labeling
+import ./page { Line, Page }
+import ./stroke { Stretch, Stroke }
+import ./style { Style }
+import ./texture { Texture }
+import ./track { Broken, Track, run_too_close }
+
+// `members` are indexes of tracks, and `drawings` says how each of them was drawn.
+pub data Sheet { members: List<Int>, drawings: List<Drawing>, page: Page }
+pub data Drawing { texture: Texture, breaks: List<Point>, label: Label }
+
+pub spec fn can_be_told_apart(members: [Int], tracks: [Track], style: Style) -> Bool {
+  every a in members {
+    0 <= a < tracks.size and every b in members {
+      if 0 <= b < a { not run_too_close(tracks[a], tracks[b], style) }
+    }
+  }
+}
+
+pub spec fn times_drawn(sheets: [Sheet], track: Int) -> Int {
+  sheets.sum(sheet => sheet.members.count(member => member == track))
+}
+
+// Puts each curve in turn on the first sheet that can take it. One that has no strokes, because it
+// lies outside the axes, goes on none.
+pub fn arrange(tracks: [Track], axes: Axes, table: Table, style: Style) -> List<Sheet> {
+  claim if succeeds {
+    every sheet in result { can_be_told_apart(sheet.members, tracks, style) }
+  }
+
+  claim if succeeds {
+    every sheet in result { sheet.page.extends(axes.page) }
+  }
+
+  claim if succeeds {
+    every index, track in tracks {
+      times_drawn(result, index) == if track.strokes.is_empty() { 0 } else { 1 }
+    }
+  }
+
+  var sheets = List<Sheet>()
+  for index, track in tracks {
+    invariant every other in 0..tracks.size {
+      times_drawn(sheets, other)
+        == if other >= index or tracks[other].strokes.is_empty() { 0 } else { 1 }
+    }
+
+    if track.strokes.is_empty() { continue }
+    if first_fit(index, sheets, tracks, axes, table, style) is some((at, sheet)) {
+      sheets[at] = sheet
+    } else {
+      number = table.translate("{sheets.size + 1}")
+      sheets.push(compose([index], number, tracks, axes, style) else panic("one curve always fits"))
+    }
+  }
+
+  sheets
+}
+
+// Finds the first sheet that can take one more curve, and returns it with that curve added.
+fn first_fit(
+  newcomer: Int,
+  sheets: [Sheet],
+  tracks: [Track],
+  axes: Axes,
+  table: Table,
+  style: Style,
+) -> (Int, Sheet)? {
+  for at, sheet in sheets {
+    if sheet.members.size == Texture.all.size { continue }
+    if sheet.members.any(member => run_too_close(tracks[newcomer], tracks[member], style)) {
+      continue
+    }
+
+    number = table.translate("{at + 1}")
+    if compose(sheet.members + [newcomer], number, tracks, axes, style) is some(fuller) {
+      return (at, fuller)
+    }
+  }
+
+  none
+}
+
+// Each curve gives way to those before it. Returns none if that takes more than small breaks, or if
+// a label has no clear place.
+fn compose(members: [Int], number: Phrase, tracks: [Track], axes: Axes, style: Style) -> Sheet? {
+  claim if succeeds and result is some(sheet) {
+    sheet.members == members and sheet.page.extends(axes.page)
+  }
+
+  var page = copy axes.page, parts = List<Broken>()
+  page.write(style.at_top_right(number))
+  for rank, member in members {
+    track = tracks[member]
+    broken = try track.give_way(
+      style,
+      point => members[..rank].any(earlier => tracks[earlier].zone.has(point)),
+    )
+    for piece in broken.pieces {
+      draw_textured(edit page, track.strokes[piece.stroke], piece.stretch, Texture.all[rank], style)
+    }
+
+    parts.push(broken)
+  }
+
+  var drawings = List<Drawing>()
+  for rank, member in members {
+    rivals = members.filter(other => other != member).flat_map(other => tracks[other].strokes)
+    nearby = labeling.beside(tracks[member], parts[rank].pieces, rivals, page, axes.plot, style)
+    if nearby is none and members.size > 1 { return none }
+    label = nearby else labeling.in_margin(tracks[member], axes.plot, style)
+    page.write(label)
+    drawings.push(Drawing { texture: Texture.all[rank], breaks: parts[rank].breaks, label })
+  }
+
+  Sheet { members, drawings, page }
+}
+
+pub fn draw_textured(
+  edit page: Page,
+  stroke: Stroke,
+  stretch: Stretch,
+  texture: Texture,
+  style: Style,
+) {
+  claim page.extends(old page)
+
+  for mark in texture.marks(stretch, style.dash_gap + style.line_width) {
+    page.draw(Line { points: stroke.points_in(mark), width: style.line_width })
+  }
+}

@@ -1,0 +1,55 @@
+import ./fixtures { ten_by_ten, track_through, ueb, usual_style }
+
+fn arranged(tracks: [Track]) -> List<Sheet> { arrange(tracks, ten_by_ten(), ueb(), usual_style) }
+
+fn level_lines(heights: [Int]) -> List<List<Int>> {
+  arranged(heights.map(y => track_through([(45, y), (250, y)]))).map(sheet => sheet.members)
+}
+
+test "a curve goes on the first sheet where it's clear of the others" {
+  expect level_lines([50, 52, 100, 102]) == [[0, 2], [1, 3]]
+  expect level_lines([50, 50, 50]) == [[0], [1], [2]]
+}
+
+test "a sheet has no more curves than textures, or than can be labeled" {
+  expect level_lines([50, 70, 90, 110, 130]) == [[0, 1, 2, 3], [4]]
+  expect level_lines([100, 106, 112]) == [[0, 1], [2]]
+}
+
+test "the later curve gets the next texture, and the break" {
+  sheets = arranged([track_through([(60, 50), (160, 150)]), track_through([(60, 150), (160, 50)])])
+  expect sheets.size == 1
+  expect sheets[0].drawings.map(drawing => (drawing.texture, drawing.breaks.size))
+    == [(:solid, 0), (:dashed, 1)]
+}
+
+type Coordinate = Int where 0 <= it <= 12
+
+// Points every half millimeter along some lines.
+fn ink_of(lines: [Line]) -> List<Point> {
+  var points = List<Point>()
+  for line in lines {
+    Stroke(line.points).walk(500, (_, point) => points.push(point))
+  }
+
+  points
+}
+
+// This measures the ink itself, point against point, and doesn't use zones.
+test "two curves that share a sheet keep the gap, and aren't close for long" (
+  corners: [(Coordinate, Coordinate); 6],
+) {
+  in_mm = corners.map(((x, y)) => (60 + 7 * x, 60 + 7 * y))
+  tracks: List<Track> = [track_through(in_mm[..3]), track_through(in_mm[3..])]
+  [sheet] = arranged(tracks) else return
+  lines = sheet.page.lines[ten_by_ten().page.lines.size..]
+  solid = ink_of(lines[..1])
+  expect lines.size > 1
+  expect ink_of(lines[1..]).all(point => solid.all(other => point.distance_to(other) >= 4000))
+
+  var last_clear = 0
+  tracks[1].strokes[0].walk(500, (distance, point) => {
+    if solid.all(other => point.distance_to(other) >= 4000) { last_clear = distance }
+    expect distance - last_clear <= usual_style.long_stretch + 500
+  })
+}
