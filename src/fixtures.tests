@@ -2,6 +2,8 @@
 import ./axes { Axes, Captions }
 import ./braille_table { Table }
 import ./geometry { Point, mm }
+import ./graph { Request }
+import ./samples
 import ./scale { Range }
 import ./stroke { Stroke }
 import ./style { Style }
@@ -38,4 +40,9 @@ pub fn ten_by_ten(sizes: Style = usual_style) -> Axes {
 pub fn track_through(corners: [(Int, Int)]) -> Track {
   points = corners.map(((x, y)) => Point { x: x * mm, y: y * mm })
   Track(ueb().translate("ab"), [Stroke(points)], ten_by_ten().plot, usual_style)
+}
+
+pub fn request_for(csv: Str) -> Request {
+  file = samples.parse(csv)
+  Request { title: "", x_name: file.x_name, y_name: "y", curves: file.curves, max_label_cells: 6 }
 }

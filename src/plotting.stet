@@ -11,20 +11,38 @@ pub fn plot(curve: Curve, axes: Axes) -> List<Stroke> {
   var runs = List<List<Point>>()
   for branch in curve.branches {
     var is_drawing = false
-    for index, sample in branch {
-      // The first segment has no length, so that a lone sample is drawn too.
-      whole = Segment { from: branch[max(index - 1, 0)], to: sample }
+    for whole in segments(branch) {
       visible = whole.within(x_window, y_window) else continue
       if not is_drawing { runs.push([axes.point_of(visible.from)]) }
       runs[runs.size - 1].push(axes.point_of(visible.to))
-      is_drawing = visible.to == sample
+      is_drawing = visible.to == whole.to
     }
   }
 
   runs.map(points => Stroke(points))
 }
 
+// The y values at the corners and the ends of the part of a curve that's within a range of x.
+pub fn heights_within(curve: Curve, x_range: Range) -> List<F64> {
+  var heights = List<F64>()
+  for branch in curve.branches {
+    for whole in segments(branch) {
+      if whole.within_x(x_range) is some(visible) { heights.extend([visible.from.y, visible.to.y]) }
+    }
+  }
+
+  heights
+}
+
 data Segment { from: Sample, to: Sample }
+
+// The first segment has no length, so that a lone sample is drawn too.
+fn segments(branch: [Sample]) -> List<Segment> {
+  List.filled_by(branch.size, index => Segment {
+    from: branch[max(index - 1, 0)],
+    to: branch[index],
+  })
+}
 
 fn Segment.within(self, x_window: Range, y_window: Range) -> Segment? {
   narrowed = try @within_x(x_window)

@@ -1,0 +1,104 @@
+// Makes a whole tactile graph from sampled curves: first the labels, then the axes, then the
+// sheets.
+import ./axes { Axes, Captions }
+import ./braille { Cell, Phrase }
+import ./braille_table { Table }
+import ./key { Key }
+import ./plotting
+import ./samples { Curve }
+import ./scale { Range }
+import ./sheets { Sheet }
+import ./style { Style }
+import ./track { Track }
+
+pub data Request {
+  title: Text,
+  x_name: Text,
+  y_name: Text,
+  curves: List<Curve>,
+  max_label_cells: Int,
+  x_range: Range? = none,
+  y_range: Range? = none,
+}
+
+// `names` and `tracks` have an item for each of the request's curves.
+pub data Graph {
+  names: List<Phrase>,
+  tracks: List<Track>,
+  key: Key,
+  axes: Axes,
+  sheets: List<Sheet>,
+}
+
+pub type Undrawable = same_name(first: Text, second: Text) | all_outside
+
+pub Undrawable is Shown {
+  fn text(self) -> Text {
+    match self {
+      :same_name(first, second) =>
+        "the curves \"{first}\" and \"{second}\" have the same name in braille"
+      :all_outside => "no curve is within the ranges of the axes"
+    }
+  }
+}
+
+pub fn draw(request: Request, table: Table, style: Style) -> Graph {
+  claim if succeeds {
+    every index, track in result.tracks {
+      track.label == result.names[index] or result.key.explains(track.label, result.names[index])
+    }
+  }
+
+  names = request.curves.map(curve => table.translate(curve.name))
+  check_distinct(names)
+  (title, x_name, y_name) = (
+    table.translate(request.title),
+    table.translate(request.x_name),
+    table.translate(request.y_name),
+  )
+
+  // A caption may fill its row, apart from the room for the highest possible sheet number.
+  number_width = table.translate("{names.size}").width() + style.column_gap()
+  max_caption_cells = braille.cells_within(style.printable().width() - number_width)
+  limits = names.map(name => (name, request.max_label_cells))
+    + [title, x_name, y_name].map(caption => (caption, max_caption_cells))
+  abbreviations = Key(limits, table.letters())
+  labels = names.map(name => abbreviations.label_for(name, request.max_label_cells))
+  captions = Captions {
+    title: abbreviations.label_for(title, max_caption_cells),
+    x_name: abbreviations.label_for(x_name, max_caption_cells),
+    y_name: abbreviations.label_for(y_name, max_caption_cells),
+  }
+
+  (x_range, y_range) = ranges_of(request) else fail Undrawable.all_outside
+  label_width = labels.map(label => label.width()).max() else 0
+  frame = axes.lay_out(style, table, captions, x_range, y_range, label_width)
+  var tracks = List<Track>()
+  for index, curve in request.curves {
+    tracks.push(Track(labels[index], plotting.plot(curve, frame), frame.plot, style))
+  }
+
+  drawn = sheets.arrange(tracks, frame, table, style)
+  if drawn.is_empty() { fail Undrawable.all_outside }
+  Graph { names, tracks, key: abbreviations, axes: frame, sheets: drawn }
+}
+
+fn check_distinct(names: [Phrase]) {
+  var seen = Map<List<Cell>, Text>()
+  for name in names {
+    if seen.get(name.cells) is some(first) { fail Undrawable.same_name(first, name.print) }
+    seen[name.cells] = name.print
+  }
+}
+
+// Unless it's given, the range of y fits the parts of the curves that are within the range of x.
+fn ranges_of(request: Request) -> (Range, Range)? {
+  x_range = try (request.x_range else Range.around(request.curves.flat_map(x_values)))
+  y_range = try (request.y_range
+    else Range.around(request.curves.flat_map(curve => plotting.heights_within(curve, x_range))))
+  (x_range, y_range)
+}
+
+fn x_values(curve: Curve) -> List<F64> {
+  curve.branches.flat_map(branch => branch.map(sample => sample.x))
+}

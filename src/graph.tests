@@ -1,0 +1,69 @@
+import ./fixtures { request_for, ueb, usual_style }
+
+fn drawn(request: Request) -> Graph { draw(request, ueb(), usual_style) }
+
+const two_lines = "x,rising line,g\n0,0,100\n10,10,100"
+
+test "long names and captions move into the key" {
+  graph = drawn(Request { ..request_for(two_lines), title: "very ".repeat(10) + "long" })
+  expect graph.key.entries.map(entry => entry.abbreviation.print) == ["rl", "vv"]
+  labels = graph.sheets[0].page.labels.map(label => label.phrase.print)
+  expect labels[0] == "vv" and labels.last_items(2) == ["rl", "g"]
+}
+
+test "the y axis fits what's within the range of x" {
+  request = Request { ..request_for("x,f\n0,0\n100,100"), x_range: Range { low: 2.0, high: 5.0 } }
+  expect drawn(request).axes.y.ends() == Range { low: 2.0, high: 5.0 }
+}
+
+test "a curve outside the axes is on no sheet, and a graph of none is refused" {
+  request = request_for(two_lines)
+  low = drawn(Request { ..request, y_range: Range { low: 0.0, high: 10.0 } })
+  expect low.sheets.map(sheet => sheet.members) == [[0]]
+  expect drawn(Request {
+    ..request,
+    y_range: Range { low: 20.0, high: 30.0 },
+  }) fails Undrawable.all_outside
+
+  expect drawn(Request {
+    ..request,
+    x_range: Range { low: 20.0, high: 30.0 },
+  }) fails Undrawable.all_outside
+}
+
+test "two curves can't have names that feel the same" {
+  expect drawn(request_for("x,f,⠋\n0,1,2")) fails Undrawable.same_name("f", "⠋")
+}
+
+test "any finite samples are drawn, unless no axis could be numbered for them" (values: [F64; 6]) {
+  if not values.all(value => value.is_finite()) { return }
+  [x1, x2, f1, f2, g1, g2] = values
+  graph = drawn(
+    request_for("x,f,g\n{x1},{f1},{g1}\n{x2},{f2},{g2}")
+  ) catch axes.Unnumberable { .. } {
+    expect values.any(value => value.abs() > 1e300 or 0.0 < value.abs() < 1e-290)
+    return
+  }
+
+  expect graph.sheets.flat_map(sheet => sheet.members) == [0, 1]
+}
+
+type Gap = Int where 100 <= it <= 100_000
+
+test "with any gaps, the layout fits or says that there's no room" (
+  paper: style.Paper,
+  is_portrait: Bool,
+  gaps: [Gap; 5],
+) {
+  [line_width, line_gap, dash_gap, braille_gap, long_stretch] = gaps
+  sizes = Style { paper, is_portrait, line_width, line_gap, dash_gap, braille_gap, long_stretch }
+  graph = draw(
+    request_for("x,f,going down\n0,0,1\n1,1,0"),
+    ueb(),
+    sizes,
+  ) catch style.NoRoom { .. } {
+    return
+  }
+
+  expect graph.sheets.flat_map(sheet => sheet.members) == [0, 1]
+}
