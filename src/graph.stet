@@ -8,7 +8,7 @@ import ./plotting
 import ./samples { Curve }
 import ./scale { Range }
 import ./sheets { Sheet }
-import ./style { Style }
+import ./style { NoRoom, Style }
 import ./track { Track }
 
 pub data Request {
@@ -60,6 +60,7 @@ pub fn draw(request: Request, table: Table, style: Style) -> Graph {
   // A caption may fill its row, apart from the room for the highest possible sheet number.
   number_width = table.translate("{names.size}").width() + style.column_gap()
   max_caption_cells = braille.cells_within(style.printable().width() - number_width)
+  if max_caption_cells < 2 { fail NoRoom { what: "the names of the axes" } }
   limits = names.map(name => (name, request.max_label_cells))
     + [title, x_name, y_name].map(caption => (caption, max_caption_cells))
   abbreviations = Key(limits, table.letters())

@@ -38,6 +38,12 @@ pub spec fn are_apart(a: Rect, b: Rect, gap: Int) -> Bool {
 
 pub data Crowded {}
 
+pub Crowded is Shown {
+  fn text(self) -> Text {
+    "a fault in this program's layout would have crowded some braille"
+  }
+}
+
 pub fn Page.new(paper: Rect, braille_gap: Int) -> Page { Page { paper, braille_gap } }
 
 // Whether this page is `base`, with nothing changed but more ink added.
