@@ -9,6 +9,7 @@ import ./samples { Curve }
 import ./scale { Range }
 import ./sheets { Sheet }
 import ./style { NoRoom, Style }
+import ./texture { Texture }
 import ./track { Track }
 
 pub data Request {
@@ -82,6 +83,16 @@ pub fn draw(request: Request, table: Table, style: Style) -> Graph {
   drawn = sheets.arrange(tracks, frame, table, style)
   if drawn.is_empty() { fail Undrawable.all_outside }
   Graph { names, tracks, key: abbreviations, axes: frame, sheets: drawn }
+}
+
+// The index of the sheet that has the curve with this label, and the curve's texture there.
+pub fn Graph.place_of(self, label: Phrase) -> (Int, Texture)? {
+  for index, sheet in @sheets {
+    rank = sheet.members.find_where(member => @tracks[member].label == label) else continue
+    return (index, sheet.drawings[rank].texture)
+  }
+
+  none
 }
 
 fn check_distinct(names: [Phrase]) {

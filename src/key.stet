@@ -57,6 +57,13 @@ pub fn Key.label_for(self, name: Phrase, max_cells: Int) -> Phrase {
   entry.abbreviation
 }
 
+// The entries in the order in which a reader would look them up.
+pub fn Key.in_order(self) -> List<Entry> {
+  claim is_permutation(result, @entries)
+
+  @entries.sorted_by(entry => entry.abbreviation.print[..])
+}
+
 fn Key.is_free(self, label: Phrase) -> Bool {
   @spelled_out.all(name => name.cells != label.cells)
     and @entries.all(entry => entry.abbreviation.cells != label.cells)

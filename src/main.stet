@@ -5,6 +5,7 @@ import system
 import ./braille_table { Table }
 import ./geometry { Millimeters }
 import ./graph { Request }
+import ./key_sheets
 import ./output { File }
 import ./samples { SampleFile }
 import ./scale { Range }
@@ -100,6 +101,10 @@ fn make_files(request: Request, table: Table, sizes: Style) -> List<File> {
   for index, sheet in drawn.sheets {
     contents = svg.render(sheet.page, "Sheet {index + 1} of {drawn.sheets.size}")
     files.push(File { name: output.sheet_name(index), contents })
+  }
+
+  for index, page in key_sheets.lay_out(drawn, table, sizes) {
+    files.push(File { name: output.key_name(index), contents: svg.render(page, "Key {index + 1}") })
   }
 
   files

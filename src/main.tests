@@ -3,7 +3,7 @@ import server/scenarios {
   CommandResult, check_all_or_nothing, check_concurrent, read_file, run_command, write_file,
 }
 import ./fixtures { ueb, ueb_text, usual_style }
-import ./page
+import ./page as pages
 
 const crossing = "x,f,falling line\n0,0,1\n1,1,0\n"
 const twins = "x,f,g\n0,0,0.01\n1,1,1\n"
@@ -21,7 +21,8 @@ test "a new graph leaves no sheet of the old one" with scenarios {
   with_tool(() => {
     expect run_command("twins -t ueb -o out")
       == CommandResult { stdout: "sheet-1.svg\nsheet-2.svg\n" }
-    expect run_command("crossing -t ueb -o out") == CommandResult { stdout: "sheet-1.svg\n" }
+    expect run_command("crossing -t ueb -o out")
+      == CommandResult { stdout: "sheet-1.svg\nkey-1.svg\n" }
     expect read_file("out/sheet-2.svg") is none
   })
 }
@@ -74,6 +75,6 @@ test "damaged samples are drawn or refused, without a panic" (position: u8, byte
   var damaged = copy crossing.bytes
   damaged[Int(position) % damaged.size] = byte
   _ = make_files(fixtures.request_for(damaged.utf8_lossy()), ueb(), usual_style) catch e {
-    expect e is not page.Crowded(_)
+    expect e is not pages.Crowded(_)
   }
 }

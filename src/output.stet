@@ -14,6 +14,7 @@ pub ForeignFolder is Shown {
 }
 
 pub fn sheet_name(index: Int) -> Text { "sheet-{index + 1}.svg" }
+pub fn key_name(index: Int) -> Text { "key-{index + 1}.svg" }
 
 // The whole folder is replaced in one step. A sheet that was left from an earlier run would have
 // other axes, and nothing about it would say so.
@@ -38,7 +39,7 @@ fn may_replace(names: [Text]) -> Bool {
   names.is_empty() or (names.has(sheet_name(0)) and names.all(name => is_ours(name)))
 }
 
-fn is_ours(name: Str) -> Bool { is_numbered(name, "sheet-") }
+fn is_ours(name: Str) -> Bool { is_numbered(name, "sheet-") or is_numbered(name, "key-") }
 
 fn is_numbered(name: Str, prefix: Str) -> Bool {
   name.strip_prefix(prefix)?.strip_suffix(".svg")?.parse_digits(10) is not none

@@ -130,7 +130,7 @@ pub fn draw_textured(
 ) {
   claim page.extends(old page)
 
-  for mark in texture.marks(stretch, style.dash_gap + style.line_width) {
+  for mark in texture.marks(stretch, style.dash_spacing()) {
     page.draw(Line { points: stroke.points_in(mark), width: style.line_width })
   }
 }

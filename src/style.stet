@@ -40,6 +40,9 @@ pub fn Style.at_top_right(self, phrase: Phrase) -> Label {
 // The least distance between the centers of two lines.
 pub fn Style.line_spacing(self) -> Int { @line_gap + @line_width }
 
+// The least distance along a line from the end of one dash to the start of the next.
+pub fn Style.dash_spacing(self) -> Int { @dash_gap + @line_width }
+
 // The least distance from the center of a line to braille.
 pub fn Style.label_spacing(self) -> Int { @braille_gap + @line_width.ceil_div(2) }
 

@@ -10,6 +10,9 @@ pub table Texture | title: Str {
   dash_dot        | "dash-dot"
 }
 
+// The shortest line that shows any texture in full.
+pub fn sample_length(space: Int) -> Int { 10 * space }
+
 // The parts of a stretch that get ink, with at least `space` between them. A dot has no length.
 pub fn Texture.marks(self, stretch: Stretch, space: Int) -> List<Stretch> {
   (dash, period) = match self {

@@ -1,0 +1,35 @@
+import ./fixtures { request_for, ueb, usual_style }
+import ./geometry { mm }
+
+fn key_for(csv: Str, sizes: Style = usual_style) -> List<Page> {
+  lay_out(graph.draw(request_for(csv), ueb(), sizes), ueb(), sizes)
+}
+
+fn prints(sheet: Page) -> List<Text> { sheet.labels.map(label => label.phrase.print) }
+
+test "entries are in alphabetical order, each with its texture and sheet" {
+  pages = key_for("x,rising line,f,falling line\n0,0,0,1\n1,1,1,0")
+  expect pages.map(prints)
+    == [["key 1", "fl", "falling line, sheet 1", "rl", "rising line, sheet 1"]]
+
+  // Three dashes, and then a solid line.
+  expect pages[0].lines.map(line => line.points[0].y) == [23_250, 23_250, 23_250, 33_250]
+}
+
+test "there's no key sheet if nothing is abbreviated" { expect key_for("x,f\n0,0").is_empty() }
+
+test "a long name wraps at its spaces" {
+  expect wrap([1, 2, 0, 3, 0, 4, 5, 6, 7, 8], 4) == [[1, 2, 0, 3], [4, 5, 6, 7], [8]]
+}
+
+test "a key runs on to more sheets, and loses no cell" {
+  sizes = Style { ..usual_style, dash_gap: each(2, 30) * mm, line_width: each(mm, 9001) }
+  pages = key_for("x,{"zzzzzzz ".repeat(100)},other curve\n0,0,1", sizes)
+  labels = pages.flat_map(sheet => sheet.labels)
+  z = ueb().translate("z").cells[0]
+  expect pages.size > 1
+  expect labels.sum(label => label.phrase.cells.count(cell => cell == z)) == 2 + 700
+  expect labels.filter(label => label.corner.x == 10 * mm).map(label => label.phrase.print)
+    == ["oc", "zz"]
+  expect labels.all(label => sizes.printable().contains(label.bounds()))
+}
