@@ -160,6 +160,14 @@ pub fn Axes.point_of(self, sample: Sample) -> Point {
   }
 }
 
+// What the two axes read at a point on the paper.
+pub fn Axes.numbers_at(self, point: Point) -> (Text, Text) {
+  (
+    @x.number_at(point.x - @plot.left, @plot.width()),
+    @y.number_at(@plot.bottom - point.y, @plot.height()),
+  )
+}
+
 fn offset(value: F64, ends: Range, length: Int) -> Int {
   ((value - ends.low) / (ends.high - ends.low) * F64(length)).round().to_int_clamped(0, length)
 }

@@ -5,6 +5,7 @@ import system
 import ./braille_table { Table }
 import ./geometry { Millimeters }
 import ./graph { Request }
+import ./guide
 import ./key_sheets
 import ./output { File }
 import ./samples { SampleFile }
@@ -95,7 +96,9 @@ fn read_request(options: Options) -> Request {
   }
 }
 
-fn make_files(request: Request, table: Table, sizes: Style) -> List<File> {
+data Product { files: List<File>, warnings: List<Text> }
+
+fn make_files(request: Request, table: Table, sizes: Style) -> Product {
   drawn = graph.draw(request, table, sizes)
   var files = List<File>()
   for index, sheet in drawn.sheets {
@@ -103,21 +106,28 @@ fn make_files(request: Request, table: Table, sizes: Style) -> List<File> {
     files.push(File { name: output.sheet_name(index), contents })
   }
 
-  for index, page in key_sheets.lay_out(drawn, table, sizes) {
+  key_pages = key_sheets.lay_out(drawn, table, sizes)
+  for index, page in key_pages {
     files.push(File { name: output.key_name(index), contents: svg.render(page, "Key {index + 1}") })
   }
 
-  files
+  contents = guide.write(request, drawn, key_pages.size, sizes)
+  files.push(File { name: output.guide_name, contents })
+  Product { files, warnings: guide.warnings(drawn) }
 }
 
 fn run(options: Options) {
   table = read_table(options.table)
   request = read_request(options)
-  files = make_files(request, table, options.style()) catch e { fail Failure.undrawable("{e}") }
+  Product { files, warnings } = make_files(request, table, options.style()) catch e {
+    fail Failure.undrawable("{e}")
+  }
+
   output.save(options.out.path(), files) catch e {
     fail Failure.not_saved("couldn't save {options.out}: {e}")
   }
 
+  for warning in warnings { io.print_error("fingertips: warning: {warning}") }
   for file in files { Console.print(file.name) }
 }
 

@@ -20,10 +20,19 @@ fn refusal(exit_code: Int, message: Str) -> CommandResult {
 test "a new graph leaves no sheet of the old one" with scenarios {
   with_tool(() => {
     expect run_command("twins -t ueb -o out")
-      == CommandResult { stdout: "sheet-1.svg\nsheet-2.svg\n" }
+      == CommandResult { stdout: "sheet-1.svg\nsheet-2.svg\nguide.txt\n" }
     expect run_command("crossing -t ueb -o out")
-      == CommandResult { stdout: "sheet-1.svg\nkey-1.svg\n" }
+      == CommandResult { stdout: "sheet-1.svg\nkey-1.svg\nguide.txt\n" }
     expect read_file("out/sheet-2.svg") is none
+  })
+}
+
+test "a curve that isn't drawn gets a warning" with scenarios {
+  with_tool(() => {
+    expect run_command("crossing -t ueb -o out --x-range 0:0.2 --y-range 0:0.2") == CommandResult {
+      stdout: "sheet-1.svg\nkey-1.svg\nguide.txt\n",
+      stderr: "fingertips: warning: \"falling line\" is outside the axes, and isn't drawn\n",
+    }
   })
 }
 

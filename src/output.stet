@@ -13,6 +13,8 @@ pub ForeignFolder is Shown {
   }
 }
 
+pub const guide_name = "guide.txt"
+
 pub fn sheet_name(index: Int) -> Text { "sheet-{index + 1}.svg" }
 pub fn key_name(index: Int) -> Text { "key-{index + 1}.svg" }
 
@@ -39,7 +41,9 @@ fn may_replace(names: [Text]) -> Bool {
   names.is_empty() or (names.has(sheet_name(0)) and names.all(name => is_ours(name)))
 }
 
-fn is_ours(name: Str) -> Bool { is_numbered(name, "sheet-") or is_numbered(name, "key-") }
+fn is_ours(name: Str) -> Bool {
+  name == guide_name or is_numbered(name, "sheet-") or is_numbered(name, "key-")
+}
 
 fn is_numbered(name: Str, prefix: Str) -> Bool {
   name.strip_prefix(prefix)?.strip_suffix(".svg")?.parse_digits(10) is not none

@@ -77,11 +77,21 @@ pub fn Scale.window(self) -> Range {
   Range { low: min(@ends().low, @asked.low), high: max(@ends().high, @asked.high) }
 }
 
-// The exact number at each tick. They all have exponents if that saves more than two characters.
+// The number that's `part / whole` of the way along the axis, to a hundredth of a step.
+pub fn Scale.number_at(self, part: Int, whole: Int) -> Text {
+  hundredths = 100 * @first + (200 * @steps() * part + whole).floor_div(2 * whole)
+  written([hundredths * @step.digit], @step.exponent - 2)[0]
+}
+
+// The exact number at each tick.
 pub fn Scale.numbers(self) -> List<Text> {
-  multiples = List.filled_by(@steps() + 1, index => (@first + index) * @step.digit)
-  plain = multiples.map(digits => plain_number(digits, @step.exponent))
-  short = multiples.map(digits => scientific_number(digits, @step.exponent))
+  written(List.filled_by(@steps() + 1, index => (@first + index) * @step.digit), @step.exponent)
+}
+
+// Writes multiples of a power of ten. They all have exponents if that saves over two characters.
+fn written(multiples: [Int], exponent: Int) -> List<Text> {
+  plain = multiples.map(digits => plain_number(digits, exponent))
+  short = multiples.map(digits => scientific_number(digits, exponent))
   if longest(short) + 2 < longest(plain) { short } else { plain }
 }
 
@@ -98,8 +108,8 @@ fn plain_number(digits: Int, exponent: Int) -> Text {
 fn scientific_number(digits: Int, exponent: Int) -> Text {
   if digits < 0 { return "-{scientific_number(-digits, exponent)}" }
   if digits == 0 { return "0" }
-  written = "{digits}"
-  "{with_point(written, 1)}e{exponent + written.size - 1}"
+  mantissa = "{digits}"
+  "{with_point(mantissa, 1)}e{exponent + mantissa.size - 1}"
 }
 
 fn with_point(digits: Str, at: Int) -> Text {

@@ -1,0 +1,132 @@
+// Writes the plain text guide. It's meant for a screen reader or a braille display, so it has one
+// fact on each line, and no columns or drawn characters.
+import ./axes { Axes }
+import ./geometry { Point, in_mm }
+import ./graph { Graph, Request }
+import ./output
+import ./scale { Scale }
+import ./sheets { Drawing }
+import ./stroke { Stroke }
+import ./style { Style }
+import ./track { run_too_close }
+
+pub fn write(request: Request, graph: Graph, key_sheet_count: Int, style: Style) -> Text {
+  var sections: List<List<Text>> = [introduction(request, style), about_axes(request, graph.axes)]
+  for index, sheet in graph.sheets {
+    sections.push([
+      "Sheet {index + 1}, in {output.sheet_name(index)}, has {sheet.members.size.with_noun("curve", "curves")}.",
+    ])
+    for rank, member in sheet.members {
+      sections.push(about_curve(graph, member, sheet.drawings[rank], style))
+    }
+  }
+
+  sections.push(warnings(graph).map(warning => "Warning: {warning}."))
+  sections.push(about_key(graph, key_sheet_count))
+  sections.filter(lines => not lines.is_empty()).map(lines => lines.join("\n") + "\n").join("\n")
+}
+
+// What the reader should know before she uses any paper.
+pub fn warnings(graph: Graph) -> List<Text> {
+  var found = List<Text>()
+  for index, track in graph.tracks {
+    name = graph.names[index].print
+    if track.strokes.is_empty() {
+      found.push("\"{name}\" is outside the axes, and isn't drawn")
+    }
+  }
+
+  found
+}
+
+fn introduction(request: Request, style: Style) -> List<Text> {
+  orientation = if style.is_portrait { "portrait" } else { "landscape" }
+  [
+    if request.title.is_empty() { "Tactile graph" } else { "Tactile graph: {request.title}" },
+    "Print on {style.paper.title} paper, {orientation}, at 100 percent. Fit to page would shrink the braille.",
+    "Each sheet has its number in the top right corner.",
+    "Lines are {in_mm(style.line_width)} mm wide, and at least {in_mm(style.line_gap)} mm from other curves and {in_mm(style.braille_gap)} mm from braille.",
+    "Where two curves meet, the one that's listed later has a break of at most {in_mm(style.long_stretch)} mm.",
+  ]
+}
+
+fn about_axes(request: Request, axes: Axes) -> List<Text> {
+  [
+    "The axes are the same on every sheet. A tick at zero is longer than the others.",
+    about_axis("Along the bottom", request.x_name, axes.x),
+    about_axis("Up the left side", request.y_name, axes.y),
+    "Places are given as (across, up), to a hundredth of the step between ticks.",
+  ]
+}
+
+fn about_axis(side: Str, name: Str, scale: Scale) -> Text {
+  "{side} is {if name.is_empty() { "an unnamed axis" } else { name }}, with ticks at {scale.numbers().join(", ")}."
+}
+
+fn about_curve(graph: Graph, index: Int, drawing: Drawing, style: Style) -> List<Text> {
+  track = graph.tracks[index]
+  axes = graph.axes
+  var lines: List<Text> = [
+    "{graph.names[index].print}: {drawing.texture.title} line.",
+    "Its label, {track.label.print}, is {label_place(drawing, axes)}.",
+  ]
+  lines.append(about_course(track.strokes, axes))
+  if not drawing.breaks.is_empty() {
+    places = drawing.breaks.map(point => place(point, axes)).join(", ")
+    lines.push("It has {drawing.breaks.size.with_noun("break", "breaks")}, at {places}.")
+  }
+
+  var too_close = List<Text>()
+  for other, name in graph.names {
+    if other != index and run_too_close(track, graph.tracks[other], style) {
+      too_close.push(name.print)
+    }
+  }
+
+  if not too_close.is_empty() {
+    lines.push("It runs too close to share a sheet with: {too_close.join("; ")}.")
+  }
+
+  lines
+}
+
+fn label_place(drawing: Drawing, axes: Axes) -> Text {
+  bounds = drawing.label.bounds()
+  start = Point { x: bounds.left, y: (bounds.top + bounds.bottom) / 2 }
+  if start.x <= axes.plot.right { return "at {place(start, axes)}" }
+  "in the right margin, level with {axes.numbers_at(start).1}"
+}
+
+fn about_course(strokes: [Stroke], axes: Axes) -> List<Text> {
+  points = strokes.flat_map(stroke => stroke.points)
+  highest = points.min_by(point => point.y) else panic("a curve on a sheet has a point")
+  lowest = points.max_by(point => point.y) else panic("a curve on a sheet has a point")
+  if points.size == 1 { return ["It's a single dot, at {place(highest, axes)}."] }
+  parts: Text = if strokes.size > 1 { ", in {strokes.size} separate parts" } else { "" }
+  [
+    "It runs from {place(points[0], axes)} to {place(points[points.size - 1], axes)}{parts}.",
+    if highest.y == lowest.y {
+      "It's level."
+    } else {
+      "It's highest at {place(highest, axes)} and lowest at {place(lowest, axes)}."
+    },
+  ]
+}
+
+fn place(point: Point, axes: Axes) -> Text {
+  (across, up) = axes.numbers_at(point)
+  "({across}, {up})"
+}
+
+fn about_key(graph: Graph, key_sheet_count: Int) -> List<Text> {
+  if graph.key.entries.is_empty() { return [] }
+  files = List.filled_by(key_sheet_count, index => output.key_name(index))
+  var lines: List<Text> = ["The key is also in braille, in {files.join(", ")}."]
+  for entry in graph.key.in_order() {
+    lines.push(
+      "{entry.abbreviation.print} ({entry.abbreviation.unicode()}) means {entry.meaning.print}."
+    )
+  }
+
+  lines
+}

@@ -1,0 +1,54 @@
+import ./fixtures { request_for, ueb, usual_style }
+import ./scale { Range }
+
+test "the guide says what's on each sheet, and why" {
+  request = Request {
+    ..request_for("t,f,falling line,g,far\n0,0,10,,99\n5,5,5,5,99\n10,10,0,,99"),
+    title: "Lines",
+    y_range: Range { low: 0.0, high: 10.0 },
+  }
+
+  expect write(request, graph.draw(request, ueb(), usual_style), 1, usual_style) == """
+    Tactile graph: Lines
+    Print on A4 paper, landscape, at 100 percent. Fit to page would shrink the braille.
+    Each sheet has its number in the top right corner.
+    Lines are 1 mm wide, and at least 3 mm from other curves and 3 mm from braille.
+    Where two curves meet, the one that's listed later has a break of at most 20 mm.
+
+    The axes are the same on every sheet. A tick at zero is longer than the others.
+    Along the bottom is t, with ticks at 0, 1, 2, 3, 4, 5, 6, 7, 8, 9, 10.
+    Up the left side is y, with ticks at 0, 2, 4, 6, 8, 10.
+    Places are given as (across, up), to a hundredth of the step between ticks.
+
+    Sheet 1, in sheet-1.svg, has 2 curves.
+
+    f: solid line.
+    Its label, f, is in the right margin, level with 10.
+    It runs from (0, 0) to (10, 10).
+    It's highest at (10, 10) and lowest at (0, 0).
+
+    falling line: dashed line.
+    Its label, fl, is in the right margin, level with 0.
+    It runs from (0, 10) to (10, 0).
+    It's highest at (0, 10) and lowest at (10, 0).
+    It has 1 break, at (5, 5).
+
+    Sheet 2, in sheet-2.svg, has 1 curve.
+
+    g: solid line.
+    Its label, g, is at (5.15, 5).
+    It's a single dot, at (5, 5).
+
+    Warning: "far" is outside the axes, and isn't drawn.
+
+    The key is also in braille, in key-1.svg.
+    fl (⠋⠇) means falling line.
+
+    """
+}
+
+test "the guide names the curves that were parted" {
+  request = request_for("x,f,g\n0,1,1\n1,1,1")
+  guide = write(request, graph.draw(request, ueb(), usual_style), 0, usual_style)
+  expect guide.ends_with("It's level.\nIt runs too close to share a sheet with: f.\n")
+}
