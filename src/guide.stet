@@ -34,6 +34,11 @@ pub fn warnings(graph: Graph) -> List<Text> {
     if track.strokes.is_empty() {
       found.push("\"{name}\" is outside the axes, and isn't drawn")
     }
+
+    if track.tangle is some(point) {
+      start = place(point, graph.axes)
+      found.push("\"{name}\" runs too close to itself, from {start}; a narrower range may help")
+    }
   }
 
   found

@@ -52,3 +52,9 @@ test "the guide names the curves that were parted" {
   guide = write(request, graph.draw(request, ueb(), usual_style), 0, usual_style)
   expect guide.ends_with("It's level.\nIt runs too close to share a sheet with: f.\n")
 }
+
+test "a curve that crowds itself gets a warning" {
+  request = request_for("x,f\n0,0\n10,0\n0,0")
+  expect warnings(graph.draw(request, ueb(), usual_style))
+    == [`"f" runs too close to itself, from (9.9, 0); a narrower range may help`]
+}

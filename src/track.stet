@@ -5,11 +5,22 @@ import ./stroke { Stretch, Stroke }
 import ./style { Style }
 import ./zone { Zone, near_stretches }
 
-pub data Track { label: Phrase, strokes: List<Stroke>, zone: Zone }
+// `tangle` is where it first runs too close to itself for a long stretch. Another sheet wouldn't
+// help with that, so the reader is warned.
+pub data Track { label: Phrase, strokes: List<Stroke>, zone: Zone, tangle: Point? }
 
 pub fn Track.new(label: Phrase, take strokes: List<Stroke>, plot: Rect, style: Style) -> Track {
   nearby = Zone.around(strokes, plot, style.line_spacing())
-  Track { label, strokes, zone: nearby }
+  Track { label, strokes, zone: nearby, tangle: first_tangle(strokes, plot, style) }
+}
+
+fn first_tangle(strokes: [Stroke], plot: Rect, style: Style) -> Point? {
+  for index, stretches in zone.doubled_stretches(strokes, plot, style.line_spacing()) {
+    long = stretches.first_where(stretch => stretch.length() > style.long_stretch) else continue
+    return strokes[index].point_at(long.from)
+  }
+
+  none
 }
 
 // It takes only one of them to run long, as when a zigzag crowds a short piece of a straight line.
@@ -19,7 +30,7 @@ pub fn run_too_close(a: Track, b: Track, style: Style) -> Bool {
 
 fn Track.runs_beside(self, other: Track, style: Style) -> Bool {
   @strokes.any(stroke => {
-    stretches = near_stretches(stroke, style.line_spacing(), (_, point) => other.zone.has(point))
+    stretches = near_stretches(stroke, style.line_spacing(), point => other.zone.has(point))
     stretches.any(stretch => stretch.length() > style.long_stretch)
   })
 }
@@ -35,7 +46,7 @@ pub data Broken { pieces: List<Piece> = [], breaks: List<Point> = [] }
 pub fn Track.give_way(self, style: Style, is_near: fn(Point) -> Bool) -> Broken? {
   var broken = Broken {}
   for index, stroke in @strokes {
-    gaps = near_stretches(stroke, style.line_spacing(), (_, point) => is_near(point))
+    gaps = near_stretches(stroke, style.line_spacing(), is_near)
     if gaps.is_empty() {
       broken.pieces.push(Piece { stroke: index, stretch: Stretch { from: 0, to: stroke.length() } })
       continue

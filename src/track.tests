@@ -36,3 +36,9 @@ test "breaks may not add up to a long one, or take most of a stroke" {
   expect broken_by(track_through([(100, 101)]), [level(100)]) is none
   expect broken_by(track_through([(100, 110)]), [level(100)])?.pieces.size == 1
 }
+
+test "a curve that doubles back is tangled, but not one that turns or crosses itself" {
+  expect track_through([(60, 100), (160, 100), (160, 102), (60, 102)]).tangle is some(point)
+    and point.x > 150 * mm
+  expect track_through([(60, 60), (120, 120), (120, 60), (60, 120), (60, 60)]).tangle is none
+}

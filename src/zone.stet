@@ -62,11 +62,11 @@ pub fn Zone.has(self, point: Point) -> Bool {
 pub fn near_stretches(
   stroke: Stroke,
   shortest_clear: Int,
-  is_near: fn(Int, Point) -> Bool,
+  is_near: fn(Point) -> Bool,
 ) -> List<Stretch> {
   var stretches = List<Stretch>()
   stroke.walk(pixel, (distance, point) => {
-    if not is_near(distance, point) { return }
+    if not is_near(point) { return }
     from = if distance - pixel < shortest_clear { 0 } else { distance - pixel }
     to = if stroke.length() - (distance + pixel) < shortest_clear {
       stroke.length()
@@ -82,4 +82,17 @@ pub fn near_stretches(
   })
 
   stretches
+}
+
+// The stretches of each stroke that are within `reach` of an earlier part of the same curve, as
+// those of a fast oscillation are.
+pub fn doubled_stretches(strokes: [Stroke], plot: Rect, reach: Int) -> List<List<Stretch>> {
+  // The last few millimeters are always within reach, so they wait here before they count.
+  lag = 2 * (reach + allowance) / pixel
+  var behind = Zone.around([], plot, reach), recent = Deque<Point>()
+  strokes.map(stroke => near_stretches(stroke, reach, point => {
+    recent.push_back(point)
+    if recent.size > lag and recent.pop_front() is some(oldest) { behind.cover(oldest) }
+    behind.has(point)
+  }))
 }
