@@ -32,6 +32,14 @@ pub Untranslatable is Shown {
   }
 }
 
+pub data MissingIndicator { name: Text, print: Text }
+
+pub MissingIndicator is Shown {
+  fn text(self) -> Text {
+    "the braille table has no \"{@name}\" line, so \"{@print}\" would be misread"
+  }
+}
+
 pub fn parse(text: Str) -> Table {
   var parsed = Table {}
   for index, line in text.trim_prefix("\u{feff}").lines() {
@@ -79,14 +87,10 @@ pub fn Table.translate(self, print: Str) -> Phrase {
       or (character is '.' | ',' and is_in_number)
       or (character == '.' and characters.get(index + 1) is some(next) and next.is_digit())
 
-    // Codes whose digits differ from their letters, such as Nemeth, may have neither indicator.
-    if is_numeric and not is_in_number and @indicators.get(:number) is some(indicator) {
-      cells.extend(indicator)
-    }
-
-    would_extend_number = is_in_number and not is_numeric and @reads_as_digit(character, sign)
-    if would_extend_number and @indicators.get(:letter) is some(indicator) {
-      cells.extend(indicator)
+    if is_numeric and not is_in_number {
+      cells.extend(@indicator(:number, print, is_needed: @is_a_letter(sign)))
+    } else if is_in_number and not is_numeric and @reads_as_digit(character, sign) {
+      cells.extend(@indicator(:letter, print, is_needed: unicode.is_letter(character)))
     }
 
     cells.extend(sign)
@@ -116,6 +120,17 @@ fn Table.sign(self, character: Char) -> List<Cell>? {
   small = try @characters.get(unicode.lower_char(character))
   capital = try @indicators.get(:capital)
   capital + small
+}
+
+// Codes whose digits differ from their letters, such as Nemeth, may do without an indicator.
+fn Table.indicator(self, indicator: Indicator, print: Str, is_needed: Bool) -> List<Cell> {
+  if @indicators.get(indicator) is some(cells) { return cells }
+  if is_needed { fail MissingIndicator { name: indicator.name, print } }
+  []
+}
+
+fn Table.is_a_letter(self, sign: [Cell]) -> Bool {
+  @characters.any((other, cells) => unicode.is_letter(other) and cells == sign)
 }
 
 fn Table.reads_as_digit(self, character: Char, sign: [Cell]) -> Bool {

@@ -40,3 +40,12 @@ test "a mistake in the table is reported with its line" {
   expect parse("number 1\nnumber 2") fails BadTable { line: 2, mistake: :repeated }
   expect parse(each("a 17", "a 11", "a 1-", "a 0")) fails BadTable { line: 1, mistake: :bad_dots }
 }
+
+test "an indicator may be missing only if digits and letters differ" {
+  expect parse("a 1\n1 2").translate("1a").unicode() == "⠂⠁"
+  expect parse("a 1\n1 1").translate("1") fails MissingIndicator { name: "number", .. }
+  expect parse("a 1\n1 1\nnumber 3456").translate("1a") fails MissingIndicator {
+    name: "letter",
+    ..,
+  }
+}
