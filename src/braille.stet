@@ -12,6 +12,9 @@ pub const cell_height = 2 * dot_pitch + 2 * dot_radius
 // The white space that one blank cell leaves between two words.
 pub const word_space = 2 * cell_pitch - cell_width
 
+// The white space between two lines.
+pub const line_space = line_pitch - cell_height
+
 // Bit 0 is dot 1, and bit 5 is dot 6, as in Unicode.
 pub type Cell = u8 where it < 64
 

@@ -87,11 +87,11 @@ pub fn Line.is_clear_of(self, label: Label, gap: Int) -> Bool {
   true
 }
 
-// Labels that are side by side also need a blank cell between them, or they'd read as one word.
+// However small the gap, labels need the space that parts two words or two lines of braille.
 fn read_separately(a: Rect, b: Rect, gap: Int) -> Bool {
   across = max(a.left - b.right, b.left - a.right)
   down = max(a.top - b.bottom, b.top - a.bottom)
-  across >= max(gap, braille.word_space) or down >= gap
+  across >= max(gap, braille.word_space) or down >= max(gap, braille.line_space)
 }
 
 // The harm that the rule is there to prevent, stated of the dots themselves and not of their boxes.

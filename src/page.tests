@@ -23,10 +23,10 @@ test "a line's edge may come as near to braille as the gap, and no nearer" {
   expect page.lines.size == 1 and page.labels.size == 1
 }
 
-test "labels keep a blank cell beside them, the gap below them, and to the paper" {
+test "labels keep a blank cell beside them, a line space below them, and to the paper" {
   var page = blank_page()
   page.write(label_at(0, 0))
   expect page.has_room_for(label_at(12_000, 0)) and not page.has_room_for(label_at(11_999, 0))
-  expect page.has_room_for(label_at(0, 9500)) and not page.has_room_for(label_at(0, 9499))
+  expect page.has_room_for(label_at(0, 10_000)) and not page.has_room_for(label_at(0, 9999))
   expect page.has_room_for(label_at(96_000, 0)) and not page.has_room_for(label_at(96_001, 0))
 }
