@@ -59,6 +59,7 @@ test "each mistake is explained, and saves nothing" with scenarios {
       == refusal(1, `the braille table has no entry for "€" (U+20AC), which "5€" needs`)
     expect run_command("twins -t ueb -o out --braille-gap 1000")
       == refusal(1, "there's no room for the names of the axes; try larger paper or smaller gaps")
+    expect run_command("twins -t ueb -o out --y-range 1").stderr.contains("as in -2:2")
     for option in ["--line-gap 0", "--label-cells 1", "--x-range 2:1", "--paper a9"] {
       expect run_command("twins -t ueb -o out {option}").exit_code == 2
     }

@@ -3,6 +3,8 @@
 pub data Range { low: F64, high: F64 }
 
 pub Range is FromText {
+  misfit = "must be two different numbers, the lower first, as in -2:2"
+
   fn read(text: Str) -> Range? {
     (first, second) = text.cut(':')
     range = Range { low: try first.to_float(), high: try (try second).to_float() }
