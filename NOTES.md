@@ -16,3 +16,24 @@
 5. Every curve is on exactly one sheet, where its numbers say that it is.
 6. Every sheet has the same axes, in the same place.
 7. Every abbreviation has exactly one entry in the key, and can't be taken for another label.
+
+## Other rules
+- Curves are taken in the order given, and each goes on the first sheet that can take it. That isn't
+  always the fewest sheets.
+- A sheet holds at most four curves: solid, dashed, dotted and dash-dot. The later one gets the break.
+- A curve also moves to another sheet if its breaks would add up to a long stretch or take half of
+  one of its parts, or if a label couldn't be nearer to its own curve than to any other by a line gap.
+- A scrap of line beside a break that's shorter than the line gap plus the width is left out, and
+  counts toward the stretch. A piece that's too short for its texture is solid.
+- Nearness is rounded toward wider gaps, by up to 0.4 mm. The gap between dashes is measured along
+  the line. Lengths may be from 0.1 to 1000 mm.
+- Axes are widened to the next round tick, even if a range was given. x and y have separate scales,
+  so a circle is usually an ellipse. Values that agree to twelve digits are drawn as a constant.
+- A title or an axis name moves into the key only if it's longer than its row. Numbers never do.
+- A curve that's outside the axes, or runs too close to itself, gets a warning on standard error and
+  in the guide. The exit code is still 0, unless nothing is drawn.
+- Two curves whose names have the same dots are refused. So is text whose digits would read as
+  letters, or the reverse, because the table lacks an indicator.
+- The output folder is replaced whole, and only if it's empty or holds just an earlier graph's
+  files, going by their names. Its parent has to exist, and it can't be given as `.`. Of two runs
+  that save it at once, one may be refused.
