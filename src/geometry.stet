@@ -75,12 +75,6 @@ pub proof fn stays_away_from_part(
   require outer.left + inset <= inner.left, inner.right + inset <= outer.right
   require outer.top + inset <= inner.top, inner.bottom + inset <= outer.bottom
   claim stays_away(inner, inset + margin, from, to)
-
-  prove every part: Int, whole: Int {
-    if is_near_at(inner, inset + margin, from, to, part, whole) {
-      is_near_at(outer, margin, from, to, part, whole)
-    }
-  }
 }
 
 pub fn Rect.is_clear_of(self, from: Point, to: Point, margin: Int) -> Bool {
