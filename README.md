@@ -64,8 +64,8 @@ Proved, for every input that's drawn:
   and drawing them is only tested.
 - Each sheet of curves is the same page of axes with more ink added.
 - A curve's label is its name, or an abbreviation with exactly one entry in the key, which gives
-  that name. No abbreviation has the same dots as another, or as a name that the key was told is
-  spelled out. Setting the key on paper is only tested.
+  that name. No abbreviation has the same dots as another, or as a name on the list of those that
+  are spelled out. Making that list, and setting the key on paper, are only tested.
 
 Checked on every call that adds ink: no line and no other label comes within your gap of any
 braille. The check is proved to let nothing through, along the whole of each line.
