@@ -1,7 +1,7 @@
 #!/usr/bin/env python3
 """Checks the rules by measuring the SVG files that the built program saves.
 
-It shares no code with the program, and finds the scale of a sheet from its printed numbers.
+It shares no code with the program, and reads every label from its dots.
 """
 import itertools
 import math
@@ -9,9 +9,9 @@ import os
 import re
 import subprocess
 from pathlib import Path
-from xml.etree import ElementTree
 
-TABLE = Path(__file__).parent.parent / "tables" / "ueb.txt"
+from reading import TABLE, Axes, read_key, read_sheet
+
 STEP = 0.2  # Lines are followed in steps of at most this many millimeters.
 
 
@@ -43,50 +43,18 @@ def longest_run(points, test):
     return longest
 
 
-def center(circle):
-    return complex(float(circle.get("cx")), float(circle.get("cy")))
-
-
-def read_sheet(path):
-    """Returns the lines as lists of points, and the labels as their print and their dots."""
-    assert "transform" not in path.read_text()
-    root = ElementTree.parse(path).getroot()
-    assert root.get("viewBox") == f"0 0 {root.get('width')} {root.get('height')}".replace("mm", "")
-    _, ink, braille = root
-    lines = [
-        [complex(*map(float, pair.split(","))) for pair in line.get("points").split()]
-        if line.get("points")
-        else [center(line[0])]
-        for line in ink
-    ]
-    assert all(dot.get("r") == "0.75" for label in braille for dot in label[1:])
-    return lines, [(label[0].text, [center(dot) for dot in label[1:]]) for label in braille]
-
-
 def check_braille(lines, labels, gap, width):
     is_near_line = near([p for line in lines for p in follow(line)], gap + width / 2 + 0.7499)
-    for text, dots in labels:
-        assert dots and not any(map(is_near_line, dots)), f"a line crowds {text}"
-        for dot in dots:
-            offset = (dot - dots[0]) * 1000
-            assert round(offset.real) % 6000 in (0, 2500, 3500), text
-            assert abs(round(offset.imag)) in (0, 2500, 5000), text
+    for label in labels:
+        assert not any(map(is_near_line, label.dots)), f"a line crowds {label.text}"
+    for a, b in itertools.combinations(labels, 2):
+        nearest = min(abs(dot - other) for dot in a.dots for other in b.dots)
+        assert nearest > gap + 1.4999, f"{a.text} crowds {b.text}"
 
 
-def read_axes(lines, labels):
-    """Returns the ink of the axes, and a function that places a sample by their numbers."""
-    corner = lines[0][1]
-    ticks = [t for t in lines[1:] if corner.real == t[0].real or corner.imag == t[0].imag]
-    numbered = [(float(text), tick[0]) for (text, _), tick in zip(labels[2:], ticks)]
-    across = [(value, root.real) for value, root in numbered if root.imag == corner.imag]
-    up = [(value, root.imag) for value, root in numbered if root.real == corner.real]
-
-    def along(axis, value):
-        (low, start), (high, end) = axis[0], axis[-1]
-        return start + (end - start) * (value - low) / (high - low)
-
-    ink = (lines[0], ticks, labels[: 2 + len(ticks)])
-    return ink, lambda x, y: complex(along(across, x), along(up, y))
+def numbered(prefix):
+    count = len(list(Path("out").glob(f"{prefix}-*.svg")))
+    return [Path(f"out/{prefix}-{number + 1}.svg") for number in range(count)]
 
 
 def check_curves(marks, curves, spacing):
@@ -114,28 +82,25 @@ def check_graph(functions, low, high, gap, width, paper):
     command = [os.environ["PROGRAM"], "in.csv", "-t", TABLE, "-o", "out", *options.split()]
     subprocess.run(command, check=True, stdout=subprocess.DEVNULL)
 
-    entries = []
-    for path in Path("out").glob("key-*.svg"):
-        lines, labels = read_sheet(path)
+    key_pages = [read_sheet(path, width) for path in numbered("key")]
+    sheets = [read_sheet(path, width) for path in numbered("sheet")]
+    for lines, labels in key_pages + sheets:
         check_braille(lines, labels, gap, width)
-        prints = [text for text, _ in labels[1:] if text]
-        entries += zip(prints[::2], prints[1::2])
-    key = dict(entries)
+    entries = read_key(key_pages)
+    key = {abbreviation: meaning for abbreviation, meaning, _ in entries}
     assert len(key) == len(entries), "an abbreviation has two entries"
 
-    first_axes, _ = read_axes(*read_sheet(Path("out/sheet-1.svg")))
-    sheets, drawn = list(Path("out").glob("sheet-*.svg")), []
-    for path in sheets:
-        lines, labels = read_sheet(path)
-        check_braille(lines, labels, gap, width)
-        axes, place = read_axes(lines, labels)
-        assert axes == first_axes, f"{path} has other axes"
-        _, ticks, axis_labels = axes
-        number, *texts = [text for text, _ in labels[len(axis_labels) :]]
+    first_axes, drawn = Axes(*sheets[0]), []
+    for number, (lines, labels) in enumerate(sheets, 1):
+        axes = Axes(lines, labels)
+        assert vars(axes) == vars(first_axes), f"sheet {number} has other axes"
+        assert labels[:2] == sheets[0][1][:2], f"sheet {number} has other captions"
+        y_name, x_name, sheet, *texts = [label.text for label in labels if label not in axes.labels]
+        assert (y_name, x_name, sheet) == ("y", "x", str(number))
         entry = re.compile(f"(.*), sheet {number}")
         names = [text if text in functions else entry.fullmatch(key[text])[1] for text in texts]
-        curves = {name: follow([place(x, functions[name](x)) for x in xs]) for name in names}
-        check_curves(lines[1 + len(ticks) :], curves, gap + width)
+        curves = {name: follow([axes.place(x, functions[name](x)) for x in xs]) for name in names}
+        check_curves(lines[len(axes.lines) :], curves, gap + width)
         drawn += names
     assert sorted(drawn) == sorted(functions)
     return len(sheets)
