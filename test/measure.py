@@ -1,5 +1,5 @@
 #!/usr/bin/env python3
-"""Checks the rules by measuring the SVG files that the built program saves.
+"""Checks the rules by measuring the files that the built program saves.
 
 It shares no code with the program, and reads every label from its dots.
 """
@@ -8,31 +8,47 @@ import math
 import os
 import re
 import subprocess
+from dataclasses import dataclass
 from pathlib import Path
 
 from reading import TABLE, Axes, read_key, read_sheet
-
-STEP = 0.2  # Lines are followed in steps of at most this many millimeters.
-
-
-def follow(points):
-    steps = [points[0]]
-    for a, b in zip(points, points[1:]):
-        count = math.ceil(abs(b - a) / STEP)
-        steps += [a + (b - a) * (i + 1) / count for i in range(count)]
-    return steps
+from tracing import Trace, follow, near, parts_of
 
 
-def near(points, reach):
-    """Returns a test for being within reach of the points, which are complex numbers."""
-    grid = {}
-    for point in points:
-        grid.setdefault((point.real // reach, point.imag // reach), []).append(point)
-    return lambda point: any(
-        abs(point - other) < reach
-        for x, y in itertools.product((0, -1, 1), repeat=2)
-        for other in grid.get((point.real // reach + x, point.imag // reach + y), [])
-    )
+@dataclass
+class Sizes:
+    line_gap: float
+    braille_gap: float
+    dash_gap: float
+    line_width: float
+    paper: str
+
+    @property
+    def spacing(self):
+        return self.line_gap + self.line_width
+
+    @property
+    def long_stretch(self):
+        return 5 * self.spacing
+
+
+def draw(curves, sizes, options):
+    for index, (name, samples) in enumerate(curves.items()):
+        rows = [("x", name)] + [sample or (0, "") for sample in samples]
+        Path(f"{index}.csv").write_text("".join(f"{x},{y}\n" for x, y in rows))
+    command = [os.environ["PROGRAM"], "-t", TABLE, "-o", "out"]
+    command += [f"{index}.csv" for index in range(len(curves))]
+    for option, value in vars(sizes).items():
+        command += ["--" + option.replace("_", "-"), *str(value).split()]
+    for option, value in options.items():
+        command += ["--" + option.replace("_", "-"), value]
+    run = subprocess.run(command, capture_output=True, text=True)
+    assert run.returncode == 0, run.stderr
+
+
+def numbered(prefix):
+    count = len(list(Path("out").glob(f"{prefix}-*.svg")))
+    return [Path(f"out/{prefix}-{number + 1}.svg") for number in range(count)]
 
 
 def longest_run(points, test):
@@ -43,73 +59,113 @@ def longest_run(points, test):
     return longest
 
 
-def check_braille(lines, labels, gap, width):
-    is_near_line = near([p for line in lines for p in follow(line)], gap + width / 2 + 0.7499)
+def check_braille(lines, labels, sizes):
+    reach = sizes.braille_gap + sizes.line_width / 2 + 0.7499
+    is_near_line = near([point for line in lines for point in follow(line)], reach)
     for label in labels:
         assert not any(map(is_near_line, label.dots)), f"a line crowds {label.text}"
     for a, b in itertools.combinations(labels, 2):
         nearest = min(abs(dot - other) for dot in a.dots for other in b.dots)
-        assert nearest > gap + 1.4999, f"{a.text} crowds {b.text}"
+        assert nearest > sizes.braille_gap + 1.4999, f"{a.text} crowds {b.text}"
 
 
-def numbered(prefix):
-    count = len(list(Path("out").glob(f"{prefix}-*.svg")))
-    return [Path(f"out/{prefix}-{number + 1}.svg") for number in range(count)]
+def check_curves(traces, axes, sizes):
+    """Every curve can be followed, and is clear of the axes and of the others' ink."""
+    is_near_axes = near([p for line in axes.lines for p in follow(line)], sizes.spacing - 1e-6)
+    for trace in traces:
+        assert not any(map(is_near_axes, trace.ink)), f"{trace.name} crowds the axes"
+        for part in trace.parts:
+            assert part.marks and max(part.spaces()) <= sizes.long_stretch, f"{trace.name} is lost"
+    for a, b in itertools.permutations(traces, 2):
+        assert not any(map(near(b.ink, sizes.spacing), a.ink)), f"{a.name} crowds {b.name}"
+        is_near = near(b.course, sizes.spacing)
+        longest = max(longest_run(part.course, is_near) for part in a.parts)
+        assert longest <= sizes.long_stretch, f"{a.name} follows {b.name}"
 
 
-def check_curves(marks, curves, spacing):
-    """Every mark is on a curve and clear of the others' ink, and every curve can be followed."""
-    is_on = {name: near(points, STEP) for name, points in curves.items()}
-    ink = {name: [] for name in curves}
-    for mark in map(follow, marks):
-        owners = [name for name in curves if all(map(is_on[name], mark))]
-        assert owners, f"the ink at {mark[0]} is on no curve"
-        ink[owners[0]] += mark
-    for name, points in curves.items():
-        is_inked = near(ink[name], STEP)
-        assert longest_run(points, lambda p: not is_inked(p)) <= 5 * spacing, f"{name} is lost"
-    for a, b in itertools.permutations(curves, 2):
-        assert not any(map(near(ink[b], spacing), ink[a])), f"{a} crowds {b}"
-        assert longest_run(curves[a], near(curves[b], spacing)) <= 5 * spacing, f"{a} follows {b}"
-
-
-def check_graph(functions, low, high, gap, width, paper):
+def check_graph(curves, sizes, **options):
     """Returns the number of sheets."""
-    xs = [low + (high - low) * i / 300 for i in range(301)]
-    rows = [["x", *functions]] + [[x] + [f(x) for f in functions.values()] for x in xs]
-    Path("in.csv").write_text("".join(",".join(map(str, row)) + "\n" for row in rows))
-    options = f"--line-gap {gap} --braille-gap {gap} --line-width {width} --paper {paper}"
-    command = [os.environ["PROGRAM"], "in.csv", "-t", TABLE, "-o", "out", *options.split()]
-    subprocess.run(command, check=True, stdout=subprocess.DEVNULL)
-
-    key_pages = [read_sheet(path, width) for path in numbered("key")]
-    sheets = [read_sheet(path, width) for path in numbered("sheet")]
+    draw(curves, sizes, options)
+    key_pages = [read_sheet(path, sizes.line_width) for path in numbered("key")]
+    sheets = [read_sheet(path, sizes.line_width) for path in numbered("sheet")]
     for lines, labels in key_pages + sheets:
-        check_braille(lines, labels, gap, width)
+        check_braille(lines, labels, sizes)
     entries = read_key(key_pages)
     key = {abbreviation: meaning for abbreviation, meaning, _ in entries}
     assert len(key) == len(entries), "an abbreviation has two entries"
+    assert not key.keys() & curves.keys(), "an abbreviation is a curve's name"
+    in_guide = re.findall(r"^(\S+) \(\S+\) means (.*)\.$", Path("out/guide.txt").read_text(), re.M)
+    assert in_guide == [(short, re.sub(r", sheet \d+$", "", long)) for short, long in key.items()]
 
+    captions = [options.get("title"), options.get("y_name", "y"), options.get("x_name", "x")]
+    captions = [caption for caption in captions if caption]
     first_axes, drawn = Axes(*sheets[0]), []
     for number, (lines, labels) in enumerate(sheets, 1):
         axes = Axes(lines, labels)
         assert vars(axes) == vars(first_axes), f"sheet {number} has other axes"
-        assert labels[:2] == sheets[0][1][:2], f"sheet {number} has other captions"
-        y_name, x_name, sheet, *texts = [label.text for label in labels if label not in axes.labels]
-        assert (y_name, x_name, sheet) == ("y", "x", str(number))
-        entry = re.compile(f"(.*), sheet {number}")
-        names = [text if text in functions else entry.fullmatch(key[text])[1] for text in texts]
-        curves = {name: follow([axes.place(x, functions[name](x)) for x in xs]) for name in names}
-        check_curves(lines[len(axes.lines) :], curves, gap + width)
-        drawn += names
-    assert sorted(drawn) == sorted(functions)
+        assert labels[: len(captions)] == sheets[0][1][: len(captions)]
+        labels = [label for label in labels if label not in axes.labels]
+        meanings = [key.get(label.text, label.text) for label in labels]
+        assert meanings[: len(captions) + 1] == [*captions, str(number)]
+
+        marks, traces = lines[len(axes.lines) :], []
+        for label in labels[len(captions) + 1 :]:
+            name = label.text
+            if name in key:
+                name = re.fullmatch(f"(.*), sheet {number}", key[name])[1]
+            traces.append(Trace(name, curves[name], axes, marks))
+        assert not marks, f"the ink at {marks[0][0]} is on no curve"
+        check_curves(traces, axes, sizes)
+        drawn += [trace.name for trace in traces]
+    assert sorted(drawn) == sorted(name for name in curves if parts_of(curves[name], first_axes))
     return len(sheets)
 
 
-CHEBYSHEV = {f"T{n}": lambda x, n=n: math.cos(n * math.acos(x)) for n in range(6)}
-WAVES = {f"shifted wave {n}": lambda x, n=n: math.sin(x + n * n / 10) for n in range(8)}
-POWERS = {f"x to the {n}": lambda x, n=n: x**n for n in (0, 0.5, 1, 2, 3, 9)}
+def sampled(function, low, high, count=300):
+    return [function(low + (high - low) * i / count) for i in range(count + 1)]
 
-for sizes in [(3, 1, "a4"), (1.5, 0.6, "letter --portrait"), (6, 2, "a3")]:
-    for family, low, high in [(CHEBYSHEV, -1, 1), (WAVES, -1, 6), (POWERS, 0, 1)]:
-        assert 1 < check_graph(family, low, high, *sizes) < len(family)
+
+def graph_of(function, low, high):
+    return sampled(lambda x: (x, function(x)), low, high)
+
+
+def circle(x, y, radius):
+    return sampled(lambda t: (x + radius * math.cos(t), y + radius * math.sin(t)), 0, math.tau, 90)
+
+
+CHEBYSHEV = {f"T{n}": graph_of(lambda x: math.cos(n * math.acos(x)), -1, 1) for n in range(6)}
+WAVES = {f"shifted wave {n}": graph_of(lambda x: math.sin(x + n * n / 10), -1, 6) for n in range(8)}
+POWERS = {f"x to the {n}": graph_of(lambda x: x**n, 0, 1) for n in (0, 0.5, 1, 2, 3, 9)}
+
+# These lift the pen, and leave the axes on every side.
+POLES = {
+    "1/x": graph_of(lambda x: 1 / x, -9, -0.01) + [None] + graph_of(lambda x: 1 / x, 0.01, 9),
+    "floor": [sample for n in range(-6, 6) for sample in [(n, n), (n + 1, n), None]],
+    "tall wave": graph_of(lambda x: 9 * math.sin(x), -9, 9),
+    "asymptote": [(0, -99), (0, 99)],
+    "outside": [(-9, 7), (9, 8)],
+    "edge": [(-9, 3), (9, 3)],
+}
+SHAPES = {
+    "circle": circle(4, 5, 3),
+    "square": [(5, 3), (9, 3), (9, 7), (5, 7), (5, 3)],
+    "upright": [(2, 0), (2, 10)],
+    "figure eight": sampled(lambda t: (5 + 5 * math.sin(t), 5 + 5 * math.sin(2 * t)), 0, math.tau),
+    "center": [(4, 5)],
+    "on the circle": [(4, 8)],
+    "corners": [(0, 0), None, (10, 0), None, (10, 10), None, (0, 10)],
+}
+LONG = "A Title of 2 or 3 rows that goes on (for α = 0.5) until no paper is wide enough for it"
+
+SIZES = [
+    Sizes(3, 3, 2, 1, "a4"),
+    Sizes(1.5, 1.5, 2, 0.6, "letter --portrait"),
+    Sizes(6, 6, 2, 2, "a3"),
+]
+
+if __name__ == "__main__":
+    for sizes in SIZES:
+        for family in CHEBYSHEV, WAVES, POWERS:
+            assert 1 < check_graph(family, sizes) < len(family)
+        assert check_graph(POLES, sizes, x_range="-4:4", y_range="-3:3", title="Poles") < 5
+        assert check_graph(SHAPES, sizes, title=LONG, x_name=LONG.lower(), y_name=LONG) < 7

@@ -113,7 +113,7 @@ class Axes:
         for root, tip in ticks:
             outward = (tip - root) / abs(tip - root)
             offsets = [((label.middle - root) / outward, label) for label in labels]
-            in_line = [(at.real, label) for at, label in offsets if at.real > 0 and abs(at.imag) < 2]
+            in_line = [(z.real, label) for z, label in offsets if z.real > 0 and abs(z.imag) < 2]
             _, number = min(in_line, key=lambda pair: pair[0])
             self.labels.append(number)
             if root.imag == corner.imag:

@@ -1,0 +1,109 @@
+"""Works out where a curve should be on the paper, and which parts of it have ink."""
+import itertools
+import math
+
+STEP = 0.2  # Lines are followed in steps of at most this many millimeters.
+TOLERANCE = 0.01  # Ink may be this far from where the numbers put it.
+
+
+def follow(points):
+    steps = [points[0]]
+    for a, b in zip(points, points[1:]):
+        count = math.ceil(abs(b - a) / STEP)
+        steps += [a + (b - a) * (i + 1) / count for i in range(count)]
+    return steps
+
+
+def length_of(points):
+    return sum(abs(b - a) for a, b in zip(points, points[1:]))
+
+
+def near(points, reach):
+    """Returns a test for being within reach of the points."""
+    grid = {}
+    for point in points:
+        grid.setdefault((point.real // reach, point.imag // reach), []).append(point)
+    return lambda point: any(
+        abs(point - other) < reach
+        for x, y in itertools.product((0, -1, 1), repeat=2)
+        for other in grid.get((point.real // reach + x, point.imag // reach + y), [])
+    )
+
+
+def visible_shares(a, b, axes):
+    """How far from sample a to sample b a segment enters the axes, and how far it leaves them."""
+    enters, leaves = 0, 1
+    for start, end, ticks in zip(a, b, (axes.across, axes.up)):
+        low, high = ticks[0][0], ticks[-1][0]
+        if start != end:
+            first, last = sorted((edge - start) / (end - start) for edge in (low, high))
+            enters, leaves = max(enters, first), min(leaves, last)
+        elif not low <= start <= high:
+            return 1, 0
+    return enters, leaves
+
+
+def parts_of(samples, axes):
+    """The unbroken parts of a curve that are within the axes. A sample of None lifts the pen."""
+    parts, is_joined = [], False
+    for previous, sample in zip([None, *samples], samples):
+        enters, leaves = visible_shares(previous or sample, sample, axes) if sample else (1, 0)
+        if enters <= leaves:
+            a, b = axes.place(*(previous or sample)), axes.place(*sample)
+            if not is_joined:
+                parts.append([a + (b - a) * enters])
+            parts[-1].append(a + (b - a) * leaves)
+        is_joined = enters <= leaves == 1
+    return parts
+
+
+class Part:
+    """An unbroken part of a curve. `spans` says how far along it each mark starts and ends."""
+
+    def __init__(self, points):
+        self.points, self.marks, self.spans = points, [], []
+        self.distances = [0, *itertools.accumulate(abs(b - a) for a, b in zip(points, points[1:]))]
+        self.length = self.distances[-1]
+        self.course = follow(points)
+
+    def locate(self, point, after, segment):
+        """Returns the first distance after this one that's at the point, with its segment."""
+        for index in range(segment, len(self.points) - 1):
+            a, b = self.points[index : index + 2]
+            heading = (b - a) / abs(b - a) if a != b else 1
+            along = min(max(((point - a) / heading).real, 0), abs(b - a))
+            distance = self.distances[index] + along
+            if abs(a + heading * along - point) < TOLERANCE and distance > after - TOLERANCE:
+                return distance, index
+
+    def take(self, marks):
+        """Takes marks from the front of the list, for as long as they lie along this part."""
+        place = 0, 0
+        while marks and (start := self.locate(marks[0][0], *place)):
+            place = start
+            for point in marks[0][1:]:
+                place = place and self.locate(point, *place)
+            if not place or abs(place[0] - start[0] - length_of(marks[0])) > 10 * TOLERANCE:
+                return
+            self.marks.append(marks.pop(0))
+            self.spans.append((start[0], place[0]))
+            if place[0] > self.length - TOLERANCE:
+                return
+
+    def spaces(self):
+        """The lengths with no ink: before the first mark, between marks, and after the last."""
+        edges = [0, *itertools.chain(*self.spans), self.length]
+        return [end - start for start, end in zip(edges[::2], edges[1::2])]
+
+
+class Trace:
+    """A curve on a sheet. It takes its own marks from the front of the sheet's list."""
+
+    def __init__(self, name, samples, axes, marks):
+        self.name = name
+        self.parts = [Part(points) for points in parts_of(samples, axes)]
+        for part in self.parts:
+            part.take(marks)
+        self.marks = [mark for part in self.parts for mark in part.marks]
+        self.ink = [point for mark in self.marks for point in follow(mark)]
+        self.course = [point for part in self.parts for point in part.course]
