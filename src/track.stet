@@ -30,7 +30,7 @@ pub fn run_too_close(a: Track, b: Track, style: Style) -> Bool {
 
 fn Track.runs_beside(self, other: Track, style: Style) -> Bool {
   @strokes.any(stroke => {
-    stretches = near_stretches(stroke, style.line_spacing(), point => other.zone.has(point))
+    stretches = near_stretches(stroke, 0, style.line_spacing(), point => other.zone.has(point))
     stretches.any(stretch => stretch.length() > style.long_stretch)
   })
 }
@@ -41,12 +41,13 @@ pub data Piece { stroke: Int, stretch: Stretch }
 // `breaks` has the middle of each part that's left out.
 pub data Broken { pieces: List<Piece> = [], breaks: List<Point> = [] }
 
-// Opens a break wherever the track is near another line. Returns none if the breaks wouldn't be
-// small: if one is a long stretch, as it can be across two lines, or they take most of a stroke.
+// Opens a break wherever the track is near another line, at least as long as the space between two
+// dashes. Returns none if the breaks wouldn't be small: if one is a long stretch, as it can be
+// across two lines, or they take most of a stroke.
 pub fn Track.give_way(self, style: Style, is_near: fn(Point) -> Bool) -> Broken? {
   var broken = Broken {}
   for index, stroke in @strokes {
-    gaps = near_stretches(stroke, style.line_spacing(), is_near)
+    gaps = near_stretches(stroke, style.dash_spacing(), style.line_spacing(), is_near)
     if gaps.is_empty() {
       broken.pieces.push(Piece { stroke: index, stretch: Stretch { from: 0, to: stroke.length() } })
       continue

@@ -29,6 +29,13 @@ test "a crossing gets a break that leaves the gap on both sides" {
   expect broken.pieces.all(piece => 45_500 <= piece.stretch.length() <= 46_000)
 }
 
+test "a curve that only grazes the gap gets a break that can be felt" {
+  graze = track_through([(70, 60), (100, 96), (130, 60)])
+  broken = broken_by(graze, [level(100)]) else panic("it's small")
+  [before, after] = broken.pieces else panic("there's one break")
+  expect after.stretch.from - before.stretch.to == 3 * mm
+}
+
 test "breaks may not add up to a long one, or take most of a stroke" {
   upright = track_through([(100, 50), (100, 150)])
   expect broken_by(upright, [level(90), level(100), level(110)]) is none

@@ -57,31 +57,43 @@ pub fn Zone.has(self, point: Point) -> Bool {
 }
 
 // The stretches of a stroke that are near something, in order. Each runs from the last clear step
-// before it to the first one after. A clear part that's shorter than `shortest_clear` is too small
-// to follow, and so counts as near.
+// before it to the first one after, or further if that's less than `shortest_near`. A clear part
+// that's shorter than `shortest_clear` is too small to follow, and so counts as near.
 pub fn near_stretches(
   stroke: Stroke,
+  shortest_near: Int,
   shortest_clear: Int,
   is_near: fn(Point) -> Bool,
 ) -> List<Stretch> {
   var stretches = List<Stretch>()
   stroke.walk(pixel, (distance, point) => {
-    if not is_near(point) { return }
-    from = if distance - pixel < shortest_clear { 0 } else { distance - pixel }
-    to = if stroke.length() - (distance + pixel) < shortest_clear {
-      stroke.length()
-    } else {
-      distance + pixel
-    }
-
-    if stretches.last() is some(previous) and from - previous.to < shortest_clear {
-      stretches[stretches.size - 1].to = to
-    } else {
-      stretches.push(Stretch { from, to })
+    if is_near(point) {
+      add_step(edit stretches, distance, stroke.length(), shortest_near, shortest_clear)
     }
   })
 
   stretches
+}
+
+// Adds the steps on both sides of a distance, to the last stretch or else as a new one.
+fn add_step(
+  edit stretches: List<Stretch>,
+  distance: Int,
+  length: Int,
+  shortest_near: Int,
+  shortest_clear: Int,
+) {
+  var from = distance - pixel, to = distance + pixel
+  if stretches.last() is some(previous) and from - previous.to < shortest_clear {
+    (from, to) = (previous.from, max(to, previous.to))
+    _ = stretches.pop()
+  } else if from < shortest_clear {
+    from = 0
+  } else {
+    to = max(to, from + shortest_near)
+  }
+
+  stretches.push(Stretch { from, to: if length - to < shortest_clear { length } else { to } })
 }
 
 // The stretches of each stroke that are within `reach` of an earlier part of the same curve, as
@@ -90,7 +102,7 @@ pub fn doubled_stretches(strokes: [Stroke], plot: Rect, reach: Int) -> List<List
   // The last few millimeters are always within reach, so they wait here before they count.
   lag = 2 * (reach + allowance) / pixel
   var behind = Zone.around([], plot, reach), recent = Deque<Point>()
-  strokes.map(stroke => near_stretches(stroke, reach, point => {
+  strokes.map(stroke => near_stretches(stroke, 0, reach, point => {
     recent.push_back(point)
     if recent.size > lag and recent.pop_front() is some(oldest) { behind.cover(oldest) }
     behind.has(point)

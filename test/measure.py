@@ -12,7 +12,7 @@ from dataclasses import dataclass
 from pathlib import Path
 
 from reading import TABLE, Axes, read_key, read_sheet
-from tracing import Trace, follow, near, parts_of
+from tracing import TOLERANCE, Trace, follow, near, parts_of
 
 
 @dataclass
@@ -26,6 +26,10 @@ class Sizes:
     @property
     def spacing(self):
         return self.line_gap + self.line_width
+
+    @property
+    def dash_spacing(self):
+        return self.dash_gap + self.line_width
 
     @property
     def long_stretch(self):
@@ -83,6 +87,12 @@ def check_curves(traces, axes, sizes):
         assert longest <= sizes.long_stretch, f"{a.name} follows {b.name}"
 
 
+def check_dashes(trace, sizes):
+    for part in trace.parts:
+        for space in part.spaces()[1:-1]:
+            assert space > sizes.dash_spacing - TOLERANCE, f"{trace.name} has a space of {space}"
+
+
 def check_graph(curves, sizes, **options):
     """Returns the number of sheets."""
     draw(curves, sizes, options)
@@ -116,6 +126,8 @@ def check_graph(curves, sizes, **options):
             traces.append(Trace(name, curves[name], axes, marks))
         assert not marks, f"the ink at {marks[0][0]} is on no curve"
         check_curves(traces, axes, sizes)
+        for trace in traces:
+            check_dashes(trace, sizes)
         drawn += [trace.name for trace in traces]
     assert sorted(drawn) == sorted(name for name in curves if parts_of(curves[name], first_axes))
     return len(sheets)
@@ -155,6 +167,12 @@ SHAPES = {
     "on the circle": [(4, 8)],
     "corners": [(0, 0), None, (10, 0), None, (10, 10), None, (0, 10)],
 }
+
+# Each bump comes a little nearer to the level line, so that some only graze the gap around it.
+GRAZES = {
+    "level": [(0, 0), (10, 0)],
+    "bumps": [sample for n in range(10) for sample in [(n, 9), (n + 0.5, 0.55 - n / 25)]],
+}
 LONG = "A Title of 2 or 3 rows that goes on (for α = 0.5) until no paper is wide enough for it"
 
 SIZES = [
@@ -169,3 +187,4 @@ if __name__ == "__main__":
             assert 1 < check_graph(family, sizes) < len(family)
         assert check_graph(POLES, sizes, x_range="-4:4", y_range="-3:3", title="Poles") < 5
         assert check_graph(SHAPES, sizes, title=LONG, x_name=LONG.lower(), y_name=LONG) < 7
+        check_graph(GRAZES, sizes)
