@@ -25,7 +25,9 @@
   one of its parts, or if a label couldn't be nearer to its own curve than to any other by a line gap.
 - A break within a line is never shorter than the gap between dashes, so that it can be felt.
 - A scrap of line beside a break that's shorter than the line gap plus the width is left out, and
-  counts toward the stretch. A piece that's too short for its texture is solid.
+  counts toward the stretch. A piece that's too short for its texture is solid, and a curve that
+  would have only such pieces moves to another sheet, unless it's a single dot. The key leaves out a
+  sample that would be too short.
 - Nearness is rounded toward wider gaps, by up to 0.4 mm. The gap between dashes is measured along
   the line. Lengths may be from 0.1 to 1000 mm.
 - Axes are widened to the next round tick, even if a range was given. x and y have separate scales,

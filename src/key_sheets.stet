@@ -69,10 +69,12 @@ fn Writer.write(edit self, left: Int, phrase: Phrase) {
   @pages[@pages.size - 1].write(Label { corner: Point { x: left, y: @top }, phrase })
 }
 
+// A sample is left out if it would be too short for its texture, and so feel solid.
 fn Writer.draw_sample(edit self, left: Int, right: Int, pattern: Texture) {
   y = @top + cell_height / 2
   sample = Stroke([Point { x: left, y }, Point { x: right, y }])
   whole = Stretch { from: 0, to: sample.length() }
+  if not pattern.shows_on(whole, @style.dash_spacing()) { return }
   sheets.draw_textured(edit @pages[@pages.size - 1], sample, whole, pattern, @style)
 }
 

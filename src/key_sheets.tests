@@ -16,6 +16,12 @@ test "entries are in alphabetical order, each with its texture and sheet" {
   expect pages[0].lines.map(line => line.points[0].y) == [23_250, 23_250, 23_250, 33_250]
 }
 
+test "a sample that would be too short for its texture is left out" {
+  csv = "x,f,up and down\n0,0,10\n5,0,3\n10,0,10"
+  pages = key_for(csv, Style { ..usual_style, is_portrait: true, dash_gap: 40 * mm })
+  expect prints(pages[0])[1] == "ua" and pages[0].lines.is_empty()
+}
+
 test "there's no key sheet if nothing is abbreviated" { expect key_for("x,f\n0,0").is_empty() }
 
 test "a long name wraps at its spaces" {

@@ -8,7 +8,7 @@ import ./page { Line, Page }
 import ./stroke { Stretch, Stroke }
 import ./style { Style }
 import ./texture { Texture }
-import ./track { Broken, Track, run_too_close }
+import ./track { Broken, Piece, Track, run_too_close }
 
 // `members` are indexes of tracks, and `drawings` says how each of them was drawn.
 pub data Sheet { members: List<Int>, drawings: List<Drawing>, page: Page }
@@ -86,8 +86,8 @@ fn first_fit(
   none
 }
 
-// Each curve gives way to those before it. Returns none if that takes more than small breaks, or if
-// a label has no clear place.
+// Each curve gives way to those before it. Returns none if that takes more than small breaks, if a
+// curve's texture couldn't be felt, or if a label has no clear place.
 fn compose(members: [Int], number: Phrase, tracks: [Track], axes: Axes, style: Style) -> Sheet? {
   claim if succeeds and result is some(sheet) {
     sheet.members == members and sheet.page.extends(axes.page)
@@ -101,6 +101,7 @@ fn compose(members: [Int], number: Phrase, tracks: [Track], axes: Axes, style: S
       style,
       point => members[..rank].any(earlier => tracks[earlier].zone.has(point)),
     )
+    if not shows_texture(broken.pieces, Texture.all[rank], style) { return none }
     for piece in broken.pieces {
       draw_textured(edit page, track.strokes[piece.stroke], piece.stretch, Texture.all[rank], style)
     }
@@ -119,6 +120,13 @@ fn compose(members: [Int], number: Phrase, tracks: [Track], axes: Axes, style: S
   }
 
   Sheet { members, drawings, page }
+}
+
+// A curve whose pieces are all too short would feel solid, as the first on its sheet does. A single
+// dot needs no texture, since its label is beside it.
+fn shows_texture(pieces: [Piece], texture: Texture, style: Style) -> Bool {
+  (pieces is [only] and only.stretch.length() == 0)
+    or pieces.any(piece => texture.shows_on(piece.stretch, style.dash_spacing()))
 }
 
 pub fn draw_textured(

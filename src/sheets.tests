@@ -23,6 +23,13 @@ test "the later curve gets the next texture, and the break" {
     == [(:solid, 0), (:dashed, 1)]
 }
 
+test "a curve that's too short for a texture gets a sheet where it can be solid" {
+  line = track_through([(45, 50), (250, 50)])
+  expect arranged([line, track_through([(100, 100), (115, 100)])]).size == 1
+  expect arranged([line, track_through([(100, 100), (114, 100)])]).size == 2
+  expect arranged([line, track_through([(100, 100)])]).size == 1
+}
+
 type Coordinate = Int where 0 <= it <= 12
 
 // Points every half millimeter along some lines.

@@ -13,6 +13,11 @@ pub table Texture | title: Str {
 // The shortest line that shows any texture in full.
 pub fn sample_length(space: Int) -> Int { 10 * space }
 
+// Whether a stretch is long enough to be felt as this texture, and not as a solid line.
+pub fn Texture.shows_on(self, stretch: Stretch, space: Int) -> Bool {
+  self is :solid or @marks(stretch, space).size > 1
+}
+
 // The parts of a stretch that get ink, with at least `space` between them. A dot has no length.
 pub fn Texture.marks(self, stretch: Stretch, space: Int) -> List<Stretch> {
   (dash, period) = match self {

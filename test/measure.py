@@ -12,7 +12,7 @@ from dataclasses import dataclass
 from pathlib import Path
 
 from reading import TABLE, Axes, read_key, read_sheet
-from tracing import TOLERANCE, Trace, follow, near, parts_of
+from tracing import TOLERANCE, Trace, follow, length_of, near, parts_of
 
 
 @dataclass
@@ -87,10 +87,36 @@ def check_curves(traces, axes, sizes):
         assert longest <= sizes.long_stretch, f"{a.name} follows {b.name}"
 
 
-def check_dashes(trace, sizes):
+def texture_of(trace, earlier, sizes):
+    """Names a texture by the marks on both sides of its spaces, and measures those spaces."""
+    is_near = near([point for other in earlier for point in other.course], sizes.spacing + 0.5)
+    kinds = set()
     for part in trace.parts:
-        for space in part.spaces()[1:-1]:
-            assert space > sizes.dash_spacing - TOLERANCE, f"{trace.name} has a space of {space}"
+        for (a, b), (c, d) in zip(part.spans, part.spans[1:]):
+            assert c - b > sizes.dash_spacing - TOLERANCE, f"{trace.name} has a space of {c - b}"
+            if not any(map(is_near, part.between(b, c))):  # Otherwise it may be a break.
+                assert c - b < 2 * sizes.dash_spacing + TOLERANCE, f"{trace.name} has a hole"
+                kinds.add(texture_beside(b - a, d - c))
+    assert len(kinds) <= 1, f"{trace.name} is {kinds}"
+    return kinds.pop() if kinds else "solid"
+
+
+def texture_beside(*lengths):
+    return ["dashed", "dash-dot", "dotted"][sum(length < TOLERANCE for length in lengths)]
+
+
+def check_textures(traces, samples, guide, sizes):
+    """Each curve feels unlike the others, and as the guide and its sample in the key say."""
+    textures = []
+    for rank, trace in enumerate(traces):
+        texture = texture_of(trace, traces[:rank], sizes)
+        if trace.is_one_dot():
+            continue
+        assert texture not in textures, f"{trace.name} is {texture} too"
+        assert f"\n{trace.name}: {texture} line.\n" in guide
+        if lengths := [length_of(mark) for mark in samples.get(trace.name, [])]:
+            assert texture == (texture_beside(*lengths[:2]) if lengths[1:] else "solid")
+        textures.append(texture)
 
 
 def check_graph(curves, sizes, **options):
@@ -104,7 +130,9 @@ def check_graph(curves, sizes, **options):
     key = {abbreviation: meaning for abbreviation, meaning, _ in entries}
     assert len(key) == len(entries), "an abbreviation has two entries"
     assert not key.keys() & curves.keys(), "an abbreviation is a curve's name"
-    in_guide = re.findall(r"^(\S+) \(\S+\) means (.*)\.$", Path("out/guide.txt").read_text(), re.M)
+    samples = {re.sub(r", sheet \d+$", "", meaning): sample for _, meaning, sample in entries}
+    guide = Path("out/guide.txt").read_text()
+    in_guide = re.findall(r"^(\S+) \(\S+\) means (.*)\.$", guide, re.M)
     assert in_guide == [(short, re.sub(r", sheet \d+$", "", long)) for short, long in key.items()]
 
     captions = [options.get("title"), options.get("y_name", "y"), options.get("x_name", "x")]
@@ -126,8 +154,7 @@ def check_graph(curves, sizes, **options):
             traces.append(Trace(name, curves[name], axes, marks))
         assert not marks, f"the ink at {marks[0][0]} is on no curve"
         check_curves(traces, axes, sizes)
-        for trace in traces:
-            check_dashes(trace, sizes)
+        check_textures(traces, samples, guide, sizes)
         drawn += [trace.name for trace in traces]
     assert sorted(drawn) == sorted(name for name in curves if parts_of(curves[name], first_axes))
     return len(sheets)
@@ -173,6 +200,14 @@ GRAZES = {
     "level": [(0, 0), (10, 0)],
     "bumps": [sample for n in range(10) for sample in [(n, 9), (n + 0.5, 0.55 - n / 25)]],
 }
+
+# No part of these is long enough for dashes.
+SCRAPS = {
+    "line": [(0, 0), (10, 0)],
+    "ticks": [sample for n in range(10) for sample in [(n, 3), (n + 0.2, 3), None]],
+    "scatter": [sample for n in range(10) for sample in [(n, 6 + n % 2), None]],
+    "more scatter": [sample for n in range(10) for sample in [(n, 9 + n % 2), None]],
+}
 LONG = "A Title of 2 or 3 rows that goes on (for α = 0.5) until no paper is wide enough for it"
 
 SIZES = [
@@ -188,3 +223,5 @@ if __name__ == "__main__":
         assert check_graph(POLES, sizes, x_range="-4:4", y_range="-3:3", title="Poles") < 5
         assert check_graph(SHAPES, sizes, title=LONG, x_name=LONG.lower(), y_name=LONG) < 7
         check_graph(GRAZES, sizes)
+        check_graph(SCRAPS, sizes)
+    check_graph(WAVES, Sizes(3, 3, 18, 1, "a4 --portrait"))

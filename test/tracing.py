@@ -1,4 +1,5 @@
 """Works out where a curve should be on the paper, and which parts of it have ink."""
+import bisect
 import itertools
 import math
 
@@ -90,6 +91,13 @@ class Part:
             if place[0] > self.length - TOLERANCE:
                 return
 
+    def between(self, start, end):
+        """Points along the part, from one distance to another."""
+        for distance in follow([start, end]):
+            index = min(bisect.bisect(self.distances, distance), len(self.points) - 1)
+            a, b = self.points[index - 1 : index + 1]
+            yield a + (b - a) * (distance - self.distances[index - 1]) / (abs(b - a) or 1)
+
     def spaces(self):
         """The lengths with no ink: before the first mark, between marks, and after the last."""
         edges = [0, *itertools.chain(*self.spans), self.length]
@@ -107,3 +115,6 @@ class Trace:
         self.marks = [mark for part in self.parts for mark in part.marks]
         self.ink = [point for mark in self.marks for point in follow(mark)]
         self.course = [point for part in self.parts for point in part.course]
+
+    def is_one_dot(self):
+        return len(self.parts) == 1 and self.parts[0].length < TOLERANCE
