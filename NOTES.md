@@ -37,6 +37,7 @@
   in the guide. The exit code is still 0, unless nothing is drawn.
 - Two curves whose names have the same dots are refused. So is text whose digits would read as
   letters, or the reverse, because the table lacks an indicator.
+- Spaces of any kind and blank braille cells are dropped from both ends of a name.
 - The output folder is replaced whole, and only if it's empty or holds just an earlier graph's
   files, going by their names. Its parent has to exist, and it can't be given as `.`. Of two runs
   that save it at once, one may be refused.

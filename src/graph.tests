@@ -33,6 +33,12 @@ test "a curve outside the axes is on no sheet, and a graph of none is refused" {
 
 test "two curves can't have names that feel the same" {
   expect drawn(request_for("x,f,⠋\n0,1,2")) fails Undrawable.same_name("f", "⠋")
+  expect drawn(request_for("x,f,f\u{a0}\n0,1,2")) fails Undrawable.same_name("f", "f")
+}
+
+test "an abbreviation doesn't feel like a name that ends in a blank cell" {
+  graph = drawn(request_for("x,damped sine,ds\u{2800}\n0,1,2"))
+  expect graph.tracks.map(track => track.label.print) == ["da", "ds"]
 }
 
 test "any finite samples are drawn, unless no axis could be numbered for them" (values: [F64; 6]) {

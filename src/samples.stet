@@ -1,5 +1,7 @@
 // Reads sampled curves from CSV. The first column is x, and each other column is one curve.
 import csv
+import unicode
+import ./braille
 
 pub data Sample { x: F64, y: F64 }
 
@@ -53,8 +55,18 @@ pub fn parse(text: Str) -> SampleFile {
   SampleFile { x_name: names[0], curves }
 }
 
-// Puts a name on one line, with single spaces.
-pub fn tidy(name: Str) -> Text { name.words().list().join(" ") }
+// Puts a name on one line, with single spaces. A blank at either end can't be felt, and so mustn't
+// be all that tells two names apart.
+pub fn tidy(name: Str) -> Text {
+  characters = unicode.words(name).join(" ").char_list()
+  first = characters.find_where(has_dots) else return ""
+  last = characters.find_last_where(has_dots) else panic("one was found")
+  characters[first..last + 1].map(character => "{character}").join("")
+}
+
+fn has_dots(character: Char) -> Bool {
+  not character.is_space() and braille.from_unicode(character) != braille.blank
+}
 
 fn next_row(edit reader: csv.Reader) -> Bool {
   reader.next() catch reason { fail BadSamples.not_csv(reason) }

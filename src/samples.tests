@@ -10,6 +10,12 @@ test "each column after the first is a curve, in the order of the rows" {
   expect pairs(file.curves[1]) == [[(2.0, -1000.0), (0.0, 0.5)]]
 }
 
+test "a name has no blank at either end, and isn't all blanks" {
+  blank = each(" ", "\u{a0}", "\u{2003}", "\u{2800}", "\u{2800} \u{2800}")
+  expect tidy("{blank}⠁\u{2800}b c{blank}") == "⠁\u{2800}b c"
+  expect parse("x,{blank}\n1,2") fails :no_header
+}
+
 test "a missing value ends a branch" {
   row = each("1,", ",", "1,NaN", "1,-inf", "1,NA")
   expect pairs(parse("x,f\n{row}\n0,5\n{row}\n{row}\n2,6\n{row}").curves[0])
