@@ -22,7 +22,8 @@
   always the fewest sheets.
 - A sheet holds at most four curves: solid, dashed, dotted and dash-dot. The later one gets the break.
 - A curve also moves to another sheet if its breaks would add up to a long stretch or take half of
-  one of its parts, or if a label couldn't be nearer to its own curve than to any other by a line gap.
+  one of its parts, or if a label's raised dots couldn't be nearer to its own curve's ink than to any
+  other curve by a line gap.
 - A break within a line is never shorter than the gap between dashes, so that it can be felt.
 - A scrap of line beside a break that's shorter than the line gap plus the width is left out, and
   counts toward the stretch. A piece that's too short for its texture is solid, and a curve that

@@ -37,9 +37,9 @@ pub fn ten_by_ten(sizes: Style = usual_style) -> Axes {
 }
 
 // A track on `ten_by_ten`, whose corners are given in millimeters from the paper's top left.
-pub fn track_through(corners: [(Int, Int)]) -> Track {
+pub fn track_through(corners: [(Int, Int)], name: Str = "ab") -> Track {
   points = corners.map(((x, y)) => Point { x: x * mm, y: y * mm })
-  Track(ueb().translate("ab"), [Stroke(points)], ten_by_ten().plot, usual_style)
+  Track(ueb().translate(name), [Stroke(points)], ten_by_ten().plot, usual_style)
 }
 
 pub fn request_for(csv: Str) -> Request {

@@ -12,8 +12,9 @@ const max_anchors = 100
 // The sides of a place on which a label is tried, beginning with the right.
 const sides = [(1, 0), (1, -1), (1, 1), (0, -1), (0, 1), (-1, -1), (-1, 1), (-1, 0)]
 
-// Looks beside the pieces that are drawn, from right to left. `rivals` are the strokes of the
-// sheet's other curves, which have to be further from the label than its own, by a line gap.
+// Looks beside the pieces that have ink, from right to left. `rivals` are the strokes of the
+// sheet's other curves, which have to be further from the label's raised dots than its own, by a
+// line gap.
 pub fn beside(
   track: Track,
   pieces: [Piece],
@@ -31,7 +32,7 @@ pub fn beside(
         label = label_near(anchor, side, style.label_spacing() + slack, track.label)
         bounds = label.bounds()
         if room.contains(bounds)
-            and is_clear_of(bounds, rivals, distance_to(bounds, anchor) + style.line_gap)
+            and is_clear_of(bounds, rivals, distance_from_dots(label, anchor) + style.line_gap)
             and is_clear_of(bounds, track.strokes, style.label_spacing())
             and page.has_room_for(label) {
           return label
@@ -54,8 +55,8 @@ pub fn in_margin(track: Track, plot: Rect, style: Style) -> Label {
 fn anchors(track: Track, pieces: [Piece]) -> List<Point> {
   step = max(2 * mm, pieces.sum(piece => piece.stretch.length()) / max_anchors)
   var points = List<Point>()
-  for index in 0..pieces.size by pieces.size / max_anchors + 1 {
-    Piece { stroke, stretch } = pieces[index]
+  for from_end in 0..pieces.size by pieces.size / max_anchors + 1 {
+    Piece { stroke, stretch } = pieces[pieces.size - 1 - from_end]
     for at in stretch.from..stretch.to by step { points.push(track.strokes[stroke].point_at(at)) }
     points.push(track.strokes[stroke].point_at(stretch.to))
   }
@@ -77,11 +78,10 @@ fn offset(side: Int, distance: Int, size: Int) -> Int {
   if side < 0 { -distance - size } else if side == 0 { -size / 2 } else { distance }
 }
 
-fn distance_to(bounds: Rect, point: Point) -> Int {
-  point.distance_to(Point {
-    x: point.x.clamp(bounds.left, bounds.right),
-    y: point.y.clamp(bounds.top, bounds.bottom),
-  })
+// From the edge of the nearest raised dot, rounded up. A finger doesn't feel the rest of a cell.
+fn distance_from_dots(label: Label, point: Point) -> Int {
+  nearest = label.dots().map(dot => dot.distance_to(point)).min() else panic("a name has a dot")
+  nearest + 1 - braille.dot_radius
 }
 
 // Unlike the page's own test, this also counts the breaks and the spaces between dashes.

@@ -1,8 +1,8 @@
 import ./fixtures { ten_by_ten, track_through, usual_style }
 
 // Labels a level line from 60 to 160 mm across, and 100 mm down.
-fn corner_among(rivals: [Track]) -> Point? {
-  line = track_through([(60, 100), (160, 100)])
+fn corner_among(rivals: [Track], name: Str = "ab") -> Point? {
+  line = track_through([(60, 100), (160, 100)], name)
   whole = line.give_way(usual_style, _ => false) else panic("nothing is near")
   axes = ten_by_ten()
   beside(
@@ -21,6 +21,12 @@ test "a label goes at the right end of its curve" {
 
 test "a label keeps to the side that's away from another curve" {
   expect corner_among([track_through([(60, 92), (200, 92)])]) == Point { x: 163_500, y: 103_500 }
+}
+
+test "nearness is judged by the raised dots, and not by the rest of a cell" {
+  rival = track_through([(175, 60), (175, 140)])
+  expect corner_among([rival], "a") == Point { x: 163_500, y: 96_750 }
+  expect corner_among([rival], "⠈") != Point { x: 163_500, y: 96_750 }
 }
 
 test "a curve that's hemmed in on both sides has no place for a label" {

@@ -112,7 +112,8 @@ fn compose(members: [Int], number: Phrase, tracks: [Track], axes: Axes, style: S
   var drawings = List<Drawing>()
   for rank, member in members {
     rivals = members.filter(other => other != member).flat_map(other => tracks[other].strokes)
-    nearby = labeling.beside(tracks[member], parts[rank].pieces, rivals, page, axes.plot, style)
+    marks = marks_of(parts[rank].pieces, Texture.all[rank], style)
+    nearby = labeling.beside(tracks[member], marks, rivals, page, axes.plot, style)
     if nearby is none and members.size > 1 { return none }
     label = nearby else labeling.in_margin(tracks[member], axes.plot, style)
     page.write(label)
@@ -127,6 +128,13 @@ fn compose(members: [Int], number: Phrase, tracks: [Track], axes: Axes, style: S
 fn shows_texture(pieces: [Piece], texture: Texture, style: Style) -> Bool {
   (pieces is [only] and only.stretch.length() == 0)
     or pieces.any(piece => texture.shows_on(piece.stretch, style.dash_spacing()))
+}
+
+// The dashes and dots that the pieces are cut into.
+fn marks_of(pieces: [Piece], texture: Texture, style: Style) -> List<Piece> {
+  pieces.flat_map(piece => {
+    texture.marks(piece.stretch, style.dash_spacing()).map(stretch => Piece { ..piece, stretch })
+  })
 }
 
 pub fn draw_textured(

@@ -1,18 +1,21 @@
 #!/usr/bin/env python3
 """Checks the rules by measuring the files that the built program saves.
 
-It shares no code with the program, and reads every label from its dots.
+It shares no code with the program, and reads every label from its dots. An argument says how many
+random graphs to try.
 """
 import itertools
 import math
 import os
+import random
 import re
 import subprocess
+import sys
 from dataclasses import dataclass
 from pathlib import Path
 
 from reading import TABLE, Axes, read_key, read_sheet
-from tracing import TOLERANCE, Trace, follow, length_of, near, parts_of
+from tracing import STEP, TOLERANCE, Trace, follow, length_of, near, parts_of
 
 
 @dataclass
@@ -79,7 +82,9 @@ def check_curves(traces, axes, sizes):
     for trace in traces:
         assert not any(map(is_near_axes, trace.ink)), f"{trace.name} crowds the axes"
         for part in trace.parts:
-            assert part.marks and max(part.spaces()) <= sizes.long_stretch, f"{trace.name} is lost"
+            first, *inner, last = part.spaces() if part.marks else [math.inf] * 2
+            breaks = [first, last] + [space for space in inner if space >= 2 * sizes.dash_spacing]
+            assert max(breaks) < sizes.long_stretch + TOLERANCE, f"{trace.name} is lost"
     for a, b in itertools.permutations(traces, 2):
         assert not any(map(near(b.ink, sizes.spacing), a.ink)), f"{a.name} crowds {b.name}"
         is_near = near(b.course, sizes.spacing)
@@ -89,16 +94,19 @@ def check_curves(traces, axes, sizes):
 
 def texture_of(trace, earlier, sizes):
     """Names a texture by the marks on both sides of its spaces, and measures those spaces."""
-    is_near = near([point for other in earlier for point in other.course], sizes.spacing + 0.5)
-    kinds = set()
+    crossed = [point for other in earlier for point in other.course]
+    is_break, may_be_break = near(crossed, sizes.spacing), near(crossed, sizes.spacing + 0.5)
+    sure, unsure = set(), set()
     for part in trace.parts:
         for (a, b), (c, d) in zip(part.spans, part.spans[1:]):
             assert c - b > sizes.dash_spacing - TOLERANCE, f"{trace.name} has a space of {c - b}"
-            if not any(map(is_near, part.between(b, c))):  # Otherwise it may be a break.
+            if not any(map(may_be_break, part.between(b, c))):
                 assert c - b < 2 * sizes.dash_spacing + TOLERANCE, f"{trace.name} has a hole"
-                kinds.add(texture_beside(b - a, d - c))
-    assert len(kinds) <= 1, f"{trace.name} is {kinds}"
-    return kinds.pop() if kinds else "solid"
+                sure.add(texture_beside(b - a, d - c))
+            elif not any(map(is_break, part.between(b, c))):
+                unsure.add(texture_beside(b - a, d - c))
+    assert len(sure) <= 1, f"{trace.name} is {sure}"
+    return min(sure or unsure or {"solid"})
 
 
 def texture_beside(*lengths):
@@ -117,6 +125,15 @@ def check_textures(traces, samples, guide, sizes):
         if lengths := [length_of(mark) for mark in samples.get(trace.name, [])]:
             assert texture == (texture_beside(*lengths[:2]) if lengths[1:] else "solid")
         textures.append(texture)
+
+
+def check_labels(labels, traces, sizes):
+    """A label's raised dots are nearer to its own curve's ink than to another, by a line gap."""
+    for label, trace in zip(labels, traces):
+        own = min(abs(dot - point) for dot in label.dots for point in trace.ink)
+        rivals = [point for other in traces if other is not trace for point in other.course]
+        is_near_rival = near(rivals, own + sizes.line_gap - STEP / 10)
+        assert not any(map(is_near_rival, label.dots)), f"{label.text} could label another curve"
 
 
 def check_graph(curves, sizes, **options):
@@ -146,15 +163,16 @@ def check_graph(curves, sizes, **options):
         meanings = [key.get(label.text, label.text) for label in labels]
         assert meanings[: len(captions) + 1] == [*captions, str(number)]
 
-        marks, traces = lines[len(axes.lines) :], []
-        for label in labels[len(captions) + 1 :]:
+        marks, curve_labels, traces = lines[len(axes.lines) :], labels[len(captions) + 1 :], []
+        for label in curve_labels:
             name = label.text
             if name in key:
                 name = re.fullmatch(f"(.*), sheet {number}", key[name])[1]
-            traces.append(Trace(name, curves[name], axes, marks))
+            traces.append(Trace(name, curves[name], axes, marks, sizes.dash_spacing))
         assert not marks, f"the ink at {marks[0][0]} is on no curve"
         check_curves(traces, axes, sizes)
         check_textures(traces, samples, guide, sizes)
+        check_labels(curve_labels, traces, sizes)
         drawn += [trace.name for trace in traces]
     assert sorted(drawn) == sorted(name for name in curves if parts_of(curves[name], first_axes))
     return len(sheets)
@@ -170,6 +188,24 @@ def graph_of(function, low, high):
 
 def circle(x, y, radius):
     return sampled(lambda t: (x + radius * math.cos(t), y + radius * math.sin(t)), 0, math.tau, 90)
+
+
+def random_curve(chance):
+    x, y, size, rate = (chance.uniform(*ends) for ends in [(0, 10), (0, 10), (0.1, 5), (0.2, 2)])
+    corners = [(chance.randrange(11), chance.randrange(11)) for _ in range(chance.randrange(1, 6))]
+    lifted = [step for corner in corners for step in [corner] + [None] * chance.randrange(2)]
+    wave = sampled(lambda t: (t, y + size * math.sin(x + rate * t)), 0, 10, 60)
+    return chance.choice([corners, lifted, wave, wave, circle(x, y, size + 0.5)])
+
+
+def check_random_graph(seed):
+    chance = random.Random(seed)
+    names = chance.sample(["α", "αx", "β(x)", "a", "Q", "-1", "x'", "a long name", "al", "Λ 2"], 6)
+    curves = {name: random_curve(chance) for name in names} | {"base": [(0, 5), (10, 5)]}
+    gaps = [chance.choice(choices) for choices in [(0.5, 1.5, 3, 5), (1, 3, 5), (1, 2, 6)]]
+    paper = chance.choice(["a4", "a3 --portrait", "letter", "tabloid"])
+    sizes = Sizes(*gaps, chance.choice([0.3, 1, 1.5]), paper)
+    check_graph(curves, sizes, **chance.choice([{}, {"x_range": "1:9", "y_range": "2:8"}]))
 
 
 CHEBYSHEV = {f"T{n}": graph_of(lambda x: math.cos(n * math.acos(x)), -1, 1) for n in range(6)}
@@ -225,3 +261,6 @@ if __name__ == "__main__":
         check_graph(GRAZES, sizes)
         check_graph(SCRAPS, sizes)
     check_graph(WAVES, Sizes(3, 3, 18, 1, "a4 --portrait"))
+    for seed in range(int(sys.argv[1]) if sys.argv[1:] else 40):
+        print("random graph", seed)
+        check_random_graph(seed)

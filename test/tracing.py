@@ -77,10 +77,15 @@ class Part:
             if abs(a + heading * along - point) < TOLERANCE and distance > after - TOLERANCE:
                 return distance, index
 
-    def take(self, marks):
-        """Takes marks from the front of the list, for as long as they lie along this part."""
+    def take(self, marks, space):
+        """Takes marks from the front of the list, for as long as they lie along this part.
+
+        At a hairpin a point is on both legs, so a mark is first sought a full space after the last.
+        """
         place = 0, 0
-        while marks and (start := self.locate(marks[0][0], *place)):
+        while marks:
+            expected = self.spans[-1][1] + space if self.spans else 0
+            start = self.locate(marks[0][0], expected, place[1]) or self.locate(marks[0][0], *place)
             place = start
             for point in marks[0][1:]:
                 place = place and self.locate(point, *place)
@@ -107,11 +112,11 @@ class Part:
 class Trace:
     """A curve on a sheet. It takes its own marks from the front of the sheet's list."""
 
-    def __init__(self, name, samples, axes, marks):
+    def __init__(self, name, samples, axes, marks, space):
         self.name = name
         self.parts = [Part(points) for points in parts_of(samples, axes)]
         for part in self.parts:
-            part.take(marks)
+            part.take(marks, space)
         self.marks = [mark for part in self.parts for mark in part.marks]
         self.ink = [point for mark in self.marks for point in follow(mark)]
         self.course = [point for part in self.parts for point in part.course]
