@@ -1,4 +1,7 @@
 // A run of joined points on the paper, whose places are named by their distance along it.
+part proofs/stroke
+
+import ./distance { are_within, is_short }
 import ./geometry { Point }
 
 // The part of a stroke between two distances from its start.
@@ -9,6 +12,15 @@ pub fn Stretch.middle(self) -> Int { (@from + @to) / 2 }
 
 // `distances[i]` is how far along the stroke `points[i]` is.
 pub type Stroke { pub readonly points: List<Point>, distances: List<Int> }
+  claim @points.size == @distances.size > 0 and @distances[0] == 0
+  claim every j in 0..@distances.size {
+    every i in 0..j { @distances[i] < @distances[j] }
+  }
+  // A segment's length is rounded down, by less than a micrometer.
+  claim every i in 1..@points.size {
+    is_length_of(@points[i - 1], @points[i], @distances[i] - @distances[i - 1])
+  }
+  claim every i in 1..@distances.size - 1 { @distances[i] - @distances[i - 1] >= finest_detail }
 
 // No finger can feel finer detail than this, and rounding would make up much of its length.
 const finest_detail = 100
@@ -32,14 +44,51 @@ pub fn Stroke.start(self) -> Point { @points[0] }
 pub fn Stroke.end(self) -> Point { @points[@points.size - 1] }
 pub fn Stroke.length(self) -> Int { @distances[@distances.size - 1] }
 
+// The point at a distance along the stroke. Claims take a curve to be these points, of which
+// there's one for every micrometer.
+pub spec fn Stroke.place(self, distance: Int) -> Point {
+  opaque
+  next = @distances.find_where(at => at > distance) else return @points[@points.size - 1]
+  if next == 0 { return @points[0] }
+  start = @distances[next - 1]
+  share_of_way(@points[next - 1], @points[next], distance - start, @distances[next] - start)
+}
+
+spec fn share_of_way(from: Point, to: Point, part: Int, whole: Int) -> Point {
+  require 0 <= part <= whole, whole > 0
+
+  Point {
+    x: from.x + share(to.x - from.x, part, whole),
+    y: from.y + share(to.y - from.y, part, whole),
+  }
+}
+
+spec fn share(amount: Int, part: Int, whole: Int) -> Int {
+  require 0 <= part <= whole, whole > 0
+  claim min(0, amount) <= result <= max(0, amount)
+
+  amount * part / whole
+}
+
+spec fn is_length_of(from: Point, to: Point, length: Int) -> Bool {
+  opaque
+  (across, down) = (to.x - from.x, to.y - from.y)
+  0 <= length and across * across + down * down < (length + 1) * (length + 1)
+}
+
 pub fn Stroke.point_at(self, distance: Int) -> Point {
   require 0 <= distance <= @length()
+  claim result == @place(distance)
 
   next = @distances.partition_point(at => at <= distance)
+  proof ends_are_places(self)
   if next == @points.size { @end() } else { @point_before(next, distance) }
 }
 
 fn Stroke.point_before(self, next: Int, distance: Int) -> Point {
+  proved require 0 < next < @points.size and @distances[next - 1] <= distance <= @distances[next]
+  claim result == @place(distance) by { place_in_segment(self, next, distance) }
+
   start = @distances[next - 1]
   @points[next - 1].toward(@points[next], distance - start, @distances[next] - start)
 }

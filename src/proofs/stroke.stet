@@ -1,0 +1,111 @@
+// How far rounding to whole micrometers can move the places along a stroke.
+part of stroke
+
+proof fn ends_are_places(stroke: Stroke) {
+  claim stroke.place(0) == stroke.start(), stroke.place(stroke.length()) == stroke.end()
+}
+
+proof fn place_in_segment(stroke: Stroke, next: Int, at: Int) {
+  require 0 < next < stroke.points.size
+  require stroke.distances[next - 1] <= at <= stroke.distances[next]
+
+  spec start = stroke.distances[next - 1]
+  spec length = stroke.distances[next] - start
+  claim stroke.place(at)
+    == share_of_way(stroke.points[next - 1], stroke.points[next], at - start, length)
+}
+
+// Places are about as far apart as their distances along the stroke, or nearer.
+pub proof fn nearby_places(stroke: Stroke, a: Int, b: Int) {
+  require 0 <= a <= b <= stroke.length(), b - a <= finest_detail
+  claim are_within(stroke.place(b), stroke.place(a), b - a + 4)
+
+  if a < b and stroke.distances.find_where(at => at > a) is some(next) {
+    spec corner = stroke.distances[next]
+    nearby_in_segment(stroke, next, a, min(b, corner))
+    if b <= corner {
+      distance.widen(
+        stroke.place(b).x - stroke.place(a).x,
+        stroke.place(b).y - stroke.place(a).y,
+        b - a + 3,
+        b - a + 4,
+      )
+    } else {
+      nearby_in_segment(stroke, next + 1, corner, b)
+      distance.chain(
+        stroke.place(b),
+        stroke.place(corner),
+        stroke.place(a),
+        b - corner + 1,
+        corner - a + 3,
+      )
+    }
+  }
+}
+
+proof fn nearby_in_segment(stroke: Stroke, next: Int, a: Int, b: Int) {
+  require 0 < next < stroke.points.size
+  require stroke.distances[next - 1] <= a <= b <= stroke.distances[next]
+  claim are_within(stroke.place(b), stroke.place(a), b - a + 3)
+  claim if a == stroke.distances[next - 1] {
+    are_within(stroke.place(b), stroke.place(a), b - a + 1)
+  }
+
+  spec start = stroke.distances[next - 1]
+  spec length = stroke.distances[next] - start
+  spec across = stroke.points[next].x - stroke.points[next - 1].x
+  spec down = stroke.points[next].y - stroke.points[next - 1].y
+  place_in_segment(stroke, next, a)
+  place_in_segment(stroke, next, b)
+  prove is_length_of(stroke.points[next - 1], stroke.points[next], length)
+  prove is_short(across, down, length + 1)
+  nearby_shares(across, down, length, a - start, b - start)
+  share_from_start(across, down, length, b - start)
+}
+
+// The exact move along part of a segment, magnified by the segment's length.
+proof fn exact_move(across: Int, down: Int, length: Int, part: Int) {
+  require is_short(across, down, length + 1), 0 <= part <= length
+  claim is_short(across * part, down * part, (part + 1) * length)
+
+  if part > 0 {
+    distance.magnify(across, down, length + 1, part)
+    distance.widen(across * part, down * part, (length + 1) * part, (part + 1) * length)
+  }
+}
+
+proof fn share_from_start(across: Int, down: Int, length: Int, part: Int) {
+  require is_short(across, down, length + 1), 0 <= part <= length, length > 0
+
+  spec x = share(across, part, length)
+  spec y = share(down, part, length)
+  claim is_short(x, y, part + 1)
+
+  exact_move(across, down, length, part)
+  distance.shrink(x * length, y * length, across * part, down * part, (part + 1) * length)
+  distance.magnify(x, y, part + 1, length)
+}
+
+proof fn nearby_shares(across: Int, down: Int, length: Int, a: Int, b: Int) {
+  require is_short(across, down, length + 1), 0 <= a <= b <= length, length > 0
+
+  spec x = share(across, b, length) - share(across, a, length)
+  spec y = share(down, b, length) - share(down, a, length)
+  claim is_short(x, y, b - a + 3)
+
+  spec x_error = x * length - across * (b - a)
+  spec y_error = y * length - down * (b - a)
+  exact_move(across, down, length, b - a)
+  share_error(across, length, a, b)
+  share_error(down, length, a, b)
+  prove is_short(length, length, 2 * length)
+  distance.shrink(x_error, y_error, length, length, 2 * length)
+  distance.add(across * (b - a), down * (b - a), (b - a + 1) * length, x_error, y_error, 2 * length)
+  distance.magnify(x, y, b - a + 3, length)
+}
+
+proof fn share_error(amount: Int, length: Int, a: Int, b: Int) {
+  require 0 <= a <= b <= length, length > 0
+  claim ((share(amount, b, length) - share(amount, a, length)) * length - amount * (b - a)).abs()
+    <= length
+}
