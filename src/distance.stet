@@ -37,6 +37,14 @@ pub proof fn roots_keep_order(a: Int, b: Int) {
   claim -b <= a <= b
 }
 
+pub proof fn each_way(across: Int, down: Int, reach: Int) {
+  require is_short(across, down, reach)
+  claim across.abs() <= reach, down.abs() <= reach
+
+  roots_keep_order(across, reach)
+  roots_keep_order(down, reach)
+}
+
 pub proof fn magnify(across: Int, down: Int, reach: Int, times: Int) {
   require times > 0
   claim is_short(across * times, down * times, reach * times) == is_short(across, down, reach)
@@ -56,4 +64,11 @@ pub proof fn chain(a: Point, b: Point, c: Point, first: Int, second: Int) {
   claim are_within(a, c, first + second)
 
   add(a.x - b.x, a.y - b.y, first, b.x - c.x, b.y - c.y, second)
+}
+
+pub proof fn further(a: Point, b: Point, reach: Int, more: Int) {
+  require are_within(a, b, reach), reach <= more
+  claim are_within(a, b, more), are_within(b, a, more)
+
+  widen(a.x - b.x, a.y - b.y, reach, more)
 }

@@ -36,7 +36,8 @@ type Coordinate = Int where 0 <= it <= 12
 fn ink_of(lines: [Line]) -> List<Point> {
   var points = List<Point>()
   for line in lines {
-    Stroke(line.points).walk(500, (_, point) => points.push(point))
+    stroke = Stroke(line.points)
+    for (_, point) in stroke.walk(500) { points.push(point) }
   }
 
   points
@@ -55,8 +56,8 @@ test "two curves that share a sheet keep the gap, and aren't close for long" (
   expect ink_of(lines[1..]).all(point => solid.all(other => point.distance_to(other) >= 4000))
 
   var last_clear = 0
-  tracks[1].strokes[0].walk(500, (distance, point) => {
+  for (distance, point) in tracks[1].strokes[0].walk(500) {
     if solid.all(other => point.distance_to(other) >= 4000) { last_clear = distance }
     expect distance - last_clear <= usual_style.long_stretch + 500
-  })
+  }
 }

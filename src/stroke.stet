@@ -105,17 +105,41 @@ pub fn Stroke.points_in(self, stretch: Stretch) -> List<Point> {
   points
 }
 
-// Visits both ends and the places every `step` between them, in order, each with its distance.
-pub fn Stroke.walk(self, step: Int, visit: fn(Int, Point)) {
-  var distance = 0
-  for next in 1..@points.size {
-    while distance < @distances[next] {
-      visit(distance, @point_before(next, distance))
-      distance += step
-    }
-  }
+// Gives both ends and the places every `step` between them, in order, each with its distance.
+pub fn Stroke.walk(self, step: Int) -> Walk {
+  require step > 0
 
-  visit(@length(), @end())
+  Walk { stroke: self, step }
+}
+
+// `ahead` is the distance of the next step. One that's past the end stops short there.
+pub type Walk {
+  pub readonly stroke: read Stroke,
+  pub readonly step: Int,
+  pub readonly ahead: Int = 0,
+  corner: Int = 1,
+}
+  claim @step > 0 and 0 < @corner <= @stroke.distances.size
+  claim @stroke.distances[@corner - 1] <= @ahead
+
+pub Walk is Iterator {
+  fn next(edit self) -> (Int, Point)? {
+    claim @stroke == old @stroke and @step == old @step
+    claim (result is none) == (old @ahead >= @stroke.length() + @step)
+    claim if result is some((distance, point)) {
+      distance == min(old @ahead, @stroke.length())
+        and point == @stroke.place(distance)
+        and @ahead == old @ahead + @step
+    }
+
+    distance = @ahead
+    if distance >= @stroke.length() + @step { return none }
+    @ahead += @step
+    proof ends_are_places(@stroke)
+    if distance >= @stroke.length() { return (@stroke.length(), @stroke.end()) }
+    while @stroke.distances[@corner] <= distance { @corner += 1 }
+    (distance, @stroke.point_before(@corner, distance))
+  }
 }
 
 test "places are found by their distance along a stroke" {
@@ -124,8 +148,7 @@ test "places are found by their distance along a stroke" {
   expect stroke.points.size == 3 and stroke.length() == 9000
   expect stroke.points_in(Stretch { from: 2500, to: 6000 })
     == [Point { x: 1500, y: 2000 }, corner, Point { x: 3000, y: 3000 }]
-  var visited = List<(Int, Int)>()
-  stroke.walk(4000, (distance, point) => visited.push((distance, point.y)))
+  visited = stroke.walk(4000).map(((distance, point)) => (distance, point.y))
   expect visited == [(0, 0), (4000, 3200), (8000, 1000), (9000, 0)]
 }
 

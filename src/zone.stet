@@ -1,38 +1,101 @@
 // The part of the plot that's too near a curve for another line, kept as a bitmap. Asking about a
 // point then takes the same time however many samples the curve has.
+part proofs/zone
+
 import bitset { BitSet }
+import ./distance { are_within, is_short }
 import ./geometry { Point, Rect }
 import ./stroke { Stretch, Stroke }
 
 // The side of a pixel, and the step by which strokes are followed.
 const pixel = 100
 
-// Covers a pixel's diagonal and half a step on each of two strokes, so that rounding can only make
-// a gap wider.
-const allowance = 250
+// Each point of a line, with its rounding, is within this of one of the steps along its stroke.
+pub const step_error = pixel / 2 + 7
+
+// Covers a pixel's diagonal and the error on each of two strokes, so that rounding can only make a
+// gap wider.
+const allowance = 141 + 2 * step_error
 
 pub type Zone {
   plot: Rect,
+  pub readonly reach: Size,
   // The half width of a disk at each number of rows from its middle, in pixels.
   disk: List<Int>,
   centers: BitSet = BitSet(),
   covered: BitSet = BitSet(),
 }
+  claim is_disk(@disk, @reach + allowance)
+  claim every column in 0..columns_of(@plot) {
+    every row in 0..rows_of(@plot) {
+      if has_bit(@centers, index_of(@plot, column, row)) {
+        has_disk(@covered, @plot, column, row, @reach + allowance)
+      }
+    }
+  }
 
-// Has every point of the plot that's less than `reach` from the strokes.
-pub fn Zone.around(strokes: [Stroke], plot: Rect, reach: Int) -> Zone {
-  radius = reach + allowance
-  disk = List.filled_by(
-    radius / pixel + 1,
-    row => (radius.pow(2) - (row * pixel).pow(2)).isqrt() / pixel,
-  )
-  var zone = Zone { plot, disk }
-  for stroke in strokes { stroke.walk(pixel, (_, point) => zone.cover(point)) }
+// What `has` answers. It refuses a point outside the plot, so such a point is never found clear.
+pub spec fn Zone.holds(self, point: Point) -> Bool {
+  opaque
+  not is_in(@plot, point)
+    or has_bit(
+      @covered,
+      index_of(@plot, (point.x - @plot.left) / pixel, (point.y - @plot.top) / pixel),
+    )
+}
+
+// Whether the zone has every point that's within its reach of the stroke. It goes a little further,
+// so that a step can stand for the line around it.
+pub spec fn Zone.surrounds(self, stroke: Stroke) -> Bool {
+  every at in 0..=stroke.length() {
+    every point: Point {
+      if are_within(point, stroke.place(at), @reach + step_error + 3) { @holds(point) }
+    }
+  }
+}
+
+// Has every point of the plot that's within `reach` of the strokes.
+pub fn Zone.around(strokes: [Stroke], plot: Rect, reach: Size) -> Zone {
+  claim result.reach == reach
+  claim every stroke in strokes { result.surrounds(stroke) }
+
+  var zone = Zone { plot, reach, disk: disk_of(reach + allowance) }
+  for index, stroke in strokes {
+    invariant zone.reach == reach
+    invariant every done in strokes[..index] { zone.has_steps(done, done.length() + 1) }
+
+    zone.cover_steps(stroke)
+  }
+
+  prove every stroke in strokes { zone.surrounds(stroke) } by { steps_surround(zone, stroke) }
   zone
 }
 
+fn disk_of(radius: Int) -> List<Int> {
+  require radius >= 0
+  claim is_disk(result, radius)
+
+  List.filled_by(radius / pixel + 1, row => half_width(radius, row))
+}
+
+fn half_width(radius: Int, row: Int) -> Int {
+  claim result >= 0, not is_short((result + 1) * pixel, row * pixel, radius)
+
+  (radius * radius - (row * pixel) * (row * pixel)).isqrt() / pixel
+}
+
+fn Zone.cover_steps(edit self, stroke: Stroke) {
+  claim @keeps(old self), @has_steps(stroke, stroke.length() + 1)
+
+  for (_, point) in stroke.walk(pixel) {
+    invariant _rest.stroke == stroke and _rest.step == pixel and _rest.ahead % pixel == 0
+    invariant @keeps(old self), @has_steps(stroke, _rest.ahead - pixel + 1)
+
+    @cover(point)
+  }
+}
+
 fn Zone.columns(self) -> Int { @plot.width() / pixel + 1 }
-fn Zone.rows(self) -> Int { @plot.height() / pixel + 1 }
 
 fn Zone.pixel_of(self, point: Point) -> (Int, Int) {
   require @plot.left <= point.x <= @plot.right, @plot.top <= point.y <= @plot.bottom
@@ -41,17 +104,54 @@ fn Zone.pixel_of(self, point: Point) -> (Int, Int) {
 }
 
 fn Zone.cover(edit self, center: Point) {
+  claim @keeps(old self), @has_center(center)
+
   (column, middle) = @pixel_of(center)
   columns = @columns()
   if not @centers.add(middle * columns + column) { return }
-  for row in max(middle - @disk.size + 1, 0)..min(middle + @disk.size, @rows()) {
-    half = @disk[(row - middle).abs()]
+  proof indexes_differ(@plot, column, middle)
+  add_disk(edit @covered, @disk, @plot, column, middle, proof_only(@reach + allowance))
+}
+
+fn add_disk(
+  edit covered: BitSet,
+  disk: [Int],
+  plot: Rect,
+  column: Int,
+  middle: Int,
+  radius: ProofOnly<Int>,
+) {
+  proved require is_disk(disk, radius)
+  claim has_disk(covered, plot, column, middle, radius)
+  claim every index: Int {
+    if (old covered).has(index) { covered.has(index) }
+  }
+
+  (columns, rows) = (plot.width() / pixel + 1, plot.height() / pixel + 1)
+  proof within_rows(disk, radius, middle, columns, column, rows)
+  for row in max(middle - disk.size + 1, 0)..min(middle + disk.size, rows) {
+    invariant every index: Int {
+      if (old covered).has(index) { covered.has(index) }
+    }
+
+    invariant every r in 0..row {
+      every c in 0..columns {
+        if is_short((c - column) * pixel, (r - middle) * pixel, radius) {
+          has_bit(covered, index_of(plot, c, r))
+        }
+      }
+    }
+
+    proof within_half_width(disk, radius, row - middle, column, columns)
+    half = disk[(row - middle).abs()]
     start = row * columns
-    _ = @covered.add_range(start + max(column - half, 0), start + min(column + half + 1, columns))
+    _ = covered.add_range(start + max(column - half, 0), start + min(column + half + 1, columns))
   }
 }
 
 pub fn Zone.has(self, point: Point) -> Bool {
+  claim result == @holds(point)
+
   (column, row) = @pixel_of(point)
   @covered.has(row * @columns() + column)
 }
@@ -66,11 +166,11 @@ pub fn near_stretches(
   is_near: fn(Point) -> Bool,
 ) -> List<Stretch> {
   var stretches = List<Stretch>()
-  stroke.walk(pixel, (distance, point) => {
+  for (distance, point) in stroke.walk(pixel) {
     if is_near(point) {
       add_step(edit stretches, distance, stroke.length(), shortest_near, shortest_clear)
     }
-  })
+  }
 
   stretches
 }

@@ -16,29 +16,18 @@ proof fn place_in_segment(stroke: Stroke, next: Int, at: Int) {
 }
 
 // Places are about as far apart as their distances along the stroke, or nearer.
-pub proof fn nearby_places(stroke: Stroke, a: Int, b: Int) {
-  require 0 <= a <= b <= stroke.length(), b - a <= finest_detail
-  claim are_within(stroke.place(b), stroke.place(a), b - a + 4)
+pub proof fn Stroke.nearby_places(self, a: Int, b: Int) {
+  require 0 <= a <= b <= @length(), b - a <= finest_detail
+  claim are_within(@place(b), @place(a), b - a + 4)
 
-  if a < b and stroke.distances.find_where(at => at > a) is some(next) {
-    spec corner = stroke.distances[next]
-    nearby_in_segment(stroke, next, a, min(b, corner))
+  if a < b and @distances.find_where(at => at > a) is some(next) {
+    spec corner = @distances[next]
+    nearby_in_segment(self, next, a, min(b, corner))
     if b <= corner {
-      distance.widen(
-        stroke.place(b).x - stroke.place(a).x,
-        stroke.place(b).y - stroke.place(a).y,
-        b - a + 3,
-        b - a + 4,
-      )
+      distance.further(@place(b), @place(a), b - a + 3, b - a + 4)
     } else {
-      nearby_in_segment(stroke, next + 1, corner, b)
-      distance.chain(
-        stroke.place(b),
-        stroke.place(corner),
-        stroke.place(a),
-        b - corner + 1,
-        corner - a + 3,
-      )
+      nearby_in_segment(self, next + 1, corner, b)
+      distance.chain(@place(b), @place(corner), @place(a), b - corner + 1, corner - a + 3)
     }
   }
 }

@@ -1,0 +1,157 @@
+// Why a disk of pixels around each step takes in every point that's near a stroke.
+part of zone
+
+spec fn columns_of(plot: Rect) -> Int { (plot.right - plot.left) / pixel + 1 }
+spec fn rows_of(plot: Rect) -> Int { (plot.bottom - plot.top) / pixel + 1 }
+spec fn index_of(plot: Rect, column: Int, row: Int) -> Int { row * columns_of(plot) + column }
+
+spec fn has_bit(bits: BitSet, index: Int) -> Bool {
+  0 <= index <= Int.max_value() and bits.has(index)
+}
+
+spec fn is_in(plot: Rect, point: Point) -> Bool {
+  plot.left <= point.x <= plot.right and plot.top <= point.y <= plot.bottom
+}
+
+// Whether these half widths take in every pixel within the radius.
+spec fn is_disk(disk: [Int], radius: Int) -> Bool {
+  disk.size * pixel > radius and every row, half in disk {
+    half >= 0 and not is_short((half + 1) * pixel, row * pixel, radius)
+  }
+}
+
+proof fn within_rows(disk: [Int], radius: Int, middle: Int, columns: Int, column: Int, rows: Int) {
+  require is_disk(disk, radius)
+  claim every r in 0..rows {
+    every c in 0..columns {
+      if is_short((c - column) * pixel, (r - middle) * pixel, radius) {
+        (r - middle).abs() < disk.size
+      }
+    }
+  } by {
+    distance.each_way((c - column) * pixel, (r - middle) * pixel, radius)
+  }
+}
+
+proof fn within_half_width(disk: [Int], radius: Int, down: Int, column: Int, columns: Int) {
+  require is_disk(disk, radius), down.abs() < disk.size
+
+  spec half = disk[down.abs()]
+  claim every c in 0..columns {
+    if is_short((c - column) * pixel, down * pixel, radius) { (c - column).abs() <= half }
+  } by {
+    if (c - column).abs() > half {
+      distance.shrink(
+        (half + 1) * pixel,
+        down.abs() * pixel,
+        (c - column) * pixel,
+        down * pixel,
+        radius,
+      )
+    }
+  }
+}
+
+spec fn has_disk(covered: BitSet, plot: Rect, column: Int, middle: Int, radius: Int) -> Bool {
+  every r in 0..rows_of(plot) {
+    every c in 0..columns_of(plot) {
+      if is_short((c - column) * pixel, (r - middle) * pixel, radius) {
+        has_bit(covered, index_of(plot, c, r))
+      }
+    }
+  }
+}
+
+spec fn Zone.has_center(self, point: Point) -> Bool {
+  is_in(@plot, point)
+    and has_bit(
+      @centers,
+      index_of(@plot, (point.x - @plot.left) / pixel, (point.y - @plot.top) / pixel),
+    )
+}
+
+spec fn Zone.keeps(self, earlier: Zone) -> Bool {
+  @plot == earlier.plot and @reach == earlier.reach and every point: Point {
+    if earlier.has_center(point) { @has_center(point) }
+  }
+}
+
+spec fn is_step(stroke: Stroke, at: Int) -> Bool { at % pixel == 0 or at == stroke.length() }
+
+// Whether each step that's before `end` is the center of a disk.
+spec fn Zone.has_steps(self, stroke: Stroke, end: Int) -> Bool {
+  every at in 0..min(end, stroke.length() + 1) {
+    if is_step(stroke, at) { @has_center(stroke.place(at)) }
+  }
+}
+
+spec fn nearest_step(stroke: Stroke, at: Int) -> Int {
+  min((at + pixel / 2) / pixel * pixel, stroke.length())
+}
+
+proof fn is_near_a_step(stroke: Stroke, at: Int) {
+  require 0 <= at <= stroke.length()
+  claim are_within(stroke.place(at), stroke.place(nearest_step(stroke, at)), step_error - 3)
+
+  spec step = nearest_step(stroke, at)
+  stroke.nearby_places(min(at, step), max(at, step))
+  distance.further(
+    stroke.place(max(at, step)),
+    stroke.place(min(at, step)),
+    (at - step).abs() + 4,
+    step_error - 3,
+  )
+}
+
+proof fn indexes_differ(plot: Rect, column: Int, row: Int) {
+  require 0 <= column < columns_of(plot), 0 <= row
+  claim every c in 0..columns_of(plot) {
+    every r in 0..rows_of(plot) {
+      if index_of(plot, c, r) == index_of(plot, column, row) { c == column and r == row }
+    }
+  }
+}
+
+proof fn steps_surround(zone: Zone, stroke: Stroke) {
+  require zone.has_steps(stroke, stroke.length() + 1)
+  claim zone.surrounds(stroke)
+
+  prove every at in 0..=stroke.length() {
+    every point: Point {
+      if are_within(point, stroke.place(at), zone.reach + step_error + 3) { zone.holds(point) }
+    }
+  } by {
+    spec center = stroke.place(nearest_step(stroke, at))
+    is_near_a_step(stroke, at)
+    prove zone.has_center(center)
+    distance.chain(point, stroke.place(at), center, zone.reach + step_error + 3, step_error - 3)
+    disk_holds(zone, center, point)
+  }
+}
+
+proof fn disk_holds(zone: Zone, center: Point, point: Point) {
+  require zone.has_center(center), are_within(point, center, zone.reach + 2 * step_error)
+  claim zone.holds(point)
+
+  if is_in(zone.plot, point) {
+    spec column = (center.x - zone.plot.left) / pixel
+    spec middle = (center.y - zone.plot.top) / pixel
+    spec c = (point.x - zone.plot.left) / pixel
+    spec r = (point.y - zone.plot.top) / pixel
+    spec x_error = (c - column) * pixel - (point.x - center.x)
+    spec y_error = (r - middle) * pixel - (point.y - center.y)
+    prove is_short(pixel - 1, pixel - 1, 141)
+    distance.shrink(x_error, y_error, pixel - 1, pixel - 1, 141)
+    distance.add(
+      point.x - center.x,
+      point.y - center.y,
+      zone.reach + 2 * step_error,
+      x_error,
+      y_error,
+      141,
+    )
+    prove has_disk(zone.covered, zone.plot, column, middle, zone.reach + allowance)
+    prove is_short((c - column) * pixel, (r - middle) * pixel, zone.reach + allowance)
+    prove has_bit(zone.covered, index_of(zone.plot, c, r))
+  }
+}
