@@ -9,6 +9,7 @@ import ./stroke { Stretch, Stroke }
 import ./style { Style }
 import ./texture { Texture }
 import ./track { Broken, Piece, Track, run_too_close }
+import ./zone { Zone }
 
 // `members` are indexes of tracks, and `drawings` says how each of them was drawn.
 pub data Sheet { members: List<Int>, drawings: List<Drawing>, page: Page }
@@ -17,7 +18,11 @@ pub data Drawing { texture: Texture, breaks: List<Point>, label: Label }
 pub spec fn can_be_told_apart(members: [Int], tracks: [Track], style: Style) -> Bool {
   every a in members {
     0 <= a < tracks.size and every b in members {
-      if 0 <= b < a { not run_too_close(tracks[a], tracks[b], style) }
+      if 0 <= b < a {
+        not run_too_close(tracks[a], tracks[b], style)
+          and not tracks[a].shadows(tracks[b], style)
+          and not tracks[b].shadows(tracks[a], style)
+      }
     }
   }
 }
@@ -29,6 +34,7 @@ pub spec fn times_drawn(sheets: [Sheet], track: Int) -> Int {
 // Puts each curve in turn on the first sheet that can take it. One that has no strokes, because it
 // lies outside the axes, goes on none.
 pub fn arrange(tracks: [Track], axes: Axes, table: Table, style: Style) -> List<Sheet> {
+  proved require every track in tracks { track.suits(style) }
   claim if succeeds {
     every sheet in result { can_be_told_apart(sheet.members, tracks, style) }
   }
@@ -93,14 +99,12 @@ fn compose(members: [Int], number: Phrase, tracks: [Track], axes: Axes, style: S
     sheet.members == members and sheet.page.extends(axes.page)
   }
 
-  var page = copy axes.page, parts = List<Broken>()
+  var page = copy axes.page, parts = List<Broken>(), zones = List<read Zone>()
   page.write(style.at_top_right(number))
   for rank, member in members {
     track = tracks[member]
-    broken = try track.give_way(
-      style,
-      point => members[..rank].any(earlier => tracks[earlier].zone.has(point)),
-    )
+    broken = try track.give_way(zones, style)
+    zones.push(track.zone)
     if not shows_texture(broken.pieces, Texture.all[rank], style) { return none }
     for piece in broken.pieces {
       draw_textured(edit page, track.strokes[piece.stroke], piece.stretch, Texture.all[rank], style)

@@ -4,7 +4,9 @@ import ./geometry { mm }
 fn level(y: Int) -> Track { track_through([(60, y), (160, y)]) }
 
 fn broken_by(track: Track, others: [Track]) -> Broken? {
-  track.give_way(usual_style, point => others.any(other => other.zone.has(point)))
+  var zones = List<read Zone>()
+  for other in others { zones.push(other.zone) }
+  track.give_way(zones, usual_style)
 }
 
 test "lines run too close if they're side by side or cross at a shallow angle" {

@@ -156,18 +156,58 @@ pub fn Zone.has(self, point: Point) -> Bool {
   @covered.has(row * @columns() + column)
 }
 
-// The stretches of a stroke that are near something, in order. Each runs from the last clear step
-// before it to the first one after, or further if that's less than `shortest_near`. A clear part
-// that's shorter than `shortest_clear` is too small to follow, and so counts as near.
+// The step that stands for a distance along a stroke.
+pub spec fn nearest_step(stroke: Stroke, at: Int) -> Int {
+  min((at + pixel / 2) / pixel * pixel, stroke.length())
+}
+
+pub spec fn have_step(zones: [read Zone], stroke: Stroke, at: Int) -> Bool {
+  any zone in zones { zone.holds(stroke.place(nearest_step(stroke, at))) }
+}
+
+// Whether these are stretches of a stroke of this length, in order and with space between them.
+pub spec fn are_in_order(stretches: [Stretch], length: Int) -> Bool {
+  every j, stretch in stretches {
+    0 <= stretch.from <= stretch.to <= length and every i in 0..j { stretches[i].to < stretch.from }
+  }
+}
+
+// Whether one stretch has all that's within `margin` of a distance, on a stroke of this length.
+pub spec fn take_in(stretches: [Stretch], at: Int, margin: Int, length: Int) -> Bool {
+  any stretch in stretches {
+    stretch.from <= max(at - margin, 0) and min(at + margin, length) <= stretch.to
+  }
+}
+
+// The stretches of a stroke that are in any of the zones, in order. Each runs from the last clear
+// step before it to the first one after, or further if that's less than `shortest_near`. A clear
+// part that's shorter than `shortest_clear` is too small to follow, and so counts as near.
 pub fn near_stretches(
   stroke: Stroke,
+  zones: [read Zone],
   shortest_near: Int,
   shortest_clear: Int,
-  is_near: fn(Point) -> Bool,
 ) -> List<Stretch> {
+  claim are_in_order(result, stroke.length())
+  claim every at in 0..=stroke.length() {
+    if have_step(zones, stroke, at) { take_in(result, at, 1, stroke.length()) }
+  }
+
   var stretches = List<Stretch>()
   for (distance, point) in stroke.walk(pixel) {
-    if is_near(point) {
+    invariant _rest.stroke == stroke and _rest.step == pixel and _rest.ahead % pixel == 0
+    invariant are_in_order(stretches, stroke.length())
+    invariant every stretch in stretches {
+      stretch.from <= max(min(_rest.ahead, stroke.length()) - pixel, 0)
+    }
+
+    invariant every at in 0..min(_rest.ahead - pixel, stroke.length()) + 1 {
+      if is_step(stroke, at) and any zone in zones { zone.holds(stroke.place(at)) } {
+        take_in(stretches, at, pixel, stroke.length())
+      }
+    }
+
+    if zones.any(zone => zone.has(point)) {
       add_step(edit stretches, distance, stroke.length(), shortest_near, shortest_clear)
     }
   }
@@ -183,6 +223,23 @@ fn add_step(
   shortest_near: Int,
   shortest_clear: Int,
 ) {
+  require shortest_clear > 0
+
+  spec start = max(distance - pixel, 0)
+  spec is_next = 0 <= distance <= length
+    and are_in_order(old stretches, length)
+    and every stretch in old stretches { stretch.from <= start }
+  claim if is_next {
+    are_in_order(stretches, length) and every stretch in stretches { stretch.from <= start }
+  }
+
+  claim if is_next { take_in(stretches, distance, pixel, length) }
+  claim every at in 0..=length {
+    if take_in(old stretches, at, pixel, length) and is_next {
+      take_in(stretches, at, pixel, length)
+    }
+  }
+
   var from = distance - pixel, to = distance + pixel
   if stretches.last() is some(previous) and from - previous.to < shortest_clear {
     (from, to) = (previous.from, max(to, previous.to))
@@ -202,9 +259,16 @@ pub fn doubled_stretches(strokes: [Stroke], plot: Rect, reach: Int) -> List<List
   // The last few millimeters are always within reach, so they wait here before they count.
   lag = 2 * (reach + allowance) / pixel
   var behind = Zone.around([], plot, reach), recent = Deque<Point>()
-  strokes.map(stroke => near_stretches(stroke, 0, reach, point => {
-    recent.push_back(point)
-    if recent.size > lag and recent.pop_front() is some(oldest) { behind.cover(oldest) }
-    behind.has(point)
-  }))
+  strokes.map(stroke => {
+    var stretches = List<Stretch>()
+    for (distance, point) in stroke.walk(pixel) {
+      recent.push_back(point)
+      if recent.size > lag and recent.pop_front() is some(oldest) { behind.cover(oldest) }
+      if behind.has(point) {
+        add_step(edit stretches, distance, stroke.length(), 0, reach)
+      }
+    }
+
+    stretches
+  })
 }

@@ -31,8 +31,13 @@ test "a zone has every point within reach, and none that's 0.4 mm beyond it" (
 }
 
 test "near stretches take in clear parts that are too small to follow" {
-  line = Stroke([Point { x: 0, y: 0 }, Point { x: 100 * mm, y: 0 }])
-  stretches = near_stretches(line, 0, 4 * mm, point => point.x / mm is 2 | 30 | 33 | 50 | 97)
+  var stretches = List<Stretch>()
+  for distance in 0..100 * mm by pixel {
+    if distance / mm is 2 | 30 | 33 | 50 | 97 {
+      add_step(edit stretches, distance, 100 * mm, 0, 4 * mm)
+    }
+  }
+
   expect stretches.map(stretch => (stretch.from, stretch.to))
     == [(0, 3000), (29_900, 34_000), (49_900, 51_000), (96_900, 100_000)]
 }

@@ -85,10 +85,6 @@ spec fn Zone.has_steps(self, stroke: Stroke, end: Int) -> Bool {
   }
 }
 
-spec fn nearest_step(stroke: Stroke, at: Int) -> Int {
-  min((at + pixel / 2) / pixel * pixel, stroke.length())
-}
-
 proof fn is_near_a_step(stroke: Stroke, at: Int) {
   require 0 <= at <= stroke.length()
   claim are_within(stroke.place(at), stroke.place(nearest_step(stroke, at)), step_error - 3)
@@ -127,6 +123,21 @@ proof fn steps_surround(zone: Zone, stroke: Stroke) {
     distance.chain(point, stroke.place(at), center, zone.reach + step_error + 3, step_error - 3)
     disk_holds(zone, center, point)
   }
+}
+
+// If two strokes come within reach of each other, the step that stands for that place is in the
+// zone. The 6 is for ink, which is up to 3 from a place on each of them.
+pub proof fn Zone.catches(self, own: Stroke, own_at: Int, other: Stroke, at: Int, reach: Int) {
+  require @surrounds(own), 0 <= own_at <= own.length(), 0 <= at <= other.length()
+  require are_within(other.place(at), own.place(own_at), reach), reach <= @reach + 6
+  claim @holds(other.place(nearest_step(other, at)))
+
+  spec step = other.place(nearest_step(other, at))
+  is_near_a_step(other, at)
+  distance.further(other.place(at), step, step_error - 3, step_error - 3)
+  distance.further(other.place(at), own.place(own_at), reach, @reach + 6)
+  distance.chain(step, other.place(at), own.place(own_at), step_error - 3, @reach + 6)
+  prove are_within(step, own.place(own_at), @reach + step_error + 3)
 }
 
 proof fn disk_holds(zone: Zone, center: Point, point: Point) {
