@@ -6,7 +6,7 @@ import ./braille { Phrase }
 import ./geometry { Point, Rect }
 import ./stroke { Stretch, Stroke }
 import ./style { Style }
-import ./zone { Zone, near_stretches, nearest_step, take_in }
+import ./zone { Zone, are_in_order, have_step, near_stretches, nearest_step, take_in }
 
 // `tangle` is where it first runs too close to itself for a long stretch. Another sheet wouldn't
 // help with that, so the reader is warned.
@@ -109,33 +109,111 @@ pub data Piece { stroke: Int, stretch: Stretch }
 // `breaks` has the middle of each part that's left out.
 pub data Broken { pieces: List<Piece> = [], breaks: List<Point> = [] }
 
+pub spec fn is_clear(stroke: Stroke, stretch: Stretch, zones: [read Zone]) -> Bool {
+  0 <= stretch.from <= stretch.to <= stroke.length()
+    and every at in stretch.from..=stretch.to { not have_step(zones, stroke, at) }
+}
+
+// Whether the stroke has a piece, and there's one in every part of it that's longer than `longest`.
+pub spec fn can_be_followed(pieces: [Piece], stroke: Int, length: Int, longest: Int) -> Bool {
+  (any piece in pieces { piece.stroke == stroke }) and every to in 0..=length {
+    every from in 0..to - max(longest, 0) {
+      any piece in pieces {
+        piece.stroke == stroke and piece.stretch.from < to and from < piece.stretch.to
+      }
+    }
+  }
+}
+
 // Opens a break wherever the track is in another's zone, at least as long as the space between two
 // dashes. Returns none if the breaks wouldn't be small: if one is a long stretch, as it can be
 // across two lines, or they take most of a stroke.
 pub fn Track.give_way(self, zones: [read Zone], style: Style) -> Broken? {
+  claim if result is some(broken) {
+    every piece in broken.pieces {
+      0 <= piece.stroke < @strokes.size and is_clear(@strokes[piece.stroke], piece.stretch, zones)
+    }
+  }
+
+  claim if result is some(broken) {
+    every index, stroke in @strokes {
+      can_be_followed(broken.pieces, index, stroke.length(), style.long_stretch)
+    }
+  }
+
   var broken = Broken {}
   for index, stroke in @strokes {
-    gaps = near_stretches(stroke, zones, style.dash_spacing(), style.line_spacing())
-    if gaps.is_empty() {
-      broken.pieces.push(Piece { stroke: index, stretch: Stretch { from: 0, to: stroke.length() } })
-      continue
+    invariant every piece in broken.pieces {
+      0 <= piece.stroke < @strokes.size and is_clear(@strokes[piece.stroke], piece.stretch, zones)
     }
 
-    if gaps.any(gap => gap.length() > style.long_stretch) { return none }
-    if 2 * gaps.sum(gap => gap.length()) >= stroke.length() { return none }
-    for gap in gaps { broken.breaks.push(stroke.point_at(gap.middle())) }
-    for stretch in between(gaps, stroke.length()) {
-      broken.pieces.push(Piece { stroke: index, stretch })
+    invariant every done in 0..index {
+      can_be_followed(broken.pieces, done, @strokes[done].length(), style.long_stretch)
     }
+
+    gaps = near_stretches(stroke, zones, style.dash_spacing(), style.line_spacing())
+    kept = try around_small_gaps(gaps, stroke.length(), style.long_stretch)
+    for gap in gaps { broken.breaks.push(stroke.point_at(gap.middle())) }
+    broken.pieces.append(kept.map(stretch => Piece { stroke: index, stretch }))
   }
 
   broken
 }
 
+fn around_small_gaps(gaps: [Stretch], length: Int, longest: Int) -> List<Stretch>? {
+  proved require length >= 0 and are_in_order(gaps, length)
+  claim if result is some(kept) {
+    every piece in kept {
+      0 <= piece.from <= piece.to <= length and every gap in gaps {
+        piece.from < piece.to and (piece.to <= gap.from or gap.to <= piece.from)
+      }
+    }
+  }
+
+  claim if result is some(kept) {
+    not kept.is_empty() and every to in 0..=length {
+      every from in 0..to - max(longest, 0) {
+        any piece in kept { piece.from < to and from < piece.to }
+      }
+    }
+  }
+
+  if gaps.is_empty() { return [Stretch { from: 0, to: length }] }
+  if gaps.any(gap => gap.length() > longest) { return none }
+  if 2 * gaps.sum(gap => gap.length()) >= length { return none }
+  kept = between(gaps, length)
+  prove every to in 0..=length {
+    every from in 0..to - max(longest, 0) {
+      any piece in kept { piece.from < to and from < piece.to }
+    }
+  } by {
+    outlasts_a_gap(gaps, kept, length, from, to)
+  }
+
+  proof something_is_left(gaps, kept, length)
+  kept
+}
+
 // What's left of a stroke without its gaps.
 fn between(gaps: [Stretch], length: Int) -> List<Stretch> {
+  proved require length >= 0 and are_in_order(gaps, length)
+  claim every piece in result {
+    0 <= piece.from < piece.to <= length
+      and every gap in gaps { piece.to <= gap.from or gap.to <= piece.from }
+  }
+
+  claim every at in 0..length { has_span(result, at) or has_span(gaps, at) }
+
   var kept = List<Stretch>(), from = 0
-  for gap in gaps {
+  for index, gap in gaps {
+    invariant from == if index == 0 { 0 } else { gaps[index - 1].to }
+    invariant every piece in kept {
+      0 <= piece.from < piece.to <= length
+        and every other in gaps { piece.to <= other.from or other.to <= piece.from }
+    }
+
+    invariant every at in 0..from { has_span(kept, at) or has_span(gaps, at) }
+
     if gap.from > from { kept.push(Stretch { from, to: gap.from }) }
     from = gap.to
   }
