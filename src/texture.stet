@@ -20,6 +20,17 @@ pub fn Texture.shows_on(self, stretch: Stretch, space: Int) -> Bool {
 
 // The parts of a stretch that get ink, with at least `space` between them. A dot has no length.
 pub fn Texture.marks(self, stretch: Stretch, space: Int) -> List<Stretch> {
+  require space > 0
+  claim if stretch.from <= stretch.to {
+    every mark in result { stretch.from <= mark.from <= mark.to <= stretch.to }
+  }
+
+  // She can feel each space, and can't take it for a break. There's ink at both ends.
+  claim every i in 1..result.size { space <= result[i].from - result[i - 1].to <= 2 * space }
+  claim result.size > 0
+    and result[0].from == stretch.from
+    and result[result.size - 1].to == stretch.to
+
   (dash, period) = match self {
     :solid => return [stretch]
     :dashed => (2 * space, 3 * space)
@@ -33,6 +44,17 @@ pub fn Texture.marks(self, stretch: Stretch, space: Int) -> List<Stretch> {
   if repeats <= 0 { return [stretch] }
   var marks = List<Stretch>()
   for repeat in 0..repeats {
+    spec here = stretch.from + length * repeat / repeats
+
+    invariant stretch.from <= here <= stretch.from + length
+    invariant every mark in marks { stretch.from <= mark.from <= mark.to <= stretch.to }
+    invariant every i in 1..marks.size { space <= marks[i].from - marks[i - 1].to <= 2 * space }
+    invariant marks.is_empty() == (repeat == 0)
+    invariant if repeat > 0 {
+      marks[0].from == stretch.from and space <= here - marks[marks.size - 1].to <= 2 * space
+    }
+
+    proof repeat_length(length, period, repeat)
     from = stretch.from + length * repeat / repeats
     next = stretch.from + length * (repeat + 1) / repeats
     marks.push(Stretch { from, to: if dash == 0 { from } else { next - (period - dash) } })
@@ -41,4 +63,18 @@ pub fn Texture.marks(self, stretch: Stretch, space: Int) -> List<Stretch> {
 
   marks.push(Stretch { from: stretch.to - dash, to: stretch.to })
   marks
+}
+
+proof fn repeat_length(length: Int, period: Int, repeat: Int) {
+  require period > 0, 0 <= repeat < length / period
+
+  spec repeats = length / period
+  spec from = length * repeat / repeats
+  spec next = length * (repeat + 1) / repeats
+  claim period <= next - from <= 2 * period, 0 <= from, next <= length
+
+  prove period * repeats <= length <= 2 * period * repeats
+  quotient_bound(length * (repeat + 1), repeats, from + period)
+  quotient_bound(length * (repeat + 1), repeats, from + 2 * period + 1)
+  quotient_bound(length * (repeat + 1), repeats, length + 1)
 }
