@@ -11,6 +11,30 @@ pub spec fn are_within(a: Point, b: Point, reach: Int) -> Bool {
   is_short(a.x - b.x, a.y - b.y, reach)
 }
 
+// The exact coordinate that's `part / whole` of the way from one to another, times `whole`.
+pub spec fn along(from: Int, to: Int, part: Int, whole: Int) -> Int {
+  from * whole + (to - from) * part
+}
+
+// Whether the exact point that's `part / whole` of the way along a segment is within reach of a
+// point.
+pub spec fn is_at(from: Point, to: Point, part: Int, whole: Int, point: Point, reach: Int) -> Bool {
+  is_short(
+    along(from.x, to.x, part, whole) - point.x * whole,
+    along(from.y, to.y, part, whole) - point.y * whole,
+    reach * whole,
+  )
+}
+
+pub proof fn stays_between(from: Int, to: Int, part: Int, whole: Int, limit: Int) {
+  require 0 <= from <= limit, 0 <= to <= limit, 0 <= part <= whole
+  claim 0 <= along(from, to, part, whole) <= limit * whole
+
+  mul_monotonic(from, limit, whole - part)
+  mul_monotonic(to, limit, part)
+  mul_nonnegative(from, whole - part)
+}
+
 pub proof fn widen(across: Int, down: Int, reach: Int, more: Int) {
   require is_short(across, down, reach), reach <= more
   claim is_short(across, down, more), is_short(-across, -down, more)

@@ -1,7 +1,7 @@
 // A run of joined points on the paper, whose places are named by their distance along it.
 part proofs/stroke
 
-import ./distance { are_within, is_short }
+import ./distance { along, are_within, is_at, is_short }
 import ./geometry { Point }
 
 // The part of a stroke between two distances from its start.
@@ -93,15 +93,52 @@ fn Stroke.point_before(self, next: Int, distance: Int) -> Point {
   @points[next - 1].toward(@points[next], distance - start, @distances[next] - start)
 }
 
+// Whether a segment runs straight along the stroke, between two places in the stretch.
+pub spec fn Stroke.has_segment(self, start: Point, end: Point, stretch: Stretch) -> Bool {
+  opaque
+  any to in stretch.from..=stretch.to {
+    any from in stretch.from..=to {
+      start == @place(from) and end == @place(to) and @is_straight(from, to)
+    }
+  }
+}
+
+spec fn Stroke.is_straight(self, from: Int, to: Int) -> Bool {
+  0 <= from <= to <= @length() and every corner in @distances { corner <= from or to <= corner }
+}
+
+pub spec fn Stroke.has_line(self, points: [Point], stretch: Stretch) -> Bool {
+  every i in 1..points.size { @has_segment(points[i - 1], points[i], stretch) }
+}
+
 // The two ends of a stretch, and every corner between them.
 pub fn Stroke.points_in(self, stretch: Stretch) -> List<Point> {
+  require stretch.from <= stretch.to
+  claim @has_line(result, stretch)
+  claim result.size >= 2
+    and result[0] == @place(stretch.from)
+    and result[result.size - 1] == @place(stretch.to)
+
   var points: List<Point> = [@point_at(stretch.from)]
   first = @distances.partition_point(at => at <= stretch.from)
+  spec var reached = stretch.from
   for index in first..@distances.partition_point(at => at < stretch.to) {
+    invariant reached == if index == first { stretch.from } else { @distances[index - 1] }
+    invariant points.size > 0
+      and points[0] == @place(stretch.from)
+      and points[points.size - 1] == @place(reached)
+    invariant @has_line(points, stretch)
+
+    proof place_in_segment(self, index, @distances[index])
+    prove @points[index] == @place(@distances[index])
+    proof is_a_segment(self, reached, @distances[index], stretch)
     points.push(@points[index])
+    spec reached = @distances[index]
   }
 
-  points.push(@point_at(stretch.to))
+  end = @point_at(stretch.to)
+  proof is_a_segment(self, reached, stretch.to, stretch)
+  points.push(end)
   points
 }
 

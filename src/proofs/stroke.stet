@@ -98,3 +98,98 @@ proof fn share_error(amount: Int, length: Int, a: Int, b: Int) {
   claim ((share(amount, b, length) - share(amount, a, length)) * length - amount * (b - a)).abs()
     <= length
 }
+
+proof fn is_a_segment(stroke: Stroke, from: Int, to: Int, stretch: Stretch) {
+  require stroke.is_straight(from, to), stretch.from <= from, to <= stretch.to
+  claim stroke.has_segment(stroke.place(from), stroke.place(to), stretch)
+}
+
+// Every exact point of a segment is within 3 micrometers of a place in its stretch.
+pub proof fn Stroke.segment_stays_near(
+  self,
+  start: Point,
+  end: Point,
+  stretch: Stretch,
+  part: Int,
+  whole: Int,
+) {
+  require @has_segment(start, end, stretch), 0 <= part <= whole, whole > 0
+  claim any at in stretch.from..=stretch.to { is_at(start, end, part, whole, @place(at), 3) }
+
+  prove every to in stretch.from..=stretch.to {
+    every from in stretch.from..=to {
+      if start == @place(from) and end == @place(to) and @is_straight(from, to) {
+        any at in stretch.from..=stretch.to { is_at(start, end, part, whole, @place(at), 3) }
+      }
+    }
+  } by {
+    straight_stays_near(self, from, to, part, whole)
+  }
+}
+
+proof fn straight_stays_near(stroke: Stroke, from: Int, to: Int, part: Int, whole: Int) {
+  require stroke.is_straight(from, to), 0 <= part <= whole, whole > 0
+
+  spec at = from + share(to - from, part, whole)
+  claim from <= at <= to,
+    is_at(stroke.place(from), stroke.place(to), part, whole, stroke.place(at), 3)
+
+  spec x = along(stroke.place(from).x, stroke.place(to).x, part, whole) - stroke.place(at).x * whole
+  spec y = along(stroke.place(from).y, stroke.place(to).y, part, whole) - stroke.place(at).y * whole
+  if from < to and stroke.distances.find_where(corner => corner > from) is some(next) {
+    spec start = stroke.distances[next - 1]
+    spec length = stroke.distances[next] - start
+    spec across = stroke.points[next].x - stroke.points[next - 1].x
+    spec down = stroke.points[next].y - stroke.points[next - 1].y
+    place_in_segment(stroke, next, from)
+    place_in_segment(stroke, next, to)
+    place_in_segment(stroke, next, at)
+    prove is_length_of(stroke.points[next - 1], stroke.points[next], length)
+    distance.each_way(across, down, length + 1)
+    prove across.abs() <= length and down.abs() <= length
+    share_between(stroke.points[next - 1].x, across, length, from - start, to - start, part, whole)
+    share_between(stroke.points[next - 1].y, down, length, from - start, to - start, part, whole)
+  }
+
+  prove x.abs() <= 2 * whole and y.abs() <= 2 * whole
+  prove is_short(2 * whole, 2 * whole, 3 * whole)
+  distance.shrink(x, y, 2 * whole, 2 * whole, 3 * whole)
+}
+
+proof fn share_between(
+  origin: Int,
+  amount: Int,
+  length: Int,
+  a: Int,
+  b: Int,
+  part: Int,
+  whole: Int,
+) {
+  require amount.abs() <= length, 0 <= a < b <= length, 0 <= part <= whole, whole > 0
+
+  spec at = a + share(b - a, part, whole)
+  spec exact =
+    along(origin + share(amount, a, length), origin + share(amount, b, length), part, whole)
+  claim (exact - (origin + share(amount, at, length)) * whole).abs() <= 2 * whole
+
+  spec size = amount.abs()
+  spec first = share(size, a, length)
+  spec last = share(size, b, length)
+  spec middle = share(size, at, length)
+  spec sign = if amount < 0 { -1 } else { 1 }
+  prove share(amount, a, length) == sign * first
+    and share(amount, b, length) == sign * last
+    and share(amount, at, length) == sign * middle
+  spec error = along(first, last, part, whole) - middle * whole
+  spec slip = along(a, b, part, whole) - at * whole
+  spec rounding = along(size * a - first * length, size * b - last * length, part, whole)
+  spec rest = size * at - middle * length
+  prove 0 <= slip <= whole
+  prove 0 <= rest <= length
+  distance.stays_between(size * a - first * length, size * b - last * length, part, whole, length)
+  prove error * length == size * slip - rounding + rest * whole
+  prove 0 <= size * slip <= length * whole
+  prove 0 <= rest * whole <= length * whole
+  prove -whole * length <= error * length <= 2 * whole * length
+  prove error.abs() <= 2 * whole
+}
