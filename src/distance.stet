@@ -26,6 +26,73 @@ pub spec fn is_at(from: Point, to: Point, part: Int, whole: Int, point: Point, r
   )
 }
 
+// Whether every point of the segment from p to q is more than `reach` from every point of the one
+// from r to s.
+pub spec fn stay_apart(p: Point, q: Point, r: Point, s: Point, reach: Int) -> Bool {
+  opaque
+  every whole: Int {
+    every first in 0..=whole {
+      every second in 0..=whole {
+        if whole > 0 { not meet(p, q, first, r, s, second, whole, reach) }
+      }
+    }
+  }
+}
+
+// Whether `first / whole` of the way from p to q is within reach of `second / whole` from r to s.
+pub spec fn meet(
+  p: Point,
+  q: Point,
+  first: Int,
+  r: Point,
+  s: Point,
+  second: Int,
+  whole: Int,
+  reach: Int,
+) -> Bool {
+  is_short(
+    along(p.x, q.x, first, whole) - along(r.x, s.x, second, whole),
+    along(p.y, q.y, first, whole) - along(r.y, s.y, second, whole),
+    reach * whole,
+  )
+}
+
+// Exact points of two segments are apart if the whole points a and b, which are next to them, are.
+pub proof fn far_by_proxy(
+  p: Point,
+  q: Point,
+  first: Int,
+  a: Point,
+  r: Point,
+  s: Point,
+  second: Int,
+  b: Point,
+  whole: Int,
+  reach: Int,
+) {
+  require whole > 0, is_at(p, q, first, whole, a, 3), is_at(r, s, second, whole, b, 3)
+  require not are_within(a, b, reach + 6)
+  claim not meet(p, q, first, r, s, second, whole, reach)
+
+  spec x1 = along(p.x, q.x, first, whole)
+  spec y1 = along(p.y, q.y, first, whole)
+  spec x2 = along(r.x, s.x, second, whole)
+  spec y2 = along(r.y, s.y, second, whole)
+  if meet(p, q, first, r, s, second, whole, reach) {
+    widen(x1 - a.x * whole, y1 - a.y * whole, 3 * whole, 3 * whole)
+    add(a.x * whole - x1, a.y * whole - y1, 3 * whole, x1 - x2, y1 - y2, reach * whole)
+    add(
+      a.x * whole - x2,
+      a.y * whole - y2,
+      (reach + 3) * whole,
+      x2 - b.x * whole,
+      y2 - b.y * whole,
+      3 * whole,
+    )
+    magnify(a.x - b.x, a.y - b.y, reach + 6, whole)
+  }
+}
+
 pub proof fn stays_between(from: Int, to: Int, part: Int, whole: Int, limit: Int) {
   require 0 <= from <= limit, 0 <= to <= limit, 0 <= part <= whole
   claim 0 <= along(from, to, part, whole) <= limit * whole

@@ -89,7 +89,7 @@ pub fn draw(request: Request, table: Table, style: Style) -> Graph {
 pub fn Graph.place_of(self, label: Phrase) -> (Int, Texture)? {
   for index, sheet in @sheets {
     rank = sheet.members.find_where(member => @tracks[member].label == label) else continue
-    return (index, sheet.drawings[rank].texture)
+    return (index, sheet.inks[rank].texture)
   }
 
   none

@@ -1,11 +1,12 @@
 // Writes the plain text guide. It's meant for a screen reader or a braille display, so it has one
 // fact on each line, and no columns or drawn characters.
 import ./axes { Axes }
+import ./braille { Label }
 import ./geometry { Point, in_mm }
 import ./graph { Graph, Request }
+import ./ink { Ink }
 import ./output
 import ./scale { Scale }
-import ./sheets { Drawing }
 import ./stroke { Stroke }
 import ./style { Style }
 import ./track { run_too_close }
@@ -17,7 +18,7 @@ pub fn write(request: Request, graph: Graph, key_sheet_count: Int, style: Style)
       "Sheet {index + 1}, in {output.sheet_name(index)}, has {sheet.members.size.with_noun("curve", "curves")}.",
     ])
     for rank, member in sheet.members {
-      sections.push(about_curve(graph, member, sheet.drawings[rank], style))
+      sections.push(about_curve(graph, member, sheet.inks[rank], sheet.labels[rank], style))
     }
   }
 
@@ -68,17 +69,17 @@ fn about_axis(side: Str, name: Str, scale: Scale) -> Text {
   "{side} is {if name.is_empty() { "an unnamed axis" } else { name }}, with ticks at {scale.numbers().join(", ")}."
 }
 
-fn about_curve(graph: Graph, index: Int, drawing: Drawing, style: Style) -> List<Text> {
+fn about_curve(graph: Graph, index: Int, ink: Ink, label: Label, style: Style) -> List<Text> {
   track = graph.tracks[index]
   axes = graph.axes
   var lines: List<Text> = [
-    "{graph.names[index].print}: {drawing.texture.title} line.",
-    "Its label, {track.label.print}, is {label_place(drawing, axes)}.",
+    "{graph.names[index].print}: {ink.texture.title} line.",
+    "Its label, {track.label.print}, is {label_place(label, axes)}.",
   ]
   lines.append(about_course(track.strokes, axes))
-  if not drawing.breaks.is_empty() {
-    places = drawing.breaks.map(point => place(point, axes)).join(", ")
-    lines.push("It has {drawing.breaks.size.with_noun("break", "breaks")}, at {places}.")
+  if not ink.breaks.is_empty() {
+    places = ink.breaks.map(point => place(point, axes)).join(", ")
+    lines.push("It has {ink.breaks.size.with_noun("break", "breaks")}, at {places}.")
   }
 
   var too_close = List<Text>()
@@ -95,8 +96,8 @@ fn about_curve(graph: Graph, index: Int, drawing: Drawing, style: Style) -> List
   lines
 }
 
-fn label_place(drawing: Drawing, axes: Axes) -> Text {
-  bounds = drawing.label.bounds()
+fn label_place(label: Label, axes: Axes) -> Text {
+  bounds = label.bounds()
   start = Point { x: bounds.left, y: (bounds.top + bounds.bottom) / 2 }
   if start.x <= axes.plot.right { return "at {place(start, axes)}" }
   "in the right margin, level with {axes.numbers_at(start).1}"

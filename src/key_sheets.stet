@@ -4,8 +4,7 @@ import ./braille { Cell, Label, Phrase, cell_height }
 import ./braille_table { Table }
 import ./geometry { Point }
 import ./graph { Graph }
-import ./page { Page }
-import ./sheets
+import ./page { Line, Page }
 import ./stroke { Stretch, Stroke }
 import ./style { NoRoom, Style }
 import ./texture { Texture }
@@ -75,7 +74,11 @@ fn Writer.draw_sample(edit self, left: Int, right: Int, pattern: Texture) {
   sample = Stroke([Point { x: left, y }, Point { x: right, y }])
   whole = Stretch { from: 0, to: sample.length() }
   if not pattern.shows_on(whole, @style.dash_spacing()) { return }
-  sheets.draw_textured(edit @pages[@pages.size - 1], sample, whole, pattern, @style)
+  marks = pattern.marks(whole, @style.dash_spacing())
+  @pages[@pages.size - 1].draw_all(marks.map(mark => Line {
+    points: sample.points_in(mark),
+    width: @style.line_width,
+  }))
 }
 
 // Breaks at blank cells, and within a word only if it's longer than a row.

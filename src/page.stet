@@ -63,6 +63,13 @@ pub fn Page.draw(edit self, take line: Line) {
   @lines.push(line)
 }
 
+pub fn Page.draw_all(edit self, lines: [Line]) {
+  claim @extends(old self) and @labels == old @labels
+  claim if succeeds { @lines == old @lines + lines }
+
+  for line in lines { @draw(line) }
+}
+
 pub fn Page.write(edit self, take label: Label) {
   claim @extends(old self)
 

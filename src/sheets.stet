@@ -2,18 +2,27 @@
 import ./axes { Axes }
 import ./braille { Label, Phrase }
 import ./braille_table { Table }
-import ./geometry { Point }
+import ./ink { Ink }
 import ./labeling
-import ./page { Line, Page }
-import ./stroke { Stretch, Stroke }
+import ./page { Page }
 import ./style { Style }
 import ./texture { Texture }
-import ./track { Broken, Piece, Track, run_too_close }
-import ./zone { Zone }
+import ./track { Track, run_too_close }
 
-// `members` are indexes of tracks, and `drawings` says how each of them was drawn.
-pub data Sheet { members: List<Int>, drawings: List<Drawing>, page: Page }
-pub data Drawing { texture: Texture, breaks: List<Point>, label: Label }
+// `members` are indexes of tracks. `inks` and `labels` have an item for each of them.
+pub data Sheet { members: List<Int>, inks: List<Ink>, labels: List<Label>, page: Page }
+
+// Whether the page's only lines are the axes and ink along the sheet's curves, and every two of
+// those curves have the reader's gap between them.
+pub spec fn Sheet.keeps_gaps(self, tracks: [Track], axes: Axes, style: Style) -> Bool {
+  opaque
+  @page.lines == axes.page.lines + @inks.flat_map(each => each.lines)
+    and ink.are_distinct(@inks, style)
+    and @inks.size == @members.size
+    and every rank, member in @members {
+      0 <= member < tracks.size and @inks[rank].lies_on(tracks[member], style)
+    }
+}
 
 pub spec fn can_be_told_apart(members: [Int], tracks: [Track], style: Style) -> Bool {
   every a in members {
@@ -37,6 +46,10 @@ pub fn arrange(tracks: [Track], axes: Axes, table: Table, style: Style) -> List<
   proved require every track in tracks { track.suits(style) }
   claim if succeeds {
     every sheet in result { can_be_told_apart(sheet.members, tracks, style) }
+  }
+
+  claim if succeeds {
+    every sheet in result { sheet.keeps_gaps(tracks, axes, style) }
   }
 
   claim if succeeds {
@@ -77,6 +90,8 @@ fn first_fit(
   table: Table,
   style: Style,
 ) -> (Int, Sheet)? {
+  proved require every track in tracks { track.suits(style) }
+
   for at, sheet in sheets {
     if sheet.members.size == Texture.all.size { continue }
     if sheet.members.any(member => run_too_close(tracks[newcomer], tracks[member], style)) {
@@ -92,65 +107,29 @@ fn first_fit(
   none
 }
 
-// Each curve gives way to those before it. Returns none if that takes more than small breaks, if a
-// curve's texture couldn't be felt, or if a label has no clear place.
+// Returns none if the curves can't all be drawn on one sheet, or if a label has no clear place.
 fn compose(members: [Int], number: Phrase, tracks: [Track], axes: Axes, style: Style) -> Sheet? {
+  proved require every track in tracks { track.suits(style) }
   claim if succeeds and result is some(sheet) {
-    sheet.members == members and sheet.page.extends(axes.page)
+    sheet.members == members
+      and sheet.page.extends(axes.page)
+      and sheet.keeps_gaps(tracks, axes, style)
   }
 
-  var page = copy axes.page, parts = List<Broken>(), zones = List<read Zone>()
+  inks = try ink.for_sheet(members, tracks, style)
+  var page = copy axes.page
   page.write(style.at_top_right(number))
-  for rank, member in members {
-    track = tracks[member]
-    broken = try track.give_way(zones, style)
-    zones.push(track.zone)
-    if not shows_texture(broken.pieces, Texture.all[rank], style) { return none }
-    for piece in broken.pieces {
-      draw_textured(edit page, track.strokes[piece.stroke], piece.stretch, Texture.all[rank], style)
-    }
+  page.draw_all(inks.flat_map(each => each.lines))
 
-    parts.push(broken)
-  }
-
-  var drawings = List<Drawing>()
+  var labels = List<Label>()
   for rank, member in members {
     rivals = members.filter(other => other != member).flat_map(other => tracks[other].strokes)
-    marks = marks_of(parts[rank].pieces, Texture.all[rank], style)
-    nearby = labeling.beside(tracks[member], marks, rivals, page, axes.plot, style)
+    nearby = labeling.beside(tracks[member], inks[rank].marks, rivals, page, axes.plot, style)
     if nearby is none and members.size > 1 { return none }
     label = nearby else labeling.in_margin(tracks[member], axes.plot, style)
     page.write(label)
-    drawings.push(Drawing { texture: Texture.all[rank], breaks: parts[rank].breaks, label })
+    labels.push(label)
   }
 
-  Sheet { members, drawings, page }
-}
-
-// A curve whose pieces are all too short would feel solid, as the first on its sheet does. A single
-// dot needs no texture, since its label is beside it.
-fn shows_texture(pieces: [Piece], texture: Texture, style: Style) -> Bool {
-  (pieces is [only] and only.stretch.length() == 0)
-    or pieces.any(piece => texture.shows_on(piece.stretch, style.dash_spacing()))
-}
-
-// The dashes and dots that the pieces are cut into.
-fn marks_of(pieces: [Piece], texture: Texture, style: Style) -> List<Piece> {
-  pieces.flat_map(piece => {
-    texture.marks(piece.stretch, style.dash_spacing()).map(stretch => Piece { ..piece, stretch })
-  })
-}
-
-pub fn draw_textured(
-  edit page: Page,
-  stroke: Stroke,
-  stretch: Stretch,
-  texture: Texture,
-  style: Style,
-) {
-  claim page.extends(old page)
-
-  for mark in texture.marks(stretch, style.dash_spacing()) {
-    page.draw(Line { points: stroke.points_in(mark), width: style.line_width })
-  }
+  Sheet { members, inks, labels, page }
 }

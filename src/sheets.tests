@@ -1,4 +1,7 @@
 import ./fixtures { ten_by_ten, track_through, ueb, usual_style }
+import ./geometry { Point }
+import ./page { Line }
+import ./stroke { Stroke }
 
 fn arranged(tracks: [Track]) -> List<Sheet> { arrange(tracks, ten_by_ten(), ueb(), usual_style) }
 
@@ -19,8 +22,7 @@ test "a sheet has no more curves than textures, or than can be labeled" {
 test "the later curve gets the next texture, and the break" {
   sheets = arranged([track_through([(60, 50), (160, 150)]), track_through([(60, 150), (160, 50)])])
   expect sheets.size == 1
-  expect sheets[0].drawings.map(drawing => (drawing.texture, drawing.breaks.size))
-    == [(:solid, 0), (:dashed, 1)]
+  expect sheets[0].inks.map(each => (each.texture, each.breaks.size)) == [(:solid, 0), (:dashed, 1)]
 }
 
 test "a curve that's too short for a texture gets a sheet where it can be solid" {

@@ -106,6 +106,11 @@ fn Track.crowds(self, stroke: Stroke, style: Style) -> Bool {
 // A part of a track that's drawn. `stroke` is an index into its strokes.
 pub data Piece { stroke: Int, stretch: Stretch }
 
+pub spec fn Track.has(self, piece: Piece) -> Bool {
+  0 <= piece.stroke < @strokes.size
+    and 0 <= piece.stretch.from <= piece.stretch.to <= @strokes[piece.stroke].length()
+}
+
 // `breaks` has the middle of each part that's left out.
 pub data Broken { pieces: List<Piece> = [], breaks: List<Point> = [] }
 

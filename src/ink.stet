@@ -1,0 +1,124 @@
+// Turns the curves of one sheet into raised lines, with the reader's gap between any two of them.
+part proofs/ink
+
+import ./distance { along, are_within, is_at, is_short }
+import ./geometry { Point }
+import ./page { Line }
+import ./stroke { Stretch, Stroke }
+import ./style { Style }
+import ./texture { Texture }
+import ./track { Piece, Track, is_clear }
+import ./zone { Zone }
+
+// How one curve is drawn. There's a line for each of its `marks`, which are its dashes and dots.
+pub data Ink { texture: Texture, marks: List<Piece>, lines: List<Line>, breaks: List<Point> }
+
+// Whether there's more than `gap` of white between any line of one curve and any of the other's.
+pub spec fn keep_apart(one: Ink, other: Ink, gap: Int) -> Bool {
+  every a in one.lines {
+    every b in other.lines {
+      lines_keep_apart(a, b, gap + (a.width + b.width).ceil_div(2))
+    }
+  }
+}
+
+spec fn lines_keep_apart(a: Line, b: Line, reach: Int) -> Bool {
+  opaque
+  every i in 1..a.points.size {
+    every j in 1..b.points.size {
+      distance.stay_apart(a.points[i - 1], a.points[i], b.points[j - 1], b.points[j], reach)
+    }
+  }
+}
+
+// Whether all of the ink is along the curve.
+pub spec fn Ink.lies_on(self, track: Track, style: Style) -> Bool {
+  @lines.size == @marks.size and every i, mark in @marks {
+    @lines[i].width == style.line_width
+      and track.has(mark)
+      and track.strokes[mark.stroke].has_line(@lines[i].points, mark.stretch)
+  }
+}
+
+// Each curve gives way to those before it. Returns none if that takes more than small breaks, or if
+// a curve's texture couldn't be felt.
+pub fn for_sheet(members: [Int], tracks: [Track], style: Style) -> List<Ink>? {
+  proved require every track in tracks { track.suits(style) }
+  claim if result is some(inks) {
+    inks.size == members.size and every rank, ink in inks {
+      0 <= members[rank] < tracks.size and ink.lies_on(tracks[members[rank]], style)
+    }
+  }
+
+  claim if result is some(inks) { are_distinct(inks, style) }
+
+  var inks = List<Ink>(), zones = List<read Zone>()
+  for rank, member in members {
+    invariant inks.size == rank and zones.size == rank
+    invariant every earlier in 0..rank {
+      0 <= members[earlier] < tracks.size
+        and inks[earlier].lies_on(tracks[members[earlier]], style)
+        and identical(zones[earlier], tracks[members[earlier]].zone)
+        and Int(inks[earlier].texture) == earlier
+    }
+
+    invariant are_distinct(inks, style)
+
+    track = tracks[member]
+    ink = try for_track(track, Texture.all[rank], zones, style)
+    prove every earlier in 0..rank { keep_apart(ink, inks[earlier], style.line_gap) } by {
+      gives_way(ink, track, inks[earlier], tracks[members[earlier]], zones, earlier, style)
+    }
+
+    inks.push(ink)
+    zones.push(track.zone)
+  }
+
+  inks
+}
+
+// Whether every two curves have the reader's gap between them, and different textures.
+pub spec fn are_distinct(inks: [Ink], style: Style) -> Bool {
+  every later in 0..inks.size {
+    every earlier in 0..later {
+      keep_apart(inks[later], inks[earlier], style.line_gap)
+        and inks[later].texture != inks[earlier].texture
+    }
+  }
+}
+
+fn for_track(track: Track, texture: Texture, zones: [read Zone], style: Style) -> Ink? {
+  claim if result is some(ink) {
+    ink.texture == texture and ink.lies_on(track, style) and avoid(ink.marks, track, zones)
+  }
+
+  broken = try track.give_way(zones, style)
+  if not shows_texture(broken.pieces, texture, style) { return none }
+  var ink = Ink { texture, marks: [], lines: [], breaks: broken.breaks }
+  for piece in broken.pieces {
+    invariant ink.texture == texture
+      and ink.lies_on(track, style)
+      and avoid(ink.marks, track, zones)
+
+    for stretch in texture.marks(piece.stretch, style.dash_spacing()) {
+      invariant ink.texture == texture
+        and ink.lies_on(track, style)
+        and avoid(ink.marks, track, zones)
+
+      ink.marks.push(Piece { ..piece, stretch })
+      ink.lines.push(Line {
+        points: track.strokes[piece.stroke].points_in(stretch),
+        width: style.line_width,
+      })
+    }
+  }
+
+  ink
+}
+
+// A curve whose pieces are all too short would feel solid, as the first on its sheet does. A single
+// dot needs no texture, since its label is beside it.
+fn shows_texture(pieces: [Piece], texture: Texture, style: Style) -> Bool {
+  (pieces is [only] and only.stretch.length() == 0)
+    or pieces.any(piece => texture.shows_on(piece.stretch, style.dash_spacing()))
+}

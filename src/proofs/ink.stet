@@ -1,0 +1,152 @@
+// Why ink whose steps are outside a curve's zone is a full gap from that curve's ink.
+part of ink
+
+spec fn avoid(marks: [Piece], track: Track, zones: [read Zone]) -> Bool {
+  every mark in marks {
+    track.has(mark) and is_clear(track.strokes[mark.stroke], mark.stretch, zones)
+  }
+}
+
+proof fn gives_way(
+  ink: Ink,
+  track: Track,
+  earlier_ink: Ink,
+  earlier: Track,
+  zones: [read Zone],
+  rank: Int,
+  style: Style,
+) {
+  require ink.lies_on(track, style), avoid(ink.marks, track, zones)
+  require earlier_ink.lies_on(earlier, style), earlier.suits(style)
+  require 0 <= rank < zones.size, identical(zones[rank], earlier.zone)
+  claim keep_apart(ink, earlier_ink, style.line_gap)
+
+  prove every i in 0..ink.lines.size {
+    every j in 0..earlier_ink.lines.size {
+      lines_keep_apart(ink.lines[i], earlier_ink.lines[j], earlier.zone.reach)
+    }
+  } by {
+    spec mark = ink.marks[i]
+    spec other = earlier_ink.marks[j]
+    spec stroke = track.strokes[mark.stroke]
+    spec own = earlier.strokes[other.stroke]
+    prove are_far(stroke, mark.stretch, own, other.stretch, earlier.zone.reach + 6) by {
+      clear_is_far(stroke, mark.stretch, own, other.stretch, zones, rank)
+    }
+
+    far_lines(
+      ink.lines[i],
+      stroke,
+      mark.stretch,
+      earlier_ink.lines[j],
+      own,
+      other.stretch,
+      earlier.zone.reach,
+    )
+  }
+}
+
+// Whether no place in one stretch is within reach of a place in the other.
+spec fn are_far(a: Stroke, in_a: Stretch, b: Stroke, in_b: Stretch, reach: Int) -> Bool {
+  every at_a in in_a.from..=in_a.to {
+    every at_b in in_b.from..=in_b.to { not are_within(a.place(at_a), b.place(at_b), reach) }
+  }
+}
+
+proof fn clear_is_far(
+  a: Stroke,
+  in_a: Stretch,
+  b: Stroke,
+  in_b: Stretch,
+  zones: [read Zone],
+  rank: Int,
+) {
+  require is_clear(a, in_a, zones), 0 <= rank < zones.size
+  require zones[rank].surrounds(b), 0 <= in_b.from, in_b.to <= b.length()
+
+  spec reach = zones[rank].reach + 6
+  claim are_far(a, in_a, b, in_b, reach)
+
+  prove every at_a in in_a.from..=in_a.to {
+    every at_b in in_b.from..=in_b.to {
+      if are_within(a.place(at_a), b.place(at_b), reach) { zone.have_step(zones, a, at_a) }
+    }
+  } by {
+    zones[rank].catches(b, at_b, a, at_a, reach)
+  }
+}
+
+proof fn far_lines(
+  line: Line,
+  a: Stroke,
+  in_a: Stretch,
+  other: Line,
+  b: Stroke,
+  in_b: Stretch,
+  reach: Int,
+) {
+  require a.has_line(line.points, in_a),
+    b.has_line(other.points, in_b),
+    are_far(a, in_a, b, in_b, reach + 6)
+  claim lines_keep_apart(line, other, reach)
+
+  prove every i in 1..line.points.size {
+    every j in 1..other.points.size {
+      distance.stay_apart(
+        line.points[i - 1],
+        line.points[i],
+        other.points[j - 1],
+        other.points[j],
+        reach,
+      )
+    }
+  } by {
+    far_segments(
+      line.points[i - 1],
+      line.points[i],
+      a,
+      in_a,
+      other.points[j - 1],
+      other.points[j],
+      b,
+      in_b,
+      reach,
+    )
+  }
+}
+
+proof fn far_segments(
+  p: Point,
+  q: Point,
+  a: Stroke,
+  in_a: Stretch,
+  r: Point,
+  s: Point,
+  b: Stroke,
+  in_b: Stretch,
+  reach: Int,
+) {
+  require a.has_segment(p, q, in_a), b.has_segment(r, s, in_b), are_far(a, in_a, b, in_b, reach + 6)
+  claim distance.stay_apart(p, q, r, s, reach)
+
+  prove every whole: Int {
+    every first in 0..=whole {
+      every second in 0..=whole {
+        if whole > 0 { not distance.meet(p, q, first, r, s, second, whole, reach) }
+      }
+    }
+  } by {
+    a.segment_stays_near(p, q, in_a, first, whole)
+    b.segment_stays_near(r, s, in_b, second, whole)
+    prove every at_a in in_a.from..=in_a.to {
+      every at_b in in_b.from..=in_b.to {
+        if is_at(p, q, first, whole, a.place(at_a), 3)
+            and is_at(r, s, second, whole, b.place(at_b), 3) {
+          not distance.meet(p, q, first, r, s, second, whole, reach)
+        }
+      }
+    } by {
+      distance.far_by_proxy(p, q, first, a.place(at_a), r, s, second, b.place(at_b), whole, reach)
+    }
+  }
+}
