@@ -31,12 +31,38 @@ spec fn lines_keep_apart(a: Line, b: Line, reach: Int) -> Bool {
   }
 }
 
-// Whether all of the ink is along the curve.
-pub spec fn Ink.lies_on(self, track: Track, style: Style) -> Bool {
+// Whether all of the ink is along the curve, and little of the curve is without ink.
+pub spec fn Ink.traces(self, track: Track, style: Style) -> Bool {
+  @lies_on(track, style) and every index, stroke in track.strokes {
+    has_no_long_hole(@marks, index, stroke.length(), longest_hole(style))
+  }
+}
+
+// Whether each line runs along the curve, from one end of its mark to the other.
+spec fn Ink.lies_on(self, track: Track, style: Style) -> Bool {
   @lines.size == @marks.size and every i, mark in @marks {
     @lines[i].width == style.line_width
       and track.has(mark)
       and track.strokes[mark.stroke].has_line(@lines[i].points, mark.stretch)
+  }
+}
+
+// A length with no ink is a break, or else the space between two dashes.
+spec fn longest_hole(style: Style) -> Int {
+  max(style.long_stretch, 2 * (style.dash_gap + style.line_width))
+}
+
+// Whether a stroke has a mark, and there's one in every part of it that's longer than `longest`.
+spec fn has_no_long_hole(marks: [Piece], stroke: Int, length: Int, longest: Int) -> Bool {
+  opaque
+  (any mark in marks { mark.stroke == stroke }) and every to in 0..=length {
+    every from in 0..to - max(longest, 0) { has_mark_in(marks, stroke, from, to) }
+  }
+}
+
+spec fn has_mark_in(marks: [Piece], stroke: Int, from: Int, to: Int) -> Bool {
+  any mark in marks {
+    mark.stroke == stroke and mark.stretch.from <= to and from <= mark.stretch.to
   }
 }
 
@@ -46,7 +72,7 @@ pub fn for_sheet(members: [Int], tracks: [Track], style: Style) -> List<Ink>? {
   proved require every track in tracks { track.suits(style) }
   claim if result is some(inks) {
     inks.size == members.size and every rank, ink in inks {
-      0 <= members[rank] < tracks.size and ink.lies_on(tracks[members[rank]], style)
+      0 <= members[rank] < tracks.size and ink.traces(tracks[members[rank]], style)
     }
   }
 
@@ -57,7 +83,7 @@ pub fn for_sheet(members: [Int], tracks: [Track], style: Style) -> List<Ink>? {
     invariant inks.size == rank and zones.size == rank
     invariant every earlier in 0..rank {
       0 <= members[earlier] < tracks.size
-        and inks[earlier].lies_on(tracks[members[earlier]], style)
+        and inks[earlier].traces(tracks[members[earlier]], style)
         and identical(zones[earlier], tracks[members[earlier]].zone)
         and Int(inks[earlier].texture) == earlier
     }
@@ -89,31 +115,62 @@ pub spec fn are_distinct(inks: [Ink], style: Style) -> Bool {
 
 fn for_track(track: Track, texture: Texture, zones: [read Zone], style: Style) -> Ink? {
   claim if result is some(ink) {
-    ink.texture == texture and ink.lies_on(track, style) and avoid(ink.marks, track, zones)
+    ink.texture == texture and ink.traces(track, style) and avoid(ink.marks, track, zones)
   }
 
   broken = try track.give_way(zones, style)
   if not shows_texture(broken.pieces, texture, style) { return none }
-  var ink = Ink { texture, marks: [], lines: [], breaks: broken.breaks }
-  for piece in broken.pieces {
-    invariant ink.texture == texture
-      and ink.lies_on(track, style)
-      and avoid(ink.marks, track, zones)
-
-    for stretch in texture.marks(piece.stretch, style.dash_spacing()) {
-      invariant ink.texture == texture
-        and ink.lies_on(track, style)
-        and avoid(ink.marks, track, zones)
-
-      ink.marks.push(Piece { ..piece, stretch })
-      ink.lines.push(Line {
-        points: track.strokes[piece.stroke].points_in(stretch),
-        width: style.line_width,
-      })
-    }
+  marks = marks_of(broken.pieces, texture, style.dash_spacing())
+  prove every index, stroke in track.strokes {
+    has_no_long_hole(marks, index, stroke.length(), longest_hole(style))
+  } by {
+    holes_are_short(marks, broken.pieces, index, stroke.length(), style)
   }
 
-  ink
+  var lines = List<Line>()
+  for done, mark in marks {
+    invariant lines.size == done and every i in 0..done {
+      lines[i].width == style.line_width
+        and track.strokes[marks[i].stroke].has_line(lines[i].points, marks[i].stretch)
+    }
+
+    lines.push(Line {
+      points: track.strokes[mark.stroke].points_in(mark.stretch),
+      width: style.line_width,
+    })
+  }
+
+  Ink { texture, marks, lines, breaks: broken.breaks }
+}
+
+// The dashes and dots that the pieces are cut into.
+fn marks_of(pieces: [Piece], texture: Texture, space: Int) -> List<Piece> {
+  proved require every piece in pieces { piece.stretch.from <= piece.stretch.to }
+  claim every mark in result {
+    any piece in pieces { is_part_of(mark, piece) }
+  }
+
+  claim every piece in pieces { is_marked(piece, result, 2 * space) }
+
+  var marks = List<Piece>()
+  for done, piece in pieces {
+    invariant every mark in marks {
+      any whole in pieces { is_part_of(mark, whole) }
+    }
+
+    invariant every whole in pieces[..done] { is_marked(whole, marks, 2 * space) }
+
+    stretches = texture.marks(piece.stretch, space)
+    more = stretches.map(stretch => Piece { ..piece, stretch })
+    proof marks_cover(piece, more, 2 * space)
+    prove every whole in pieces[..done + 1] { is_marked(whole, marks + more, 2 * space) } by {
+      stays_marked(whole, marks, more, 2 * space)
+    }
+
+    marks.append(more)
+  }
+
+  marks
 }
 
 // A curve whose pieces are all too short would feel solid, as the first on its sheet does. A single

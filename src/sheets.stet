@@ -20,7 +20,7 @@ pub spec fn Sheet.keeps_gaps(self, tracks: [Track], axes: Axes, style: Style) ->
     and ink.are_distinct(@inks, style)
     and @inks.size == @members.size
     and every rank, member in @members {
-      0 <= member < tracks.size and @inks[rank].lies_on(tracks[member], style)
+      0 <= member < tracks.size and @inks[rank].traces(tracks[member], style)
     }
 }
 

@@ -107,7 +107,14 @@ spec fn Stroke.is_straight(self, from: Int, to: Int) -> Bool {
   0 <= from <= to <= @length() and every corner in @distances { corner <= from or to <= corner }
 }
 
+// Whether these points run along the stroke, from one end of the stretch to the other.
 pub spec fn Stroke.has_line(self, points: [Point], stretch: Stretch) -> Bool {
+  points.first() == @place(stretch.from)
+    and points.last() == @place(stretch.to)
+    and @has_segments(points, stretch)
+}
+
+spec fn Stroke.has_segments(self, points: [Point], stretch: Stretch) -> Bool {
   every i in 1..points.size { @has_segment(points[i - 1], points[i], stretch) }
 }
 
@@ -115,9 +122,6 @@ pub spec fn Stroke.has_line(self, points: [Point], stretch: Stretch) -> Bool {
 pub fn Stroke.points_in(self, stretch: Stretch) -> List<Point> {
   require stretch.from <= stretch.to
   claim @has_line(result, stretch)
-  claim result.size >= 2
-    and result[0] == @place(stretch.from)
-    and result[result.size - 1] == @place(stretch.to)
 
   var points: List<Point> = [@point_at(stretch.from)]
   first = @distances.partition_point(at => at <= stretch.from)
@@ -127,7 +131,7 @@ pub fn Stroke.points_in(self, stretch: Stretch) -> List<Point> {
     invariant points.size > 0
       and points[0] == @place(stretch.from)
       and points[points.size - 1] == @place(reached)
-    invariant @has_line(points, stretch)
+    invariant @has_segments(points, stretch)
 
     proof place_in_segment(self, index, @distances[index])
     prove @points[index] == @place(@distances[index])

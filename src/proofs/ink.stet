@@ -150,3 +150,51 @@ proof fn far_segments(
     }
   }
 }
+
+spec fn is_part_of(mark: Piece, piece: Piece) -> Bool {
+  mark.stroke == piece.stroke
+    and piece.stretch.from <= mark.stretch.from <= mark.stretch.to <= piece.stretch.to
+}
+
+// Whether there's a mark in every part of the stroke that meets the piece and is over `longest`.
+spec fn is_marked(piece: Piece, marks: [Piece], longest: Int) -> Bool {
+  opaque
+  (any mark in marks { mark.stroke == piece.stroke }) and every to: Int, from: Int {
+    if to - from > longest and piece.stretch.from < to and from < piece.stretch.to {
+      has_mark_in(marks, piece.stroke, from, to)
+    }
+  }
+}
+
+proof fn marks_cover(piece: Piece, marks: [Piece], longest: Int) {
+  require marks.size > 0, every mark in marks { mark.stroke == piece.stroke }
+  require marks[0].stretch.from == piece.stretch.from,
+    marks[marks.size - 1].stretch.to == piece.stretch.to
+  require every i in 1..marks.size { marks[i].stretch.from - marks[i - 1].stretch.to <= longest }
+  claim is_marked(piece, marks, longest)
+
+  prove every to: Int, from: Int {
+    if to - from > longest and piece.stretch.from < to and from < piece.stretch.to {
+      has_mark_in(marks, piece.stroke, from, to)
+    }
+  } by {
+    if marks.find_where(mark => from <= mark.stretch.to) is some(first) {
+      prove marks[first].stretch.from <= to
+    }
+  }
+}
+
+proof fn stays_marked(piece: Piece, marks: [Piece], more: [Piece], longest: Int) {
+  require is_marked(piece, marks, longest) or is_marked(piece, more, longest)
+  claim is_marked(piece, marks + more, longest)
+}
+
+proof fn holes_are_short(marks: [Piece], pieces: [Piece], stroke: Int, length: Int, style: Style) {
+  require track.can_be_followed(pieces, stroke, length, style.long_stretch),
+    length <= Int.max_value()
+  require every piece in pieces {
+    is_marked(piece, marks, 2 * (style.dash_gap + style.line_width))
+  }
+
+  claim has_no_long_hole(marks, stroke, length, longest_hole(style))
+}
