@@ -5,6 +5,7 @@ import ./braille { Label }
 import ./geometry { Point, in_mm }
 import ./graph { Graph, Request }
 import ./ink { Ink }
+import ./key { Entry }
 import ./output
 import ./scale { Scale }
 import ./stroke { Stroke }
@@ -12,6 +13,29 @@ import ./style { Style }
 import ./track { run_too_close }
 
 pub fn write(request: Request, graph: Graph, key_sheet_count: Int, style: Style) -> Text {
+  sections_of(request, graph, key_sheet_count, style)
+    .filter(lines => not lines.is_empty())
+    .map(lines => lines.join("\n") + "\n")
+    .join("\n")
+}
+
+// Whether these lines are a heading and then one line for each entry, in order.
+spec fn lists_key(lines: [Text], entries: [Entry]) -> Bool {
+  lines.size == entries.size + 1 and every i, entry in entries {
+    lines[i + 1].starts_with("{entry.abbreviation.print} (")
+      and lines[i + 1].ends_with(") means {entry.meaning.print}.")
+  }
+}
+
+fn sections_of(
+  request: Request,
+  graph: Graph,
+  key_sheet_count: Int,
+  style: Style,
+) -> List<List<Text>> {
+  claim graph.key.entries.is_empty()
+    or (result.last() is some(lines) and lists_key(lines, graph.key.in_order()))
+
   var sections: List<List<Text>> = [introduction(request, style), about_axes(request, graph.axes)]
   for index, sheet in graph.sheets {
     sections.push([
@@ -24,7 +48,7 @@ pub fn write(request: Request, graph: Graph, key_sheet_count: Int, style: Style)
 
   sections.push(warnings(graph).map(warning => "Warning: {warning}."))
   sections.push(about_key(graph, key_sheet_count))
-  sections.filter(lines => not lines.is_empty()).map(lines => lines.join("\n") + "\n").join("\n")
+  sections
 }
 
 // What the reader should know before she uses any paper.
@@ -125,10 +149,15 @@ fn place(point: Point, axes: Axes) -> Text {
 }
 
 fn about_key(graph: Graph, key_sheet_count: Int) -> List<Text> {
+  claim graph.key.entries.is_empty() or lists_key(result, graph.key.in_order())
+
   if graph.key.entries.is_empty() { return [] }
   files = List.filled_by(key_sheet_count, index => output.key_name(index))
   var lines: List<Text> = ["The key is also in braille, in {files.join(", ")}."]
-  for entry in graph.key.in_order() {
+  entries = graph.key.in_order()
+  for done, entry in entries {
+    invariant lists_key(lines, entries[..done])
+
     lines.push(
       "{entry.abbreviation.print} ({entry.abbreviation.unicode()}) means {entry.meaning.print}."
     )
