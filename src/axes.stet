@@ -43,6 +43,8 @@ pub fn lay_out(
   y_range: Range,
   label_width: Int,
 ) -> Axes {
+  claim if succeeds { result.page.braille_gap == style.braille_gap }
+
   area = style.printable()
   x_name_top = area.bottom - cell_height
   x_numbers_top = x_name_top - style.row_pitch()

@@ -7,7 +7,7 @@ import ./key { Key }
 import ./plotting
 import ./samples { Curve }
 import ./scale { Range }
-import ./sheets { Sheet }
+import ./sheets { Sheet, can_be_told_apart, times_drawn }
 import ./style { NoRoom, Style }
 import ./texture { Texture }
 import ./track { Track }
@@ -49,6 +49,34 @@ pub fn draw(request: Request, table: Table, style: Style) -> Graph {
       track.label == result.names[index] or result.key.explains(track.label, result.names[index])
     }
   }
+
+  // She can't take one curve's label for another's, or look up a name and find another meaning.
+  claim if succeeds {
+    every j, track in result.tracks {
+      (every i in 0..j { result.tracks[i].label.cells != track.label.cells })
+        and every entry in result.key.entries {
+          if entry.abbreviation.cells == track.label.cells { entry.meaning == result.names[j] }
+        }
+    }
+  }
+
+  claim if succeeds {
+    result.tracks.size == request.curves.size and every index, track in result.tracks {
+      times_drawn(result.sheets, index) == if track.strokes.is_empty() { 0 } else { 1 }
+    }
+  }
+
+  claim if succeeds {
+    every sheet in result.sheets {
+      can_be_told_apart(sheet.members, result.tracks, style)
+        and sheet.keeps_gaps(result.tracks, result.axes, style)
+        and sheet.labels_each(result.tracks)
+        and sheet.page.extends(result.axes.page)
+    }
+  }
+
+  // The pages keep the gap around braille that she asked for.
+  claim if succeeds { result.axes.page.braille_gap == style.braille_gap }
 
   names = request.curves.map(curve => table.translate(curve.name))
   check_distinct(names)
@@ -96,6 +124,12 @@ pub fn Graph.place_of(self, label: Phrase) -> (Int, Texture)? {
 }
 
 fn check_distinct(names: [Phrase]) {
+  claim if succeeds {
+    every j, name in names {
+      every i in 0..j { names[i].cells != name.cells }
+    }
+  }
+
   var seen = Map<List<Cell>, Text>()
   for name in names {
     if seen.get(name.cells) is some(first) { fail Undrawable.same_name(first, name.print) }

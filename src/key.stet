@@ -31,6 +31,12 @@ pub OutOfAbbreviations is Shown {
 // Gives an entry to each name that has more than `max_cells`, which is the second of each pair.
 // `letters` are those that an abbreviation may use.
 pub fn Key.new(names: [(Phrase, Int)], letters: [Phrase]) -> Key {
+  claim if succeeds {
+    every pair in names {
+      if pair.0.cells.size <= pair.1 { result.spelled_out.has(pair.0) }
+    }
+  }
+
   var key = Key {
     spelled_out: names
       .filter(((name, max_cells)) => name.cells.size <= max_cells)

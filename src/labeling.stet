@@ -23,6 +23,8 @@ pub fn beside(
   plot: Rect,
   style: Style,
 ) -> Label? {
+  claim if result is some(label) { label.phrase == track.label }
+
   // Any further out, it could be read as part of an axis.
   room = Rect { ..plot.grown(cell_height / 2), left: plot.left, right: style.printable().right }
   places = anchors(track, pieces)

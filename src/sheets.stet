@@ -24,6 +24,16 @@ pub spec fn Sheet.keeps_gaps(self, tracks: [Track], axes: Axes, style: Style) ->
     }
 }
 
+// Whether each curve's label is on the page.
+pub spec fn Sheet.labels_each(self, tracks: [Track]) -> Bool {
+  opaque
+  @labels.size == @members.size and every rank, member in @members {
+    0 <= member < tracks.size
+      and @labels[rank].phrase == tracks[member].label
+      and @page.labels.has(@labels[rank])
+  }
+}
+
 pub spec fn can_be_told_apart(members: [Int], tracks: [Track], style: Style) -> Bool {
   every a in members {
     0 <= a < tracks.size and every b in members {
@@ -49,7 +59,9 @@ pub fn arrange(tracks: [Track], axes: Axes, table: Table, style: Style) -> List<
   }
 
   claim if succeeds {
-    every sheet in result { sheet.keeps_gaps(tracks, axes, style) }
+    every sheet in result {
+      sheet.keeps_gaps(tracks, axes, style) and sheet.labels_each(tracks)
+    }
   }
 
   claim if succeeds {
@@ -114,6 +126,7 @@ fn compose(members: [Int], number: Phrase, tracks: [Track], axes: Axes, style: S
     sheet.members == members
       and sheet.page.extends(axes.page)
       and sheet.keeps_gaps(tracks, axes, style)
+      and sheet.labels_each(tracks)
   }
 
   inks = try ink.for_sheet(members, tracks, style)
