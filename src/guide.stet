@@ -36,13 +36,16 @@ fn sections_of(
   claim graph.key.entries.is_empty()
     or (result.last() is some(lines) and lists_key(lines, graph.key.in_order()))
 
+  too_close = close_names(graph, style)
   var sections: List<List<Text>> = [introduction(request, style), about_axes(request, graph.axes)]
   for index, sheet in graph.sheets {
     sections.push([
       "Sheet {index + 1}, in {output.sheet_name(index)}, has {sheet.members.size.with_noun("curve", "curves")}.",
     ])
     for rank, member in sheet.members {
-      sections.push(about_curve(graph, member, sheet.inks[rank], sheet.labels[rank], style))
+      sections.push(
+        about_curve(graph, member, sheet.inks[rank], sheet.labels[rank], too_close[member])
+      )
     }
   }
 
@@ -93,7 +96,22 @@ fn about_axis(side: Str, name: Str, scale: Scale) -> Text {
   "{side} is {if name.is_empty() { "an unnamed axis" } else { name }}, with ticks at {scale.numbers().join(", ")}."
 }
 
-fn about_curve(graph: Graph, index: Int, ink: Ink, label: Label, style: Style) -> List<Text> {
+// For each curve, the names of those that run too close to it. Measuring a pair is slow, so it's
+// done once for both of them.
+fn close_names(graph: Graph, style: Style) -> List<List<Text>> {
+  var names = List.filled(graph.tracks.size, List<Text>())
+  for later, track in graph.tracks {
+    for earlier in 0..later {
+      if not run_too_close(track, graph.tracks[earlier], style) { continue }
+      names[later].push(graph.names[earlier].print)
+      names[earlier].push(graph.names[later].print)
+    }
+  }
+
+  names
+}
+
+fn about_curve(graph: Graph, index: Int, ink: Ink, label: Label, too_close: [Text]) -> List<Text> {
   track = graph.tracks[index]
   axes = graph.axes
   var lines: List<Text> = [
@@ -104,13 +122,6 @@ fn about_curve(graph: Graph, index: Int, ink: Ink, label: Label, style: Style) -
   if not ink.breaks.is_empty() {
     places = ink.breaks.map(point => place(point, axes)).join(", ")
     lines.push("It has {ink.breaks.size.with_noun("break", "breaks")}, at {places}.")
-  }
-
-  var too_close = List<Text>()
-  for other, name in graph.names {
-    if other != index and run_too_close(track, graph.tracks[other], style) {
-      too_close.push(name.print)
-    }
   }
 
   if not too_close.is_empty() {

@@ -51,6 +51,7 @@ test "the guide names the curves that were parted" {
   request = request_for("x,f,g\n0,1,1\n1,1,1")
   guide = write(request, graph.draw(request, ueb(), usual_style), 0, usual_style)
   expect guide.ends_with("It's level.\nIt runs too close to share a sheet with: f.\n")
+  expect guide.contains("It's level.\nIt runs too close to share a sheet with: g.\n")
 }
 
 test "a curve that crowds itself gets a warning" {
