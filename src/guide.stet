@@ -166,9 +166,7 @@ fn about_key(graph: Graph, key_sheet_count: Int) -> List<Text> {
   files = List.filled_by(key_sheet_count, index => output.key_name(index))
   var lines: List<Text> = ["The key is also in braille, in {files.join(", ")}."]
   entries = graph.key.in_order()
-  for done, entry in entries {
-    invariant lists_key(lines, entries[..done])
-
+  for entry in entries {
     lines.push(
       "{entry.abbreviation.print} ({entry.abbreviation.unicode()}) means {entry.meaning.print}."
     )

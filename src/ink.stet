@@ -88,8 +88,6 @@ pub fn for_sheet(members: [Int], tracks: [Track], style: Style) -> List<Ink>? {
         and Int(inks[earlier].texture) == earlier
     }
 
-    invariant are_distinct(inks, style)
-
     track = tracks[member]
     ink = try for_track(track, Texture.all[rank], zones, style)
     prove every earlier in 0..rank { keep_apart(ink, inks[earlier], style.line_gap) } by {
@@ -154,12 +152,6 @@ fn marks_of(pieces: [Piece], texture: Texture, space: Int) -> List<Piece> {
 
   var marks = List<Piece>()
   for done, piece in pieces {
-    invariant every mark in marks {
-      any whole in pieces { is_part_of(mark, whole) }
-    }
-
-    invariant every whole in pieces[..done] { is_marked(whole, marks, 2 * space) }
-
     stretches = texture.marks(piece.stretch, space)
     more = stretches.map(stretch => Piece { ..piece, stretch })
     proof marks_cover(piece, more, 2 * space)

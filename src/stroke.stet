@@ -81,13 +81,12 @@ pub fn Stroke.point_at(self, distance: Int) -> Point {
   claim result == @place(distance)
 
   next = @distances.partition_point(at => at <= distance)
-  proof ends_are_places(self)
   if next == @points.size { @end() } else { @point_before(next, distance) }
 }
 
 fn Stroke.point_before(self, next: Int, distance: Int) -> Point {
   proved require 0 < next < @points.size and @distances[next - 1] <= distance <= @distances[next]
-  claim result == @place(distance) by { place_in_segment(self, next, distance) }
+  claim result == @place(distance)
 
   start = @distances[next - 1]
   @points[next - 1].toward(@points[next], distance - start, @distances[next] - start)
@@ -176,7 +175,6 @@ pub Walk is Iterator {
     distance = @ahead
     if distance >= @stroke.length() + @step { return none }
     @ahead += @step
-    proof ends_are_places(@stroke)
     if distance >= @stroke.length() { return (@stroke.length(), @stroke.end()) }
     while @stroke.distances[@corner] <= distance { @corner += 1 }
     (distance, @stroke.point_before(@corner, distance))

@@ -46,10 +46,7 @@ pub fn Texture.marks(self, stretch: Stretch, space: Int) -> List<Stretch> {
   for repeat in 0..repeats {
     spec here = stretch.from + length * repeat / repeats
 
-    invariant stretch.from <= here <= stretch.from + length
-    invariant every mark in marks { stretch.from <= mark.from <= mark.to <= stretch.to }
     invariant every i in 1..marks.size { space <= marks[i].from - marks[i - 1].to <= 2 * space }
-    invariant marks.is_empty() == (repeat == 0)
     invariant if repeat > 0 {
       marks[0].from == stretch.from and space <= here - marks[marks.size - 1].to <= 2 * space
     }
@@ -72,9 +69,4 @@ proof fn repeat_length(length: Int, period: Int, repeat: Int) {
   spec from = length * repeat / repeats
   spec next = length * (repeat + 1) / repeats
   claim period <= next - from <= 2 * period, 0 <= from, next <= length
-
-  prove period * repeats <= length <= 2 * period * repeats
-  quotient_bound(length * (repeat + 1), repeats, from + period)
-  quotient_bound(length * (repeat + 1), repeats, from + 2 * period + 1)
-  quotient_bound(length * (repeat + 1), repeats, length + 1)
 }

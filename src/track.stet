@@ -1,8 +1,8 @@
 // A curve as it lies on the paper, and the rules for how near it may come to another.
 part proofs/track
 
-import ./distance { are_within }
 import ./braille { Phrase }
+import ./distance { are_within }
 import ./geometry { Point, Rect }
 import ./stroke { Stretch, Stroke }
 import ./style { Style }
@@ -96,8 +96,6 @@ fn Track.crowds(self, stroke: Stroke, style: Style) -> Bool {
     prove every at in from..=to { take_in(stretches, at, 1, stroke.length()) } by {
       step_is_in_zone(self, stroke, at)
     }
-
-    one_stretch_has_all(stretches, from, to, stroke.length())
   }
 
   stretches.any(stretch => stretch.length() > style.long_stretch)
@@ -148,10 +146,6 @@ pub fn Track.give_way(self, zones: [read Zone], style: Style) -> Broken? {
 
   var broken = Broken {}
   for index, stroke in @strokes {
-    invariant every piece in broken.pieces {
-      0 <= piece.stroke < @strokes.size and is_clear(@strokes[piece.stroke], piece.stretch, zones)
-    }
-
     invariant every done in 0..index {
       can_be_followed(broken.pieces, done, @strokes[done].length(), style.long_stretch)
     }
@@ -210,15 +204,7 @@ fn between(gaps: [Stretch], length: Int) -> List<Stretch> {
   claim every at in 0..length { has_span(result, at) or has_span(gaps, at) }
 
   var kept = List<Stretch>(), from = 0
-  for index, gap in gaps {
-    invariant from == if index == 0 { 0 } else { gaps[index - 1].to }
-    invariant every piece in kept {
-      0 <= piece.from < piece.to <= length
-        and every other in gaps { piece.to <= other.from or other.to <= piece.from }
-    }
-
-    invariant every at in 0..from { has_span(kept, at) or has_span(gaps, at) }
-
+  for gap in gaps {
     if gap.from > from { kept.push(Stretch { from, to: gap.from }) }
     from = gap.to
   }

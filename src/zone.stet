@@ -10,8 +10,9 @@ import ./stroke { Stretch, Stroke }
 // The side of a pixel, and the step by which strokes are followed.
 const pixel = 100
 
-// Each point of a line, with its rounding, is within this of one of the steps along its stroke.
-pub const step_error = pixel / 2 + 7
+// Each point of a line, with its rounding, is within this of one of the steps along its stroke. Ink
+// is up to 3 from a place on the stroke, and rounding adds up to 4 to the half step from there.
+const step_error = pixel / 2 + 7
 
 // Covers a pixel's diagonal and the error on each of two strokes, so that rounding can only make a
 // gap wider.
@@ -60,12 +61,7 @@ pub fn Zone.around(strokes: [Stroke], plot: Rect, reach: Size) -> Zone {
   claim every stroke in strokes { result.surrounds(stroke) }
 
   var zone = Zone { plot, reach, disk: disk_of(reach + allowance) }
-  for index, stroke in strokes {
-    invariant zone.reach == reach
-    invariant every done in strokes[..index] { zone.has_steps(done, done.length() + 1) }
-
-    zone.cover_steps(stroke)
-  }
+  for stroke in strokes { zone.cover_steps(stroke) }
 
   prove every stroke in strokes { zone.surrounds(stroke) } by { steps_surround(zone, stroke) }
   zone
@@ -109,7 +105,6 @@ fn Zone.cover(edit self, center: Point) {
   (column, middle) = @pixel_of(center)
   columns = @columns()
   if not @centers.add(middle * columns + column) { return }
-  proof indexes_differ(@plot, column, middle)
   add_disk(edit @covered, @disk, @plot, column, middle, proof_only(@reach + allowance))
 }
 
@@ -196,7 +191,6 @@ pub fn near_stretches(
   var stretches = List<Stretch>()
   for (distance, point) in stroke.walk(pixel) {
     invariant _rest.stroke == stroke and _rest.step == pixel and _rest.ahead % pixel == 0
-    invariant are_in_order(stretches, stroke.length())
     invariant every stretch in stretches {
       stretch.from <= max(min(_rest.ahead, stroke.length()) - pixel, 0)
     }

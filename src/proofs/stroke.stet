@@ -1,10 +1,6 @@
 // How far rounding to whole micrometers can move the places along a stroke.
 part of stroke
 
-proof fn ends_are_places(stroke: Stroke) {
-  claim stroke.place(0) == stroke.start(), stroke.place(stroke.length()) == stroke.end()
-}
-
 proof fn place_in_segment(stroke: Stroke, next: Int, at: Int) {
   require 0 < next < stroke.points.size
   require stroke.distances[next - 1] <= at <= stroke.distances[next]
@@ -23,9 +19,7 @@ pub proof fn Stroke.nearby_places(self, a: Int, b: Int) {
   if a < b and @distances.find_where(at => at > a) is some(next) {
     spec corner = @distances[next]
     nearby_in_segment(self, next, a, min(b, corner))
-    if b <= corner {
-      distance.further(@place(b), @place(a), b - a + 3, b - a + 4)
-    } else {
+    if b > corner {
       nearby_in_segment(self, next + 1, corner, b)
       distance.chain(@place(b), @place(corner), @place(a), b - corner + 1, corner - a + 3)
     }
@@ -44,10 +38,7 @@ proof fn nearby_in_segment(stroke: Stroke, next: Int, a: Int, b: Int) {
   spec length = stroke.distances[next] - start
   spec across = stroke.points[next].x - stroke.points[next - 1].x
   spec down = stroke.points[next].y - stroke.points[next - 1].y
-  place_in_segment(stroke, next, a)
   place_in_segment(stroke, next, b)
-  prove is_length_of(stroke.points[next - 1], stroke.points[next], length)
-  prove is_short(across, down, length + 1)
   nearby_shares(across, down, length, a - start, b - start)
   share_from_start(across, down, length, b - start)
 }
@@ -56,11 +47,6 @@ proof fn nearby_in_segment(stroke: Stroke, next: Int, a: Int, b: Int) {
 proof fn exact_move(across: Int, down: Int, length: Int, part: Int) {
   require is_short(across, down, length + 1), 0 <= part <= length
   claim is_short(across * part, down * part, (part + 1) * length)
-
-  if part > 0 {
-    distance.magnify(across, down, length + 1, part)
-    distance.widen(across * part, down * part, (length + 1) * part, (part + 1) * length)
-  }
 }
 
 proof fn share_from_start(across: Int, down: Int, length: Int, part: Int) {
@@ -70,9 +56,7 @@ proof fn share_from_start(across: Int, down: Int, length: Int, part: Int) {
   spec y = share(down, part, length)
   claim is_short(x, y, part + 1)
 
-  exact_move(across, down, length, part)
   distance.shrink(x * length, y * length, across * part, down * part, (part + 1) * length)
-  distance.magnify(x, y, part + 1, length)
 }
 
 proof fn nearby_shares(across: Int, down: Int, length: Int, a: Int, b: Int) {
@@ -86,11 +70,8 @@ proof fn nearby_shares(across: Int, down: Int, length: Int, a: Int, b: Int) {
   spec y_error = y * length - down * (b - a)
   exact_move(across, down, length, b - a)
   share_error(across, length, a, b)
-  share_error(down, length, a, b)
-  prove is_short(length, length, 2 * length)
   distance.shrink(x_error, y_error, length, length, 2 * length)
   distance.add(across * (b - a), down * (b - a), (b - a + 1) * length, x_error, y_error, 2 * length)
-  distance.magnify(x, y, b - a + 3, length)
 }
 
 proof fn share_error(amount: Int, length: Int, a: Int, b: Int) {
@@ -145,14 +126,12 @@ proof fn straight_stays_near(stroke: Stroke, from: Int, to: Int, part: Int, whol
     place_in_segment(stroke, next, to)
     place_in_segment(stroke, next, at)
     prove is_length_of(stroke.points[next - 1], stroke.points[next], length)
-    distance.each_way(across, down, length + 1)
     prove across.abs() <= length and down.abs() <= length
     share_between(stroke.points[next - 1].x, across, length, from - start, to - start, part, whole)
     share_between(stroke.points[next - 1].y, down, length, from - start, to - start, part, whole)
   }
 
   prove x.abs() <= 2 * whole and y.abs() <= 2 * whole
-  prove is_short(2 * whole, 2 * whole, 3 * whole)
   distance.shrink(x, y, 2 * whole, 2 * whole, 3 * whole)
 }
 
@@ -182,12 +161,10 @@ proof fn share_between(
     and share(amount, at, length) == sign * middle
   spec error = along(first, last, part, whole) - middle * whole
   spec slip = along(a, b, part, whole) - at * whole
-  spec rounding = along(size * a - first * length, size * b - last * length, part, whole)
   spec rest = size * at - middle * length
   prove 0 <= slip <= whole
   prove 0 <= rest <= length
   distance.stays_between(size * a - first * length, size * b - last * length, part, whole, length)
-  prove error * length == size * slip - rounding + rest * whole
   prove 0 <= size * slip <= length * whole
   prove 0 <= rest * whole <= length * whole
   prove -whole * length <= error * length <= 2 * whole * length

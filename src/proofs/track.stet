@@ -16,19 +16,6 @@ proof fn step_is_in_zone(track: Track, other: Stroke, at: Int) {
   }
 }
 
-// The stretch that has `from` can't end before `to`, or its end would be inside another.
-proof fn one_stretch_has_all(stretches: [Stretch], from: Int, to: Int, length: Int) {
-  require are_in_order(stretches, length), 0 <= from <= to <= length
-  require every at in from..=to { take_in(stretches, at, 1, length) }
-  claim any stretch in stretches { stretch.from <= from and to <= stretch.to }
-
-  prove take_in(stretches, from, 1, length)
-
-  if stretches.first_where(stretch => stretch.from <= from <= stretch.to) is some(first) {
-    prove if first.to < to { take_in(stretches, first.to, 1, length) }
-  }
-}
-
 // Whether a stretch has the micrometer that begins at this distance.
 spec fn has_span(stretches: [Stretch], at: Int) -> Bool {
   any stretch in stretches { stretch.from <= at < stretch.to }
@@ -41,11 +28,8 @@ proof fn outlasts_a_gap(gaps: [Stretch], kept: [Stretch], length: Int, from: Int
   require every gap in gaps { gap.to - gap.from < to - from }
   claim any piece in kept { piece.from < to and from < piece.to }
 
-  prove has_span(kept, from) or has_span(gaps, from)
-
   if gaps.first_where(gap => gap.from <= from < gap.to) is some(first) {
     prove not has_span(gaps, first.to)
-    prove has_span(kept, first.to)
   }
 }
 

@@ -28,8 +28,6 @@ proof fn within_rows(disk: [Int], radius: Int, middle: Int, columns: Int, column
         (r - middle).abs() < disk.size
       }
     }
-  } by {
-    distance.each_way((c - column) * pixel, (r - middle) * pixel, radius)
   }
 }
 
@@ -39,16 +37,6 @@ proof fn within_half_width(disk: [Int], radius: Int, down: Int, column: Int, col
   spec half = disk[down.abs()]
   claim every c in 0..columns {
     if is_short((c - column) * pixel, down * pixel, radius) { (c - column).abs() <= half }
-  } by {
-    if (c - column).abs() > half {
-      distance.shrink(
-        (half + 1) * pixel,
-        down.abs() * pixel,
-        (c - column) * pixel,
-        down * pixel,
-        radius,
-      )
-    }
   }
 }
 
@@ -99,15 +87,6 @@ proof fn is_near_a_step(stroke: Stroke, at: Int) {
   )
 }
 
-proof fn indexes_differ(plot: Rect, column: Int, row: Int) {
-  require 0 <= column < columns_of(plot), 0 <= row
-  claim every c in 0..columns_of(plot) {
-    every r in 0..rows_of(plot) {
-      if index_of(plot, c, r) == index_of(plot, column, row) { c == column and r == row }
-    }
-  }
-}
-
 proof fn steps_surround(zone: Zone, stroke: Stroke) {
   require zone.has_steps(stroke, stroke.length() + 1)
   claim zone.surrounds(stroke)
@@ -119,7 +98,6 @@ proof fn steps_surround(zone: Zone, stroke: Stroke) {
   } by {
     spec center = stroke.place(nearest_step(stroke, at))
     is_near_a_step(stroke, at)
-    prove zone.has_center(center)
     distance.chain(point, stroke.place(at), center, zone.reach + step_error + 3, step_error - 3)
     disk_holds(zone, center, point)
   }
@@ -134,10 +112,7 @@ pub proof fn Zone.catches(self, own: Stroke, own_at: Int, other: Stroke, at: Int
 
   spec step = other.place(nearest_step(other, at))
   is_near_a_step(other, at)
-  distance.further(other.place(at), step, step_error - 3, step_error - 3)
-  distance.further(other.place(at), own.place(own_at), reach, @reach + 6)
   distance.chain(step, other.place(at), own.place(own_at), step_error - 3, @reach + 6)
-  prove are_within(step, own.place(own_at), @reach + step_error + 3)
 }
 
 proof fn disk_holds(zone: Zone, center: Point, point: Point) {
@@ -151,6 +126,8 @@ proof fn disk_holds(zone: Zone, center: Point, point: Point) {
     spec r = (point.y - zone.plot.top) / pixel
     spec x_error = (c - column) * pixel - (point.x - center.x)
     spec y_error = (r - middle) * pixel - (point.y - center.y)
+
+    // Rounding both points down to pixels moves them by less than a pixel's diagonal.
     prove is_short(pixel - 1, pixel - 1, 141)
     distance.shrink(x_error, y_error, pixel - 1, pixel - 1, 141)
     distance.add(
@@ -161,8 +138,5 @@ proof fn disk_holds(zone: Zone, center: Point, point: Point) {
       y_error,
       141,
     )
-    prove has_disk(zone.covered, zone.plot, column, middle, zone.reach + allowance)
-    prove is_short((c - column) * pixel, (r - middle) * pixel, zone.reach + allowance)
-    prove has_bit(zone.covered, index_of(zone.plot, c, r))
   }
 }
