@@ -22,15 +22,16 @@
   always the fewest sheets.
 - A sheet holds at most four curves: solid, dashed, dotted and dash-dot. The later one gets the break.
 - A curve also moves to another sheet if its breaks would add up to a long stretch or take half of
-  one of its parts, or if a label's raised dots couldn't be nearer to its own curve's ink than to any
-  other curve by a line gap.
+  one of its parts, or if a label's raised dots couldn't be nearer to its own curve's ink than to
+  any other curve by a line gap.
 - A break within a line is never shorter than the gap between dashes, so that it can be felt.
 - A scrap of line beside a break that's shorter than the line gap plus the width is left out, and
   counts toward the stretch. A piece that's too short for its texture is solid, and a curve that
   would have only such pieces moves to another sheet, unless it's a single dot. The key leaves out a
   sample that would be too short.
 - Nearness is rounded toward wider gaps, by up to 0.4 mm. The gap between dashes is measured along
-  the line. Lengths may be from 0.1 to 1000 mm.
+  the line, and so is a stretch, with each segment rounded down to a micrometer. Lengths may be from
+  0.1 to 1000 mm.
 - Axes are widened to the next round tick, even if a range was given. x and y have separate scales,
   so a circle is usually an ellipse. Values that agree to twelve digits are drawn as a constant.
 - A title or an axis name moves into the key only if it's longer than its row. Numbers never do.

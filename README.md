@@ -54,22 +54,42 @@ the numbers on the axes, and for a key, the words "key" and "sheet" and a comma.
 
 ## What's proved, and what isn't
 
-Proved, for every input that's drawn:
+Here a curve is the line that was plotted on the paper, in whole micrometers. Turning your samples
+into that line, and cutting it off at the axes, is only tested. So are reading your options, writing
+the pages as SVG and saving them.
+
+Proved, for every graph that's drawn:
 
 - Each braille dot is centered on an upright, full-size grid, with 2.5 mm from dot to dot and 6 mm
   from cell to cell. Which dots are raised is only tested.
-- Two curves that were measured as running too close never share a sheet. The measuring is only
-  tested.
-- Each curve that has a part within the axes is assigned to exactly one sheet. Finding those parts
-  and drawing them is only tested.
+- Two curves never share a sheet if an unbroken part of one stays within your line gap of the other
+  for more than a long stretch. That curves aren't parted without need is only tested.
+- There's more than your line gap of white between any two curves on a sheet, at every point of
+  their ink. Their gap from the axes is only tested.
+- A sheet's only lines are its axes and ink that runs along its curves. Every part of a curve has
+  some ink, and no length without any is more than a long stretch, or twice the dash gap plus twice
+  the line width if that's more.
+- Each curve that has a part within the axes is on exactly one sheet, and its label is there too.
+- The curves on a sheet are given different textures. That those can be felt is only tested.
 - Each sheet of curves is the same page of axes with more ink added.
 - A curve's label is its name, or an abbreviation with exactly one entry in the key, which gives
-  that name. No abbreviation has the same dots as another, or as a name on the list of those that
-  are spelled out. Making that list, and setting the key on paper, are only tested.
+  that name. No two curves' labels have the same cells, and no abbreviation has the cells of another
+  or of a name that's spelled out. Putting the title and the axes' names on the page is only tested.
+- The key sheets have each abbreviation exactly once at the left margin, followed by every cell of
+  its name that has dots. The sample and the sheet number that go with it are only tested.
+- The guide's section on the key has one line for each entry, with its abbreviation and its name.
+  The rest of the guide, and joining its sections, are only tested.
 
 Checked on every call that adds ink: no line and no other label comes within your gap of any
 braille. The check is proved to let nothing through, along the whole of each line.
 
-Only tested: the gap between curves, the size of breaks, textures, the places of samples and labels,
-translation, the guide, and writing and saving the files. test/measure.py checks the main rules
-again by measuring saved SVG files.
+The function that cuts a line into dashes is proved to leave from one to two times the space that
+it's asked for. That the finished sheets have your dash gap, at breaks too, is only tested.
+
+Also only tested: that a label's raised dots are nearest to its own curve, the numbers on the axes,
+translation, the warnings, and that a graph which fits is drawn and not refused.
+
+test/measure.py checks the rules again by measuring the saved files, and shares no code with the
+program. It reads each label from its dots, and follows each mark along its curve. It draws smooth,
+broken, cut-off, upright and closed curves, lone points and 40 random graphs. To try more of those,
+run it in an empty folder with a count as its argument, and the built program's path in PROGRAM.
