@@ -61,7 +61,7 @@ the pages as SVG and saving them.
 Proved, for every graph that's drawn:
 
 - Each braille dot is centered on an upright, full-size grid, with 2.5 mm from dot to dot and 6 mm
-  from cell to cell. Which dots are raised is only tested.
+  from cell to cell. Just the dots that a cell has are raised.
 - Two curves never share a sheet if an unbroken part of one stays within your line gap of the other
   for more than a long stretch. That curves aren't parted without need is only tested.
 - There's more than your line gap of white between any two curves on a sheet, at every point of
@@ -74,7 +74,7 @@ Proved, for every graph that's drawn:
 - Each sheet of curves is the same page of axes with more ink added.
 - A curve's label is its name, or an abbreviation with exactly one entry in the key, which gives
   that name. No two curves' labels have the same cells, and no abbreviation has the cells of another
-  or of a name that's spelled out. Putting the title and the axes' names on the page is only tested.
+  or of a curve's name that's spelled out. The title and the axes' names are only tested.
 - The key sheets have each abbreviation exactly once at the left margin, followed by every cell of
   its name that has dots. The sample and the sheet number that go with it are only tested.
 - The guide's section on the key has one line for each entry, with its abbreviation and its name.

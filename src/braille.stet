@@ -65,13 +65,37 @@ pub spec fn is_full_size(label: Label, dot: Point) -> Bool {
     and (down == 750 or down == 3250 or down == 5750)
 }
 
+// Whether one of the dots is at this place of this cell. Places 0 to 2 run down the left.
+spec fn is_raised(dots: [Point], corner: Point, cell: Int, place: Int) -> Bool {
+  any dot in dots {
+    dot.x == corner.x + 6000 * cell + (if place < 3 { 750 } else { 3250 })
+      and dot.y == corner.y + 750 + 2500 * (place % 3)
+  }
+}
+
+// Whether the dots are just those that the cells have, up to this place of this cell.
+spec fn Label.has_dots_before(self, dots: [Point], end_cell: Int, end_place: Int) -> Bool {
+  every index, cell in @phrase.cells {
+    every place in 0..6 {
+      is_raised(dots, @corner, index, place)
+        == (((cell >> place) & 1) == 1
+          and (index < end_cell or (index == end_cell and place < end_place)))
+    }
+  }
+}
+
 // The centers of the raised dots.
 pub fn Label.dots(self) -> List<Point> {
   claim every dot in result { is_full_size(self, dot) }
+  claim @has_dots_before(result, @phrase.cells.size, 0)
 
   var dots = List<Point>()
   for index, cell in @phrase.cells {
+    invariant @has_dots_before(dots, index, 0)
+
     for bit in 0..6 {
+      invariant @has_dots_before(dots, index, bit)
+
       if ((cell >> bit) & 1) == 0 { continue }
       dots.push(Point {
         x: @corner.x + index * cell_pitch + bit / 3 * dot_pitch + dot_radius,

@@ -41,6 +41,11 @@ test "an abbreviation doesn't feel like a name that ends in a blank cell" {
   expect graph.tracks.map(track => track.label.print) == ["da", "ds"]
 }
 
+test "an abbreviation doesn't feel like the title or the name of an axis" {
+  graph = drawn(Request { ..request_for("ds,damped sine\n0,1"), title: "da", y_name: "dm" })
+  expect graph.tracks[0].label.print == "dp"
+}
+
 test "any finite samples are drawn, unless no axis could be numbered for them" (values: [F64; 6]) {
   if not values.all(value => value.is_finite()) { return }
   [x1, x2, f1, f2, g1, g2] = values
