@@ -94,8 +94,6 @@ pub fn Label.dots(self) -> List<Point> {
     invariant @has_dots_before(dots, index, 0)
 
     for bit in 0..6 {
-      invariant @has_dots_before(dots, index, bit)
-
       if ((cell >> bit) & 1) == 0 { continue }
       dots.push(Point {
         x: @corner.x + index * cell_pitch + bit / 3 * dot_pitch + dot_radius,

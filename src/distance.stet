@@ -79,7 +79,6 @@ pub proof fn far_by_proxy(
   spec x2 = along(r.x, s.x, second, whole)
   spec y2 = along(r.y, s.y, second, whole)
   if meet(p, q, first, r, s, second, whole, reach) {
-    widen(x1 - a.x * whole, y1 - a.y * whole, 3 * whole, 3 * whole)
     add(a.x * whole - x1, a.y * whole - y1, 3 * whole, x1 - x2, y1 - y2, reach * whole)
     add(
       a.x * whole - x2,
@@ -95,11 +94,6 @@ pub proof fn far_by_proxy(
 pub proof fn stays_between(from: Int, to: Int, part: Int, whole: Int, limit: Int) {
   require 0 <= from <= limit, 0 <= to <= limit, 0 <= part <= whole
   claim 0 <= along(from, to, part, whole) <= limit * whole
-}
-
-proof fn widen(across: Int, down: Int, reach: Int, more: Int) {
-  require is_short(across, down, reach), reach <= more
-  claim is_short(across, down, more), is_short(-across, -down, more)
 }
 
 // The triangle inequality.
