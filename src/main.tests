@@ -48,6 +48,14 @@ test "a folder that holds anything else is left alone" with scenarios {
   })
 }
 
+test "another program's sheets are left alone" with scenarios {
+  with_tool(() => {
+    write_file("music/sheet-1.svg", "<svg>a sonata</svg>")
+    expect run_command("crossing -t ueb -o music").exit_code == 3
+    expect read_file("music/sheet-1.svg") == "<svg>a sonata</svg>"
+  })
+}
+
 test "each mistake is explained, and saves nothing" with scenarios {
   with_tool(() => {
     expect run_command("nothing -t ueb -o out") == refusal(2, "nothing: no such file or folder")
