@@ -56,6 +56,22 @@ test "another program's sheets are left alone" with scenarios {
   })
 }
 
+test "nothing that she put in a graph's folder is lost, whatever it's called" with scenarios {
+  with_tool(() => {
+    expect run_command("crossing -t ueb -o out").exit_code == 0
+    name = each("guide.txt", "sheet-1.svg", "key-1.svg", "sheet-9.svg", "key-2024.svg")
+    path = each("out/{name}", "out/key-2.svg/{name}")
+    sheet = read_file("out/sheet-1.svg") else panic("it was saved")
+
+    // She may have written it, saved it from an editor or copied it from another graph.
+    hers: Text =
+      each("", twins, "<?xml version=\"1.0\"?>\n{sheet}", sheet.replace(" 1 of 1", " 2 of 2"))
+    write_file(path, hers)
+    expect run_command("twins -t ueb -o out").exit_code == 3
+    expect read_file(path) == hers
+  })
+}
+
 test "each mistake is explained, and saves nothing" with scenarios {
   with_tool(() => {
     expect run_command("nothing -t ueb -o out") == refusal(2, "nothing: no such file or folder")
