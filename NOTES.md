@@ -41,5 +41,5 @@
   letters, or the reverse, because the table lacks an indicator.
 - Spaces of any kind and blank braille cells are dropped from both ends of a name.
 - The output folder is replaced whole, and only if it's empty or holds just an earlier graph's
-  files, going by their names. Its parent has to exist, and it can't be given as `.`. Of two runs
-  that save it at once, one may be refused.
+  files, going by their names and their first lines. Its parent has to exist, and it can't be a
+  link or hold the working folder. Of two runs that save it at once, one may be refused.

@@ -75,7 +75,11 @@ pub fn warnings(graph: Graph) -> List<Text> {
 fn introduction(request: Request, style: Style) -> List<Text> {
   orientation = if style.is_portrait { "portrait" } else { "landscape" }
   [
-    if request.title.is_empty() { "Tactile graph" } else { "Tactile graph: {request.title}" },
+    if request.title.is_empty() {
+      output.guide_heading
+    } else {
+      "{output.guide_heading}: {request.title}"
+    },
     "Print on {style.paper.title} paper, {orientation}, at 100 percent. Fit to page would shrink the braille.",
     "Each sheet has its number in the top right corner.",
     "Lines are {in_mm(style.line_width)} mm wide, and at least {in_mm(style.line_gap)} mm from other curves and {in_mm(style.braille_gap)} mm from braille.",

@@ -102,13 +102,14 @@ fn make_files(request: Request, table: Table, sizes: Style) -> Product {
   drawn = graph.draw(request, table, sizes)
   var files = List<File>()
   for index, sheet in drawn.sheets {
-    contents = svg.render(sheet.page, "Sheet {index + 1} of {drawn.sheets.size}")
+    contents = svg.render(sheet.page, output.sheet_title(index, drawn.sheets.size))
     files.push(File { name: output.sheet_name(index), contents })
   }
 
   key_pages = key_sheets.lay_out(drawn, table, sizes)
   for index, page in key_pages {
-    files.push(File { name: output.key_name(index), contents: svg.render(page, "Key {index + 1}") })
+    contents = svg.render(page, output.key_title(index))
+    files.push(File { name: output.key_name(index), contents })
   }
 
   contents = guide.write(request, drawn, key_pages.size, sizes)

@@ -24,6 +24,9 @@ test "a new graph leaves no sheet of the old one" with scenarios {
     expect run_command("crossing -t ueb -o out")
       == CommandResult { stdout: "sheet-1.svg\nkey-1.svg\nguide.txt\n" }
     expect read_file("out/sheet-2.svg") is none
+    expect run_command("twins -t ueb -o out --title Twins").exit_code == 0
+    expect read_file("out/key-1.svg") is none
+    expect run_command("crossing -t ueb -o out").exit_code == 0
   })
 }
 
@@ -48,6 +51,13 @@ test "a folder that holds anything else is left alone" with scenarios {
   })
 }
 
+test "a folder without a first sheet isn't taken for a graph" with scenarios {
+  with_tool(() => {
+    write_file("notes/guide.txt", "Tactile graphs that I need")
+    expect run_command("crossing -t ueb -o notes").exit_code == 3
+  })
+}
+
 test "another program's sheets are left alone" with scenarios {
   with_tool(() => {
     write_file("music/sheet-1.svg", "<svg>a sonata</svg>")
@@ -59,7 +69,8 @@ test "another program's sheets are left alone" with scenarios {
 test "nothing that she put in a graph's folder is lost, whatever it's called" with scenarios {
   with_tool(() => {
     expect run_command("crossing -t ueb -o out").exit_code == 0
-    name = each("guide.txt", "sheet-1.svg", "key-1.svg", "sheet-9.svg", "key-2024.svg")
+    name =
+      each("guide.txt", "sheet-1.svg", "key-1.svg", "sheet-9.svg", "sheet-old.svg", "key-2024.svg")
     path = each("out/{name}", "out/key-2.svg/{name}")
     sheet = read_file("out/sheet-1.svg") else panic("it was saved")
 

@@ -19,6 +19,13 @@ pub fn render(page: Page, title: Str) -> Text {
   document.xml()
 }
 
+// The title of a document that begins as those of `render` do.
+pub fn title_of(document: Str) -> Str? {
+  (root, rest) = document.cut('\n')
+  if not root.starts_with(`<svg xmlns="http://www.w3.org/2000/svg" width=`) { return none }
+  (try rest).cut('\n').0.strip_prefix("<title>")?.strip_suffix("</title>")
+}
+
 fn render_line(line: Line) -> Html {
   // Some printers drop a line of no length, so a dot is written as a circle.
   if line.points.all(point => point == line.points[0]) {
