@@ -18,6 +18,11 @@ test "a number has one indicator, and a letter after it isn't read as a digit" {
   expect in_ueb("2A") == "⠼⠃⠠⠁"
 }
 
+test "a letter isn't read as a digit after a sign that ends in a number" {
+  expect parse(fixtures.ueb_text + "² 35-3456-12").translate("r²h").unicode() == "⠗⠔⠼⠃⠰⠓"
+  expect in_ueb("r⠔⠼⠃h") == "⠗⠔⠼⠃⠰⠓"
+}
+
 test "a negative number takes the minus sign, or else the hyphen" {
   expect ueb().translate_number("-1").unicode() == "⠐⠤⠼⠁"
   expect parse("1 2\n- 36").translate_number("-1").unicode() == "⠤⠂"
