@@ -54,3 +54,49 @@ test "an indicator may be missing only if digits and letters differ" {
     ..,
   }
 }
+
+// Reads the digits as she would. The number sign begins a number, which goes on through a point or
+// a comma, and ends at any other cell.
+fn digits_felt(phrase: Phrase) -> Text {
+  var digits = "", is_in_number = false
+  for cell in phrase.unicode().chars {
+    if is_in_number and "⠚⠁⠃⠉⠙⠑⠋⠛⠓⠊".char_list().find(cell) is some(digit) {
+      digits.add_int(digit)
+    } else {
+      is_in_number = cell == '⠼' or (is_in_number and cell is '⠲' | '⠂')
+    }
+  }
+
+  digits
+}
+
+table Token    | print: Str | digits: Str {
+  one          | "1"        | "1"
+  zero         | "0"        | "0"
+  point        | "."        | ""
+  comma        | ","        | ""
+  space        | " "        | ""
+  early_letter | "h"        | ""
+  late_letter  | "x"        | ""
+  capital      | "A"        | ""
+  greek        | "α"        | ""
+  squared      | "²"        | "2"
+  half         | "½"        | "12"
+  in_braille   | "⠔⠼⠉"      | "3"
+}
+
+const more_signs = "² 35-3456-12\n½ 3456-1-34-3456-12"
+
+test "she feels just the digits that a name has" (tokens: List<Token>) {
+  phrase =
+    parse(fixtures.ueb_text + more_signs).translate(tokens.map(token => token.print).join(""))
+  expect digits_felt(phrase) == tokens.map(token => token.digits).join("")
+}
+
+test "without a number sign, a name is refused if any digit feels like a letter" (
+  tokens: List<Token>,
+) {
+  table = parse(fixtures.ueb_text.replace("number 3456", "") + more_signs)
+  name = tokens.map(token => token.print).join("")
+  expect table.translate("{name}1") fails MissingIndicator { name: "number", .. }
+}
