@@ -39,6 +39,8 @@
   in the guide. The exit code is still 0, unless nothing is drawn.
 - Two curves whose names have the same dots are refused. So is text whose digits would read as
   letters, or the reverse, because the table lacks an indicator.
+- A letter that would read as a digit gets the letter sign, even after a number that's in Unicode
+  braille or in a sign such as ². Nothing is ever put in front of Unicode braille.
 - Spaces of any kind and blank braille cells are dropped from both ends of a name.
 - The output folder is replaced whole, and only if it's empty or holds just an earlier graph's
   files, going by their names and their first lines. Its parent has to exist, and it can't be a

@@ -87,9 +87,10 @@ pub fn Table.translate(self, print: Str) -> Phrase {
       or (character is '.' | ',' and is_in_number)
       or (character == '.' and characters.get(index + 1) is some(next) and next.is_digit())
 
-    if is_numeric and not is_in_number {
-      cells.extend(@indicator(:number, print, is_needed: @is_a_letter(sign)))
-    } else if is_in_number and not is_numeric and @reads_as_digit(character, sign) {
+    if is_numeric {
+      number_sign = @indicator(:number, print, is_needed: @is_a_letter(sign))
+      if not is_in_number { cells.extend(number_sign) }
+    } else if @reads_as_digit(character, sign) and (is_in_number or @ends_in_number(cells)) {
       cells.extend(@indicator(:letter, print, is_needed: unicode.is_letter(character)))
     }
 
@@ -136,4 +137,22 @@ fn Table.is_a_letter(self, sign: [Cell]) -> Bool {
 fn Table.reads_as_digit(self, character: Char, sign: [Cell]) -> Bool {
   braille.from_unicode(character) is none
     and @characters.any((other, cells) => other.is_digit() and cells[0] == sign[0])
+}
+
+// Goes by the cells, since a number may also come from Unicode braille or a sign such as that of ².
+fn Table.ends_in_number(self, cells: [Cell]) -> Bool {
+  number_sign = @indicators.get(:number) else return false
+  numeric = @numeric_signs()
+  var end = cells.size
+  while not cells[..end].ends_with(number_sign) {
+    last = numeric.first_where(sign => cells[..end].ends_with(sign)) else return false
+    end -= last.size
+  }
+
+  true
+}
+
+// The signs that carry a number on.
+fn Table.numeric_signs(self) -> List<List<Cell>> {
+  "0123456789.,".char_list().filter_map(character => @sign(character))
 }
