@@ -28,6 +28,11 @@ test "a long name wraps at its spaces" {
   expect wrap([1, 2, 0, 3, 0, 4, 5, 6, 7, 8], 4) == [[1, 2, 0, 3], [4, 5, 6, 7], [8]]
 }
 
+test "a row doesn't end within a number" {
+  labels = key_for("x,y=0.1234*x^3+0.5678*x^2+0.9123*x\n0,0")[0].labels
+  expect labels.last()?.phrase.cells == ueb().translate("0.9123*x, sheet 1").cells
+}
+
 test "a key runs on to more sheets, and loses no cell" {
   sizes = Style { ..usual_style, dash_gap: each(2, 30) * mm, line_width: each(mm, 9001) }
   pages = key_for("x,{"zzzzzzz ".repeat(100)},other curve\n0,0,1", sizes)
