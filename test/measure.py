@@ -208,6 +208,18 @@ def check_random_graph(seed):
     check_graph(curves, sizes, **chance.choice([{}, {"x_range": "1:9", "y_range": "2:8"}]))
 
 
+def check_random_formula(seed):
+    """Each row of the key is read afresh, so it has to hold whole numbers and whole signs."""
+    chance = random.Random(seed)
+    terms = [f"{chance.random():.{chance.randrange(20)}f}" for _ in range(12)] + list("xhAQαΛ") * 2
+    name = "".join(chance.choice(terms) + chance.choice("+*/=(^") for _ in range(30))
+    sizes = Sizes(3, 3, chance.choice([1, 2, 6]), 1, chance.choice(["a4", "a4 --portrait", "a3"]))
+    draw({name: [(0, 0), (1, 1)]}, sizes, {})
+    [(_, meaning, _)] = read_key([read_sheet(path, sizes.line_width) for path in numbered("key")])
+    felt, given = (re.findall(r"[\d.]+|\S", text) for text in (meaning, f"{name}, sheet 1"))
+    assert felt == given, f"the key gives {meaning} for {name}"
+
+
 CHEBYSHEV = {f"T{n}": graph_of(lambda x: math.cos(n * math.acos(x)), -1, 1) for n in range(6)}
 WAVES = {f"shifted wave {n}": graph_of(lambda x: math.sin(x + n * n / 10), -1, 6) for n in range(8)}
 POWERS = {f"x to the {n}": graph_of(lambda x: x**n, 0, 1) for n in (0, 0.5, 1, 2, 3, 9)}
@@ -264,3 +276,4 @@ if __name__ == "__main__":
     for seed in range(int(sys.argv[1]) if sys.argv[1:] else 40):
         print("random graph", seed)
         check_random_graph(seed)
+        check_random_formula(seed)
