@@ -35,6 +35,8 @@
 - Axes are widened to the next round tick, even if a range was given. x and y have separate scales,
   so a circle is usually an ellipse. Values that agree to twelve digits are drawn as a constant.
 - A title or an axis name moves into the key only if it's longer than its row. Numbers never do.
+- A word that's longer than a row of the key is divided, with no hyphen, but never within a number
+  or a sign of the table. A name with a number that no row can hold is refused.
 - A curve that's outside the axes, or runs too close to itself, gets a warning on standard error and
   in the guide. The exit code is still 0, unless nothing is drawn.
 - Two curves whose names have the same dots are refused. So is text whose digits would read as

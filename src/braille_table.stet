@@ -114,6 +114,30 @@ pub fn Table.letters(self) -> List<Phrase> {
     .map((character, cells) => Phrase { print: "{character}", cells })
 }
 
+// Whether these cells would read the same with a new row after the first `at` of them. A row can't
+// end in an indicator, or partway through a sign or a number.
+pub fn Table.can_divide(self, cells: [Cell], at: Int) -> Bool {
+  (before, after) = (cells[..at], cells[at..])
+  numeric = @numeric_signs()
+  is_after_digit = if @indicators.has(:number) {
+    @ends_in_number(before)
+  } else {
+    numeric.any(sign => before.ends_with(sign))
+  }
+
+  if is_after_digit and numeric.any(sign => after.starts_with(sign)) { return false }
+  not @indicators.any((_, sign) => before.ends_with(sign) or straddles(sign, before, after))
+    and not @characters.any((_, sign) => straddles(sign, before, after))
+}
+
+fn straddles(sign: [Cell], before: [Cell], after: [Cell]) -> Bool {
+  for cut in 1..sign.size {
+    if before.ends_with(sign[..cut]) and after.starts_with(sign[cut..]) { return true }
+  }
+
+  false
+}
+
 fn Table.sign(self, character: Char) -> List<Cell>? {
   if @characters.get(character) is some(cells) { return cells }
   if character.is_space() { return [braille.blank] }

@@ -12,7 +12,8 @@ import ./stroke { Stretch, Stroke }
 import ./style { NoRoom, Style }
 import ./texture { Texture }
 
-// If the column for names would be narrower than this, each name starts below its abbreviation.
+// If the column for names would be narrower than this, or than a number in one of them, each name
+// starts below its abbreviation.
 const min_name_cells = 12
 
 // An entry as it's felt: an abbreviation, and the cells with dots that come after it.
@@ -64,7 +65,11 @@ pub fn lay_out(graph: Graph, table: Table, style: Style) -> List<Page> {
   sample_right =
     min(sample_left + texture.sample_length(style.dash_spacing()), area.right - style.line_width)
   beside = sample_right + style.line_width + style.column_gap()
-  is_beside = braille.cells_within(area.right - beside) >= min_name_cells
+  cells_beside = braille.cells_within(area.right - beside)
+  is_beside = cells_beside >= min_name_cells
+    and entries.all(
+      entry => wrap(meaning_of(entry, graph, table).cells, cells_beside, table) is not none
+    )
   name_left = if is_beside { beside } else { area.left + 2 * braille.cell_pitch }
   if sample_right <= sample_left { fail NoRoom { what: "the key" } }
 
@@ -72,19 +77,17 @@ pub fn lay_out(graph: Graph, table: Table, style: Style) -> List<Page> {
   for done, entry in entries {
     invariant follows(felt_entries(body(writer.pages), area.left), entries[..done])
 
-    place = graph.place_of(entry.abbreviation)
-    meaning = match place {
-      some((sheet, _)) => entry.meaning.followed_by(table.translate(", sheet {sheet + 1}"))
-      none => entry.meaning
-    }
-
-    prove raised(entry.meaning.cells).is_prefix_of(raised(meaning.cells))
-    rows = wrap(meaning.cells, braille.cells_within(area.right - name_left))
+    meaning = meaning_of(entry, graph, table)
+    rows = wrap(meaning.cells, braille.cells_within(area.right - name_left), table)
+      else fail NoRoom { what: "a number of \"{entry.meaning.print}\" on one row of the key" }
 
     spec before = felt_entries(body(writer.pages), area.left)
     writer.start_row(rows_to_keep_together: rows.size + if is_beside { 0 } else { 1 })
     writer.write(area.left, entry.abbreviation)
-    if place is some((_, pattern)) { writer.draw_sample(sample_left, sample_right, pattern) }
+    if graph.place_of(entry.abbreviation) is some((_, pattern)) {
+      writer.draw_sample(sample_left, sample_right, pattern)
+    }
+
     for index, cells in rows {
       invariant felt_entries(body(writer.pages), area.left)
         == before + [
@@ -101,6 +104,16 @@ pub fn lay_out(graph: Graph, table: Table, style: Style) -> List<Page> {
 
   proof each_is_there_once(felt_entries(body(writer.pages), area.left), entries, graph.key)
   writer.pages
+}
+
+// The name, and for a curve the sheet that it's on.
+fn meaning_of(entry: Entry, graph: Graph, table: Table) -> Phrase {
+  claim if succeeds {
+    raised(entry.meaning.cells).is_prefix_of(raised(result.cells))
+  }
+
+  (sheet, _) = graph.place_of(entry.abbreviation) else return entry.meaning
+  entry.meaning.followed_by(table.translate(", sheet {sheet + 1}"))
 }
 
 // Fills pages a row at a time. `top` is that of the current row.
@@ -146,10 +159,11 @@ fn Writer.draw_sample(edit self, left: Int, right: Int, pattern: Texture) {
   }))
 }
 
-// Breaks at blank cells, and within a word only if it's longer than a row.
-fn wrap(cells: [Cell], width: Int) -> List<List<Cell>> {
+// Breaks at blank cells, and within a word only if it's longer than a row. Returns none if a number
+// is.
+fn wrap(cells: [Cell], width: Int, table: Table) -> List<List<Cell>>? {
   require width > 0
-  claim result.flat_map(row => raised(row)) == raised(cells)
+  claim if result is some(rows) { rows.flat_map(row => raised(row)) == raised(cells) }
 
   var rows = List<List<Cell>>(), start = 0
   while cells.size - start > width {
@@ -160,8 +174,11 @@ fn wrap(cells: [Cell], width: Int) -> List<List<Cell>> {
       rows.push(copy cells[start..start + space])
       start += space + 1
     } else {
-      rows.push(copy cells[start..start + width])
-      start += width
+      var end = start + width
+      while end > start and not table.can_divide(cells, end) { end -= 1 }
+      if end == start { return none }
+      rows.push(copy cells[start..end])
+      start = end
     }
   }
 

@@ -25,12 +25,24 @@ test "a sample that would be too short for its texture is left out" {
 test "there's no key sheet if nothing is abbreviated" { expect key_for("x,f\n0,0").is_empty() }
 
 test "a long name wraps at its spaces" {
-  expect wrap([1, 2, 0, 3, 0, 4, 5, 6, 7, 8], 4) == [[1, 2, 0, 3], [4, 5, 6, 7], [8]]
+  expect wrap([1, 2, 0, 3, 0, 4, 5, 6, 7, 8], 4, braille_table.parse(""))
+    == [[1, 2, 0, 3], [4, 5, 6, 7], [8]]
 }
 
 test "a row doesn't end within a number" {
   labels = key_for("x,y=0.1234*x^3+0.5678*x^2+0.9123*x\n0,0")[0].labels
   expect labels.last()?.phrase.cells == ueb().translate("0.9123*x, sheet 1").cells
+}
+
+test "a long number gets a wider row, and one that no row can hold is refused" {
+  sizes = Style { ..usual_style, is_portrait: true }
+  labels = key_for("x,{"1".repeat(28)}\n0,0", sizes)[0].labels
+  expect labels.map(label => label.phrase.cells.size) == [6, 2, 30, 8]
+  expect key_for("x,{"1".repeat(29)}\n0,0", sizes) fails NoRoom { .. }
+}
+
+test "a number stays whole in a code that has no number sign" {
+  expect wrap([1, 1, 2, 6, 1], 3, braille_table.parse("a 1\n1 2\n2 23")) == [[1, 1], [2, 6, 1]]
 }
 
 test "a key runs on to more sheets, and loses no cell" {

@@ -215,7 +215,8 @@ def check_random_formula(seed):
     name = "".join(chance.choice(terms) + chance.choice("+*/=(^") for _ in range(30))
     sizes = Sizes(3, 3, chance.choice([1, 2, 6]), 1, chance.choice(["a4", "a4 --portrait", "a3"]))
     draw({name: [(0, 0), (1, 1)]}, sizes, {})
-    [(_, meaning, _)] = read_key([read_sheet(path, sizes.line_width) for path in numbered("key")])
+    pages = [read_sheet(path, sizes.line_width, row_pitch=10) for path in numbered("key")]
+    [(_, meaning, _)] = read_key(pages)
     felt, given = (re.findall(r"[\d.]+|\S", text) for text in (meaning, f"{name}, sheet 1"))
     assert felt == given, f"the key gives {meaning} for {name}"
 

@@ -17,9 +17,14 @@ SIGNS = {
 DIGITS = dict(zip("abcdefghij", "1234567890"))
 
 
-def cells_of(dots):
-    """Returns each cell's dot numbers. Fails unless they're on an upright, full-size grid."""
+def cells_of(dots, row_pitch):
+    """Returns each cell's dot numbers. Fails unless they're on an upright, full-size grid.
+
+    The highest dot is taken for the top of a cell, unless the page is in rows from its margin.
+    """
     left, top = min(dot.real for dot in dots), min(dot.imag for dot in dots)
+    if row_pitch:
+        top -= (top - 10.75) % row_pitch
     places = [(round((dot.real - left) * 1000), round((dot.imag - top) * 1000)) for dot in dots]
     if any(across % 6000 == 3500 for across, _ in places):  # It starts in a right-hand column.
         places = [(across + 2500, down) for across, down in places]
@@ -65,24 +70,25 @@ def read_line(element, width):
     return [complex(*map(float, pair.split(","))) for pair in element.get("points").split()]
 
 
-def read_label(element):
+def read_label(element, row_pitch):
     title, *circles = element
     assert all(circle.get("r") == "0.75" for circle in circles)
     dots = [center(circle) for circle in circles]
-    text = back_translate(cells_of(dots))
+    text = back_translate(cells_of(dots, row_pitch))
 
     # A screen reader speaks the title. A name that wraps has all of it on its first row.
     assert (title.text or text).startswith(text), f"the dots of {title.text} say {text}"
     return Label(dots, text)
 
 
-def read_sheet(path, width):
+def read_sheet(path, width, row_pitch=None):
     """Returns the lines, as lists of points, and the labels."""
     assert "transform" not in path.read_text()
     root = ElementTree.parse(path).getroot()
     assert root.get("viewBox") == f"0 0 {root.get('width')} {root.get('height')}".replace("mm", "")
     _, ink, braille = root
-    return [read_line(line, width) for line in ink], [read_label(label) for label in braille]
+    labels = [read_label(label, row_pitch) for label in braille]
+    return [read_line(line, width) for line in ink], labels
 
 
 def read_key(pages):
