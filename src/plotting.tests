@@ -23,3 +23,12 @@ test "huge values are cut off in the right place" {
   expect strokes_of("1,1.7e308 3,-1.7e308") == [[at(2.0, 10.0), at(2.0, 0.0)]]
   expect strokes_of("0,0 2e300,1e300") == [[at(0.0, 0.0), at(10.0, 5.0)]]
 }
+
+test "a rounding error doesn't break a curve that runs along an edge" {
+  expect strokes_of("0,10 5,10.000000000000002 10,10")
+    == [[at(0.0, 10.0), at(5.0, 10.0), at(10.0, 10.0)]]
+}
+
+test "a value that has all but underflowed draws no stray line" {
+  expect strokes_of("8,-5e-324 9,0") == [[at(8.0, 0.0), at(9.0, 0.0)]]
+}
