@@ -1,4 +1,5 @@
 import ./fixtures { request_for, ueb, usual_style }
+import ./geometry { Point }
 
 fn drawn(request: Request) -> Graph { draw(request, ueb(), usual_style) }
 
@@ -57,6 +58,28 @@ test "any finite samples are drawn, unless no axis could be numbered for them" (
   }
 
   expect graph.sheets.flat_map(sheet => sheet.members) == [0, 1]
+}
+
+type Halves = Int where 0 <= it <= 2
+
+fn points_in_unit_square(csv: Str) -> List<List<Point>> {
+  unit = Range { low: 0.0, high: 1.0 }
+  graph = drawn(Request { ..request_for(csv), x_range: unit, y_range: unit })
+  graph.tracks[0].strokes.map(stroke => stroke.points)
+}
+
+test "rounding errors in the samples don't change what's drawn" (corners: [(Halves, Halves); 4]) {
+  // These are the last digit of a double, of a single and of a number that has underflowed.
+  error = each(2e-16, 1.2e-7, 5e-324) * each(-1.0, 1.0)
+  var exact = "x,f", noisy = "x,f"
+  for index, (across, up) in corners {
+    (x, y) = (F64(across) / 2.0, F64(up) / 2.0)
+    nudge = if index % 2 == 0 { error } else { 0.0 }
+    exact.add("\n{x},{y}")
+    noisy.add("\n{x + nudge},{y + nudge}")
+  }
+
+  expect points_in_unit_square(noisy) == points_in_unit_square(exact)
 }
 
 type Gap = Int where 100 <= it <= 100_000
