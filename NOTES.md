@@ -34,6 +34,7 @@
   0.1 to 1000 mm.
 - Axes are widened to the next round tick, even if a range was given. x and y have separate scales,
   so a circle is usually an ellipse. Values that agree to twelve digits are drawn as a constant.
+- A sample that's outside the axes by up to a 100,000th of their length is drawn on their edge.
 - A title or an axis name moves into the key only if it's longer than its row. Numbers never do.
 - A word that's longer than a row of the key is divided, with no hyphen, but never within a number
   or a sign of the table. A name with a number that no row can hold is refused.

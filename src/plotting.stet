@@ -10,8 +10,10 @@ pub fn plot(curve: Curve, axes: Axes) -> List<Stroke> {
   (x_window, y_window) = (axes.x.window(), axes.y.window())
   var runs = List<List<Point>>()
   for branch in curve.branches {
+    samples =
+      branch.map(sample => Sample { x: x_window.snapped(sample.x), y: y_window.snapped(sample.y) })
     var is_drawing = false
-    for whole in segments(branch) {
+    for whole in segments(samples) {
       visible = whole.within(x_window, y_window) else continue
       if not is_drawing { runs.push([axes.point_of(visible.from)]) }
       runs[runs.size - 1].push(axes.point_of(visible.to))
@@ -26,7 +28,8 @@ pub fn plot(curve: Curve, axes: Axes) -> List<Stroke> {
 pub fn heights_within(curve: Curve, x_range: Range) -> List<F64> {
   var heights = List<F64>()
   for branch in curve.branches {
-    for whole in segments(branch) {
+    samples = branch.map(sample => Sample { ..sample, x: x_range.snapped(sample.x) })
+    for whole in segments(samples) {
       if whole.within_x(x_range) is some(visible) { heights.extend([visible.from.y, visible.to.y]) }
     }
   }

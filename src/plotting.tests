@@ -32,3 +32,8 @@ test "a rounding error doesn't break a curve that runs along an edge" {
 test "a value that has all but underflowed draws no stray line" {
   expect strokes_of("8,-5e-324 9,0") == [[at(8.0, 0.0), at(9.0, 0.0)]]
 }
+
+test "a sample that's a rounding error beyond the range of x counts toward that of y" {
+  curve = samples.parse("x,f\n1.0000000000000002,7").curves[0]
+  expect heights_within(curve, Range { low: 0.0, high: 1.0 }).has(7.0)
+}

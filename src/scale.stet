@@ -22,6 +22,13 @@ pub Range is Shown {
 
 pub fn Range.has(self, value: F64) -> Bool { @low <= value <= @high }
 
+// Moves a value that a rounding error has left outside the range to its end. On paper that's at
+// most a few micrometers.
+pub fn Range.snapped(self, value: F64) -> F64 {
+  inside = min(max(value, @low), @high)
+  if (value - inside).abs() <= 1e-5 * (@high - @low) { inside } else { value }
+}
+
 // Ends that agree to twelve digits differ only by rounding, as those of sin² + cos² do.
 fn Range.is_flat(self) -> Bool { @high - @low <= 1e-12 * max(@low.abs(), @high.abs()) }
 
