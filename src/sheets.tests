@@ -32,6 +32,16 @@ test "a curve that's too short for a texture gets a sheet where it can be solid"
   expect arranged([line, track_through([(100, 100)])]).size == 1
 }
 
+test "a curve that fills in its own dashes gets a sheet where it can be solid" {
+  line = track_through([(45, 50), (250, 50)])
+  lap: List<(Int, Int)> = [(100, 100), (150, 100), (150, 130), (100, 130)]
+  expect arranged([line, track_through(lap + [(100, 100)])]).size == 1
+  expect arranged([line, track_through(lap + lap + lap + [(100, 100)])]).size == 2
+
+  jagged = List.filled_by(100, step => (100 + step, 100 + step % 2))
+  expect arranged([line, track_through(jagged)]).size == 2
+}
+
 type Coordinate = Int where 0 <= it <= 12
 
 // Points every half millimeter along some lines.
