@@ -73,3 +73,43 @@ test "two curves that share a sheet keep the gap, and aren't close for long" (
     expect distance - last_clear <= usual_style.long_stretch + 500
   }
 }
+
+type Wobble = Int where 0 <= it <= 3000
+type Pace = Int where 300 <= it <= 3000
+type Passes = Int where 1 <= it <= 3
+
+// The widest white space that's centered between one mark and the next.
+fn white_after(index: Int, lines: [Line], ink: [Point]) -> Int {
+  end = lines[index].points.last() else panic("a line has points")
+  middle = end.toward(lines[index + 1].points[0], 1, 2)
+  nearest = ink.map(point => point.distance_to(middle)).min() else panic("there's ink")
+  2 * nearest - usual_style.line_width
+}
+
+test "most of the spaces in a texture are white paper, however its curve wanders" (
+  wobble: Wobble,
+  pace: Pace,
+  passes: Passes,
+) {
+  var points = List<Point>()
+  for pass in 0..passes {
+    way = List.filled_by(50_000 / pace, step => Point {
+      x: 100_000 + step * pace,
+      y: 150_000 + step % 2 * wobble,
+    })
+
+    points.append(if pass % 2 == 0 { way } else { way.reversed() })
+  }
+
+  var tracks = [50, 70, 90].first_items(each(1..=3)).map(y => track_through([(45, y), (250, y)]))
+  tracks.push(Track(ueb().translate("w"), [Stroke(points)], ten_by_ten().plot, usual_style))
+  [sheet] = arranged(tracks) else {
+    expect passes > 1 or 10 * wobble > pace
+    return
+  }
+
+  lines = sheet.inks[tracks.size - 1].lines
+  ink = ink_of(lines)
+  spaces = List.filled_by(lines.size - 1, index => white_after(index, lines, ink))
+  expect 2 * spaces.count(white => white >= 1800) > spaces.size
+}
