@@ -29,6 +29,8 @@
   counts toward the stretch. A piece that's too short for its texture is solid, and a curve that
   would have only such pieces moves to another sheet, unless it's a single dot. The key leaves out a
   sample that would be too short.
+- A curve is dashed or dotted only if most of its spaces have nine tenths of the dash gap in white.
+  One that's jagged or goes back over itself moves to another sheet, where it's solid.
 - Nearness is rounded toward wider gaps, by up to 0.4 mm. The gap between dashes is measured along
   the line, and so is a stretch, with each segment rounded down to a micrometer. Lengths may be from
   0.1 to 1000 mm.

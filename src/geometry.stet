@@ -21,6 +21,14 @@ pub fn Point.toward(self, other: Point, part: Int, whole: Int) -> Point {
   Point { x: @x + (other.x - @x) * part / whole, y: @y + (other.y - @y) * part / whole }
 }
 
+pub fn Point.distance_to_segment(self, from: Point, to: Point) -> Int {
+  if from == to { return @distance_to(from) }
+  (across, down) = (to.x - from.x, to.y - from.y)
+  whole = across * across + down * down
+  part = (@x - from.x) * across + (@y - from.y) * down
+  @distance_to(from.toward(to, part.clamp(0, whole), whole))
+}
+
 pub data Rect { left: Int, top: Int, right: Int, bottom: Int }
 
 pub fn Rect.width(self) -> Int { @right - @left }
@@ -33,6 +41,10 @@ pub fn Rect.grown(self, margin: Int) -> Rect {
     right: @right + margin,
     bottom: @bottom + margin,
   }
+}
+
+pub fn Rect.has(self, point: Point) -> Bool {
+  @left <= point.x <= @right and @top <= point.y <= @bottom
 }
 
 pub fn Rect.contains(self, inner: Rect) -> Bool {
@@ -97,6 +109,12 @@ fn side(from: Point, to: Point, x: Int, y: Int) -> Int {
 
 expect in_mm(2500) == "2.5" and in_mm(210 * mm) == "210"
 expect Point { x: 0, y: 0 }.distance_to(Point { x: 3, y: -4 }) == 5
+
+test "the nearest point of a segment may be an end" {
+  (from, to) = (Point { x: 0, y: 0 }, Point { x: 10, y: 0 })
+  expect Point { x: 6, y: 4 }.distance_to_segment(from, to) == 4
+  expect Point { x: each(-3, 13), y: 4 }.distance_to_segment(from, to) == 5
+}
 
 test "a segment is clear of a rectangle only if its middle is too" {
   rect = Rect { left: 0, top: 0, right: 10, bottom: 10 }

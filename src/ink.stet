@@ -4,6 +4,7 @@ part proofs/ink
 import ./distance { along, are_within, is_at, is_short }
 import ./geometry { Point }
 import ./page { Line }
+import ./spaces
 import ./stroke { Stretch, Stroke }
 import ./style { Style }
 import ./texture { Texture }
@@ -138,6 +139,7 @@ fn for_track(track: Track, texture: Texture, zones: [read Zone], style: Style) -
     })
   }
 
+  if texture is not :solid and not spaces.are_mostly_open(marks, lines, style) { return none }
   Ink { texture, marks, lines, breaks: broken.breaks }
 }
 
