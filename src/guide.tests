@@ -47,6 +47,12 @@ test "the guide says what's on each sheet, and why" {
     """
 }
 
+test "a dot isn't called a line" {
+  request = request_for("x,f,center\n0,0,\n5,0,5\n10,0,")
+  guide = write(request, graph.draw(request, ueb(), usual_style), 0, usual_style)
+  expect guide.contains("\ncenter: no line, just 1 dot.\n")
+}
+
 test "the guide names the curves that were parted" {
   request = request_for("x,f,g\n0,1,1\n1,1,1")
   guide = write(request, graph.draw(request, ueb(), usual_style), 0, usual_style)

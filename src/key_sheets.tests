@@ -22,6 +22,10 @@ test "a sample that would be too short for its texture is left out" {
   expect prints(pages[0])[1] == "ua" and pages[0].lines.is_empty()
 }
 
+test "a dot has no sample of a line" {
+  expect key_for("x,f,the center\n0,0,\n5,0,5\n10,0,")[0].lines.is_empty()
+}
+
 test "there's no key sheet if nothing is abbreviated" { expect key_for("x,f\n0,0").is_empty() }
 
 test "a long name wraps at its spaces" {
