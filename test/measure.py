@@ -118,13 +118,17 @@ def check_textures(traces, samples, guide, sizes):
     textures = []
     for rank, trace in enumerate(traces):
         texture = texture_of(trace, traces[:rank], sizes)
-        if trace.is_one_dot():
-            continue
-        assert texture not in textures, f"{trace.name} is {texture} too"
-        assert f"\n{trace.name}: {texture} line.\n" in guide
-        if lengths := [length_of(mark) for mark in samples.get(trace.name, [])]:
+        lengths = [length_of(mark) for mark in samples.get(trace.name, [])]
+        if trace.is_only_dots():
+            description = f"\n{trace.name}: no line, just {len(trace.marks)} dot"
+            assert description in guide and not lengths, f"{trace.name} is called a line"
+        else:
+            assert f"\n{trace.name}: {texture} line.\n" in guide
+        if lengths:
             assert texture == (texture_beside(*lengths[:2]) if lengths[1:] else "solid")
-        textures.append(texture)
+        if not trace.is_one_dot():
+            assert texture not in textures, f"{trace.name} is {texture} too"
+            textures.append(texture)
 
 
 def check_labels(labels, traces, sizes):

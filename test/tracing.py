@@ -121,5 +121,8 @@ class Trace:
         self.ink = [point for mark in self.marks for point in follow(mark)]
         self.course = [point for part in self.parts for point in part.course]
 
+    def is_only_dots(self):
+        return all(part.length < TOLERANCE for part in self.parts)
+
     def is_one_dot(self):
-        return len(self.parts) == 1 and self.parts[0].length < TOLERANCE
+        return len(self.parts) == 1 and self.is_only_dots()
