@@ -28,7 +28,7 @@
 - A scrap of line beside a break that's shorter than the line gap plus the width is left out, and
   counts toward the stretch. A piece that's too short for its texture is solid, and a curve that
   would have only such pieces moves to another sheet, unless it's a single dot. The key leaves out a
-  sample that would be too short.
+  sample that would be too short, and has none for a curve that's only dots.
 - A curve is dashed or dotted only if most of its spaces have nine tenths of the dash gap in white.
   One that's jagged or goes back over itself moves to another sheet, where it's solid.
 - Nearness is rounded toward wider gaps, by up to 0.4 mm. The gap between dashes is measured along

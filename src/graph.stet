@@ -113,10 +113,12 @@ pub fn draw(request: Request, table: Table, style: Style) -> Graph {
   Graph { names, tracks, key: abbreviations, axes: frame, sheets: drawn }
 }
 
-// The index of the sheet that has the curve with this label, and the curve's texture there.
-pub fn Graph.place_of(self, label: Phrase) -> (Int, Texture)? {
+// The index of the sheet that has the curve with this label, and the texture of its line, if it has
+// one.
+pub fn Graph.place_of(self, label: Phrase) -> (Int, Texture?)? {
   for index, sheet in @sheets {
     rank = sheet.members.find_where(member => @tracks[member].label == label) else continue
+    if @tracks[sheet.members[rank]].is_only_dots() { return (index, none) }
     return (index, sheet.inks[rank].texture)
   }
 

@@ -118,8 +118,14 @@ fn close_names(graph: Graph, style: Style) -> List<List<Text>> {
 fn about_curve(graph: Graph, index: Int, ink: Ink, label: Label, too_close: [Text]) -> List<Text> {
   track = graph.tracks[index]
   axes = graph.axes
+  feel: Text = if track.is_only_dots() {
+    "no line, just {track.strokes.size.with_noun("dot", "dots")}"
+  } else {
+    "{ink.texture.title} line"
+  }
+
   var lines: List<Text> = [
-    "{graph.names[index].print}: {ink.texture.title} line.",
+    "{graph.names[index].print}: {feel}.",
     "Its label, {track.label.print}, is {label_place(label, axes)}.",
   ]
   lines.append(about_course(track.strokes, axes))

@@ -35,7 +35,7 @@ test "the guide says what's on each sheet, and why" {
 
     Sheet 2, in sheet-2.svg, has 1 curve.
 
-    g: solid line.
+    g: no line, just 1 dot.
     Its label, g, is at (5.15, 5).
     It's a single dot, at (5, 5).
 

@@ -84,7 +84,7 @@ pub fn lay_out(graph: Graph, table: Table, style: Style) -> List<Page> {
     spec before = felt_entries(body(writer.pages), area.left)
     writer.start_row(rows_to_keep_together: rows.size + if is_beside { 0 } else { 1 })
     writer.write(area.left, entry.abbreviation)
-    if graph.place_of(entry.abbreviation) is some((_, pattern)) {
+    if graph.place_of(entry.abbreviation) is some((_, some(pattern))) {
       writer.draw_sample(sample_left, sample_right, pattern)
     }
 
