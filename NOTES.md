@@ -7,6 +7,25 @@
   and dots. Liblouis tables and eight-dot braille aren't read.
 - **Should the axes pass through zero?** They don't: they run along the left and the bottom, clear
   of the curves. Axes through zero would need breaks, which would differ from sheet to sheet.
+- **Should every space between dashes have the whole dash gap in white?** Only most have to, and
+  only nine tenths of it. At the peaks of sin 4x, 2 mm shrinks to 1.4. The alternative is to widen
+  the spaces at bends, where they could be taken for breaks.
+- **May a curve's own shape mimic a texture?** A row of lone points can share a sheet with a dotted
+  line, and a curve keeps its texture if just one piece is long enough to show it. Only the labels
+  then tell them apart. The alternative is more sheets.
+- **Should a curve get breaks where it crosses itself, or a warning if its lone points merge?** It
+  gets neither.
+- **Should the guide say that a curve is cut off?** It gives the place where the curve leaves the
+  axes as its highest or lowest. With only `--x-range 0:6.28`, e^x is "highest at (6.4, 600)", since
+  x is widened to 7 and y fits the range that was given.
+- **Should a blank line in the CSV lift the pen, as in gnuplot?** It's skipped, so the samples on
+  both sides are joined, even across a pole.
+- **Should these get a warning?** None does: files whose x headings differ, such as seconds and
+  milliseconds, which share the first one's axis; values that agree to twelve digits, such as
+  timestamps in nanoseconds, which are drawn as a constant; and a curve that's named by a number,
+  whose label feels like a tick's or a sheet's.
+- **Should an edited graph be protected?** Notes that she adds at the end of guide.txt are lost when
+  the folder is replaced. Noticing would take a checksum in the folder.
 
 ## Rules that always hold
 1. My braille is always full size and upright.
@@ -16,6 +35,7 @@
 5. Every curve is on exactly one sheet, where its numbers say that it is.
 6. Every sheet has the same axes, in the same place.
 7. Every abbreviation has exactly one entry in the key, and can't be taken for another label.
+8. Saving a graph never removes a file that the program didn't write.
 
 ## Other rules
 - Curves are taken in the order given, and each goes on the first sheet that can take it. That isn't

@@ -76,20 +76,24 @@ Proved, for every graph that's drawn:
   that name. No two curves' labels have the same cells, and no abbreviation has the cells of another
   or of a curve's name that's spelled out. The title and the axes' names are only tested.
 - The key sheets have each abbreviation exactly once at the left margin, followed by every cell of
-  its name that has dots. The sample and the sheet number that go with it are only tested.
+  its name that has dots. The name's spaces, where its rows end, its sample and its sheet number are
+  only tested.
 - The guide's section on the key has one line for each entry, with its abbreviation and its name.
   The rest of the guide, and joining its sections, are only tested.
 
 Checked on every call that adds ink: no line and no other label comes within your gap of any
-braille. The check is proved to let nothing through, along the whole of each line.
+braille. The check is proved to let nothing through, along the whole of each line. That the key
+sheets are checked with the gap that you gave is only tested.
 
 The function that cuts a line into dashes is proved to leave from one to two times the space that
-it's asked for. That the finished sheets have your dash gap, at breaks too, is only tested.
+it's asked for, measured along the line. A space at a bend has less white than that. That most of a
+curve's spaces keep nine tenths of your dash gap, and that breaks are no shorter, is only tested.
 
 Also only tested: that a label's raised dots are nearest to its own curve, the numbers on the axes,
 translation, the warnings, and that a graph which fits is drawn and not refused.
 
 test/measure.py checks the rules again by measuring the saved files, and shares no code with the
 program. It reads each label from its dots, and follows each mark along its curve. It draws smooth,
-broken, cut-off, upright and closed curves, lone points and 40 random graphs. To try more of those,
-run it in an empty folder with a count as its argument, and the built program's path in PROGRAM.
+broken, cut-off, upright and closed curves, lone points, 40 random graphs and 40 long formulas. To
+try more of those, run it in an empty folder with a count as its argument, and the built program's
+path in PROGRAM.
