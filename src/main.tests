@@ -17,6 +17,8 @@ fn refusal(exit_code: Int, message: Str) -> CommandResult {
   CommandResult { exit_code, stderr: "fingertips: {message}\n" }
 }
 
+fn saved_guide() -> Text { read_file("out/guide.txt") else panic("a graph was saved") }
+
 test "a new graph leaves no sheet of the old one" with scenarios {
   with_tool(() => {
     expect run_command("twins -t ueb -o out")
@@ -36,6 +38,21 @@ test "a curve that isn't drawn gets a warning" with scenarios {
       stdout: "sheet-1.svg\nkey-1.svg\nguide.txt\n",
       stderr: "fingertips: warning: \"falling line\" is outside the axes, and isn't drawn\n",
     }
+  })
+}
+
+test "an edge isn't called a peak" with scenarios {
+  with_tool(() => {
+    write_file("f", "x,f\n0,0\n2,8\n4,0\n")
+    expect run_command("f -t ueb -o out --y-range 0:4")
+      == CommandResult { stdout: "sheet-1.svg\nguide.txt\n" }
+    expect saved_guide().ends_with("""
+      It runs from (0, 0) to (4, 0), in 2 separate parts.
+      Some of it is outside the axes.
+      It's cut off at (1, 4), (3, 4).
+      Within the axes, it's highest at (1, 4) and lowest at (0, 0).
+
+      """)
   })
 }
 
