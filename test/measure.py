@@ -15,7 +15,9 @@ from dataclasses import dataclass
 from pathlib import Path
 
 from reading import TABLE, Axes, read_key, read_sheet
-from tracing import STEP, TOLERANCE, Trace, follow, length_of, near, parts_of
+from tracing import STEP, TOLERANCE, Trace, cuts_of, follow, is_outside, length_of, near, parts_of
+
+PLACE = r"\(([-\d.e]+), ([-\d.e]+)\)"
 
 
 @dataclass
@@ -140,6 +142,21 @@ def check_labels(labels, traces, sizes):
         assert not any(map(is_near_rival, label.dots)), f"{label.text} could label another curve"
 
 
+def check_course(name, samples, axes, guide):
+    """The guide gives each place where a curve is cut off, and no peak for one that goes on."""
+    [section] = [text for text in guide.split("\n\n") if text.startswith(f"{name}: ")]
+    note = re.search(r"^Some of it is outside the axes\.$(\nIt's cut off at .*)?", section, re.M)
+    if not any(is_outside(sample, axes) for sample in samples if sample):
+        assert not re.search("the axes|cut off", section), f"{name} is all there"
+        return
+    assert note, f"nothing says that {name} goes on"
+    assert not re.search("It's (highest|level)", section), f"{name} may be higher elsewhere"
+    assert re.search("^(Within the axes, it's (highest|level)|It's a single dot)", section, re.M)
+    said, cuts = re.findall(PLACE, note[0]), cuts_of(samples, axes)
+    assert section.count("cut off") == bool(cuts), f"{name} is cut off at {cuts}"
+    assert len(said) == len(cuts) and all(map(axes.names, said, cuts)), f"{name} isn't cut at {said}"
+
+
 def check_graph(curves, sizes, **options):
     """Returns the number of sheets."""
     draw(curves, sizes, options)
@@ -173,6 +190,7 @@ def check_graph(curves, sizes, **options):
             if name in key:
                 name = re.fullmatch(f"(.*), sheet {number}", key[name])[1]
             traces.append(Trace(name, curves[name], axes, marks, sizes.dash_spacing))
+            check_course(name, curves[name], axes, guide)
         assert not marks, f"the ink at {marks[0][0]} is on no curve"
         check_curves(traces, axes, sizes)
         check_textures(traces, samples, guide, sizes)

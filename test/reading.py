@@ -132,6 +132,14 @@ class Axes:
     def place(self, x, y):
         return complex(along(self.across, x), along(self.up, y))
 
+    def names(self, numbers, point):
+        """Whether numbers from the guide give a point, to a hundredth of the step between ticks."""
+        error = self.place(*map(float, numbers)) - point
+        return all(
+            abs(part) < abs(ticks[1][1] - ticks[0][1]) / 200 + 0.01
+            for part, ticks in [(error.real, self.across), (error.imag, self.up)]
+        )
+
 
 def along(axis, value):
     (low, start), (high, end) = axis[0], axis[-1]

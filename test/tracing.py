@@ -58,6 +58,29 @@ def parts_of(samples, axes):
     return parts
 
 
+def is_outside(sample, axes):
+    """Whether a sample is beyond the axes by more than a rounding error."""
+    for value, ticks in zip(sample, (axes.across, axes.up)):
+        low, high = ticks[0][0], ticks[-1][0]
+        if max(low - value, value - high) > (high - low) / 100_000:
+            return True
+    return False
+
+
+def cuts_of(samples, axes):
+    """The ends of a curve's parts that its line goes on from. A part of no length has one end."""
+    cuts = []
+    for is_joined, branch in itertools.groupby(samples, bool):
+        if is_joined:
+            branch = list(branch)
+            parts = parts_of(branch, axes)
+            for part in parts:
+                ends = [part[0]] if part is not parts[0] or is_outside(branch[0], axes) else []
+                ends += [part[-1]] if part is not parts[-1] or is_outside(branch[-1], axes) else []
+                cuts += ends if length_of(part) > TOLERANCE else ends[:1]
+    return cuts
+
+
 class Part:
     """An unbroken part of a curve. `spans` says how far along it each mark starts and ends."""
 
