@@ -15,9 +15,6 @@
   then tell them apart. The alternative is more sheets.
 - **Should a curve get breaks where it crosses itself, or a warning if its lone points merge?** It
   gets neither.
-- **Should the guide say that a curve is cut off?** It gives the place where the curve leaves the
-  axes as its highest or lowest. With only `--x-range 0:6.28`, e^x is "highest at (6.4, 600)", since
-  x is widened to 7 and y fits the range that was given.
 - **Should a blank line in the CSV lift the pen, as in gnuplot?** It's skipped, so the samples on
   both sides are joined, even across a pole.
 - **Should these get a warning?** None does: files whose x headings differ, such as seconds and
@@ -36,6 +33,7 @@
 6. Every sheet has the same axes, in the same place.
 7. Every abbreviation has exactly one entry in the key, and can't be taken for another label.
 8. Saving a graph never removes a file that the program didn't write.
+9. The guide never lets me take the place where a curve is cut off for its end or its peak.
 
 ## Other rules
 - Curves are taken in the order given, and each goes on the first sheet that can take it. That isn't
@@ -56,7 +54,11 @@
   0.1 to 1000 mm.
 - Axes are widened to the next round tick, even if a range was given. x and y have separate scales,
   so a circle is usually an ellipse. Values that agree to twelve digits are drawn as a constant.
-- A sample that's outside the axes by up to a 100,000th of their length is drawn on their edge.
+- A sample that's outside the axes by up to a 100,000th of their length is drawn on their edge, and
+  counts as inside.
+- If a drawn curve has any sample outside the axes, the guide says so, and gives its highest and
+  lowest places as "within the axes". It lists each place where the line leaves or enters them, in
+  the order drawn. A line that only touches an edge from outside is a dot, and is cut off there once.
 - A title or an axis name moves into the key only if it's longer than its row. Numbers never do.
 - A word that's longer than a row of the key is divided, with no hyphen, but never within a number
   or a sign of the table. A name with a number that no row can hold is refused.

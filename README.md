@@ -14,7 +14,7 @@ That saves a folder, and prints the names of its files:
 - sheet-1.svg, sheet-2.svg and so on are the graph. Print them at 100 percent, never "fit to page".
 - key-1.svg and so on are the key in braille, if anything was abbreviated.
 - guide.txt says in plain text what's on each sheet, where the labels and breaks are, and which
-  curves ran too close. It has the key too.
+  curves ran too close. It says where the axes cut a curve off, and has the key too.
 
 Give the smallest gaps that you can feel, in millimeters of white between ink and ink. By default
 they're 3 between lines, 3 around braille and 2 between dashes. `--help` lists every option.

@@ -4,7 +4,7 @@ import ./axes { Axes, Captions }
 import ./braille { Cell, Phrase }
 import ./braille_table { Table }
 import ./key { Key }
-import ./plotting
+import ./plotting { Clipping }
 import ./samples { Curve }
 import ./scale { Range }
 import ./sheets { Sheet, can_be_told_apart, times_drawn }
@@ -22,10 +22,11 @@ pub data Request {
   y_range: Range? = none,
 }
 
-// `names` and `tracks` have an item for each of the request's curves.
+// `names`, `tracks` and `clippings` have an item for each of the request's curves.
 pub data Graph {
   names: List<Phrase>,
   tracks: List<Track>,
+  clippings: List<Clipping>,
   key: Key,
   axes: Axes,
   sheets: List<Sheet>,
@@ -103,14 +104,16 @@ pub fn draw(request: Request, table: Table, style: Style) -> Graph {
   (x_range, y_range) = ranges_of(request) else fail Undrawable.all_outside
   label_width = labels.map(label => label.width()).max() else 0
   frame = axes.lay_out(style, table, captions, x_range, y_range, label_width)
-  var tracks = List<Track>()
+  var tracks = List<Track>(), clippings = List<Clipping>()
   for index, curve in request.curves {
-    tracks.push(Track(labels[index], plotting.plot(curve, frame), frame.plot, style))
+    (strokes, clipping) = plotting.plot(curve, frame)
+    tracks.push(Track(labels[index], strokes, frame.plot, style))
+    clippings.push(clipping)
   }
 
   drawn = sheets.arrange(tracks, frame, table, style)
   if drawn.is_empty() { fail Undrawable.all_outside }
-  Graph { names, tracks, key: abbreviations, axes: frame, sheets: drawn }
+  Graph { names, tracks, clippings, key: abbreviations, axes: frame, sheets: drawn }
 }
 
 // The index of the sheet that has the curve with this label, and the texture of its line, if it has

@@ -7,6 +7,7 @@ import ./graph { Graph, Request }
 import ./ink { Ink }
 import ./key { Entry }
 import ./output
+import ./plotting { Clipping }
 import ./scale { Scale }
 import ./stroke { Stroke }
 import ./style { Style }
@@ -128,10 +129,10 @@ fn about_curve(graph: Graph, index: Int, ink: Ink, label: Label, too_close: [Tex
     "{graph.names[index].print}: {feel}.",
     "Its label, {track.label.print}, is {label_place(label, axes)}.",
   ]
-  lines.append(about_course(track.strokes, axes))
+  lines.append(about_course(track.strokes, graph.clippings[index], axes))
   if not ink.breaks.is_empty() {
-    places = ink.breaks.map(point => place(point, axes)).join(", ")
-    lines.push("It has {ink.breaks.size.with_noun("break", "breaks")}, at {places}.")
+    count = ink.breaks.size.with_noun("break", "breaks")
+    lines.push("It has {count}, at {places(ink.breaks, axes)}.")
   }
 
   if not too_close.is_empty() {
@@ -148,20 +149,36 @@ fn label_place(label: Label, axes: Axes) -> Text {
   "in the right margin, level with {axes.numbers_at(start).1}"
 }
 
-fn about_course(strokes: [Stroke], axes: Axes) -> List<Text> {
+fn about_course(strokes: [Stroke], clipping: Clipping, axes: Axes) -> List<Text> {
   points = strokes.flat_map(stroke => stroke.points)
   highest = points.min_by(point => point.y) else panic("a curve on a sheet has a point")
   lowest = points.max_by(point => point.y) else panic("a curve on a sheet has a point")
-  if points.size == 1 { return ["It's a single dot, at {place(highest, axes)}."] }
+  hidden = about_clipping(clipping, axes)
+  if points.size == 1 {
+    return ["It's a single dot, at {place(highest, axes)}."] + hidden
+  }
+
   parts: Text = if strokes.size > 1 { ", in {strokes.size} separate parts" } else { "" }
-  [
-    "It runs from {place(points[0], axes)} to {place(points[points.size - 1], axes)}{parts}.",
-    if highest.y == lowest.y {
-      "It's level."
-    } else {
-      "It's highest at {place(highest, axes)} and lowest at {place(lowest, axes)}."
-    },
-  ]
+  ends = "It runs from {place(points[0], axes)} to {place(points[points.size - 1], axes)}{parts}."
+  opening = if clipping.has_sample_outside { "Within the axes, it's" } else { "It's" }
+  heights: Text = if highest.y == lowest.y {
+    "{opening} level."
+  } else {
+    "{opening} highest at {place(highest, axes)} and lowest at {place(lowest, axes)}."
+  }
+
+  [ends] + hidden + [heights]
+}
+
+fn about_clipping(clipping: Clipping, axes: Axes) -> List<Text> {
+  var lines = List<Text>()
+  if clipping.has_sample_outside { lines.push("Some of it is outside the axes.") }
+  if not clipping.cuts.is_empty() { lines.push("It's cut off at {places(clipping.cuts, axes)}.") }
+  lines
+}
+
+fn places(points: [Point], axes: Axes) -> Text {
+  points.map(point => place(point, axes)).join(", ")
 }
 
 fn place(point: Point, axes: Axes) -> Text {

@@ -47,6 +47,43 @@ test "the guide says what's on each sheet, and why" {
     """
 }
 
+// What the guide says of a curve after its label, on axes from 0 to 4.
+fn course_of(rows: Str) -> List<Text> {
+  range = Range { low: 0.0, high: 4.0 }
+  request = Request {
+    ..request_for("x,f\n{rows.replace(" ", "\n")}"),
+    x_range: range,
+    y_range: range,
+  }
+
+  drawn = graph.draw(request, ueb(), usual_style)
+  about_course(drawn.tracks[0].strokes, drawn.clippings[0], drawn.axes)
+}
+
+const outside = "Some of it is outside the axes."
+
+test "a line is cut off at any edge, even between two samples that are outside" {
+  expect course_of("9,1 -9,1")[1..]
+    == [outside, "It's cut off at (4, 1), (0, 1).", "Within the axes, it's level."]
+  expect course_of("0,0 1,4 2,8")[2] == "It's cut off at (1, 4)."
+  expect course_of("0,0 2,8 0,0")[2] == "It's cut off at (1, 4), (1, 4)."
+}
+
+test "a line that only touches the axes is cut off once" {
+  expect course_of(each("0,8 2,4 4,8", "0,8 2,4", "2,4 4,8"))
+    == ["It's a single dot, at (2, 4).", outside, "It's cut off at (2, 4)."]
+}
+
+test "a part that's wholly outside is mentioned, though no line is cut" {
+  expect course_of("0,0 1,4 , 2,8 3,9")[1..]
+    == [outside, "Within the axes, it's highest at (1, 4) and lowest at (0, 0)."]
+  expect course_of("1,1 , 5,1") == ["It's a single dot, at (1, 1).", outside]
+}
+
+test "a sample that's put on the edge for rounding counts as inside" {
+  expect course_of("-1e-9,0 2,4.00001 4,0")[1..] == ["It's highest at (2, 4) and lowest at (0, 0)."]
+}
+
 test "a dot isn't called a line" {
   request = request_for("x,f,center\n0,0,\n5,0,5\n10,0,")
   guide = write(request, graph.draw(request, ueb(), usual_style), 0, usual_style)

@@ -5,23 +5,43 @@ import ./samples { Curve, Sample }
 import ./scale { Range }
 import ./stroke { Stroke }
 
+// What the axes hide of a curve. `cuts` are where its line leaves or enters them, in order. There
+// may be none, since a lone sample or a whole branch can be outside.
+pub data Clipping { has_sample_outside: Bool = false, cuts: List<Point> = [] }
+
 // There's a stroke for each time that a branch enters the plot.
-pub fn plot(curve: Curve, axes: Axes) -> List<Stroke> {
+pub fn plot(curve: Curve, axes: Axes) -> (List<Stroke>, Clipping) {
   (x_window, y_window) = (axes.x.window(), axes.y.window())
-  var runs = List<List<Point>>()
+  var runs = List<List<Point>>(), clipping = Clipping {}
   for branch in curve.branches {
     samples =
       branch.map(sample => Sample { x: x_window.snapped(sample.x), y: y_window.snapped(sample.y) })
-    var is_drawing = false
+    if samples.any(sample => not (x_window.has(sample.x) and y_window.has(sample.y))) {
+      clipping.has_sample_outside = true
+    }
+
+    var is_drawing = false, has_entered = false
     for whole in segments(samples) {
       visible = whole.within(x_window, y_window) else continue
-      if not is_drawing { runs.push([axes.point_of(visible.from)]) }
-      runs[runs.size - 1].push(axes.point_of(visible.to))
+      if not is_drawing {
+        start = axes.point_of(visible.from)
+        runs.push([start])
+        has_entered = visible.from != whole.from
+        if has_entered { clipping.cuts.push(start) }
+      }
+
+      edit run = runs[runs.size - 1]
+      end = axes.point_of(visible.to)
+      run.push(end)
       is_drawing = visible.to == whole.to
+      if is_drawing { continue }
+
+      // A line that only touches the edge enters and leaves at one place.
+      if not (has_entered and run.all(point => point == end)) { clipping.cuts.push(end) }
     }
   }
 
-  runs.map(points => Stroke(points))
+  (runs.map(points => Stroke(points)), clipping)
 }
 
 // The y values at the corners and the ends of the part of a curve that's within a range of x.

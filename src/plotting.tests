@@ -2,7 +2,7 @@ import ./fixtures { ten_by_ten }
 
 fn strokes_of(rows: Str) -> List<List<Point>> {
   curve = samples.parse("x,f\n{rows.replace(" ", "\n")}").curves[0]
-  plot(curve, ten_by_ten()).map(stroke => stroke.points)
+  plot(curve, ten_by_ten()).0.map(stroke => stroke.points)
 }
 
 fn at(x: F64, y: F64) -> Point { ten_by_ten().point_of(Sample { x, y }) }
