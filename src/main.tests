@@ -56,6 +56,22 @@ test "an edge isn't called a peak" with scenarios {
   })
 }
 
+test "a blank line lifts the pen, but not before the first sample or after the last"
+    with scenarios {
+  with_tool(() => {
+    write_file("g", "x,g\n3,1\n7,1\n")
+    write_file("f", "x,f\n0,0\n1,1\n\n9,1\n10,0\n")
+    expect run_command("f g -t ueb -o out --y-range 0:2")
+      == CommandResult { stdout: "sheet-1.svg\nguide.txt\n" }
+    expect saved_guide().contains("It runs from (0, 0) to (10, 0), in 2 separate parts.\n")
+
+    write_file("f", "\nx,f\n\n0,0\n1,1\n9,1\n10,0\n  \n\n")
+    expect run_command("f g -t ueb -o out --y-range 0:2")
+      == CommandResult { stdout: "sheet-1.svg\nsheet-2.svg\nguide.txt\n" }
+    expect saved_guide().contains("It runs from (0, 0) to (10, 0).\n")
+  })
+}
+
 test "a folder that holds anything else is left alone" with scenarios {
   with_tool(() => {
     expect run_command("twins -t ueb -o out").exit_code == 0
