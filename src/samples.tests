@@ -22,6 +22,43 @@ test "a missing value ends a branch" {
     == [[(0.0, 5.0)], [(2.0, 6.0)]]
 }
 
+type Row = both | only_f | only_g | empty | spaces | other_spaces
+
+fn Row.text_at(self, x: Int) -> Text {
+  match self {
+    :both => "{x},1,2"
+    :only_f => "{x},1,"
+    :only_g => "{x},,2"
+    :empty => ""
+    :spaces => "  "
+    :other_spaces => "\t\u{a0}"
+  }
+}
+
+test "two samples are joined just if no line comes between them" (rows: List<Row>) {
+  (start, ending) = (each("", "\u{feff}"), each("\n", "\r\n"))
+  heading: List<Text> = each([], ["", " "]) + ["x,f,\"g", "", "h\""]
+  body = rows + [Row.both] + rows
+  lines = heading + List.filled_by(body.size, x => body[x].text_at(x))
+  text = start + lines.join(ending)
+
+  curves = parse(text).curves
+  for column, own in [Row.only_f, Row.only_g] {
+    var runs = List<List<F64>>()
+    for x, row in body {
+      if row != :both and row != own { continue }
+      if runs.last()?.last() != F64(x - 1) { runs.push([]) }
+      runs[runs.size - 1].push(F64(x))
+    }
+
+    expect curves[column].branches.map(branch => branch.map(sample => sample.x)) == runs
+  }
+
+  // Errors count every line, and a line with anything on it isn't blank.
+  wrong = each("7", "\"\"", "\" \"")
+  expect parse(text + ending + wrong) fails :wrong_cell_count(line) and line == lines.size + 1
+}
+
 test "damaged samples are refused" {
   expect parse(each("", "x\n1", "x,\n1,2", "0,1\n1,2")) fails :no_header
   expect parse("x,f\n1,2\n3") fails :wrong_cell_count(3)

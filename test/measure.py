@@ -43,8 +43,9 @@ class Sizes:
 
 def draw(curves, sizes, options):
     for index, (name, samples) in enumerate(curves.items()):
-        rows = [("x", name)] + [sample or (0, "") for sample in samples]
-        Path(f"{index}.csv").write_text("".join(f"{x},{y}\n" for x, y in rows))
+        lifts = itertools.cycle(["", "0,", "  "])
+        rows = ["{},{}".format(*sample) if sample else next(lifts) for sample in samples]
+        Path(f"{index}.csv").write_text("\n".join([f"x,{name}", *rows, ""]))
     command = [os.environ["PROGRAM"], "-t", TABLE, "-o", "out"]
     command += [f"{index}.csv" for index in range(len(curves))]
     for option, value in vars(sizes).items():
