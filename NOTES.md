@@ -15,8 +15,6 @@
   then tell them apart. The alternative is more sheets.
 - **Should a curve get breaks where it crosses itself, or a warning if its lone points merge?** It
   gets neither.
-- **Should a blank line in the CSV lift the pen, as in gnuplot?** It's skipped, so the samples on
-  both sides are joined, even across a pole.
 - **Should these get a warning?** None does: files whose x headings differ, such as seconds and
   milliseconds, which share the first one's axis; values that agree to twelve digits, such as
   timestamps in nanoseconds, which are drawn as a constant; and a curve that's named by a number,
@@ -34,6 +32,7 @@
 7. Every abbreviation has exactly one entry in the key, and can't be taken for another label.
 8. Saving a graph never removes a file that the program didn't write.
 9. The guide never lets me take the place where a curve is cut off for its end or its peak.
+10. No line joins two samples that I parted.
 
 ## Other rules
 - Curves are taken in the order given, and each goes on the first sheet that can take it. That isn't

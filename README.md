@@ -34,8 +34,12 @@ Curves are CSV. The first row has names, the first column is x, and each other c
     1,0.841,1
 
 Rows are joined in order by straight lines, so x may turn back, as it does for a circle. An empty
-cell, `nan` or `inf` lifts the pen, so put one at each pole or jump. Curves that were sampled at
-different values of x go in separate files, and you name them all in one command.
+cell, `nan` or `inf` lifts the pen, so put one at each pole or jump. A line that's empty, or has
+only spaces, lifts it for every curve in the file, so a double-spaced file gives dots. Before the
+first sample or after the last, such a line changes nothing.
+
+Curves that were sampled at different values of x go in separate files, and you name them all in one
+command.
 
 ## The braille table
 

@@ -5,7 +5,7 @@ import ./braille
 
 pub data Sample { x: F64, y: F64 }
 
-// The samples of a branch are joined in order. A missing value ends the branch.
+// The samples of a branch are joined in order. A missing value or a blank line ends the branch.
 pub data Curve { name: Text, branches: List<List<Sample>> }
 
 pub data SampleFile { x_name: Text, curves: List<Curve> }
@@ -30,8 +30,13 @@ pub BadSamples is Shown {
 }
 
 pub fn parse(text: Str) -> SampleFile {
-  var reader = csv.reader(text, ',')
-  if not next_row(edit reader) { fail BadSamples.no_header }
+  lines = text.lines()
+  var reader = csv.reader_with_blank_lines(text.trim_prefix("\u{feff}"), ',')
+  loop {
+    if not next_row(edit reader) { fail BadSamples.no_header }
+    if not is_at_blank_line(reader, lines) { break }
+  }
+
   names: List<Text> = reader.row.map(name => tidy(name))
 
   // A number in place of x's name means that the header was left out.
@@ -41,6 +46,11 @@ pub fn parse(text: Str) -> SampleFile {
 
   var curves = names[1..].map(name => Curve { name, branches: [[]] })
   while next_row(edit reader) {
+    if is_at_blank_line(reader, lines) {
+      for edit curve in curves { curve.add(none) }
+      continue
+    }
+
     if reader.row.size != names.size { fail BadSamples.wrong_cell_count(reader.line) }
     for column, edit curve in curves {
       curve.add(parse_sample(reader.row[0], reader.row[column + 1], reader.line))
@@ -70,6 +80,11 @@ fn has_dots(character: Char) -> Bool {
 
 fn next_row(edit reader: csv.Reader) -> Bool {
   reader.next() catch reason { fail BadSamples.not_csv(reason) }
+}
+
+// This asks the line itself, since the reader gives the same row for a blank cell in quotes.
+fn is_at_blank_line(reader: csv.Reader, lines: [Str]) -> Bool {
+  unicode.trim(lines[reader.line - 1]).is_empty()
 }
 
 fn Curve.add(edit self, sample: Sample?) {

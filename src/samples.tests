@@ -60,7 +60,9 @@ test "two samples are joined just if no line comes between them" (rows: List<Row
 }
 
 test "damaged samples are refused" {
-  expect parse(each("", "x\n1", "x,\n1,2", "0,1\n1,2")) fails :no_header
+  expect parse(
+    each("", "\u{feff}", "\u{feff}\n", " \n\n", "x\n1", "x,\n1,2", "0,1\n1,2")
+  ) fails :no_header
   expect parse("x,f\n1,2\n3") fails :wrong_cell_count(3)
   expect parse("x,f\n1,two") fails :not_a_number(2, "two")
   expect parse("x,f\n1,1e999") fails :not_a_number(2, "1e999")
