@@ -72,6 +72,22 @@ test "a blank line lifts the pen, but not before the first sample or after the l
   })
 }
 
+test "seconds and milliseconds get a warning, unless she names the axis" with scenarios {
+  with_tool(() => {
+    write_file("a", "seconds,f\n0,0\n9,1\n")
+    write_file("b", "milliseconds,g\n0,2\n9,3\n")
+    warning = `the x headings differ ("seconds", "milliseconds"), but all the files share one axis`
+    stdout = "sheet-1.svg\nguide.txt\n"
+    expect run_command("a b -t ueb -o out")
+      == CommandResult { stdout, stderr: "fingertips: warning: {warning}\n" }
+    expect saved_guide().contains("\nAlong the bottom is seconds, ")
+    expect saved_guide().ends_with("\nWarning: {warning}.\n")
+
+    expect run_command("a b -t ueb -o out --x-name time") == CommandResult { stdout }
+    expect not saved_guide().contains("Warning")
+  })
+}
+
 test "a folder that holds anything else is left alone" with scenarios {
   with_tool(() => {
     expect run_command("twins -t ueb -o out").exit_code == 0
