@@ -88,6 +88,39 @@ test "seconds and milliseconds get a warning, unless she names the axis" with sc
   })
 }
 
+// The braille table has no euro sign, which doesn't matter in a heading that isn't drawn.
+table Heading | written: Str | tidied: Str {
+  plain       | "t in s"     | "t in s"
+  spaced      | " t  in s "  | "t in s"
+  capital     | "T in s"     | "T in s"
+  longer      | "t in ms"    | "t in ms"
+  unprintable | "€"          | "€"
+}
+
+test "no file's x heading is dropped without a word" (headings: [Heading; 4]) with scenarios {
+  if headings[0] is :unprintable { return }
+  with_tool(() => {
+    var different = List<Text>()
+    for index, heading in headings {
+      write_file("{index}", "{heading.written},f{index}\n0,{index}\n1,{index}\n")
+      different.push_unique(heading.tidied)
+    }
+
+    run = run_command("0 1 2 3 -t ueb -o out")
+    expect run.exit_code == 0
+    in_guide = saved_guide().lines().filter(line => line.starts_with("Warning: "))
+    for warnings in [run.stderr.lines(), in_guide] {
+      expect warnings.size == if different.size == 1 { 0 } else { 1 }
+      for warning in warnings {
+        parts = warning.split('"').list()
+        expect List.filled_by(parts.size / 2, index => "{parts[2 * index + 1]}") == different
+      }
+    }
+
+    expect run_command("0 1 2 3 -t ueb -o out --x-name t").stderr == ""
+  })
+}
+
 test "a folder that holds anything else is left alone" with scenarios {
   with_tool(() => {
     expect run_command("twins -t ueb -o out").exit_code == 0
