@@ -15,8 +15,7 @@
   then tell them apart. The alternative is more sheets.
 - **Should a curve get breaks where it crosses itself, or a warning if its lone points merge?** It
   gets neither.
-- **Should these get a warning?** None does: files whose x headings differ, such as seconds and
-  milliseconds, which share the first one's axis; values that agree to twelve digits, such as
+- **Should these get a warning?** Neither does: values that agree to twelve digits, such as
   timestamps in nanoseconds, which are drawn as a constant; and a curve that's named by a number,
   whose label feels like a tick's or a sheet's.
 - **Should an edited graph be protected?** Notes that she adds at the end of guide.txt are lost when

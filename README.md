@@ -39,7 +39,9 @@ only spaces, lifts it for every curve in the file, so a double-spaced file gives
 first sample or after the last, such a line changes nothing.
 
 Curves that were sampled at different values of x go in separate files, and you name them all in one
-command.
+command. They share one x axis, which takes the first file's heading. If the headings differ in more
+than their spacing, as "seconds" and "milliseconds" do, a warning lists them. Nothing is converted.
+With `--x-name` there's no warning.
 
 ## The braille table
 

@@ -15,6 +15,8 @@ import ./track { Track }
 pub data Request {
   title: Text,
   x_name: Text,
+  // The different headings that the files give x, in order. There are none if she named it herself.
+  x_headings: List<Text> = [],
   y_name: Text,
   curves: List<Curve>,
   max_label_cells: Int,

@@ -50,14 +50,19 @@ fn sections_of(
     }
   }
 
-  sections.push(warnings(graph).map(warning => "Warning: {warning}."))
+  sections.push(warnings(request, graph).map(warning => "Warning: {warning}."))
   sections.push(about_key(graph, key_sheet_count))
   sections
 }
 
 // What the reader should know before she uses any paper.
-pub fn warnings(graph: Graph) -> List<Text> {
+pub fn warnings(request: Request, graph: Graph) -> List<Text> {
   var found = List<Text>()
+  if request.x_headings.size > 1 {
+    headings = request.x_headings.map(heading => "\"{heading}\"").join(", ")
+    found.push("the x headings differ ({headings}), but all the files share one axis")
+  }
+
   for index, track in graph.tracks {
     name = graph.names[index].print
     if track.strokes.is_empty() {

@@ -99,6 +99,6 @@ test "the guide names the curves that were parted" {
 
 test "a curve that crowds itself gets a warning" {
   request = request_for("x,f\n0,0\n10,0\n0,0")
-  expect warnings(graph.draw(request, ueb(), usual_style))
+  expect warnings(request, graph.draw(request, ueb(), usual_style))
     == [`"f" runs too close to itself, from (9.9, 0); a narrower range may help`]
 }

@@ -88,6 +88,11 @@ fn read_request(options: Options) -> Request {
   Request {
     title: samples.tidy(options.title else ""),
     x_name: samples.tidy(options.x_name else files[0].x_name),
+    x_headings: if options.x_name is none {
+      Set.of(files.map(file => file.x_name)).keys()
+    } else {
+      []
+    },
     y_name: samples.tidy(options.y_name),
     curves: files.flat_map(file => file.curves),
     max_label_cells: options.label_cells,
@@ -114,7 +119,7 @@ fn make_files(request: Request, table: Table, sizes: Style) -> Product {
 
   contents = guide.write(request, drawn, key_pages.size, sizes)
   files.push(File { name: output.guide_name, contents })
-  Product { files, warnings: guide.warnings(drawn) }
+  Product { files, warnings: guide.warnings(request, drawn) }
 }
 
 fn run(options: Options) {
