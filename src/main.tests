@@ -121,6 +121,25 @@ test "no file's x heading is dropped without a word" (headings: [Heading; 4]) wi
   })
 }
 
+test "a row of dots doesn't share a sheet with a dotted line, but one dot does" with scenarios {
+  with_tool(() => {
+    write_file("lines", "x,f,g\n0,0,1\n6,1,2\n")
+    row = List.filled_by(
+      61,
+      step => "{F64(step) / 10.0},{(3.0 + F64(step) / 60.0).to_fixed(4)}\n,\n",
+    )
+    write_file("p", "x,p\n" + row.join(""))
+    expect run_command("p lines -t ueb -o out")
+      == CommandResult { stdout: "sheet-1.svg\nsheet-2.svg\nguide.txt\n" }
+    expect saved_guide().contains("sheet-1.svg, has 2 curves.\n\np: no line, just 61 dots.\n")
+    expect saved_guide().contains("sheet-2.svg, has 1 curve.\n\ng: solid line.\n")
+
+    write_file("p", "x,p\n3,4\n")
+    expect run_command("p lines -t ueb -o out")
+      == CommandResult { stdout: "sheet-1.svg\nguide.txt\n" }
+  })
+}
+
 test "a folder that holds anything else is left alone" with scenarios {
   with_tool(() => {
     expect run_command("twins -t ueb -o out").exit_code == 0
