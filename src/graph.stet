@@ -3,6 +3,7 @@
 import ./axes { Axes, Captions }
 import ./braille { Cell, Phrase }
 import ./braille_table { Table }
+import ./ink
 import ./key { Key }
 import ./plotting { Clipping }
 import ./samples { Curve }
@@ -73,6 +74,7 @@ pub fn draw(request: Request, table: Table, style: Style) -> Graph {
     every sheet in result.sheets {
       can_be_told_apart(sheet.members, result.tracks, style)
         and sheet.keeps_gaps(result.tracks, result.axes, style)
+        and not ink.has_dots_and_dotted_line(sheet.members, sheet.inks, result.tracks)
         and sheet.labels_each(result.tracks)
         and sheet.page.extends(result.axes.page)
     }

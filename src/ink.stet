@@ -67,6 +67,23 @@ spec fn has_mark_in(marks: [Piece], stroke: Int, from: Int, to: Int) -> Bool {
   }
 }
 
+// Whether one of a sheet's curves is several dots and nothing else, and another is a dotted line.
+// Those feel the same, whatever texture the dots were given.
+pub spec fn has_dots_and_dotted_line(members: [Int], inks: [Ink], tracks: [Track]) -> Bool {
+  opaque
+  (any member in members {
+    0 <= member < tracks.size
+      and tracks[member].strokes.size >= 2
+      and every stroke in tracks[member].strokes { stroke.length() == 0 }
+  })
+    and any rank, member in members {
+      0 <= member < tracks.size
+        and rank < inks.size
+        and inks[rank].texture is :dotted
+        and any stroke in tracks[member].strokes { stroke.length() > 0 }
+    }
+}
+
 // Each curve gives way to those before it. Returns none if that takes more than small breaks, or if
 // a curve's texture couldn't be felt.
 pub fn for_sheet(members: [Int], tracks: [Track], style: Style) -> List<Ink>? {
@@ -78,6 +95,7 @@ pub fn for_sheet(members: [Int], tracks: [Track], style: Style) -> List<Ink>? {
   }
 
   claim if result is some(inks) { are_distinct(inks, style) }
+  claim if result is some(inks) { not has_dots_and_dotted_line(members, inks, tracks) }
 
   var inks = List<Ink>(), zones = List<read Zone>()
   for rank, member in members {

@@ -65,6 +65,12 @@ pub fn arrange(tracks: [Track], axes: Axes, table: Table, style: Style) -> List<
   }
 
   claim if succeeds {
+    every sheet in result {
+      not ink.has_dots_and_dotted_line(sheet.members, sheet.inks, tracks)
+    }
+  }
+
+  claim if succeeds {
     every sheet in result { sheet.page.extends(axes.page) }
   }
 
@@ -127,6 +133,7 @@ fn compose(members: [Int], number: Phrase, tracks: [Track], axes: Axes, style: S
       and sheet.page.extends(axes.page)
       and sheet.keeps_gaps(tracks, axes, style)
       and sheet.labels_each(tracks)
+      and not ink.has_dots_and_dotted_line(sheet.members, sheet.inks, tracks)
   }
 
   inks = try ink.for_sheet(members, tracks, style)

@@ -1,5 +1,5 @@
 import ./fixtures { ten_by_ten, track_through, ueb, usual_style }
-import ./geometry { Point }
+import ./geometry { Point, mm }
 import ./page { Line }
 import ./stroke { Stroke }
 
@@ -40,6 +40,39 @@ test "a curve that fills in its own dashes gets a sheet where it can be solid" {
 
   jagged = List.filled_by(100, step => (100 + step, 100 + step % 2))
   expect arranged([line, track_through(jagged)]).size == 2
+}
+
+type Shape = line | one_dot | two_dots | line_and_dot
+
+fn Shape.track_at(self, y: Int) -> Track {
+  spans: List<(Int, Int)> = match self {
+    :line => [(45, 250)]
+    :one_dot => [(250, 250)]
+    :two_dots => [(45, 45), (250, 250)]
+    :line_and_dot => [(45, 200), (250, 250)]
+  }
+
+  strokes = spans.map(((from, to)) => Stroke([Point { x: from * mm, y }, Point { x: to * mm, y }]))
+  Track(ueb().translate("a"), strokes, ten_by_ten().plot, usual_style)
+}
+
+// Several dots can't carry a texture, so they come first on a sheet. The third curve is dotted.
+test "dots move a curve to another sheet only if it would be a dotted line" {
+  shapes = [each(Shape.all), each(Shape.all), each(Shape.all), each(Shape.all), Shape.line]
+  var expected = List<List<Int>>()
+  for index, shape in shapes {
+    at = expected.find_where(members => match shape {
+      :two_dots => false
+      :one_dot => members.size < 4
+      :line | :line_and_dot =>
+        members.size < 4 and not (members.size == 2 and shapes[members[0]] is :two_dots)
+    })
+
+    if at is some(sheet) { expected[sheet].push(index) } else { expected.push([index]) }
+  }
+
+  tracks = List.filled_by(shapes.size, index => shapes[index].track_at((40 + 22 * index) * mm))
+  expect arranged(tracks).map(sheet => sheet.members) == expected
 }
 
 type Coordinate = Int where 0 <= it <= 12

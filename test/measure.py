@@ -118,7 +118,7 @@ def texture_beside(*lengths):
 
 def check_textures(traces, samples, guide, sizes):
     """Each curve feels unlike the others, and as the guide and its sample in the key say."""
-    textures = []
+    textures = set()
     for rank, trace in enumerate(traces):
         texture = texture_of(trace, traces[:rank], sizes)
         lengths = [length_of(mark) for mark in samples.get(trace.name, [])]
@@ -130,8 +130,9 @@ def check_textures(traces, samples, guide, sizes):
         if lengths:
             assert texture == (texture_beside(*lengths[:2]) if lengths[1:] else "solid")
         if not trace.is_one_dot():
-            assert texture not in textures, f"{trace.name} is {texture} too"
-            textures.append(texture)
+            feels = {texture, "dotted"} if trace.is_only_dots() else {texture}
+            assert not feels & textures, f"{trace.name} is {texture} too"
+            textures |= feels
 
 
 def check_labels(labels, traces, sizes):
@@ -280,6 +281,13 @@ SCRAPS = {
     "scatter": [sample for n in range(10) for sample in [(n, 6 + n % 2), None]],
     "more scatter": [sample for n in range(10) for sample in [(n, 9 + n % 2), None]],
 }
+
+# The second line would be dotted, like the row.
+DOTS = {
+    "row": [sample for n in range(21) for sample in [(n / 2, 9), None]],
+    "low": [(0, 0), (10, 1)],
+    "middle": [(0, 4), (10, 5)],
+}
 LONG = "A Title of 2 or 3 rows that goes on (for α = 0.5) until no paper is wide enough for it"
 
 SIZES = [
@@ -296,6 +304,7 @@ if __name__ == "__main__":
         assert check_graph(SHAPES, sizes, title=LONG, x_name=LONG.lower(), y_name=LONG) < 7
         check_graph(GRAZES, sizes)
         check_graph(SCRAPS, sizes)
+        assert check_graph(DOTS, sizes) == 2
     check_graph(WAVES, Sizes(3, 3, 18, 1, "a4 --portrait"))
     for seed in range(int(sys.argv[1]) if sys.argv[1:] else 40):
         print("random graph", seed)
