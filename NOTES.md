@@ -10,9 +10,8 @@
 - **Should every space between dashes have the whole dash gap in white?** Only most have to, and
   only nine tenths of it. At the peaks of sin 4x, 2 mm shrinks to 1.4. The alternative is to widen
   the spaces at bends, where they could be taken for breaks.
-- **May a curve's own shape mimic a texture?** A row of lone points can share a sheet with a dotted
-  line, and a curve keeps its texture if just one piece is long enough to show it. Only the labels
-  then tell them apart. The alternative is more sheets.
+- **May a curve's own shape mimic a texture?** A curve keeps its texture if just one piece is long
+  enough to show it. Only the labels then tell it apart. The alternative is more sheets.
 - **Should a curve get breaks where it crosses itself, or a warning if its lone points merge?** It
   gets neither.
 - **Should these get a warning?** Neither does: values that agree to twelve digits, such as
@@ -32,6 +31,7 @@
 8. Saving a graph never removes a file that the program didn't write.
 9. The guide never lets me take the place where a curve is cut off for its end or its peak.
 10. No line joins two samples that I parted.
+11. A curve of several dots never shares a sheet with a dotted line.
 
 ## Other rules
 - Curves are taken in the order given, and each goes on the first sheet that can take it. That isn't
@@ -40,6 +40,8 @@
 - A curve also moves to another sheet if its breaks would add up to a long stretch or take half of
   one of its parts, or if a label's raised dots couldn't be nearer to its own curve's ink than to
   any other curve by a line gap.
+- A line that would be dotted, on a sheet with a curve that's only dots, goes on the next sheet that
+  can take it. A single dot may share with a dotted line, and a dash-dot line with several dots.
 - A break within a line is never shorter than the gap between dashes, so that it can be felt.
 - A scrap of line beside a break that's shorter than the line gap plus the width is left out, and
   counts toward the stretch. A piece that's too short for its texture is solid, and a curve that

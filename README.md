@@ -77,6 +77,7 @@ Proved, for every graph that's drawn:
   the line width if that's more.
 - Each curve that has a part within the axes is on exactly one sheet, and its label is there too.
 - The curves on a sheet are given different textures. That those can be felt is only tested.
+- A curve that's only dots, two or more, never shares a sheet with a dotted line.
 - Each sheet of curves is the same page of axes with more ink added.
 - A curve's label is its name, or an abbreviation with exactly one entry in the key, which gives
   that name. No two curves' labels have the same cells, and no abbreviation has the cells of another

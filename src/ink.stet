@@ -85,7 +85,7 @@ pub spec fn has_dots_and_dotted_line(members: [Int], inks: [Ink], tracks: [Track
 }
 
 // Each curve gives way to those before it. Returns none if that takes more than small breaks, or if
-// a curve's texture couldn't be felt.
+// a curve's texture couldn't be felt, or would feel like another curve's dots.
 pub fn for_sheet(members: [Int], tracks: [Track], style: Style) -> List<Ink>? {
   proved require every track in tracks { track.suits(style) }
   claim if result is some(inks) {
@@ -96,6 +96,12 @@ pub fn for_sheet(members: [Int], tracks: [Track], style: Style) -> List<Ink>? {
 
   claim if result is some(inks) { are_distinct(inks, style) }
   claim if result is some(inks) { not has_dots_and_dotted_line(members, inks, tracks) }
+
+  if members.get(Int(Texture.dotted)) is some(dotted)
+      and not tracks[dotted].is_only_dots()
+      and members.any(member => tracks[member].is_several_dots()) {
+    return none
+  }
 
   var inks = List<Ink>(), zones = List<read Zone>()
   for rank, member in members {

@@ -33,6 +33,8 @@ pub fn Track.new(label: Phrase, take strokes: List<Stroke>, plot: Rect, style: S
 // Whether no two of its samples are joined, so that it has no line to carry a texture.
 pub fn Track.is_only_dots(self) -> Bool { @strokes.all(stroke => stroke.length() == 0) }
 
+pub fn Track.is_several_dots(self) -> Bool { @strokes.size > 1 and @is_only_dots() }
+
 fn first_tangle(strokes: [Stroke], plot: Rect, style: Style) -> Point? {
   for index, stretches in zone.doubled_stretches(strokes, plot, style.line_spacing()) {
     long = stretches.first_where(stretch => stretch.length() > style.long_stretch) else continue
