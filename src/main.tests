@@ -140,6 +140,20 @@ test "a row of dots doesn't share a sheet with a dotted line, but one dot does" 
   })
 }
 
+test "dots that merge get a warning, and are still drawn" with scenarios {
+  with_tool(() => {
+    write_file("p", "x,p\n0,0\n,\n5,5\n,\n5.05,5\n,\n10,10\n")
+    warning = `"p" has dots that are too close to feel apart, as at (5.05, 5)`
+    expect run_command("p -t ueb -o out") == CommandResult {
+      stdout: "sheet-1.svg\nguide.txt\n",
+      stderr: "fingertips: warning: {warning}\n",
+    }
+
+    expect saved_guide().contains("\np: no line, just 4 dots.\n")
+    expect saved_guide().ends_with("\nWarning: {warning}.\n")
+  })
+}
+
 test "a folder that holds anything else is left alone" with scenarios {
   with_tool(() => {
     expect run_command("twins -t ueb -o out").exit_code == 0
