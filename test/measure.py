@@ -159,6 +159,16 @@ def check_course(name, samples, axes, guide):
     assert len(said) == len(cuts) and all(map(axes.names, said, cuts)), f"{name} isn't cut at {said}"
 
 
+def check_dots(trace, axes, guide, sizes):
+    """There's one warning if any two of a curve's lone dots lack the dash gap, and it gives one."""
+    dots = [part.marks[0][0] for part in trace.parts if part.length < TOLERANCE]
+    pairs = itertools.permutations(dots, 2)
+    merged = [a for a, b in pairs if abs(a - b) < sizes.dash_spacing - 1e-9]
+    said = re.findall(f'^Warning: "{re.escape(trace.name)}" .*dots.* {PLACE}', guide, re.M)
+    assert len(said) == bool(merged), f"{trace.name} has {len(merged)} merged dots"
+    assert all(any(axes.names(place, dot) for dot in merged) for place in said)
+
+
 def check_graph(curves, sizes, **options):
     """Returns the number of sheets."""
     draw(curves, sizes, options)
@@ -193,6 +203,7 @@ def check_graph(curves, sizes, **options):
                 name = re.fullmatch(f"(.*), sheet {number}", key[name])[1]
             traces.append(Trace(name, curves[name], axes, marks, sizes.dash_spacing))
             check_course(name, curves[name], axes, guide)
+            check_dots(traces[-1], axes, guide, sizes)
         assert not marks, f"the ink at {marks[0][0]} is on no curve"
         check_curves(traces, axes, sizes)
         check_textures(traces, samples, guide, sizes)
@@ -230,6 +241,16 @@ def check_random_graph(seed):
     paper = chance.choice(["a4", "a3 --portrait", "letter", "tabloid"])
     sizes = Sizes(*gaps, chance.choice([0.3, 1, 1.5]), paper)
     check_graph(curves, sizes, **chance.choice([{}, {"x_range": "1:9", "y_range": "2:8"}]))
+
+
+def check_random_scatter(seed):
+    """Lone dots come in no order, beside a line of their own curve and across from another's dots."""
+    chance = random.Random(seed)
+    curves = {"p": [(0, 0), (10, 0)], "q": [(0, 10)]}
+    for samples in curves.values():
+        for _ in range(chance.randrange(2, 30)):
+            samples += [None, (chance.uniform(4, 7), chance.uniform(4, 7))]
+    check_graph(curves, Sizes(3, 3, chance.choice([0.5, 2, 4]), chance.choice([0.3, 1, 2]), "a4"))
 
 
 def check_random_formula(seed):
@@ -309,4 +330,5 @@ if __name__ == "__main__":
     for seed in range(int(sys.argv[1]) if sys.argv[1:] else 40):
         print("random graph", seed)
         check_random_graph(seed)
+        check_random_scatter(seed)
         check_random_formula(seed)
