@@ -12,8 +12,7 @@
   the spaces at bends, where they could be taken for breaks.
 - **May a curve's own shape mimic a texture?** A curve keeps its texture if just one piece is long
   enough to show it. Only the labels then tell it apart. The alternative is more sheets.
-- **Should a curve get breaks where it crosses itself, or a warning if its lone points merge?** It
-  gets neither.
+- **Should a curve get breaks where it crosses itself?** It gets none.
 - **Should these get a warning?** Neither does: values that agree to twelve digits, such as
   timestamps in nanoseconds, which are drawn as a constant; and a curve that's named by a number,
   whose label feels like a tick's or a sheet's.
@@ -64,6 +63,9 @@
   or a sign of the table. A name with a number that no row can hold is refused.
 - A curve that's outside the axes, or runs too close to itself, gets a warning on standard error and
   in the guide. The exit code is still 0, unless nothing is drawn.
+- So does a curve with two lone dots that have less than the dash gap of white between them, even if
+  it has lines too, or the dots coincide. The warning gives the first dot that's too near an earlier
+  one. All the dots are still drawn.
 - Two curves whose names have the same dots are refused. So is text whose digits would read as
   letters, or the reverse, because the table lacks an indicator.
 - A letter that would read as a digit gets the letter sign, even after a number that's in Unicode

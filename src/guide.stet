@@ -73,6 +73,11 @@ pub fn warnings(request: Request, graph: Graph) -> List<Text> {
       start = place(point, graph.axes)
       found.push("\"{name}\" runs too close to itself, from {start}; a narrower range may help")
     }
+
+    if track.merged_dot is some(point) {
+      example = place(point, graph.axes)
+      found.push("\"{name}\" has dots that are too close to feel apart, as at {example}")
+    }
   }
 
   found

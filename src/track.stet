@@ -9,12 +9,14 @@ import ./style { Style }
 import ./zone { Zone, are_in_order, have_step, near_stretches, nearest_step, take_in }
 
 // `tangle` is where it first runs too close to itself for a long stretch. Another sheet wouldn't
-// help with that, so the reader is warned.
+// help with that, so the reader is warned. She's also warned of `merged_dot`, which is the first of
+// its lone dots to have less than the dash gap of white from an earlier one.
 pub type Track {
   pub readonly label: Phrase,
   pub readonly strokes: List<Stroke>,
   pub readonly zone: Zone,
   pub readonly tangle: Point?,
+  pub readonly merged_dot: Point?,
 }
   claim every stroke in @strokes { @zone.surrounds(stroke) }
 
@@ -27,7 +29,9 @@ pub fn Track.new(label: Phrase, take strokes: List<Stroke>, plot: Rect, style: S
   claim result.suits(style) and result.label == label
 
   nearby = Zone.around(strokes, plot, style.line_spacing())
-  Track { label, strokes, zone: nearby, tangle: first_tangle(strokes, plot, style) }
+  tangle = first_tangle(strokes, plot, style)
+  merged_dot = first_merged_dot(strokes, style.dash_spacing())
+  Track { label, strokes, zone: nearby, tangle, merged_dot }
 }
 
 // Whether no two of its samples are joined, so that it has no line to carry a texture.
@@ -39,6 +43,27 @@ fn first_tangle(strokes: [Stroke], plot: Rect, style: Style) -> Point? {
   for index, stretches in zone.doubled_stretches(strokes, plot, style.line_spacing()) {
     long = stretches.first_where(stretch => stretch.length() > style.long_stretch) else continue
     return strokes[index].point_at(long.from)
+  }
+
+  none
+}
+
+// The dots so far are kept in the squares of a grid, so that each is only compared with those
+// around it.
+fn first_merged_dot(strokes: [Stroke], spacing: Int) -> Point? {
+  var squares = Map<(Int, Int), List<Point>>()
+  for stroke in strokes {
+    if stroke.length() > 0 { continue }
+    dot = stroke.start()
+    (column, row) = (dot.x / spacing, dot.y / spacing)
+    for across in column - 1..=column + 1 {
+      for down in row - 1..=row + 1 {
+        earlier = squares.get((across, down)) else continue
+        if earlier.any(other => dot.distance_to(other) < spacing) { return dot }
+      }
+    }
+
+    squares.get_or_insert((column, row), []).push(dot)
   }
 
   none

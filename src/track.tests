@@ -51,3 +51,14 @@ test "a curve that doubles back is tangled, but not one that turns or crosses it
     and point.x > 150 * mm
   expect track_through([(60, 60), (120, 120), (120, 60), (60, 120), (60, 60)]).tangle is none
 }
+
+test "two dots merge unless they have the whole dash gap between them" {
+  (across, down) = each((3000, 0), (0, -3000), (-1800, 2400), (1800, 2400))
+  first = Point { x: each(99_000, 101_999), y: each(99_000, 101_999) }
+  apart = Point { x: first.x + across, y: first.y + down }
+  nearer = Point { x: apart.x - across.sign(), y: apart.y - down.sign() }
+  spacing = usual_style.dash_spacing()
+  expect first_merged_dot([Stroke([first]), Stroke([apart])], spacing) is none
+  expect first_merged_dot([Stroke([first]), Stroke([nearer])], spacing) == nearer
+  expect first_merged_dot([Stroke([first]), Stroke([first])], spacing) == first
+}

@@ -1,5 +1,5 @@
 #!/bin/sh
-# Draws a million samples, a hundred curves, and noise that fills the plot.
+# Draws a million samples, a hundred curves, and noise that fills the plot, as a line and as dots.
 set -e
 table=$(dirname "$0")/../tables/ueb.txt
 
@@ -24,3 +24,8 @@ awk 'BEGIN {
 awk 'BEGIN { print "x,f"; for (i = 0; i <= 20000; i++) print i "," rand() }' > noise.csv
 "$PROGRAM" noise.csv -t "$table" -o noise > /dev/null 2> warnings
 grep -q 'runs too close to itself' warnings
+
+awk 'BEGIN { print "x,f"; for (i = 0; i < 200000; i++) print i "," rand() "\n" }' > spaced.csv
+"$PROGRAM" spaced.csv -t "$table" -o spaced > /dev/null 2> warnings
+grep -q 'no line, just 200,000 dots' spaced/guide.txt
+[ "$(grep -c 'has dots' warnings)" = 1 ]
