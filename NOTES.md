@@ -1,23 +1,7 @@
 # Notes
 
 ## Open questions
-- **How long is "a long stretch"?** The spec doesn't say. It's an option, and by default five times
-  the line gap plus the line width (20 mm), so lines that cross at under about 25 degrees are parted.
-- **Which formats do the curves and the braille table have?** CSV, and a plain list of characters
-  and dots. Liblouis tables and eight-dot braille aren't read.
-- **Should the axes pass through zero?** They don't: they run along the left and the bottom, clear
-  of the curves. Axes through zero would need breaks, which would differ from sheet to sheet.
-- **Should every space between dashes have the whole dash gap in white?** Only most have to, and
-  only nine tenths of it. At the peaks of sin 4x, 2 mm shrinks to 1.4. The alternative is to widen
-  the spaces at bends, where they could be taken for breaks.
-- **May a curve's own shape mimic a texture?** A curve keeps its texture if just one piece is long
-  enough to show it. Only the labels then tell it apart. The alternative is more sheets.
-- **Should a curve get breaks where it crosses itself?** It gets none.
-- **Should these get a warning?** Neither does: values that agree to twelve digits, such as
-  timestamps in nanoseconds, which are drawn as a constant; and a curve that's named by a number,
-  whose label feels like a tick's or a sheet's.
-- **Should an edited graph be protected?** Notes that she adds at the end of guide.txt are lost when
-  the folder is replaced. Noticing would take a checksum in the folder.
+None.
 
 ## Rules that always hold
 1. My braille is always full size and upright.
@@ -35,7 +19,10 @@
 ## Other rules
 - Curves are taken in the order given, and each goes on the first sheet that can take it. That isn't
   always the fewest sheets.
+- A long stretch is an option, and by default five times the line gap plus the line width (20 mm),
+  so lines that cross at under about 25 degrees are parted.
 - A sheet holds at most four curves: solid, dashed, dotted and dash-dot. The later one gets the break.
+  A curve gets none where it crosses itself.
 - A curve also moves to another sheet if its breaks would add up to a long stretch or take half of
   one of its parts, or if a label's raised dots couldn't be nearer to its own curve's ink than to
   any other curve by a line gap.
@@ -51,13 +38,15 @@
 - Nearness is rounded toward wider gaps, by up to 0.4 mm. The gap between dashes is measured along
   the line, and so is a stretch, with each segment rounded down to a micrometer. Lengths may be from
   0.1 to 1000 mm.
+- The axes run along the left and the bottom, clear of the curves, and not through zero.
 - Axes are widened to the next round tick, even if a range was given. x and y have separate scales,
-  so a circle is usually an ellipse. Values that agree to twelve digits are drawn as a constant.
+  so a circle is usually an ellipse.
 - A sample that's outside the axes by up to a 100,000th of their length is drawn on their edge, and
   counts as inside.
 - If a drawn curve has any sample outside the axes, the guide says so, and gives its highest and
   lowest places as "within the axes". It lists each place where the line leaves or enters them, in
-  the order drawn. A line that only touches an edge from outside is a dot, and is cut off there once.
+  the order drawn. A line that only touches an edge from outside is a dot, and is cut off there
+  once.
 - A title or an axis name moves into the key only if it's longer than its row. Numbers never do.
 - A word that's longer than a row of the key is divided, with no hyphen, but never within a number
   or a sign of the table. A name with a number that no row can hold is refused.
@@ -68,6 +57,8 @@
   one. All the dots are still drawn.
 - Two curves whose names have the same dots are refused. So is text whose digits would read as
   letters, or the reverse, because the table lacks an indicator.
+- A curve that's named by a number gets no warning, though its label feels like a tick's.
+- Liblouis tables and eight-dot braille aren't read.
 - A letter that would read as a digit gets the letter sign, even after a number that's in Unicode
   braille or in a sign such as ². Nothing is ever put in front of Unicode braille.
 - Spaces of any kind and blank braille cells are dropped from both ends of a name.

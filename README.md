@@ -16,6 +16,9 @@ That saves a folder, and prints the names of its files:
 - guide.txt says in plain text what's on each sheet, where the labels and breaks are, and which
   curves ran too close. It says where the axes cut a curve off, and has the key too.
 
+An earlier graph in that folder is replaced, and any edits that you made to its files can be lost.
+Keep edited copies somewhere else.
+
 Give the smallest gaps that you can feel, in millimeters of white between ink and ink. By default
 they're 3 between lines, 3 around braille and 2 between dashes. `--help` lists every option.
 
@@ -23,6 +26,7 @@ they're 3 between lines, 3 around braille and 2 between dashes. `--help` lists e
       --line-gap 5 --braille-gap 4 --dash-gap 2.5 --line-width 1.2
 
 The exit code is 1 if the graph can't be drawn, 2 for a bad option or file, and 3 if saving failed.
+Warnings go on standard error and in the guide, and leave it at 0.
 
 ## Curves
 
@@ -43,6 +47,9 @@ command. They share one x axis, which takes the first file's heading. If the hea
 than their spacing, as "seconds" and "milliseconds" do, a warning lists them. Nothing is converted.
 With `--x-name` there's no warning.
 
+Values that agree to twelve digits, such as timestamps in nanoseconds, are drawn as a constant.
+Subtract a common start from them first.
+
 ## The braille table
 
 Each line has a character and its dots, with a hyphen between cells. Three words name the
@@ -61,8 +68,8 @@ the numbers on the axes, and for a key, the words "key" and "sheet" and a comma.
 ## What's proved, and what isn't
 
 Here a curve is the line that was plotted on the paper, in whole micrometers. Turning your samples
-into that line, and cutting it off at the axes, is only tested. So are reading your options, writing
-the pages as SVG and saving them.
+into that line, lifting the pen where you parted them, and cutting it off at the axes, is only
+tested. So are reading your options, writing the pages as SVG and saving them.
 
 Proved, for every graph that's drawn:
 
@@ -97,10 +104,11 @@ it's asked for, measured along the line. A space at a bend has less white than t
 curve's spaces keep nine tenths of your dash gap, and that breaks are no shorter, is only tested.
 
 Also only tested: that a label's raised dots are nearest to its own curve, the numbers on the axes,
-translation, the warnings, and that a graph which fits is drawn and not refused.
+translation, the warnings, what the guide says of where a curve is cut off, and that a graph which
+fits is drawn and not refused.
 
 test/measure.py checks the rules again by measuring the saved files, and shares no code with the
 program. It reads each label from its dots, and follows each mark along its curve. It draws smooth,
-broken, cut-off, upright and closed curves, lone points, 40 random graphs and 40 long formulas. To
-try more of those, run it in an empty folder with a count as its argument, and the built program's
-path in PROGRAM.
+broken, cut-off, upright and closed curves, lone points, and 40 each of random graphs, scatters and
+long formulas. To try more of those, run it in an empty folder with a count as its argument, and the
+built program's path in PROGRAM.
