@@ -97,6 +97,7 @@ pub fn for_sheet(members: [Int], tracks: [Track], style: Style) -> List<Ink>? {
   claim if result is some(inks) { are_distinct(inks, style) }
   claim if result is some(inks) { not has_dots_and_dotted_line(members, inks, tracks) }
 
+  // Textures are given out in order, so a curve's rank says whether it would be dotted.
   if members.get(Int(Texture.dotted)) is some(dotted)
       and not tracks[dotted].is_only_dots()
       and members.any(member => tracks[member].is_several_dots()) {

@@ -156,7 +156,7 @@ def check_course(name, samples, axes, guide):
     assert re.search("^(Within the axes, it's (highest|level)|It's a single dot)", section, re.M)
     said, cuts = re.findall(PLACE, note[0]), cuts_of(samples, axes)
     assert section.count("cut off") == bool(cuts), f"{name} is cut off at {cuts}"
-    assert len(said) == len(cuts) and all(map(axes.names, said, cuts)), f"{name} isn't cut at {said}"
+    assert len(said) == len(cuts) and all(map(axes.names, said, cuts)), f"{name} is cut at {cuts}"
 
 
 def check_dots(trace, axes, guide, sizes):
@@ -244,7 +244,7 @@ def check_random_graph(seed):
 
 
 def check_random_scatter(seed):
-    """Lone dots come in no order, beside a line of their own curve and across from another's dots."""
+    """Two curves have lone dots in the same square, in no order. One of them has a line too."""
     chance = random.Random(seed)
     curves = {"p": [(0, 0), (10, 0)], "q": [(0, 10)]}
     for samples in curves.values():
