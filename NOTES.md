@@ -1,7 +1,9 @@
 # Notes
 
 ## Open questions
-None.
+- "Along it" runs from the first sample to the last, as the ticket says. So a curve that turns back
+  while it's on a line, through 2, 8 and 5, gets "2 to 5 along it", and 8 isn't mentioned. Should
+  each turn start a new stretch, as in "2 to 8 along it, 8 to 5 along it"?
 
 ## Rules that always hold
 1. My braille is always full size and upright.
@@ -15,6 +17,11 @@ None.
 9. The guide never lets me take the place where a curve is cut off for its end or its peak.
 10. No line joins two samples that I parted.
 11. A curve of several dots never shares a sheet with a dotted line.
+12. Reference lines change no other ink: take them off a sheet, and it's exactly the sheet that I'd
+    have had without them.
+13. No reference line comes within my gaps of a curve or of braille.
+14. The guide lists every meeting of a curve with a line that I numbered, within the axes, and
+    invents none.
 
 ## Other rules
 - Curves are taken in the order given, and each goes on the first sheet that can take it. That isn't
@@ -47,6 +54,17 @@ None.
   lowest places as "within the axes". It lists each place where the line leaves or enters them, in
   the order drawn. A line that only touches an edge from outside is a dot, and is cut off there
   once.
+- A reference line's value counts as inside the axes just as a sample does. Values are the same if
+  they're the same number, as 0, -0 and 0.0 are. One that's also a tick is written as I typed it,
+  and gets its sentences. A list has no spaces.
+- A reference line gives way however long the break. Its scraps and shortest breaks have the same
+  lengths as a curve's, so they go by the line width and not its own. It keeps the braille gap from
+  whole cells, including the dots that aren't raised.
+- A line that has no room on a sheet still counts as drawn, so the curves there get its sentences.
+- Meetings go by my samples and the line's value as I gave them, even if one is drawn on the edge
+  for rounding. A stretch along a line is cut off at the axes, and is listed again each time that it
+  comes back. One that only reaches the edge is "10 to 10 along it". A closed curve that starts on a
+  line meets it "at an end" twice.
 - A title or an axis name moves into the key only if it's longer than its row. Numbers never do.
 - A word that's longer than a row of the key is divided, with no hyphen, but never within a number
   or a sign of the table. A name with a number that no row can hold is refused.
