@@ -17,8 +17,9 @@ const max_steps = 10
 
 pub data Captions { title: Phrase, x_name: Phrase, y_name: Phrase }
 
-// `page` has the axes on it, and `plot` is the part of it where curves go.
-pub data Axes { page: Page, plot: Rect, x: Scale, y: Scale }
+// `page` has the axes on it, and `plot` is the part of it where curves go. The two axes meet at
+// `corner`.
+pub data Axes { page: Page, plot: Rect, corner: Point, x: Scale, y: Scale }
 
 pub data Unnumberable { axis: Text }
 
@@ -99,6 +100,7 @@ pub fn lay_out(
   Axes {
     page,
     plot: Rect { left: x.start, top: y.end, right: x.end, bottom: y.start },
+    corner,
     x: x.scale,
     y: y.scale,
   }

@@ -3,6 +3,7 @@ import ./axes { Axes, Captions }
 import ./braille_table { Table }
 import ./geometry { Point, mm }
 import ./graph { Request }
+import ./reference { LineList, Wanted }
 import ./samples
 import ./scale { Range }
 import ./stroke { Stroke }
@@ -45,4 +46,17 @@ pub fn track_through(corners: [(Int, Int)], name: Str = "ab") -> Track {
 pub fn request_for(csv: Str) -> Request {
   file = samples.parse(csv)
   Request { title: "", x_name: file.x_name, y_name: "y", curves: file.curves, max_label_cells: 6 }
+}
+
+// Takes the lists as they're typed, or "" for no lines.
+pub fn wanted_lines(level: Str, upright: Str = "") -> Wanted {
+  Wanted { level: line_list(level), upright: line_list(upright), width: mm / 2 }
+}
+
+fn line_list(text: Str) -> LineList {
+  if text.is_empty() {
+    LineList {}
+  } else {
+    LineList.read(text) else panic("a test's list is valid")
+  }
 }

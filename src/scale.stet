@@ -29,6 +29,9 @@ pub fn Range.snapped(self, value: F64) -> F64 {
   if (value - inside).abs() <= 1e-5 * (@high - @low) { inside } else { value }
 }
 
+// Whether a value is in the range, or only a rounding error outside it.
+pub fn Range.takes_in(self, value: F64) -> Bool { @has(@snapped(value)) }
+
 // Ends that agree to twelve digits differ only by rounding, as those of sin² + cos² do.
 fn Range.is_flat(self) -> Bool { @high - @low <= 1e-12 * max(@low.abs(), @high.abs()) }
 
