@@ -6,6 +6,7 @@ import ./braille_table { Table }
 import ./ink
 import ./key { Key }
 import ./plotting { Clipping }
+import ./reference { References }
 import ./samples { Curve }
 import ./scale { Range }
 import ./sheets { Sheet, can_be_told_apart, times_drawn }
@@ -33,6 +34,7 @@ pub data Graph {
   key: Key,
   axes: Axes,
   sheets: List<Sheet>,
+  references: References = References {},
 }
 
 pub type Undrawable = same_name(first: Text, second: Text) | all_outside

@@ -8,6 +8,8 @@ import ./graph { Request }
 import ./guide
 import ./key_sheets
 import ./output { File }
+import ./reference { LineList, Wanted }
+import ./ruling
 import ./samples { SampleFile }
 import ./scale { Range }
 import ./style { Paper, Style }
@@ -32,7 +34,12 @@ data Options {
   y_name: Text = "y",           // the name of the y axis
   x_range: Range?,              // the values to show across (default: all)
   y_range: Range?,              // the values to show upward (default: all)
+  x_lines: LineList?,           // upright reference lines, at numbers or ticks, as in ticks,-1,0.5
+  y_lines: LineList?,           // level reference lines, in the same form
+  reference_width: Length?,     // how thick those are (default: half the line width)
 }
+  where (reference_width?.units else 0) < line_width.units,
+    "--reference-width must be less than the line width"
 
 Options is cli.Cli {
   files as "CURVES",
@@ -45,7 +52,10 @@ Options is cli.Cli {
   long_stretch as "--long-stretch MM",
   paper as "--paper",
   x_range as "--x-range LOW:HIGH",
-  y_range as "--y-range LOW:HIGH"
+  y_range as "--y-range LOW:HIGH",
+  x_lines as "--x-lines LIST",
+  y_lines as "--y-lines LIST",
+  reference_width as "--reference-width MM"
 }
 
 type Files = List<cli.File> where it.size > 0
@@ -66,6 +76,14 @@ fn Options.style(self) -> Style {
     dash_gap: @dash_gap.units,
     braille_gap: @braille_gap.units,
     long_stretch: @long_stretch?.units else (5 * (@line_gap.units + @line_width.units)),
+  }
+}
+
+fn Options.wanted_lines(self) -> Wanted {
+  Wanted {
+    level: @y_lines else LineList {},
+    upright: @x_lines else LineList {},
+    width: @reference_width?.units else (@line_width.units / 2),
   }
 }
 
@@ -103,8 +121,9 @@ fn read_request(options: Options) -> Request {
 
 data Product { files: List<File>, warnings: List<Text> }
 
-fn make_files(request: Request, table: Table, sizes: Style) -> Product {
-  drawn = graph.draw(request, table, sizes)
+fn make_files(request: Request, lines: Wanted, table: Table, sizes: Style) -> Product {
+  var drawn = graph.draw(request, table, sizes)
+  ruling.add_lines(edit drawn, lines, sizes)
   var files = List<File>()
   for index, sheet in drawn.sheets {
     contents = svg.render(sheet.page, output.sheet_title(index, drawn.sheets.size))
@@ -125,7 +144,8 @@ fn make_files(request: Request, table: Table, sizes: Style) -> Product {
 fn run(options: Options) {
   table = read_table(options.table)
   request = read_request(options)
-  Product { files, warnings } = make_files(request, table, options.style()) catch e {
+  lines = options.wanted_lines()
+  Product { files, warnings } = make_files(request, lines, table, options.style()) catch e {
     fail Failure.undrawable("{e}")
   }
 

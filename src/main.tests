@@ -154,6 +154,46 @@ test "dots that merge get a warning, and are still drawn" with scenarios {
   })
 }
 
+fn saved_sheet(number: Int) -> Text {
+  read_file("out/sheet-{number}.svg") else panic("that sheet was saved")
+}
+
+// The rows of a saved sheet that draw a line of this width.
+fn lines_of_width(width: Str, sheet: Int = 1) -> List<Text> {
+  saved_sheet(sheet)
+    .lines()
+    .filter(row => row.contains("stroke-width=\"{width}\""))
+    .map(row => "{row}")
+}
+
+test "reference lines are half as wide as curves, and change no other ink" with scenarios {
+  with_tool(() => {
+    (option, width) =
+      each(("", "0.5"), ("--line-width 1.5", "0.75"), ("--reference-width 0.999", "0.999"))
+    plain = run_command("crossing -t ueb -o out {option}")
+    (sheet, key) = (saved_sheet(1), read_file("out/key-1.svg"))
+    expect run_command("crossing -t ueb -o out --x-lines ticks --y-lines 0.5 {option}") == plain
+    added = lines_of_width(width)
+    expect added.size > 12
+    expect saved_sheet(1).lines().filter(row => not added.has(row)) == sheet.lines()
+    expect read_file("out/key-1.svg") == key
+  })
+}
+
+test "reference lines that can't be drawn as asked are refused, and save nothing" with scenarios {
+  with_tool(() => {
+    write_file("f", "x,f\n0,0\n10,10\n")
+    expect run_command("f -t ueb -o out --y-lines 1,1.01")
+      == refusal(1, "the lines y = 1 and y = 1.01 would have less than the line gap between them")
+    for option in ["--x-lines 1,,2", "--y-lines 5 --reference-width 1", "--reference-width 2"] {
+      run = run_command("f -t ueb -o out {option}")
+      expect run.exit_code == 2 and run.stdout == ""
+    }
+
+    expect read_file("out/sheet-1.svg") is none
+  })
+}
+
 test "a folder that holds anything else is left alone" with scenarios {
   with_tool(() => {
     expect run_command("twins -t ueb -o out").exit_code == 0
@@ -234,7 +274,8 @@ test "two runs at once don't mix their sheets, though one may be refused" with s
 test "damaged samples are drawn or refused, without a panic" (position: u8, byte: u8) {
   var damaged = copy crossing.bytes
   damaged[Int(position) % damaged.size] = byte
-  _ = make_files(fixtures.request_for(damaged.utf8_lossy()), ueb(), usual_style) catch e {
+  lines = each(fixtures.wanted_lines(""), fixtures.wanted_lines("ticks,0", "ticks,1"))
+  _ = make_files(fixtures.request_for(damaged.utf8_lossy()), lines, ueb(), usual_style) catch e {
     expect e is not pages.Crowded(_)
   }
 }

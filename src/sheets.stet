@@ -4,13 +4,20 @@ import ./braille { Label, Phrase }
 import ./braille_table { Table }
 import ./ink { Ink }
 import ./labeling
-import ./page { Page }
+import ./page { Line, Page }
 import ./style { Style }
 import ./texture { Texture }
 import ./track { Track, run_too_close }
 
-// `members` are indexes of tracks. `inks` and `labels` have an item for each of them.
-pub data Sheet { members: List<Int>, inks: List<Ink>, labels: List<Label>, page: Page }
+// `members` are indexes of tracks. `inks` and `labels` have an item for each of them. `rulings` has
+// the ink of each of the graph's reference lines, once they've been added.
+pub data Sheet {
+  members: List<Int>,
+  inks: List<Ink>,
+  labels: List<Label>,
+  page: Page,
+  rulings: List<List<Line>> = [],
+}
 
 // Whether the page's only lines are the axes and ink along the sheet's curves, and every two of
 // those curves have the reader's gap between them.

@@ -224,7 +224,7 @@ fn around_small_gaps(gaps: [Stretch], length: Int, longest: Int) -> List<Stretch
 }
 
 // What's left of a stroke without its gaps.
-fn between(gaps: [Stretch], length: Int) -> List<Stretch> {
+pub fn between(gaps: [Stretch], length: Int) -> List<Stretch> {
   proved require length >= 0 and are_in_order(gaps, length)
   claim every piece in result {
     0 <= piece.from < piece.to <= length

@@ -174,14 +174,15 @@ pub spec fn take_in(stretches: [Stretch], at: Int, margin: Int, length: Int) -> 
   }
 }
 
-// The stretches of a stroke that are in any of the zones, in order. Each runs from the last clear
-// step before it to the first one after, or further if that's less than `shortest_near`. A clear
-// part that's shorter than `shortest_clear` is too small to follow, and so counts as near.
+// The stretches of a stroke that are in any of the zones or boxes, in order. Each runs from the
+// last clear step before it to the first one after, or further if that's less than `shortest_near`.
+// A clear part that's shorter than `shortest_clear` is too small to follow, and so counts as near.
 pub fn near_stretches(
   stroke: Stroke,
   zones: [read Zone],
   shortest_near: Int,
   shortest_clear: Int,
+  boxes: [Rect] = [],
 ) -> List<Stretch> {
   claim are_in_order(result, stroke.length())
   claim every at in 0..=stroke.length() {
@@ -201,7 +202,7 @@ pub fn near_stretches(
       }
     }
 
-    if zones.any(zone => zone.has(point)) {
+    if zones.any(zone => zone.has(point)) or boxes.any(box => box.has(point)) {
       add_step(edit stretches, distance, stroke.length(), shortest_near, shortest_clear)
     }
   }
