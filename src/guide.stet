@@ -8,6 +8,7 @@ import ./ink { Ink }
 import ./key { Entry }
 import ./output
 import ./plotting { Clipping }
+import ./reference { References }
 import ./scale { Scale }
 import ./stroke { Stroke }
 import ./style { Style }
@@ -38,11 +39,12 @@ fn sections_of(
     or (result.last() is some(lines) and lists_key(lines, graph.key.in_order()))
 
   too_close = close_names(graph, style)
-  var sections: List<List<Text>> = [introduction(request, style), about_axes(request, graph.axes)]
+  var sections: List<List<Text>> = [
+    introduction(request, style),
+    about_axes(request, graph.axes) + about_references(graph.references),
+  ]
   for index, sheet in graph.sheets {
-    sections.push([
-      "Sheet {index + 1}, in {output.sheet_name(index)}, has {sheet.members.size.with_noun("curve", "curves")}.",
-    ])
+    sections.push(about_sheet(graph, index))
     for rank, member in sheet.members {
       sections.push(
         about_curve(graph, member, sheet.inks[rank], sheet.labels[rank], too_close[member])
@@ -80,6 +82,10 @@ pub fn warnings(request: Request, graph: Graph) -> List<Text> {
     }
   }
 
+  for line in graph.references.outside {
+    found.push("the line {line.name()} is outside the axes, and isn't drawn")
+  }
+
   found
 }
 
@@ -109,6 +115,25 @@ fn about_axes(request: Request, axes: Axes) -> List<Text> {
 
 fn about_axis(side: Str, name: Str, scale: Scale) -> Text {
   "{side} is {if name.is_empty() { "an unnamed axis" } else { name }}, with ticks at {scale.numbers().join(", ")}."
+}
+
+fn about_references(references: References) -> List<Text> {
+  if references.drawn.is_empty() { return [] }
+  [
+    "Reference lines: {references.in_order().map(line => line.name()).join(", ")}.",
+    "Reference lines are solid and {in_mm(references.width)} mm wide. They stop short of curves and braille.",
+  ]
+}
+
+fn about_sheet(graph: Graph, index: Int) -> List<Text> {
+  sheet = graph.sheets[index]
+  count = sheet.members.size.with_noun("curve", "curves")
+  var lines: List<Text> = ["Sheet {index + 1}, in {output.sheet_name(index)}, has {count}."]
+  for at, line in graph.references.drawn {
+    if sheet.rulings[at].is_empty() { lines.push("There's no room here for {line.name()}.") }
+  }
+
+  lines
 }
 
 // For each curve, the names of those that run too close to it. Measuring a pair is slow, so it's

@@ -180,6 +180,43 @@ test "reference lines are half as wide as curves, and change no other ink" with 
   })
 }
 
+test "the guide lists the lines that are drawn, and warns once of one that isn't" with scenarios {
+  with_tool(() => {
+    write_file("f", "x,f\n0,2\n2,-2\n4,2\n")
+    warning = "the line y = 50 is outside the axes, and isn't drawn"
+    expect run_command("f -t ueb -o out --y-range 0:2 --y-lines 0,50,5e1 --x-lines 2,0.5")
+      == CommandResult {
+        stdout: "sheet-1.svg\nguide.txt\n",
+        stderr: "fingertips: warning: {warning}\n",
+      }
+
+    expect saved_guide().contains("""
+       between ticks.
+      Reference lines: y = 0, x = 0.5, x = 2.
+      Reference lines are solid and 0.5 mm wide. They stop short of curves and braille.
+
+      Sheet 1, in sheet-1.svg, has 1 curve.
+
+      """)
+    expect saved_guide().ends_with("\nWarning: {warning}.\n") and saved_guide().count("y = 50") == 1
+
+    expect run_command("f -t ueb -o out --y-lines 50").exit_code == 0
+    expect not saved_guide().contains("Reference")
+  })
+}
+
+test "a sheet that has none of a line says so" with scenarios {
+  with_tool(() => {
+    write_file("f", "x,f,g\n0,0,0\n4,0,0\n10,0,6\n")
+    expect run_command("f -t ueb -o out --y-lines {each("0", "ticks")} --reference-width 0.3")
+      == CommandResult { stdout: "sheet-1.svg\nsheet-2.svg\nguide.txt\n" }
+    expect saved_guide()
+      .contains("sheet-1.svg, has 1 curve.\nThere's no room here for y = 0.\n\nf: ")
+    expect saved_guide().contains("sheet-2.svg, has 1 curve.\n\ng: ")
+    expect lines_of_width("0.3", sheet: 2).size > 0
+  })
+}
+
 test "reference lines that can't be drawn as asked are refused, and save nothing" with scenarios {
   with_tool(() => {
     write_file("f", "x,f\n0,0\n10,10\n")
