@@ -57,6 +57,11 @@ pub fn heights_within(curve: Curve, x_range: Range) -> List<F64> {
   heights
 }
 
+// The y value at an x that's between those of two joined samples.
+pub fn height_at(x: F64, from: Sample, to: Sample) -> F64 {
+  slide_into(Range { low: x, high: x }, from, to).y
+}
+
 data Segment { from: Sample, to: Sample }
 
 // The first segment has no length, so that a lone sample is drawn too.
@@ -73,7 +78,7 @@ fn Segment.within(self, x_window: Range, y_window: Range) -> Segment? {
 }
 
 fn Segment.transposed(self) -> Segment {
-  Segment { from: Sample { x: @from.y, y: @from.x }, to: Sample { x: @to.y, y: @to.x } }
+  Segment { from: @from.transposed(), to: @to.transposed() }
 }
 
 fn Segment.within_x(self, window: Range) -> Segment? {

@@ -53,6 +53,10 @@ pub data Reference { direction: Direction, number: Number, is_numbered: Bool }
 
 pub fn Reference.name(self) -> Text { "{@direction.letter} = {@number.written}" }
 
+pub fn Direction.other(self) -> Direction {
+  if self is :level { :upright } else { :level }
+}
+
 // The scale that the line's value is on.
 pub fn Direction.scale(self, axes: Axes) -> Scale {
   if self is :level { axes.y } else { axes.x }

@@ -5,6 +5,8 @@ import ./braille
 
 pub data Sample { x: F64, y: F64 }
 
+pub fn Sample.transposed(self) -> Sample { Sample { x: @y, y: @x } }
+
 // The samples of a branch are joined in order. A missing value or a blank line ends the branch.
 pub data Curve { name: Text, branches: List<List<Sample>> }
 

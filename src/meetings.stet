@@ -1,0 +1,94 @@
+// Finds where a curve meets a reference line. It goes by the samples and not by the ink, which is
+// rounded and cut off at the axes.
+import ./axes { Axes }
+import ./plotting
+import ./reference { Reference }
+import ./samples { Curve, Sample }
+import ./scale { Range }
+
+// A sample is on a line if it's within this share of the axis's range, so sin x meets zero at 2π.
+const tolerance = 1e-12
+
+// A curve that's `rising` goes up through a level line, or right through an upright one.
+pub type Way = rising | falling | touching | at_end | along(to: F64)
+
+// `at` is the coordinate that varies along the line.
+pub data Meeting { at: F64, way: Way }
+
+// The meetings that are within the axes, in the order drawn.
+pub fn find(curve: Curve, line: Reference, axes: Axes) -> List<Meeting> {
+  value = line.number.value
+  ends = line.direction.scale(axes).ends()
+  window = line.direction.other().scale(axes).window()
+  var found = List<Meeting>()
+  for branch in curve.branches {
+    // With the two coordinates swapped, a level line is an upright one.
+    var samples =
+      branch.map(sample => if line.direction is :level { sample.transposed() } else { sample })
+    samples.dedup()
+    sides = samples.map(sample => side_of(sample.x, value, tolerance * (ends.high - ends.low)))
+    for contact in contacts(sides) {
+      on_line = samples[contact.before + 1..contact.after]
+      if on_line.size > 1 {
+        found.append(stretches_along(on_line.map(sample => window.snapped(sample.y)), window))
+        continue
+      }
+
+      at = on_line.first()?.y
+        else plotting.height_at(value, samples[contact.before], samples[contact.after])
+      if window.takes_in(at) { found.push(Meeting { at, way: way_through(contact, sides) }) }
+    }
+  }
+
+  found
+}
+
+type Side = below | on | above
+
+fn side_of(coordinate: F64, line: F64, reach: F64) -> Side {
+  if (coordinate - line).abs() <= reach { :on } else if coordinate < line { :below } else { :above }
+}
+
+// The indexes of the samples on either side of a meeting. They're off the line, or just beyond an
+// end of the branch, and any samples between them are on it.
+data Contact { before: Int, after: Int }
+
+fn contacts(sides: [Side]) -> List<Contact> {
+  var found = List<Contact>(), before = -1
+  for after in 0..sides.size + 1 {
+    if after < sides.size and sides[after] is :on { continue }
+    if after > before + 1
+        or (before >= 0 and after < sides.size and sides[before] != sides[after]) {
+      found.push(Contact { before, after })
+    }
+
+    before = after
+  }
+
+  found
+}
+
+fn way_through(contact: Contact, sides: [Side]) -> Way {
+  before = sides.get(contact.before) else return :at_end
+  after = sides.get(contact.after) else return :at_end
+  if before == after { :touching } else if after is :above { :rising } else { :falling }
+}
+
+// A run of places on the line has a stretch for each time that it enters the window.
+fn stretches_along(places: [F64], window: Range) -> List<Meeting> {
+  var found = List<Meeting>(), is_inside = false
+  for i in 1..places.size {
+    (from, to) = (places[i - 1], places[i])
+    if max(from, to) < window.low or min(from, to) > window.high { continue }
+    way = Way.along(to.clamp(window.low, window.high))
+    if is_inside {
+      found[found.size - 1].way = way
+    } else {
+      found.push(Meeting { at: from.clamp(window.low, window.high), way })
+    }
+
+    is_inside = window.has(to)
+  }
+
+  found
+}
