@@ -6,9 +6,11 @@ import ./geometry { Point, in_mm }
 import ./graph { Graph, Request }
 import ./ink { Ink }
 import ./key { Entry }
+import ./meetings { Meeting }
 import ./output
 import ./plotting { Clipping }
-import ./reference { References }
+import ./reference { Direction, Reference, References }
+import ./samples { Curve, Sample }
 import ./scale { Scale }
 import ./stroke { Stroke }
 import ./style { Style }
@@ -48,6 +50,7 @@ fn sections_of(
     for rank, member in sheet.members {
       sections.push(
         about_curve(graph, member, sheet.inks[rank], sheet.labels[rank], too_close[member])
+          + about_meetings(request.curves[member], graph)
       )
     }
   }
@@ -210,6 +213,35 @@ fn about_clipping(clipping: Clipping, axes: Axes) -> List<Text> {
   if clipping.has_sample_outside { lines.push("Some of it is outside the axes.") }
   if not clipping.cuts.is_empty() { lines.push("It's cut off at {places(clipping.cuts, axes)}.") }
   lines
+}
+
+fn about_meetings(curve: Curve, graph: Graph) -> List<Text> {
+  graph.references.drawn
+    .filter(line => line.is_numbered)
+    .map(line => about_line(curve, line, graph.axes))
+}
+
+fn about_line(curve: Curve, line: Reference, axes: Axes) -> Text {
+  told =
+    meetings.find(curve, line, axes).map(meeting => about_meeting(meeting, line.direction, axes))
+  if told.is_empty() { return "It doesn't meet {line.name()} within the axes." }
+  "It meets {line.name()} at {told.join(", ")}."
+}
+
+fn about_meeting(meeting: Meeting, direction: Direction, axes: Axes) -> Text {
+  at = place_along(meeting.at, direction, axes)
+  match meeting.way {
+    :rising => "{at} going {direction.forward}"
+    :falling => "{at} going {direction.backward}"
+    :touching => "{at} touching"
+    :at_end => "{at} at an end"
+    :along(to) => "{at} to {place_along(to, direction, axes)} along it"
+  }
+}
+
+fn place_along(value: F64, direction: Direction, axes: Axes) -> Text {
+  (across, up) = axes.numbers_at(axes.point_of(Sample { x: value, y: value }))
+  if direction is :level { across } else { up }
 }
 
 fn places(points: [Point], axes: Axes) -> Text {

@@ -1,4 +1,5 @@
 // These tests run the real main on a simulated machine.
+import math
 import server/scenarios {
   CommandResult, check_all_or_nothing, check_concurrent, read_file, run_command, write_file,
 }
@@ -214,6 +215,91 @@ test "a sheet that has none of a line says so" with scenarios {
       .contains("sheet-1.svg, has 1 curve.\nThere's no room here for y = 0.\n\nf: ")
     expect saved_guide().contains("sheet-2.svg, has 1 curve.\n\ng: ")
     expect lines_of_width("0.3", sheet: 2).size > 0
+  })
+}
+
+// What the saved guide says of where curves meet lines.
+fn saved_meetings() -> List<Text> {
+  saved_guide()
+    .lines()
+    .filter(line => line.starts_with("It meets ") or line.starts_with("It doesn't meet "))
+    .map(line => "{line}")
+}
+
+test "the guide names each way of meeting a line" with scenarios {
+  with_tool(() => {
+    write_file("f", "x,f\n0,-1\n2,1\n4,-1\n5,0\n6,-1\n7,0\n8,0\n9,1\n10,0\n")
+    expect run_command("f -t ueb -o out --y-lines 0")
+      == CommandResult { stdout: "sheet-1.svg\nguide.txt\n" }
+    expect saved_meetings()
+      == ["It meets y = 0 at 1 going up, 3 going down, 5 touching, 7 to 8 along it, 10 at an end."]
+    expect lines_of_width("0.5").size > 0
+  })
+}
+
+test "level lines come first, in her order, and none is met across a pen lift" with scenarios {
+  with_tool(() => {
+    write_file("f", "x,f\n-2,-1\n-1,-2\n\n1,2\n2,1\n")
+    expect run_command("f -t ueb -o out --x-lines 0 --y-lines 0,1.5")
+      == CommandResult { stdout: "sheet-1.svg\nguide.txt\n" }
+    expect saved_meetings() == [
+      "It doesn't meet y = 0 within the axes.",
+      "It meets y = 1.5 at 1.5 going down.",
+      "It doesn't meet x = 0 within the axes.",
+    ]
+
+    expect run_command("f -t ueb -o out --x-lines 0").exit_code == 0
+    expect lines_of_width("0.5").size == 1
+
+    expect run_command("f -t ueb -o out --y-lines 1.50,-1.5").exit_code == 0
+    expect saved_meetings()
+      == ["It meets y = 1.50 at 1.5 going down.", "It meets y = -1.5 at -1.5 going down."]
+  })
+}
+
+test "ticks add no sentences" with scenarios {
+  with_tool(() => {
+    write_file("f", "x,f,g\n0,-4,-3.9\n10,6,6\n")
+    expect run_command("f -t ueb -o out --x-lines ticks --y-lines ticks,0,0.0")
+      == CommandResult { stdout: "sheet-1.svg\nsheet-2.svg\nguide.txt\n" }
+    expect saved_meetings() == ["It meets y = 0 at 4 going up.", "It meets y = 0 at 3.94 going up."]
+    expect saved_guide().contains(": y = -4, y = -2, y = 0, y = 2, y = 4, y = 6, x = 0, x = 1, ")
+    expect not saved_guide().contains("no room")
+  })
+}
+
+test "a line that's outside gets no sentence, and nor does a meeting" with scenarios {
+  with_tool(() => {
+    write_file("f", "t,f\n0,2\n2,-2\n4,2\n")
+    expect run_command("f -t ueb -o out --y-range 0:2 --y-lines 0,50 --x-lines 0.5,2").exit_code
+      == 0
+    expect saved_meetings() == [
+      "It meets y = 0 at 1 going down, 3 going up.",
+      "It meets x = 0.5 at 1 going right.",
+      "It doesn't meet x = 2 within the axes.",
+    ]
+  })
+}
+
+test "a curve gets its sentence even where the line has no room" with scenarios {
+  with_tool(() => {
+    write_file("f", "x,f,g\n0,0,0\n4,0,0\n10,0,6\n")
+    expect run_command("f -t ueb -o out --y-lines 0 --reference-width 0.3").exit_code == 0
+    expect saved_meetings()
+      == ["It meets y = 0 at 0 to 10 along it.", "It meets y = 0 at 0 to 4 along it."]
+  })
+}
+
+test "a circle meets zero where rounding leaves its samples beside it" with scenarios {
+  with_tool(() => {
+    angles = List.filled_by(41, step => F64(step) * math.tau / 40.0)
+    write_file("f", "x,f\n" + angles.map(angle => "{angle.cos()},{angle.sin()}\n").join(""))
+    expect run_command("f -t ueb -o out --x-lines 0 --y-lines 0,1").exit_code == 0
+    expect saved_meetings() == [
+      "It meets y = 0 at 1 at an end, -1 going down, 1 at an end.",
+      "It meets y = 1 at 0 touching.",
+      "It meets x = 0 at 1 going left, -1 going right.",
+    ]
   })
 }
 

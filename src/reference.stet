@@ -6,10 +6,11 @@ import ./scale { Scale }
 import ./stroke { Stroke }
 import ./style { Style }
 
-// `letter` names the coordinate that's the same all along a line.
-pub table Direction | letter: Str {
-  level             | "y"
-  upright           | "x"
+// `letter` names the coordinate that's the same all along a line. A curve goes `forward` through
+// the line if that coordinate grows.
+pub table Direction | letter: Str | forward: Str | backward: Str {
+  level             | "y"         | "up"         | "down"
+  upright           | "x"         | "right"      | "left"
 }
 
 pub data Number { value: F64, written: Text }
