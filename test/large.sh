@@ -1,5 +1,6 @@
 #!/bin/sh
 # Draws a million samples, a hundred curves, and noise that fills the plot, as a line and as dots.
+# The first and the third are drawn again with reference lines.
 set -e
 table=$(dirname "$0")/../tables/ueb.txt
 
@@ -9,6 +10,8 @@ awk 'BEGIN {
 }' > long.csv
 "$PROGRAM" long.csv -t "$table" -o long > /dev/null
 grep -q 'Sheet 1, in sheet-1.svg, has 2 curves' long/guide.txt
+"$PROGRAM" long.csv -t "$table" -o long --x-lines ticks,1 --y-lines ticks,0 > /dev/null
+grep -qx 'It meets y = 0 at 0 at an end, 3.14 going down.' long/guide.txt
 
 awk 'BEGIN {
   for (i = -1; i <= 100; i++) {
@@ -24,6 +27,12 @@ awk 'BEGIN {
 awk 'BEGIN { print "x,f"; for (i = 0; i <= 20000; i++) print i "," rand() }' > noise.csv
 "$PROGRAM" noise.csv -t "$table" -o noise > /dev/null 2> warnings
 grep -q 'runs too close to itself' warnings
+"$PROGRAM" noise.csv -t "$table" -o noise --x-lines ticks --y-lines 0.5 > /dev/null 2> warnings
+grep -qx "There's no room here for y = 0.5." noise/guide.txt
+crossings=$(awk -F , '
+  NR > 1 && $2 != 0.5 { if (seen++ && ($2 > 0.5) != above) count++; above = $2 > 0.5 }
+  END { print count }' noise.csv)
+[ "$(grep -o ' going ' noise/guide.txt | wc -l)" -eq "$crossings" ]
 
 awk 'BEGIN { print "x,f"; for (i = 0; i < 200000; i++) print i "," rand() "\n" }' > spaced.csv
 "$PROGRAM" spaced.csv -t "$table" -o spaced > /dev/null 2> warnings
