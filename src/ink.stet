@@ -32,6 +32,23 @@ spec fn lines_keep_apart(a: Line, b: Line, reach: Int) -> Bool {
   }
 }
 
+// Whether every point of a line is more than `reach` from the whole of a stroke, whether or not
+// that has ink. The stroke's first segment has no length, so that a lone dot counts too.
+pub spec fn keeps_from(line: Line, stroke: Stroke, reach: Int) -> Bool {
+  opaque
+  every i in 1..line.points.size {
+    every j, point in stroke.points {
+      distance.stay_apart(
+        line.points[i - 1],
+        line.points[i],
+        stroke.points[max(j - 1, 0)],
+        point,
+        reach,
+      )
+    }
+  }
+}
+
 // Whether all of the ink is along the curve, and little of the curve is without ink.
 pub spec fn Ink.traces(self, track: Track, style: Style) -> Bool {
   @lies_on(track, style) and every index, stroke in track.strokes {

@@ -53,9 +53,57 @@ fn side_of(coordinate: F64, line: F64, reach: F64) -> Side {
 // end of the branch, and any samples between them are on it.
 data Contact { before: Int, after: Int }
 
+// Whether the samples between these two are a whole run on the line, or else there are none, and
+// the line parts the two.
+spec fn is_contact(sides: [Side], before: Int, after: Int) -> Bool {
+  -1 <= before < after <= sides.size
+    and (before == -1 or sides[before] is not :on)
+    and (after == sides.size or sides[after] is not :on)
+    and (every i in before + 1..after { sides[i] is :on })
+    and (before + 1 < after or changes_side(sides, after))
+}
+
+spec fn changes_side(sides: [Side], to: Int) -> Bool {
+  0 < to < sides.size and sides[to - 1] != sides[to]
+}
+
 fn contacts(sides: [Side]) -> List<Contact> {
+  claim every contact in result { is_contact(sides, contact.before, contact.after) }
+
+  // They're in order, and none is repeated.
+  claim every i in 1..result.size { result[i - 1].after <= result[i].before }
+
+  // No sample on the line is missed, and no step that reaches, leaves or crosses it.
+  claim every i, side in sides {
+    if side is :on {
+      any contact in result { contact.before < i < contact.after }
+    }
+  }
+
+  claim every i in 1..sides.size {
+    if sides[i - 1] != sides[i] {
+      any contact in result { contact.before < i <= contact.after }
+    }
+  }
+
   var found = List<Contact>(), before = -1
   for after in 0..sides.size + 1 {
+    invariant -1 <= before < after
+      and (before == -1 or before == sides.size or sides[before] is not :on)
+    invariant every i in before + 1..after { i < sides.size and sides[i] is :on }
+    invariant every contact in found { is_contact(sides, contact.before, contact.after) }
+    invariant every i in 0..min(before + 1, sides.size) {
+      if sides[i] is :on {
+        any contact in found { contact.before < i < contact.after }
+      }
+    }
+
+    invariant every i in 1..min(before + 1, sides.size) {
+      if sides[i - 1] != sides[i] {
+        any contact in found { contact.before < i <= contact.after }
+      }
+    }
+
     if after < sides.size and sides[after] is :on { continue }
     if after > before + 1
         or (before >= 0 and after < sides.size and sides[before] != sides[after]) {

@@ -3,6 +3,7 @@
 import ./axes { Axes }
 import ./geometry { Rect }
 import ./graph { Graph }
+import ./ink
 import ./page { Line }
 import ./reference { References, Wanted }
 import ./sheets { Sheet }
@@ -11,7 +12,29 @@ import ./style { Style }
 import ./track { Track }
 import ./zone { Zone, near_stretches }
 
+// Whether this is the plain sheet with only lines added, which keep the reader's gap from the whole
+// course of each of its curves. The page itself keeps her gap around braille.
+spec fn is_ruled(sheet: Sheet, plain: Sheet, tracks: [Track], style: Style) -> Bool {
+  identical(sheet, Sheet { ..plain, page: sheet.page, rulings: sheet.rulings })
+    and sheet.page.extends(plain.page)
+    and sheet.page.labels == plain.page.labels
+    and every line in sheet.page.lines[plain.page.lines.size..] {
+      every member in plain.members {
+        0 <= member < tracks.size and every stroke in tracks[member].strokes {
+          ink.keeps_from(line, stroke, style.line_gap + (style.line_width + line.width).ceil_div(2))
+        }
+      }
+    }
+}
+
 pub fn add_lines(edit graph: Graph, wanted: Wanted, style: Style) {
+  claim identical(graph, Graph { ..old graph, sheets: graph.sheets, references: graph.references })
+  claim if succeeds {
+    graph.sheets.size == (old graph).sheets.size and every index, sheet in graph.sheets {
+      is_ruled(sheet, (old graph).sheets[index], (old graph).tracks, style)
+    }
+  }
+
   graph.references = reference.place(wanted, graph.axes, style)
   if graph.references.drawn.is_empty() { return }
   for edit sheet in graph.sheets {
@@ -20,6 +43,8 @@ pub fn add_lines(edit graph: Graph, wanted: Wanted, style: Style) {
 }
 
 fn rule(edit sheet: Sheet, references: References, tracks: [Track], axes: Axes, style: Style) {
+  claim if succeeds { is_ruled(sheet, old sheet, tracks, style) }
+
   // The tracks' own zones are for a wider line, and don't reach back to the axes.
   width = references.width
   curves = Zone.around(
@@ -37,6 +62,24 @@ fn rule(edit sheet: Sheet, references: References, tracks: [Track], axes: Axes, 
 
 // What's left of a line, however long its breaks are.
 fn give_way(course: Stroke, width: Int, curves: Zone, braille: [Rect], style: Style) -> List<Line> {
+  claim every line in result {
+    line.width == width and every stroke: Stroke {
+      if curves.surrounds(stroke) { ink.keeps_from(line, stroke, curves.reach) }
+    }
+  }
+
   gaps = near_stretches(course, [curves], style.dash_spacing(), style.line_spacing(), braille)
-  track.between(gaps, course.length()).map(piece => Line { points: course.points_in(piece), width })
+  var lines = List<Line>()
+  for piece in track.between(gaps, course.length()) {
+    line = Line { points: course.points_in(piece), width }
+    prove every stroke: Stroke {
+      if curves.surrounds(stroke) { ink.keeps_from(line, stroke, curves.reach) }
+    } by {
+      ink.clear_keeps_from(line, course, piece, stroke, [curves])
+    }
+
+    lines.push(line)
+  }
+
+  lines
 }

@@ -46,6 +46,48 @@ proof fn gives_way(
   }
 }
 
+// Ink whose steps are outside a zone is clear of each whole stroke that the zone surrounds.
+pub proof fn clear_keeps_from(
+  line: Line,
+  own: Stroke,
+  stretch: Stretch,
+  other: Stroke,
+  zones: [read Zone],
+) {
+  require own.has_line(line.points, stretch), is_clear(own, stretch, zones)
+  require zones.size > 0, zones[0].surrounds(other)
+
+  spec reach = zones[0].reach
+  claim keeps_from(line, other, reach)
+
+  spec whole = Stretch { from: 0, to: other.length() }
+  clear_is_far(own, stretch, other, whole, zones, 0)
+  prove every i in 1..line.points.size {
+    every j, point in other.points {
+      distance.stay_apart(
+        line.points[i - 1],
+        line.points[i],
+        other.points[max(j - 1, 0)],
+        point,
+        reach,
+      )
+    }
+  } by {
+    other.has_own_segment(j)
+    far_segments(
+      line.points[i - 1],
+      line.points[i],
+      own,
+      stretch,
+      other.points[max(j - 1, 0)],
+      point,
+      other,
+      whole,
+      reach,
+    )
+  }
+}
+
 // Whether no place in one stretch is within reach of a place in the other.
 spec fn are_far(a: Stroke, in_a: Stretch, b: Stroke, in_b: Stretch, reach: Int) -> Bool {
   every at_a in in_a.from..=in_a.to {

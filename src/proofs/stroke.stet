@@ -85,6 +85,21 @@ proof fn is_a_segment(stroke: Stroke, from: Int, to: Int, stretch: Stretch) {
   claim stroke.has_segment(stroke.place(from), stroke.place(to), stretch)
 }
 
+pub proof fn Stroke.has_own_segment(self, end: Int) {
+  require 0 <= end < @points.size
+
+  spec start = max(end - 1, 0)
+  claim @has_segment(@points[start], @points[end], Stretch { from: 0, to: @length() })
+
+  if @points.size > 1 {
+    place_in_segment(self, max(end, 1), @distances[start])
+    place_in_segment(self, max(end, 1), @distances[end])
+  }
+
+  prove @points[start] == @place(@distances[start]) and @points[end] == @place(@distances[end])
+  is_a_segment(self, @distances[start], @distances[end], Stretch { from: 0, to: @length() })
+}
+
 // Every exact point of a segment is within 3 micrometers of a place in its stretch.
 pub proof fn Stroke.segment_stays_near(
   self,
