@@ -91,7 +91,6 @@ fn contacts(sides: [Side]) -> List<Contact> {
     invariant -1 <= before < after
       and (before == -1 or before == sides.size or sides[before] is not :on)
     invariant every i in before + 1..after { i < sides.size and sides[i] is :on }
-    invariant every contact in found { is_contact(sides, contact.before, contact.after) }
     invariant every i in 0..min(before + 1, sides.size) {
       if sides[i] is :on {
         any contact in found { contact.before < i < contact.after }

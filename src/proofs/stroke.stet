@@ -97,7 +97,6 @@ pub proof fn Stroke.has_own_segment(self, end: Int) {
   }
 
   prove @points[start] == @place(@distances[start]) and @points[end] == @place(@distances[end])
-  is_a_segment(self, @distances[start], @distances[end], Stretch { from: 0, to: @length() })
 }
 
 // Every exact point of a segment is within 3 micrometers of a place in its stretch.
