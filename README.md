@@ -50,6 +50,34 @@ With `--x-name` there's no warning.
 Values that agree to twelve digits, such as timestamps in nanoseconds, are drawn as a constant.
 Subtract a common start from them first.
 
+## Reference lines
+
+`--y-lines` draws level lines, and `--x-lines` upright ones. Give each one list of numbers, with
+commas between them and no spaces. The word `ticks` means every tick of that axis.
+
+    tmp/main examples/waves.csv -t tables/ueb.txt -o tmp/waves --y-range -2:2 \
+      --y-lines -1,0,1 --x-lines ticks
+
+Each line runs from its axis across the plot, on every sheet of curves, with no label. It's solid,
+and half as wide as a curve unless you give `--reference-width`, which has to be less than the line
+width. It stops your gaps short of curves and braille, and moves neither. If nothing is left of it
+on a sheet, the guide says so. A value outside the axes gets a warning. Parallel lines with less
+than your line gap between them are refused, with exit code 1.
+
+For each line that you gave by number, the guide says where each curve meets it within the axes:
+
+    It meets y = 0 at 1 going up, 3 going down, 5 touching, 7 to 8 along it, 10 at an end.
+    It doesn't meet x = 2 within the axes.
+
+- "going up", "down", "right" or "left" is a passage from one side of the line to the other.
+- "touching" is a sample on the line whose neighbors are both on one side.
+- "at an end" is a sample on the line where the pen goes down or is lifted.
+- "along it" is consecutive samples on the line, from the first to the last.
+
+These come from your samples and the straight lines that join them, so a peak that falls between two
+samples may not meet a line that the function itself touches. A sample is on a line if it's within
+1e-12 of the axis's range from it, so sin x meets zero at 2π, but only if you write enough digits.
+
 ## The braille table
 
 Each line has a character and its dots, with a hyphen between cells. Three words name the
@@ -79,9 +107,13 @@ Proved, for every graph that's drawn:
   for more than a long stretch. That curves aren't parted without need is only tested.
 - There's more than your line gap of white between any two curves on a sheet, at every point of
   their ink. Their gap from the axes is only tested.
-- A sheet's only lines are its axes and ink that runs along its curves. Every part of a curve has
-  some ink, and no length without any is more than a long stretch, or twice the dash gap plus twice
-  the line width if that's more.
+- Until reference lines are added, a sheet's only lines are its axes and ink that runs along its
+  curves. Every part of a curve has some ink, and no length without any is more than a long stretch,
+  or twice the dash gap plus twice the line width if that's more.
+- Adding reference lines to the finished sheets leaves all their other ink and braille as it was.
+- There's more than your line gap of white between a reference line and the whole course of each
+  curve on its sheet, including lone dots, breaks and the spaces between dashes. That the line is in
+  the right place, is whole elsewhere and keeps your gap from parallel ones is only tested.
 - Each curve that has a part within the axes is on exactly one sheet, and its label is there too.
 - The curves on a sheet are given different textures. That those can be felt is only tested.
 - A curve that's only dots, two or more, never shares a sheet with a dotted line.
@@ -103,6 +135,11 @@ The function that cuts a line into dashes is proved to leave from one to two tim
 it's asked for, measured along the line. A space at a bend has less white than that. That most of a
 curve's spaces keep nine tenths of your dash gap, and that breaks are no shorter, is only tested.
 
+The function that picks out meetings is proved to find each run of samples on a line and each step
+across it, once and in order, and nothing else. It's told which side each sample is on. Deciding
+that, working out the place and the word, keeping to the axes and writing the sentence are only
+tested.
+
 Also only tested: that a label's raised dots are nearest to its own curve, the numbers on the axes,
 translation, the warnings, what the guide says of where a curve is cut off, and that a graph which
 fits is drawn and not refused.
@@ -112,3 +149,7 @@ program. It reads each label from its dots, and follows each mark along its curv
 broken, cut-off, upright and closed curves, lone points, and 40 each of random graphs, scatters and
 long formulas. To try more of those, run it in an empty folder with a count as its argument, and the
 built program's path in PROGRAM.
+
+test/references.py is run in the same way. It draws each graph with and without reference lines,
+compares the files, measures the lines' gaps and breaks, and works out each meeting again in exact
+fractions.
