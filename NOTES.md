@@ -1,9 +1,9 @@
 # Notes
 
 ## Open questions
-- "Along it" runs from the first sample to the last, as the ticket says. So a curve that turns back
-  while it's on a line, through 2, 8 and 5, gets "2 to 5 along it", and 8 isn't mentioned. Should
-  each turn start a new stretch, as in "2 to 8 along it, 8 to 5 along it"?
+- A large dot can touch a line of its own curve, as the value at a small jump may. Both are drawn in
+  full, and there's no warning, since the one about dots only compares them with each other. Should
+  there be one?
 
 ## Rules that always hold
 1. My braille is always full size and upright.
@@ -22,6 +22,8 @@
 13. No reference line comes within my gaps of a curve or of braille.
 14. The guide lists every meeting of a curve with a line that I numbered, within the axes, and
     invents none.
+15. Every lone dot that's drawn is whole, has the size that I gave, and is centered where its numbers
+    say.
 
 ## Other rules
 - Curves are taken in the order given, and each goes on the first sheet that can take it. That isn't
@@ -45,7 +47,13 @@
 - Nearness is rounded toward wider gaps, by up to 0.4 mm. The gap between dashes is measured along
   the line, and so is a stretch, with each segment rounded down to a micrometer. Lengths may be from
   0.1 to 1000 mm.
-- The axes run along the left and the bottom, clear of the curves, and not through zero.
+- A lone dot is any part of a curve that has no length on the paper, such as a sample that's repeated
+  or a line that only touches an edge. Its radius is rounded down to a micrometer.
+- Every gap is measured from the edge of a lone dot, whatever its size. A dot never gets a break, so
+  one that's too near an earlier curve moves its own curve to another sheet.
+- The axes run along the left and the bottom, clear of the curves, and not through zero. If a lone
+  dot would reach further out of the plot than a line can, the plot shrinks to make room on every
+  side, on all the sheets. Otherwise the size of dots doesn't change the axes.
 - Axes are widened to the next round tick, even if a range was given. x and y have separate scales,
   so a circle is usually an ellipse.
 - A sample that's outside the axes by up to a 100,000th of their length is drawn on their edge, and
@@ -62,9 +70,9 @@
   whole cells, including the dots that aren't raised.
 - A line that has no room on a sheet still counts as drawn, so the curves there get its sentences.
 - Meetings go by my samples and the line's value as I gave them, even if one is drawn on the edge
-  for rounding. A stretch along a line is cut off at the axes, and is listed again each time that it
-  comes back. One that only reaches the edge is "10 to 10 along it". A closed curve that starts on a
-  line meets it "at an end" twice.
+  for rounding. Each turn along a line starts a new stretch, and each stretch is cut off at the
+  axes. One that only reaches the edge is "10 to 10 along it", so a turn there from outside gives
+  that twice. A closed curve that starts on a line meets it "at an end" twice.
 - A title or an axis name moves into the key only if it's longer than its row. Numbers never do.
 - A word that's longer than a row of the key is divided, with no hyphen, but never within a number
   or a sign of the table. A name with a number that no row can hold is refused.
