@@ -72,7 +72,8 @@ For each line that you gave by number, the guide says where each curve meets it 
 - "going up", "down", "right" or "left" is a passage from one side of the line to the other.
 - "touching" is a sample on the line whose neighbors are both on one side.
 - "at an end" is a sample on the line where the pen goes down or is lifted.
-- "along it" is consecutive samples on the line, from the first to the last.
+- "along it" is consecutive samples on the line, from the first to the last. Each turn starts a new
+  stretch, so a curve that goes through 2, 8 and 5 gets "2 to 8 along it, 8 to 5 along it".
 
 These come from your samples and the straight lines that join them, so a peak that falls between two
 samples may not meet a line that the function itself touches. A sample is on a line if it's within

@@ -237,6 +237,15 @@ test "the guide names each way of meeting a line" with scenarios {
   })
 }
 
+test "a curve that turns back along a line gets a stretch each way" with scenarios {
+  with_tool(() => {
+    write_file("f", "x,f\n0,4\n2,0\n8,0\n5,0\n5,-4\n")
+    expect run_command("f -t ueb -o out --y-lines 0").stdout == "sheet-1.svg\nguide.txt\n"
+    expect saved_meetings() == ["It meets y = 0 at 2 to 8 along it, 8 to 5 along it."]
+    expect not saved_guide().contains("Lone dots")
+  })
+}
+
 test "level lines come first, in her order, and none is met across a pen lift" with scenarios {
   with_tool(() => {
     write_file("f", "x,f\n-2,-1\n-1,-2\n\n1,2\n2,1\n")

@@ -121,21 +121,28 @@ fn way_through(contact: Contact, sides: [Side]) -> Way {
   if before == after { :touching } else if after is :above { :rising } else { :falling }
 }
 
-// A run of places on the line has a stretch for each time that it enters the window.
+// A run of places on the line has a stretch from each turn to the next, cut off at the window.
 fn stretches_along(places: [F64], window: Range) -> List<Meeting> {
-  var found = List<Meeting>(), is_inside = false
-  for i in 1..places.size {
-    (from, to) = (places[i - 1], places[i])
+  ends = ends_and_turns(places)
+  var found = List<Meeting>()
+  for i in 1..ends.size {
+    (from, to) = (ends[i - 1], ends[i])
     if max(from, to) < window.low or min(from, to) > window.high { continue }
     way = Way.along(to.clamp(window.low, window.high))
-    if is_inside {
-      found[found.size - 1].way = way
-    } else {
-      found.push(Meeting { at: from.clamp(window.low, window.high), way })
-    }
-
-    is_inside = window.has(to)
+    found.push(Meeting { at: from.clamp(window.low, window.high), way })
   }
 
   found
+}
+
+// The first place, each one where the run turns back, and the last. Standing still isn't a turn.
+fn ends_and_turns(places: [F64]) -> List<F64> {
+  var ends = copy places[..2]
+  for next in places[2..] {
+    (from, to) = (ends[ends.size - 2], ends[ends.size - 1])
+    is_turn = (from < to and next < to) or (from > to and next > to)
+    if is_turn { ends.push(next) } else { ends[ends.size - 1] = next }
+  }
+
+  ends
 }

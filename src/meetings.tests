@@ -33,7 +33,17 @@ test "a sample on the line touches it, unless it begins or ends a part" {
 test "samples along the line replace the other words, and a repeated one counts once" {
   expect meetings_of("0,5 1,5 2,6 3,5 4,5 5,5 6,4 9,5 8,5") == "0 to 1, 3 to 5, 9 to 8"
   expect meetings_of("0,5 0,5 1,6 2,5 2,5 3,4 4,5 4,5 5,4") == "0 end, 2 down, 4 touch"
-  expect meetings_of("2,5 8,5 5,5") == "2 to 5"
+}
+
+test "each turn along the line starts a new stretch" {
+  expect meetings_of("2,5 8,5 5,5") == "2 to 8, 8 to 5"
+  expect meetings_of("9,5 4,5 1,5 3,5 6,5 1,5") == "9 to 1, 1 to 6, 6 to 1"
+}
+
+test "standing still on the line neither makes a turn nor hides one" {
+  beside = 5.0 + 1e-12
+  expect meetings_of("8,5 8,{beside} 4,5 4,{beside} 2,5") == "8 to 2"
+  expect meetings_of("2,5 8,5 8,{beside} 5,5") == "2 to 8, 8 to 5"
 }
 
 test "nothing meets a line across a pen lift" {
@@ -58,7 +68,9 @@ test "a stretch along the line is cut off at the axes" {
   expect meetings_of("5,5 15,5 20,5 7,5 6,5") == "5 to 10, 10 to 6"
   expect meetings_of("9,0 10,5 15,5") == "10 to 10"
   expect meetings_of("11,5 15,5") == ""
-  expect meetings_of("5,5 10.00001,5 7,5") == "5 to 7"
+  expect meetings_of("5,5 10.00001,5 7,5") == "5 to 10, 10 to 7"
+  expect meetings_of("5,5 15,5 12,5 20,5 -5,5") == "5 to 10, 10 to 0"
+  expect meetings_of("15,5 10,5 15,5") == "10 to 10, 10 to 10"
 }
 
 test "huge values meet the line in the right place" {

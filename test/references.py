@@ -111,12 +111,17 @@ def meetings_of(samples, line):
         offsets = [Fraction(sample[line.axis]) - Fraction(line.value) for sample in part]
         places = [Fraction(sample[1 - line.axis]) for sample in part]
         sides = [0 if abs(offset) <= reach else 1 if offset > 0 else -1 for offset in offsets]
-        stretch = None
+        stretch, heading = None, 0
         for i, (before, side, after) in enumerate(zip([None, *sides], sides, [*sides[1:], None])):
             place, word = places[i], None
             if side == 0 == before:
                 pair = places[i - 1 : i + 1]
                 ends = [min(max(end, low), high) for end in pair]
+                step = pair[1] - pair[0]
+                if stretch and step * heading < 0:
+                    yield stretch, "along it"
+                    stretch = None
+                heading = step or (heading if stretch else 0)
                 if min(pair) <= high + slack and max(pair) >= low - slack:
                     stretch = [(stretch or ends)[0], ends[1]]
                 if stretch and (after != 0 or not low - slack <= place <= high + slack):
