@@ -24,6 +24,10 @@ pub const usual_style = Style {
   long_stretch: 20 * mm,
 }
 
+pub fn with_dots_of(millimeters: Int) -> Style {
+  Style { ..usual_style, given_dot_size: millimeters * mm }
+}
+
 // Axes that both run from 0 to 10.
 pub fn ten_by_ten(sizes: Style = usual_style) -> Axes {
   table = ueb()
@@ -39,8 +43,13 @@ pub fn ten_by_ten(sizes: Style = usual_style) -> Axes {
 
 // A track on `ten_by_ten`, whose corners are given in millimeters from the paper's top left.
 pub fn track_through(corners: [(Int, Int)], name: Str = "ab") -> Track {
-  points = corners.map(((x, y)) => Point { x: x * mm, y: y * mm })
-  Track(ueb().translate(name), [Stroke(points)], ten_by_ten().plot, usual_style)
+  track_of([corners], usual_style, name)
+}
+
+// The same, with the pen lifted between one list of corners and the next.
+pub fn track_of(parts: [List<(Int, Int)>], sizes: Style, name: Str = "ab") -> Track {
+  strokes = parts.map(corners => Stroke(corners.map(((x, y)) => Point { x: x * mm, y: y * mm })))
+  Track(ueb().translate(name), strokes, ten_by_ten().plot, sizes)
 }
 
 pub fn request_for(csv: Str) -> Request {

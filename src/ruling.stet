@@ -21,7 +21,11 @@ spec fn is_ruled(sheet: Sheet, plain: Sheet, tracks: [Track], style: Style) -> B
     and every line in sheet.page.lines[plain.page.lines.size..] {
       every member in plain.members {
         0 <= member < tracks.size and every stroke in tracks[member].strokes {
-          ink.keeps_from(line, stroke, style.line_gap + (style.line_width + line.width).ceil_div(2))
+          ink.keeps_from(
+            line,
+            stroke,
+            style.line_gap + (style.width_of(stroke) + line.width).ceil_div(2),
+          )
         }
       }
     }
@@ -47,10 +51,11 @@ fn rule(edit sheet: Sheet, references: References, tracks: [Track], axes: Axes, 
 
   // The tracks' own zones are for a wider line, and don't reach back to the axes.
   width = references.width
-  curves = Zone.around(
+  curves = track.zone_for_width(
+    width,
     sheet.members.flat_map(member => tracks[member].strokes),
     Rect { ..axes.plot, left: axes.corner.x, bottom: axes.corner.y },
-    style.line_gap + (style.line_width + width).ceil_div(2),
+    style,
   )
 
   braille =
@@ -64,7 +69,7 @@ fn rule(edit sheet: Sheet, references: References, tracks: [Track], axes: Axes, 
 fn give_way(course: Stroke, width: Int, curves: Zone, braille: [Rect], style: Style) -> List<Line> {
   claim every line in result {
     line.width == width and every stroke: Stroke {
-      if curves.surrounds(stroke) { ink.keeps_from(line, stroke, curves.reach) }
+      if curves.surrounds(stroke) { ink.keeps_from(line, stroke, curves.reach_from(stroke)) }
     }
   }
 
@@ -73,7 +78,7 @@ fn give_way(course: Stroke, width: Int, curves: Zone, braille: [Rect], style: St
   for piece in track.between(gaps, course.length()) {
     line = Line { points: course.points_in(piece), width }
     prove every stroke: Stroke {
-      if curves.surrounds(stroke) { ink.keeps_from(line, stroke, curves.reach) }
+      if curves.surrounds(stroke) { ink.keeps_from(line, stroke, curves.reach_from(stroke)) }
     } by {
       ink.clear_keeps_from(line, course, piece, stroke, [curves])
     }

@@ -1,4 +1,4 @@
-import ./fixtures { request_for, ueb, usual_style, wanted_lines }
+import ./fixtures { request_for, ueb, usual_style, wanted_lines, with_dots_of }
 import ./geometry { Point, mm }
 import ./samples { Sample }
 import ./scale { Range }
@@ -33,6 +33,14 @@ test "a line stops a gap short of a curve or a dot, rounded up by at most 0.4 mm
   expect start == drawn.axes.corner.x and end == drawn.axes.plot.right
   for distance in [drawn.across(5.0) - before, after - drawn.across(5.0)] {
     expect 3750 < distance <= 4150
+  }
+}
+
+test "a line stops the same gap short of a large dot's edge" {
+  drawn = ruled("x,f 5,5 , 9,9", "5", sizes: with_dots_of(6))
+  [(_, before), (after, _)] = drawn.spans() else panic("there's one break")
+  for distance in [drawn.across(5.0) - before, after - drawn.across(5.0)] {
+    expect 6250 < distance <= 6650
   }
 }
 

@@ -44,6 +44,9 @@ pub fn Stroke.start(self) -> Point { @points[0] }
 pub fn Stroke.end(self) -> Point { @points[@points.size - 1] }
 pub fn Stroke.length(self) -> Int { @distances[@distances.size - 1] }
 
+// Whether it's a lone dot, and not a line.
+pub fn Stroke.is_dot(self) -> Bool { @length() == 0 }
+
 // The point at a distance along the stroke. Claims take a curve to be these points, of which
 // there's one for every micrometer.
 pub spec fn Stroke.place(self, distance: Int) -> Point {

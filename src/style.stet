@@ -2,6 +2,7 @@
 import ./braille { Label, Phrase }
 import ./geometry { Point, Rect, mm }
 import ./page { Page }
+import ./stroke { Stroke }
 
 pub table Paper | title: Str | short_side: Int | long_side: Int {
   a4            | "A4"       | 210_000         | 297_000
@@ -13,7 +14,8 @@ pub table Paper | title: Str | short_side: Int | long_side: Int {
 // Home printers can't print to the edge.
 const margin = 10 * mm
 
-// A gap is white space, measured from one edge of the ink to the next.
+// A gap is white space, measured from one edge of the ink to the next. `given_dot_size` is the
+// diameter that she asked for lone dots, which is at least the line width.
 pub data Style {
   paper: Paper,
   is_portrait: Bool,
@@ -22,6 +24,14 @@ pub data Style {
   dash_gap: Int,
   braille_gap: Int,
   long_stretch: Int,
+  given_dot_size: Int? = none,
+}
+
+pub fn Style.dot_size(self) -> Int { @given_dot_size else @line_width }
+
+// How wide a stroke's ink is.
+pub fn Style.width_of(self, stroke: Stroke) -> Int {
+  if stroke.is_dot() { @dot_size() } else { @line_width }
 }
 
 pub fn Style.blank_page(self) -> Page {
@@ -40,8 +50,14 @@ pub fn Style.at_top_right(self, phrase: Phrase) -> Label {
 // The least distance between the centers of two lines.
 pub fn Style.line_spacing(self) -> Int { @line_gap + @line_width }
 
+// The least distance between the centers of two curves' ink, if it has these widths.
+pub fn Style.spacing(self, one: Int, other: Int) -> Int { @line_gap + (one + other).ceil_div(2) }
+
 // The least distance along a line from the end of one dash to the start of the next.
 pub fn Style.dash_spacing(self) -> Int { @dash_gap + @line_width }
+
+// The least distance between the centers of two lone dots of one curve.
+pub fn Style.dot_spacing(self) -> Int { @dash_gap + @dot_size() }
 
 // The least distance from the center of a line to braille.
 pub fn Style.label_spacing(self) -> Int { @braille_gap + @line_width.ceil_div(2) }

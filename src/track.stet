@@ -21,16 +21,30 @@ pub type Track {
   claim every stroke in @strokes { @zone.surrounds(stroke) }
 
 // Whether the track's zone was made for the reader's gap.
-pub spec fn Track.suits(self, style: Style) -> Bool {
-  @zone.reach == style.line_gap + style.line_width
+pub spec fn Track.suits(self, style: Style) -> Bool { is_for_width(@zone, style.line_width, style) }
+
+// Whether ink of this width has the reader's gap from what the zone surrounds, if it stays outside.
+pub spec fn is_for_width(zone: Zone, width: Int, style: Style) -> Bool {
+  zone.reach == style.line_gap + (style.line_width + width).ceil_div(2)
+    and zone.dot_reach == style.line_gap + (style.dot_size() + width).ceil_div(2)
+}
+
+// Where ink of this width would be too near the strokes.
+pub fn zone_for_width(width: Int, strokes: [Stroke], plot: Rect, style: Style) -> Zone {
+  claim is_for_width(result, width, style)
+  claim every stroke in strokes { result.surrounds(stroke) }
+
+  (reach, dot_reach) =
+    (style.spacing(style.line_width, width), style.spacing(style.dot_size(), width))
+  Zone.around(strokes, plot, reach, dot_reach)
 }
 
 pub fn Track.new(label: Phrase, take strokes: List<Stroke>, plot: Rect, style: Style) -> Track {
   claim result.suits(style) and result.label == label
 
-  nearby = Zone.around(strokes, plot, style.line_spacing())
+  nearby = zone_for_width(style.line_width, strokes, plot, style)
   tangle = first_tangle(strokes, plot, style)
-  merged_dot = first_merged_dot(strokes, style.dash_spacing())
+  merged_dot = first_merged_dot(strokes, style.dot_spacing())
   Track { label, strokes, zone: nearby, tangle, merged_dot }
 }
 
@@ -40,7 +54,8 @@ pub fn Track.is_only_dots(self) -> Bool { @strokes.all(stroke => stroke.length()
 pub fn Track.is_several_dots(self) -> Bool { @strokes.size > 1 and @is_only_dots() }
 
 fn first_tangle(strokes: [Stroke], plot: Rect, style: Style) -> Point? {
-  for index, stretches in zone.doubled_stretches(strokes, plot, style.line_spacing()) {
+  dot_reach = style.spacing(style.dot_size(), style.line_width)
+  for index, stretches in zone.doubled_stretches(strokes, plot, style.line_spacing(), dot_reach) {
     long = stretches.first_where(stretch => stretch.length() > style.long_stretch) else continue
     return strokes[index].point_at(long.from)
   }
@@ -76,19 +91,20 @@ pub spec fn Track.shadows(self, other: Track, style: Style) -> Bool {
   any stroke in @strokes {
     any to in 0..=stroke.length() {
       any from in 0..=to {
-        to - from > style.long_stretch
-          and other.stays_beside(stroke, from, to, style.line_gap + style.line_width)
+        to - from > style.long_stretch and other.stays_beside(stroke, from, to, style)
       }
     }
   }
 }
 
-spec fn Track.stays_beside(self, other: Stroke, from: Int, to: Int, reach: Int) -> Bool {
-  every at in from..=to { @passes_within(other.place(at), reach) }
+spec fn Track.stays_beside(self, other: Stroke, from: Int, to: Int, style: Style) -> Bool {
+  every at in from..=to { @passes_near(other.place(at), style) }
 }
 
-spec fn Track.passes_within(self, point: Point, reach: Int) -> Bool {
+// Whether a line through the point would have no more than the reader's gap from the track.
+spec fn Track.passes_near(self, point: Point, style: Style) -> Bool {
   any stroke in @strokes {
+    reach = style.line_gap + (style.width_of(stroke) + style.line_width).ceil_div(2)
     any at in 0..=stroke.length() { are_within(point, stroke.place(at), reach) }
   }
 }
@@ -111,20 +127,24 @@ fn Track.runs_beside(self, other: Track, style: Style) -> Bool {
 fn Track.crowds(self, stroke: Stroke, style: Style) -> Bool {
   claim every to in 0..=stroke.length() {
     every from in 0..=to {
-      if to - from > style.long_stretch and @stays_beside(stroke, from, to, @zone.reach) { result }
+      if to - from > style.long_stretch
+          and @suits(style)
+          and @stays_beside(stroke, from, to, style) {
+        result
+      }
     }
   }
 
   stretches = near_stretches(stroke, [@zone], 0, style.line_spacing())
   prove every to in 0..=stroke.length() {
     every from in 0..=to {
-      if @stays_beside(stroke, from, to, @zone.reach) {
+      if @suits(style) and @stays_beside(stroke, from, to, style) {
         any stretch in stretches { stretch.from <= from and to <= stretch.to }
       }
     }
   } by {
     prove every at in from..=to { take_in(stretches, at, 1, stroke.length()) } by {
-      step_is_in_zone(self, stroke, at)
+      step_is_in_zone(self, stroke, at, style)
     }
   }
 

@@ -1,4 +1,4 @@
-import ./fixtures { track_through, usual_style }
+import ./fixtures { track_of, track_through, usual_style, with_dots_of }
 import ./geometry { mm }
 
 fn level(y: Int) -> Track { track_through([(60, y), (160, y)]) }
@@ -61,4 +61,17 @@ test "two dots merge unless they have the whole dash gap between them" {
   expect first_merged_dot([Stroke([first]), Stroke([apart])], spacing) is none
   expect first_merged_dot([Stroke([first]), Stroke([nearer])], spacing) == nearer
   expect first_merged_dot([Stroke([first]), Stroke([first])], spacing) == first
+}
+
+test "large dots merge from further apart" {
+  expect track_of([[(100, 100)], [(106, 100)]], with_dots_of(4)).merged_dot is none
+  expect track_of([[(100, 100)], [(105, 100)]], with_dots_of(4)).merged_dot?.x == 105 * mm
+}
+
+test "a line runs too close to a row of dots by their edges, even if they're its own" {
+  (sizes, is_close) = each((usual_style, false), (with_dots_of(8), true))
+  row: List<List<(Int, Int)>> = List.filled_by(10, step => [(60 + 10 * step, 105)])
+  line: List<List<(Int, Int)>> = [[(60, 100), (160, 100)]]
+  expect run_too_close(track_of(line, sizes), track_of(row, sizes), sizes) == is_close
+  expect (track_of(row + line, sizes).tangle is not none) == is_close
 }

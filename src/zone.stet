@@ -18,22 +18,25 @@ const step_error = pixel / 2 + 7
 // gap wider.
 const allowance = 141 + 2 * step_error
 
+// It goes `reach` from a line, and `dot_reach` from a lone dot, which may be wider than a line.
 pub type Zone {
   plot: Rect,
   pub readonly reach: Size,
+  pub readonly dot_reach: Size,
   // The half width of a disk at each number of rows from its middle, in pixels.
   disk: List<Int>,
+  dot_disk: List<Int>,
   centers: BitSet = BitSet(),
+  dot_centers: BitSet = BitSet(),
   covered: BitSet = BitSet(),
 }
-  claim is_disk(@disk, @reach + allowance)
-  claim every column in 0..columns_of(@plot) {
-    every row in 0..rows_of(@plot) {
-      if has_bit(@centers, index_of(@plot, column, row)) {
-        has_disk(@covered, @plot, column, row, @reach + allowance)
-      }
-    }
-  }
+  claim is_disk(@disk, @reach + allowance) and is_disk(@dot_disk, @dot_reach + allowance)
+  claim has_disks(@covered, @plot, @centers, @reach + allowance)
+  claim has_disks(@covered, @plot, @dot_centers, @dot_reach + allowance)
+
+pub spec fn Zone.reach_from(self, stroke: Stroke) -> Int {
+  if stroke.is_dot() { @dot_reach } else { @reach }
+}
 
 // What `has` answers. It refuses a point outside the plot, so such a point is never found clear.
 pub spec fn Zone.holds(self, point: Point) -> Bool {
@@ -50,17 +53,18 @@ pub spec fn Zone.holds(self, point: Point) -> Bool {
 pub spec fn Zone.surrounds(self, stroke: Stroke) -> Bool {
   every at in 0..=stroke.length() {
     every point: Point {
-      if are_within(point, stroke.place(at), @reach + step_error + 3) { @holds(point) }
+      if are_within(point, stroke.place(at), @reach_from(stroke) + step_error + 3) { @holds(point) }
     }
   }
 }
 
-// Has every point of the plot that's within `reach` of the strokes.
-pub fn Zone.around(strokes: [Stroke], plot: Rect, reach: Size) -> Zone {
-  claim result.reach == reach
+// Has every point of the plot that's within `reach` of a line, or `dot_reach` of a lone dot.
+pub fn Zone.around(strokes: [Stroke], plot: Rect, reach: Size, dot_reach: Size) -> Zone {
+  claim result.reach == reach and result.dot_reach == dot_reach
   claim every stroke in strokes { result.surrounds(stroke) }
 
-  var zone = Zone { plot, reach, disk: disk_of(reach + allowance) }
+  (disk, dot_disk) = (disk_of(reach + allowance), disk_of(dot_reach + allowance))
+  var zone = Zone { plot, reach, dot_reach, disk, dot_disk }
   for stroke in strokes { zone.cover_steps(stroke) }
 
   prove every stroke in strokes { zone.surrounds(stroke) } by { steps_surround(zone, stroke) }
@@ -87,7 +91,7 @@ fn Zone.cover_steps(edit self, stroke: Stroke) {
     invariant _rest.stroke == stroke and _rest.step == pixel and _rest.ahead % pixel == 0
     invariant @keeps(old self), @has_steps(stroke, _rest.ahead - pixel + 1)
 
-    @cover(point)
+    @cover(point, stroke.is_dot())
   }
 }
 
@@ -99,13 +103,18 @@ fn Zone.pixel_of(self, point: Point) -> (Int, Int) {
   ((point.x - @plot.left) / pixel, (point.y - @plot.top) / pixel)
 }
 
-fn Zone.cover(edit self, center: Point) {
-  claim @keeps(old self), @has_center(center)
+fn Zone.cover(edit self, center: Point, is_dot: Bool) {
+  claim @keeps(old self), @has_center(center, is_dot)
 
   (column, middle) = @pixel_of(center)
-  columns = @columns()
-  if not @centers.add(middle * columns + column) { return }
-  add_disk(edit @covered, @disk, @plot, column, middle, proof_only(@reach + allowance))
+  index = middle * @columns() + column
+  if is_dot {
+    if not @dot_centers.add(index) { return }
+    add_disk(edit @covered, @dot_disk, @plot, column, middle, proof_only(@dot_reach + allowance))
+  } else {
+    if not @centers.add(index) { return }
+    add_disk(edit @covered, @disk, @plot, column, middle, proof_only(@reach + allowance))
+  }
 }
 
 fn add_disk(
@@ -248,17 +257,25 @@ fn add_step(
   stretches.push(Stretch { from, to: if length - to < shortest_clear { length } else { to } })
 }
 
-// The stretches of each stroke that are within `reach` of an earlier part of the same curve, as
+// The stretches of each stroke that are within reach of an earlier part of the same curve, as
 // those of a fast oscillation are.
-pub fn doubled_stretches(strokes: [Stroke], plot: Rect, reach: Int) -> List<List<Stretch>> {
+pub fn doubled_stretches(
+  strokes: [Stroke],
+  plot: Rect,
+  reach: Int,
+  dot_reach: Int,
+) -> List<List<Stretch>> {
   // The last few millimeters are always within reach, so they wait here before they count.
   lag = 2 * (reach + allowance) / pixel
-  var behind = Zone.around([], plot, reach), recent = Deque<Point>()
+  var behind = Zone.around([], plot, reach, dot_reach), recent = Deque<(Point, Bool)>()
   strokes.map(stroke => {
     var stretches = List<Stretch>()
     for (distance, point) in stroke.walk(pixel) {
-      recent.push_back(point)
-      if recent.size > lag and recent.pop_front() is some(oldest) { behind.cover(oldest) }
+      recent.push_back((point, stroke.is_dot()))
+      if recent.size > lag and recent.pop_front() is some((oldest, is_dot)) {
+        behind.cover(oldest, is_dot)
+      }
+
       if behind.has(point) {
         add_step(edit stretches, distance, stroke.length(), 0, reach)
       }

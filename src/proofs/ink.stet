@@ -57,7 +57,7 @@ pub proof fn clear_keeps_from(
   require own.has_line(line.points, stretch), is_clear(own, stretch, zones)
   require zones.size > 0, zones[0].surrounds(other)
 
-  spec reach = zones[0].reach
+  spec reach = zones[0].reach_from(other)
   claim keeps_from(line, other, reach)
 
   spec whole = Stretch { from: 0, to: other.length() }
@@ -106,7 +106,7 @@ proof fn clear_is_far(
   require is_clear(a, in_a, zones), 0 <= rank < zones.size
   require zones[rank].surrounds(b), 0 <= in_b.from, in_b.to <= b.length()
 
-  spec reach = zones[rank].reach + 6
+  spec reach = zones[rank].reach_from(b) + 6
   claim are_far(a, in_a, b, in_b, reach)
 
   prove every at_a in in_a.from..=in_a.to {

@@ -50,18 +50,31 @@ spec fn has_disk(covered: BitSet, plot: Rect, column: Int, middle: Int, radius: 
   }
 }
 
-spec fn Zone.has_center(self, point: Point) -> Bool {
+spec fn has_disks(covered: BitSet, plot: Rect, centers: BitSet, radius: Int) -> Bool {
+  every column in 0..columns_of(plot) {
+    every row in 0..rows_of(plot) {
+      if has_bit(centers, index_of(plot, column, row)) {
+        has_disk(covered, plot, column, row, radius)
+      }
+    }
+  }
+}
+
+spec fn Zone.has_center(self, point: Point, is_dot: Bool) -> Bool {
   is_in(@plot, point)
     and has_bit(
-      @centers,
+      if is_dot { @dot_centers } else { @centers },
       index_of(@plot, (point.x - @plot.left) / pixel, (point.y - @plot.top) / pixel),
     )
 }
 
 spec fn Zone.keeps(self, earlier: Zone) -> Bool {
-  @plot == earlier.plot and @reach == earlier.reach and every point: Point {
-    if earlier.has_center(point) { @has_center(point) }
-  }
+  @plot == earlier.plot
+    and @reach == earlier.reach
+    and @dot_reach == earlier.dot_reach
+    and every point: Point, is_dot: Bool {
+      if earlier.has_center(point, is_dot) { @has_center(point, is_dot) }
+    }
 }
 
 spec fn is_step(stroke: Stroke, at: Int) -> Bool { at % pixel == 0 or at == stroke.length() }
@@ -69,7 +82,7 @@ spec fn is_step(stroke: Stroke, at: Int) -> Bool { at % pixel == 0 or at == stro
 // Whether each step that's before `end` is the center of a disk.
 spec fn Zone.has_steps(self, stroke: Stroke, end: Int) -> Bool {
   every at in 0..min(end, stroke.length() + 1) {
-    if is_step(stroke, at) { @has_center(stroke.place(at)) }
+    if is_step(stroke, at) { @has_center(stroke.place(at), stroke.is_dot()) }
   }
 }
 
@@ -91,15 +104,16 @@ proof fn steps_surround(zone: Zone, stroke: Stroke) {
   require zone.has_steps(stroke, stroke.length() + 1)
   claim zone.surrounds(stroke)
 
+  spec reach = zone.reach_from(stroke)
   prove every at in 0..=stroke.length() {
     every point: Point {
-      if are_within(point, stroke.place(at), zone.reach + step_error + 3) { zone.holds(point) }
+      if are_within(point, stroke.place(at), reach + step_error + 3) { zone.holds(point) }
     }
   } by {
     spec center = stroke.place(nearest_step(stroke, at))
     is_near_a_step(stroke, at)
-    distance.chain(point, stroke.place(at), center, zone.reach + step_error + 3, step_error - 3)
-    disk_holds(zone, center, point)
+    distance.chain(point, stroke.place(at), center, reach + step_error + 3, step_error - 3)
+    disk_holds(zone, center, stroke.is_dot(), point)
   }
 }
 
@@ -107,16 +121,19 @@ proof fn steps_surround(zone: Zone, stroke: Stroke) {
 // zone. The 6 is for ink, which is up to 3 from a place on each of them.
 pub proof fn Zone.catches(self, own: Stroke, own_at: Int, other: Stroke, at: Int, reach: Int) {
   require @surrounds(own), 0 <= own_at <= own.length(), 0 <= at <= other.length()
-  require are_within(other.place(at), own.place(own_at), reach), reach <= @reach + 6
+  require are_within(other.place(at), own.place(own_at), reach), reach <= @reach_from(own) + 6
   claim @holds(other.place(nearest_step(other, at)))
 
   spec step = other.place(nearest_step(other, at))
   is_near_a_step(other, at)
-  distance.chain(step, other.place(at), own.place(own_at), step_error - 3, @reach + 6)
+  distance.chain(step, other.place(at), own.place(own_at), step_error - 3, @reach_from(own) + 6)
 }
 
-proof fn disk_holds(zone: Zone, center: Point, point: Point) {
-  require zone.has_center(center), are_within(point, center, zone.reach + 2 * step_error)
+proof fn disk_holds(zone: Zone, center: Point, is_dot: Bool, point: Point) {
+  spec reach = if is_dot { zone.dot_reach } else { zone.reach }
+
+  require zone.has_center(center, is_dot), are_within(point, center, reach + 2 * step_error)
+
   claim zone.holds(point)
 
   if is_in(zone.plot, point) {
@@ -133,7 +150,7 @@ proof fn disk_holds(zone: Zone, center: Point, point: Point) {
     distance.add(
       point.x - center.x,
       point.y - center.y,
-      zone.reach + 2 * step_error,
+      reach + 2 * step_error,
       x_error,
       y_error,
       141,
