@@ -8,7 +8,7 @@ import ./spaces
 import ./stroke { Stretch, Stroke }
 import ./style { Style }
 import ./texture { Texture }
-import ./track { Piece, Track, is_clear }
+import ./track { Obstacles, Piece, Track, is_clear }
 import ./zone { Zone }
 
 // How one curve is drawn. There's a line for each of its `marks`, which are its dashes and dots.
@@ -59,8 +59,8 @@ pub spec fn Ink.traces(self, track: Track, style: Style) -> Bool {
 // Whether each line runs along the curve, from one end of its mark to the other.
 spec fn Ink.lies_on(self, track: Track, style: Style) -> Bool {
   @lines.size == @marks.size and every i, mark in @marks {
-    @lines[i].width == style.line_width
-      and track.has(mark)
+    track.has(mark)
+      and @lines[i].width == style.width_of(track.strokes[mark.stroke])
       and track.strokes[mark.stroke].has_line(@lines[i].points, mark.stretch)
   }
 }
@@ -121,24 +121,28 @@ pub fn for_sheet(members: [Int], tracks: [Track], style: Style) -> List<Ink>? {
     return none
   }
 
-  var inks = List<Ink>(), zones = List<read Zone>()
+  var inks = List<Ink>(), obstacles = Obstacles {}
   for rank, member in members {
-    invariant inks.size == rank and zones.size == rank
+    invariant inks.size == rank
+      and obstacles.to_lines.size == rank
+      and obstacles.to_dots.size == rank
     invariant every earlier in 0..rank {
       0 <= members[earlier] < tracks.size
         and inks[earlier].traces(tracks[members[earlier]], style)
-        and identical(zones[earlier], tracks[members[earlier]].zone)
+        and identical(obstacles.to_lines[earlier], tracks[members[earlier]].zone)
+        and identical(obstacles.to_dots[earlier], tracks[members[earlier]].zone_for_dots())
         and Int(inks[earlier].texture) == earlier
     }
 
     track = tracks[member]
-    ink = try for_track(track, Texture.all[rank], zones, style)
+    ink = try for_track(track, Texture.all[rank], obstacles, style)
     prove every earlier in 0..rank { keep_apart(ink, inks[earlier], style.line_gap) } by {
-      gives_way(ink, track, inks[earlier], tracks[members[earlier]], zones, earlier, style)
+      gives_way(ink, track, inks[earlier], tracks[members[earlier]], obstacles, earlier, style)
     }
 
     inks.push(ink)
-    zones.push(track.zone)
+    obstacles.to_lines.push(track.zone)
+    obstacles.to_dots.push(track.zone_for_dots())
   }
 
   inks
@@ -154,12 +158,12 @@ pub spec fn are_distinct(inks: [Ink], style: Style) -> Bool {
   }
 }
 
-fn for_track(track: Track, texture: Texture, zones: [read Zone], style: Style) -> Ink? {
+fn for_track(track: Track, texture: Texture, obstacles: Obstacles, style: Style) -> Ink? {
   claim if result is some(ink) {
-    ink.texture == texture and ink.traces(track, style) and avoid(ink.marks, track, zones)
+    ink.texture == texture and ink.traces(track, style) and avoid(ink.marks, track, obstacles)
   }
 
-  broken = try track.give_way(zones, style)
+  broken = try track.give_way(obstacles, style)
   if not shows_texture(broken.pieces, texture, style) { return none }
   marks = marks_of(broken.pieces, texture, style.dash_spacing())
   prove every index, stroke in track.strokes {
@@ -171,14 +175,12 @@ fn for_track(track: Track, texture: Texture, zones: [read Zone], style: Style) -
   var lines = List<Line>()
   for done, mark in marks {
     invariant lines.size == done and every i in 0..done {
-      lines[i].width == style.line_width
+      lines[i].width == style.width_of(track.strokes[marks[i].stroke])
         and track.strokes[marks[i].stroke].has_line(lines[i].points, marks[i].stretch)
     }
 
-    lines.push(Line {
-      points: track.strokes[mark.stroke].points_in(mark.stretch),
-      width: style.line_width,
-    })
+    stroke = track.strokes[mark.stroke]
+    lines.push(Line { points: stroke.points_in(mark.stretch), width: style.width_of(stroke) })
   }
 
   if texture is not :solid and not spaces.are_mostly_open(marks, lines, style) { return none }

@@ -3,7 +3,7 @@ import ./fixtures { ten_by_ten, track_through, usual_style }
 // Labels a level line from 60 to 160 mm across, and 100 mm down.
 fn corner_among(rivals: [Track], name: Str = "ab") -> Point? {
   line = track_through([(60, 100), (160, 100)], name)
-  whole = line.give_way([], usual_style) else panic("nothing is near")
+  whole = line.give_way(track.Obstacles {}, usual_style) else panic("nothing is near")
   axes = ten_by_ten()
   beside(
     line,

@@ -17,15 +17,17 @@ pub fn are_mostly_open(marks: [Piece], lines: [Line], style: Style) -> Bool {
   }
 
   // Any bend takes a little from a space, so a tenth of the gap is let go.
-  reach = (style.line_width + style.dash_gap * 9 / 10) / 2
-  middles.is_empty() or 2 * count_clear(middles, lines, reach) > middles.size
+  white = style.dash_gap * 9 / 10
+  middles.is_empty() or 2 * count_clear(middles, lines, white) > middles.size
 }
 
-// How many of the points are at least `reach` from every line. They're kept in the squares of a
-// grid, so that a segment is only compared with those around it.
-fn count_clear(points: [Point], lines: [Line], reach: Int) -> Int {
-  var clear = points.group_by(point => (point.x / reach, point.y / reach))
+// How many of the points are the center of a circle of white paper that's `white` across. They're
+// kept in the squares of a grid, so that a segment is only compared with those around it.
+fn count_clear(points: [Point], lines: [Line], white: Int) -> Int {
+  side = lines.map(line => (line.width + white) / 2).max() else return points.size
+  var clear = points.group_by(point => (point.x / side, point.y / side))
   for line in lines {
+    reach = (line.width + white) / 2
     for i in 1..line.points.size {
       (from, to) = (line.points[i - 1], line.points[i])
       around = Rect {
@@ -35,8 +37,8 @@ fn count_clear(points: [Point], lines: [Line], reach: Int) -> Int {
         bottom: max(from.y, to.y),
       }.grown(reach)
 
-      for column in around.left / reach..=around.right / reach {
-        for row in around.top / reach..=around.bottom / reach {
+      for column in around.left / side..=around.right / side {
+        for row in around.top / side..=around.bottom / side {
           edit square = clear.get((column, row)) else continue
           square.retain(
             point => not around.has(point) or point.distance_to_segment(from, to) >= reach

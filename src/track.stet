@@ -8,6 +8,7 @@ import ./stroke { Stretch, Stroke }
 import ./style { Style }
 import ./zone { Zone, are_in_order, have_step, near_stretches, nearest_step, take_in }
 
+// Other curves' lines stay out of `zone`. If lone dots are wider, they stay out of `wide_zone`.
 // `tangle` is where it first runs too close to itself for a long stretch. Another sheet wouldn't
 // help with that, so the reader is warned. She's also warned of `merged_dot`, which is the first of
 // its lone dots to have less than the dash gap of white from an earlier one.
@@ -15,13 +16,24 @@ pub type Track {
   pub readonly label: Phrase,
   pub readonly strokes: List<Stroke>,
   pub readonly zone: Zone,
+  wide_zone: Zone?,
   pub readonly tangle: Point?,
   pub readonly merged_dot: Point?,
 }
-  claim every stroke in @strokes { @zone.surrounds(stroke) }
+  claim every stroke in @strokes {
+    @zone.surrounds(stroke) and @zone_for_dots().surrounds(stroke)
+  }
 
-// Whether the track's zone was made for the reader's gap.
-pub spec fn Track.suits(self, style: Style) -> Bool { is_for_width(@zone, style.line_width, style) }
+// Where another curve's lone dot would be too near.
+pub fn Track.zone_for_dots(self) -> read Zone {
+  if @wide_zone is some(wide) { wide } else { @zone }
+}
+
+// Whether the track's zones were made for the reader's gap.
+pub spec fn Track.suits(self, style: Style) -> Bool {
+  is_for_width(@zone, style.line_width, style)
+    and is_for_width(@zone_for_dots(), style.dot_size(), style)
+}
 
 // Whether ink of this width has the reader's gap from what the zone surrounds, if it stays outside.
 pub spec fn is_for_width(zone: Zone, width: Int, style: Style) -> Bool {
@@ -43,9 +55,15 @@ pub fn Track.new(label: Phrase, take strokes: List<Stroke>, plot: Rect, style: S
   claim result.suits(style) and result.label == label
 
   nearby = zone_for_width(style.line_width, strokes, plot, style)
+  wide_zone: Zone? = if style.dot_size() == style.line_width {
+    none
+  } else {
+    zone_for_width(style.dot_size(), strokes, plot, style)
+  }
+
   tangle = first_tangle(strokes, plot, style)
   merged_dot = first_merged_dot(strokes, style.dot_spacing())
-  Track { label, strokes, zone: nearby, tangle, merged_dot }
+  Track { label, strokes, zone: nearby, wide_zone, tangle, merged_dot }
 }
 
 // Whether no two of its samples are joined, so that it has no line to carry a texture.
@@ -178,13 +196,21 @@ pub spec fn can_be_followed(pieces: [Piece], stroke: Int, length: Int, longest: 
   }
 }
 
+// The zones of the curves that come earlier on a sheet.
+pub data Obstacles { to_lines: List<read Zone> = [], to_dots: List<read Zone> = [] }
+
+pub fn Obstacles.to(self, stroke: Stroke) -> [read Zone] {
+  if stroke.is_dot() { @to_dots } else { @to_lines }
+}
+
 // Opens a break wherever the track is in another's zone, at least as long as the space between two
 // dashes. Returns none if the breaks wouldn't be small: if one is a long stretch, as it can be
-// across two lines, or they take most of a stroke.
-pub fn Track.give_way(self, zones: [read Zone], style: Style) -> Broken? {
+// across two lines, or they take most of a stroke, as any break in a lone dot would.
+pub fn Track.give_way(self, obstacles: Obstacles, style: Style) -> Broken? {
   claim if result is some(broken) {
     every piece in broken.pieces {
-      0 <= piece.stroke < @strokes.size and is_clear(@strokes[piece.stroke], piece.stretch, zones)
+      0 <= piece.stroke < @strokes.size
+        and is_clear(@strokes[piece.stroke], piece.stretch, obstacles.to(@strokes[piece.stroke]))
     }
   }
 
@@ -200,7 +226,7 @@ pub fn Track.give_way(self, zones: [read Zone], style: Style) -> Broken? {
       can_be_followed(broken.pieces, done, @strokes[done].length(), style.long_stretch)
     }
 
-    gaps = near_stretches(stroke, zones, style.dash_spacing(), style.line_spacing())
+    gaps = near_stretches(stroke, obstacles.to(stroke), style.dash_spacing(), style.line_spacing())
     kept = try around_small_gaps(gaps, stroke.length(), style.long_stretch)
     for gap in gaps { broken.breaks.push(stroke.point_at(gap.middle())) }
     broken.pieces.append(kept.map(stretch => Piece { stroke: index, stretch }))

@@ -4,9 +4,13 @@ import ./geometry { mm }
 fn level(y: Int) -> Track { track_through([(60, y), (160, y)]) }
 
 fn broken_by(track: Track, others: [Track]) -> Broken? {
-  var zones = List<read Zone>()
-  for other in others { zones.push(other.zone) }
-  track.give_way(zones, usual_style)
+  var obstacles = Obstacles {}
+  for other in others {
+    obstacles.to_lines.push(other.zone)
+    obstacles.to_dots.push(other.zone_for_dots())
+  }
+
+  track.give_way(obstacles, usual_style)
 }
 
 test "lines run too close if they're side by side or cross at a shallow angle" {

@@ -1,9 +1,14 @@
 // Why ink whose steps are outside a curve's zone is a full gap from that curve's ink.
 part of ink
 
-spec fn avoid(marks: [Piece], track: Track, zones: [read Zone]) -> Bool {
+spec fn avoid(marks: [Piece], track: Track, obstacles: Obstacles) -> Bool {
   every mark in marks {
-    track.has(mark) and is_clear(track.strokes[mark.stroke], mark.stretch, zones)
+    track.has(mark)
+      and is_clear(
+        track.strokes[mark.stroke],
+        mark.stretch,
+        obstacles.to(track.strokes[mark.stroke]),
+      )
   }
 }
 
@@ -12,37 +17,33 @@ proof fn gives_way(
   track: Track,
   earlier_ink: Ink,
   earlier: Track,
-  zones: [read Zone],
+  obstacles: Obstacles,
   rank: Int,
   style: Style,
 ) {
-  require ink.lies_on(track, style), avoid(ink.marks, track, zones)
+  require ink.lies_on(track, style), avoid(ink.marks, track, obstacles)
   require earlier_ink.lies_on(earlier, style), earlier.suits(style)
-  require 0 <= rank < zones.size, identical(zones[rank], earlier.zone)
+  require 0 <= rank < obstacles.to_lines.size, identical(obstacles.to_lines[rank], earlier.zone)
+  require rank < obstacles.to_dots.size, identical(obstacles.to_dots[rank], earlier.zone_for_dots())
   claim keep_apart(ink, earlier_ink, style.line_gap)
 
-  prove every i in 0..ink.lines.size {
-    every j in 0..earlier_ink.lines.size {
-      lines_keep_apart(ink.lines[i], earlier_ink.lines[j], earlier.zone.reach)
+  prove every i, a in ink.lines {
+    every j, b in earlier_ink.lines {
+      lines_keep_apart(a, b, style.line_gap + (a.width + b.width).ceil_div(2))
     }
   } by {
     spec mark = ink.marks[i]
     spec other = earlier_ink.marks[j]
     spec stroke = track.strokes[mark.stroke]
     spec own = earlier.strokes[other.stroke]
-    prove are_far(stroke, mark.stretch, own, other.stretch, earlier.zone.reach + 6) by {
+    spec zones = obstacles.to(stroke)
+    spec reach = zones[rank].reach_from(own)
+    prove reach == style.line_gap + (a.width + b.width).ceil_div(2)
+    prove are_far(stroke, mark.stretch, own, other.stretch, reach + 6) by {
       clear_is_far(stroke, mark.stretch, own, other.stretch, zones, rank)
     }
 
-    far_lines(
-      ink.lines[i],
-      stroke,
-      mark.stretch,
-      earlier_ink.lines[j],
-      own,
-      other.stretch,
-      earlier.zone.reach,
-    )
+    far_lines(a, stroke, mark.stretch, b, own, other.stretch, reach)
   }
 }
 
