@@ -27,15 +27,21 @@ pub fn beside(
 
   // Any further out, it could be read as part of an axis.
   room = Rect { ..plot.grown(cell_height / 2), left: plot.left, right: style.printable().right }
-  places = anchors(track, pieces)
+  places = anchors(track, pieces, style)
   for slack in [0, 2 * mm] {
     for anchor in places {
+      distance = style.label_spacing() + anchor.overhang + slack
       for side in sides {
-        label = label_near(anchor, side, style.label_spacing() + slack, track.label)
+        label = label_near(anchor.point, side, distance, track.label)
         bounds = label.bounds()
         if room.contains(bounds)
-            and is_clear_of(bounds, rivals, distance_from_dots(label, anchor) + style.line_gap)
-            and is_clear_of(bounds, track.strokes, style.label_spacing())
+            and is_clear_of(
+              bounds,
+              rivals,
+              distance_from_dots(label, anchor) + style.line_gap,
+              style,
+            )
+            and is_clear_of(bounds, track.strokes, style.label_spacing(), style)
             and page.has_room_for(label) {
           return label
         }
@@ -54,16 +60,28 @@ pub fn in_margin(track: Track, plot: Rect, style: Style) -> Label {
   }
 }
 
-fn anchors(track: Track, pieces: [Piece]) -> List<Point> {
+// A place on a curve. Its ink reaches `overhang` further from there than a line's would.
+data Anchor { point: Point, overhang: Int }
+
+fn overhang_of(stroke: Stroke, style: Style) -> Int {
+  if stroke.is_dot() { style.dot_overhang() } else { 0 }
+}
+
+fn anchors(track: Track, pieces: [Piece], style: Style) -> List<Anchor> {
   step = max(2 * mm, pieces.sum(piece => piece.stretch.length()) / max_anchors)
-  var points = List<Point>()
+  var places = List<Anchor>()
   for from_end in 0..pieces.size by pieces.size / max_anchors + 1 {
-    Piece { stroke, stretch } = pieces[pieces.size - 1 - from_end]
-    for at in stretch.from..stretch.to by step { points.push(track.strokes[stroke].point_at(at)) }
-    points.push(track.strokes[stroke].point_at(stretch.to))
+    Piece { stroke: index, stretch } = pieces[pieces.size - 1 - from_end]
+    stroke = track.strokes[index]
+    overhang = overhang_of(stroke, style)
+    for at in stretch.from..stretch.to by step {
+      places.push(Anchor { point: stroke.point_at(at), overhang })
+    }
+
+    places.push(Anchor { point: stroke.point_at(stretch.to), overhang })
   }
 
-  points.sorted_by(point => -point.x)
+  places.sorted_by(anchor => -anchor.point.x)
 }
 
 fn label_near(anchor: Point, side: (Int, Int), distance: Int, phrase: Phrase) -> Label {
@@ -81,14 +99,17 @@ fn offset(side: Int, distance: Int, size: Int) -> Int {
 }
 
 // From the edge of the nearest raised dot, rounded up. A finger doesn't feel the rest of a cell.
-fn distance_from_dots(label: Label, point: Point) -> Int {
-  nearest = label.dots().map(dot => dot.distance_to(point)).min() else panic("a name has a dot")
-  nearest + 1 - braille.dot_radius
+fn distance_from_dots(label: Label, anchor: Anchor) -> Int {
+  nearest =
+    label.dots().map(dot => dot.distance_to(anchor.point)).min() else panic("a name has a dot")
+  nearest + 1 - braille.dot_radius - anchor.overhang
 }
 
-// Unlike the page's own test, this also counts the breaks and the spaces between dashes.
-fn is_clear_of(bounds: Rect, strokes: [Stroke], margin: Int) -> Bool {
+// Unlike the page's own test, this also counts the breaks and the spaces between dashes. The
+// margin is from the center of a line, and grows for a wider dot.
+fn is_clear_of(bounds: Rect, strokes: [Stroke], line_margin: Int, style: Style) -> Bool {
   for stroke in strokes {
+    margin = line_margin + overhang_of(stroke, style)
     for index, point in stroke.points {
       if not bounds.is_clear_of(stroke.points[max(index - 1, 0)], point, margin) { return false }
     }

@@ -1,4 +1,4 @@
-import ./fixtures { ten_by_ten, track_through, usual_style }
+import ./fixtures { ten_by_ten, track_of, track_through, usual_style, with_dots_of }
 
 // Labels a level line from 60 to 160 mm across, and 100 mm down.
 fn corner_among(rivals: [Track], name: Str = "ab") -> Point? {
@@ -34,6 +34,29 @@ test "a curve that's hemmed in on both sides has no place for a label" {
     track_through([(45, 94), (200, 94)]),
     track_through([(45, 106), (200, 106)]),
   ]) is none
+}
+
+// Labels a dot that's 9 mm across, at 100 mm each way.
+fn corner_beside_dot(rival: [List<(Int, Int)>]) -> Point? {
+  sizes = with_dots_of(9)
+  dot = track_of([[(100, 100)]], sizes, "l")
+  whole = dot.give_way(track.Obstacles {}, sizes) else panic("nothing is near")
+  axes = ten_by_ten()
+  beside(dot, whole.pieces, track_of(rival, sizes).strokes, axes.page, axes.plot, sizes)?.corner
+}
+
+const right_of_dot = Point { x: 107_500, y: 96_750 }
+
+test "a label keeps the gap from a large dot's edge" {
+  expect corner_beside_dot([]) == right_of_dot
+}
+
+// The label's cell ends at 111.5 mm, and there's 3 mm of white between it and its own dot.
+test "a label's own dot and another curve's are both judged by their edges" {
+  expect corner_beside_dot([[(119, 60), (119, 140)]]) == right_of_dot
+  expect corner_beside_dot([[(117, 60), (117, 140)]]) != right_of_dot
+  expect corner_beside_dot([[(123, 100)]]) == right_of_dot
+  expect corner_beside_dot([[(121, 100)]]) != right_of_dot
 }
 
 test "the margin has room beside a curve along the plot's edge" {

@@ -29,6 +29,9 @@ pub data Style {
 
 pub fn Style.dot_size(self) -> Int { @given_dot_size else @line_width }
 
+// How much further from its center a lone dot reaches than a line does.
+pub fn Style.dot_overhang(self) -> Int { (@dot_size() - @line_width).ceil_div(2) }
+
 // How wide a stroke's ink is.
 pub fn Style.width_of(self, stroke: Stroke) -> Int {
   if stroke.is_dot() { @dot_size() } else { @line_width }
