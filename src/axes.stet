@@ -18,8 +18,8 @@ const max_steps = 10
 pub data Captions { title: Phrase, x_name: Phrase, y_name: Phrase }
 
 // `page` has the axes on it, and `plot` is the part of it where curves go. The two axes meet at
-// `corner`.
-pub data Axes { page: Page, plot: Rect, corner: Point, x: Scale, y: Scale }
+// `corner`. There's room for ink to reach `overhang` further out of the plot than a line does.
+pub data Axes { page: Page, plot: Rect, overhang: Int, corner: Point, x: Scale, y: Scale }
 
 pub data Unnumberable { axis: Text }
 
@@ -43,15 +43,21 @@ pub fn lay_out(
   x_range: Range,
   y_range: Range,
   label_width: Int,
+  overhang: Int = 0,
 ) -> Axes {
   claim if succeeds { result.page.braille_gap == style.braille_gap }
 
   area = style.printable()
   x_name_top = area.bottom - cell_height
   x_numbers_top = x_name_top - style.row_pitch()
-  plot_to_numbers = style.line_spacing() + zero_tick_length + style.label_spacing()
 
-  top = area.top + 2 * style.row_pitch() + max(cell_height, style.line_width).ceil_div(2)
+  // The axes stand off from the plot, so that a curve along its edge is still a full gap away.
+  stand_off = style.line_spacing() + overhang
+  plot_to_numbers = stand_off + zero_tick_length + style.label_spacing()
+
+  top = area.top
+    + 2 * style.row_pitch()
+    + max(cell_height, style.line_width + 2 * overhang).ceil_div(2)
   y = vertical_ruler(style, table, y_range, top, x_numbers_top - plot_to_numbers)
   left = area.left + y.widest_number() + plot_to_numbers
   x = horizontal_ruler(
@@ -59,7 +65,7 @@ pub fn lay_out(
     table,
     x_range,
     left,
-    area.right - label_width - style.label_spacing(),
+    area.right - label_width - style.label_spacing() - overhang,
   )
 
   var page = style.blank_page()
@@ -72,8 +78,7 @@ pub fn lay_out(
     x_name_top,
   )
 
-  // The axes stand off from the plot, so that a curve along its edge is still a full gap away.
-  corner = Point { x: x.start - style.line_spacing(), y: y.start + style.line_spacing() }
+  corner = Point { x: x.start - stand_off, y: y.start + stand_off }
   width = style.line_width
   page.draw(Line {
     points: [Point { ..corner, y: y.end }, corner, Point { ..corner, x: x.end }],
@@ -100,6 +105,7 @@ pub fn lay_out(
   Axes {
     page,
     plot: Rect { left: x.start, top: y.end, right: x.end, bottom: y.start },
+    overhang,
     corner,
     x: x.scale,
     y: y.scale,

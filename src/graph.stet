@@ -3,6 +3,7 @@
 import ./axes { Axes, Captions }
 import ./braille { Cell, Phrase }
 import ./braille_table { Table }
+import ./geometry { Rect }
 import ./ink
 import ./key { Key }
 import ./plotting { Clipping }
@@ -10,6 +11,7 @@ import ./reference { References }
 import ./samples { Curve }
 import ./scale { Range }
 import ./sheets { Sheet, can_be_told_apart, times_drawn }
+import ./stroke { Stroke }
 import ./style { NoRoom, Style }
 import ./texture { Texture }
 import ./track { Track }
@@ -107,12 +109,10 @@ pub fn draw(request: Request, table: Table, style: Style) -> Graph {
     y_name: abbreviations.label_for(y_name, max_caption_cells),
   }
 
-  (x_range, y_range) = ranges_of(request) else fail Undrawable.all_outside
   label_width = labels.map(label => label.width()).max() else 0
-  frame = axes.lay_out(style, table, captions, x_range, y_range, label_width)
+  (frame, plotted) = plot_on_axes(request, captions, label_width, table, style)
   var tracks = List<Track>(), clippings = List<Clipping>()
-  for index, curve in request.curves {
-    (strokes, clipping) = plotting.plot(curve, frame)
+  for index, (strokes, clipping) in take plotted {
     tracks.push(Track(labels[index], strokes, frame.plot, style))
     clippings.push(clipping)
   }
@@ -120,6 +120,34 @@ pub fn draw(request: Request, table: Table, style: Style) -> Graph {
   drawn = sheets.arrange(tracks, frame, table, style)
   if drawn.is_empty() { fail Undrawable.all_outside }
   Graph { names, tracks, clippings, key: abbreviations, axes: frame, sheets: drawn }
+}
+
+// Lays out the axes and plots each curve. The plot only gives up room to large dots if one of them
+// is near its edge.
+fn plot_on_axes(
+  request: Request,
+  captions: Captions,
+  label_width: Int,
+  table: Table,
+  style: Style,
+) -> (Axes, List<(List<Stroke>, Clipping)>) {
+  claim if succeeds {
+    result.0.page.braille_gap == style.braille_gap and result.1.size == request.curves.size
+  }
+
+  (x_range, y_range) = ranges_of(request) else fail Undrawable.all_outside
+  usual = axes.lay_out(style, table, captions, x_range, y_range, label_width)
+  plotted = request.curves.map(curve => plotting.plot(curve, usual))
+  inner = usual.plot.grown(-style.dot_overhang())
+  if plotted.all(((strokes, _)) => has_every_dot(inner, strokes)) { return (usual, plotted) }
+
+  roomy = axes.lay_out(style, table, captions, x_range, y_range, label_width, style.dot_overhang())
+  replotted = request.curves.map(curve => plotting.plot(curve, roomy))
+  (roomy, replotted)
+}
+
+fn has_every_dot(area: Rect, strokes: [Stroke]) -> Bool {
+  strokes.all(stroke => not stroke.is_dot() or area.has(stroke.start()))
 }
 
 // The index of the sheet that has the curve with this label, and the texture of its line, if it has

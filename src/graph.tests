@@ -1,5 +1,6 @@
-import ./fixtures { request_for, ueb, usual_style }
+import ./fixtures { request_for, ueb, usual_style, with_dots_of }
 import ./geometry { Point }
+import ./labeling
 
 fn drawn(request: Request) -> Graph { draw(request, ueb(), usual_style) }
 
@@ -82,6 +83,32 @@ test "rounding errors in the samples don't change what's drawn" (corners: [(Halv
   expect points_in_unit_square(noisy) == points_in_unit_square(exact)
 }
 
+fn ten_by_ten_graph(rows: Str, sizes: Style) -> Graph {
+  range = Range { low: 0.0, high: 10.0 }
+  draw(Request { ..request_for("x,f\n{rows}"), x_range: range, y_range: range }, ueb(), sizes)
+}
+
+test "the plot shrinks only if a large dot is near its edge" {
+  (rows, shrinks) = each(
+    ("0,0\n10,10", false),
+    ("0,0\n10,10\n\n1,9", false),
+    ("0.1,5", true),
+    ("9.9,5", true),
+    ("5,0.1", true),
+    ("5,9.9", true),
+  )
+  usual = ten_by_ten_graph(rows, usual_style).axes.plot
+  plot = ten_by_ten_graph(rows, with_dots_of(10)).axes.plot
+  expect usual.contains(plot) and (plot != usual) == shrinks
+}
+
+test "a label in the margin keeps the gap from a large dot in the plot's corner" {
+  sizes = with_dots_of(10)
+  graph = ten_by_ten_graph("10,10", sizes)
+  bounds = labeling.in_margin(graph.tracks[0], graph.axes, sizes).bounds()
+  expect bounds.left - graph.axes.plot.right == 8000 and sizes.printable().contains(bounds)
+}
+
 type Gap = Int where 100 <= it <= 100_000
 
 test "with any gaps, the layout fits or says that there's no room" (
@@ -100,4 +127,30 @@ test "with any gaps, the layout fits or says that there's no room" (
   }
 
   expect graph.sheets.flat_map(sheet => sheet.members) == [0, 1]
+}
+
+type DotSize = Int where 100 <= it <= 10_000
+type SmallGap = Int where 100 <= it <= 12_000
+
+test "dots on every edge are whole, and keep the gap from the axes" (
+  paper: style.Paper,
+  widths: [DotSize; 2],
+  gaps: [SmallGap; 2],
+) {
+  (line_width, size) = (min(widths[0], widths[1]), max(widths[0], widths[1]))
+  [line_gap, braille_gap] = gaps
+  sizes = Style { ..usual_style, paper, line_width, line_gap, braille_gap, given_dot_size: size }
+  graph = ten_by_ten_graph("0,0\n\n0,10\n\n10,10\n\n10,0", sizes)
+  dots = graph.sheets[0].inks[0].lines
+  expect dots.size == 4
+  for dot in dots {
+    center = dot.points[0]
+    expect dot.width == size and sizes.printable().grown(-size / 2).has(center)
+    for line in graph.axes.page.lines {
+      for i in 1..line.points.size {
+        distance = center.distance_to_segment(line.points[i - 1], line.points[i])
+        expect 2 * distance >= 2 * line_gap + size + line_width
+      }
+    }
+  }
 }

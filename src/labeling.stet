@@ -1,4 +1,5 @@
 // Finds a place for a curve's label, where it can't be taken for another curve's.
+import ./axes { Axes }
 import ./braille { Label, Phrase, cell_height }
 import ./geometry { Point, Rect, mm }
 import ./page { Page }
@@ -53,9 +54,9 @@ pub fn beside(
 }
 
 // A curve that has a sheet to itself can always be labeled in the column right of the plot.
-pub fn in_margin(track: Track, plot: Rect, style: Style) -> Label {
+pub fn in_margin(track: Track, axes: Axes, style: Style) -> Label {
   Label {
-    corner: Point { x: plot.right + style.label_spacing(), y: plot.top },
+    corner: Point { x: axes.plot.right + axes.overhang + style.label_spacing(), y: axes.plot.top },
     phrase: track.label,
   }
 }

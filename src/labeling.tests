@@ -61,7 +61,7 @@ test "a label's own dot and another curve's are both judged by their edges" {
 
 test "the margin has room beside a curve along the plot's edge" {
   axes = ten_by_ten()
-  label = in_margin(track_through([(60, 100)]), axes.plot, usual_style)
+  label = in_margin(track_through([(60, 100)]), axes, usual_style)
   expect axes.page.has_room_for(label) and usual_style.printable().contains(label.bounds())
   expect label.bounds().left - axes.plot.right == 3500
 }

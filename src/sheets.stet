@@ -153,7 +153,7 @@ fn compose(members: [Int], number: Phrase, tracks: [Track], axes: Axes, style: S
     rivals = members.filter(other => other != member).flat_map(other => tracks[other].strokes)
     nearby = labeling.beside(tracks[member], inks[rank].marks, rivals, page, axes.plot, style)
     if nearby is none and members.size > 1 { return none }
-    label = nearby else labeling.in_margin(tracks[member], axes.plot, style)
+    label = nearby else labeling.in_margin(tracks[member], axes, style)
     page.write(label)
     labels.push(label)
   }
