@@ -50,6 +50,18 @@ With `--x-name` there's no warning.
 Values that agree to twelve digits, such as timestamps in nanoseconds, are drawn as a constant.
 Subtract a common start from them first.
 
+## Lone dots
+
+A sample that's joined to no other is a round, solid dot, as wide as a line. `--dot-size` gives
+those dots another diameter, from the line width to 10 mm, and the guide then says what it is.
+
+    tmp/main terms.csv -t tables/ueb.txt -o tmp/terms --dot-size 3
+
+It applies to every lone dot, also in a curve that has lines, such as the value at a jump. Lines,
+braille and the dots of dotted and dash-dot lines keep their sizes. Your gaps are measured from a
+dot's edge, so larger dots can lengthen a break, move a label or a curve, or bring a warning that
+they're too close to feel apart. If one is at the edge of the plot, the plot shrinks a little.
+
 ## Reference lines
 
 `--y-lines` draws level lines, and `--x-lines` upright ones. Give each one list of numbers, with

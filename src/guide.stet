@@ -94,7 +94,7 @@ pub fn warnings(request: Request, graph: Graph) -> List<Text> {
 
 fn introduction(request: Request, style: Style) -> List<Text> {
   orientation = if style.is_portrait { "portrait" } else { "landscape" }
-  [
+  var lines: List<Text> = [
     if request.title.is_empty() {
       output.guide_heading
     } else {
@@ -105,6 +105,8 @@ fn introduction(request: Request, style: Style) -> List<Text> {
     "Lines are {in_mm(style.line_width)} mm wide, and at least {in_mm(style.line_gap)} mm from other curves and {in_mm(style.braille_gap)} mm from braille.",
     "Where two curves meet, the one that's listed later has a break of at most {in_mm(style.long_stretch)} mm.",
   ]
+  if style.given_dot_size is some(size) { lines.push("Lone dots are {in_mm(size)} mm across.") }
+  lines
 }
 
 fn about_axes(request: Request, axes: Axes) -> List<Text> {

@@ -24,6 +24,7 @@ data Options {
   braille_gap: Length = 3,  // the smallest gap that you need around braille
   dash_gap: Length = 2,     // the smallest gap that you can feel between dashes
   line_width: Length = 1,   // how thick lines are
+  dot_size: Millimeters?,   // how wide lone dots are, from the line width (the default) to 10
   // how far curves on a sheet may run close (default: 5 times line gap plus width)
   long_stretch: Length?,
   label_cells: LabelCells = 6,  // the most cells in a curve's label before it moves into the key
@@ -39,7 +40,9 @@ data Options {
   reference_width: Length?,     // how thick those are (default: half the line width)
 }
   where (reference_width?.units else 0) < line_width.units,
-    "--reference-width must be less than the line width"
+    "--reference-width must be less than the line width",
+    dot_size is not some(size) or line_width <= size <= 10,
+    "--dot-size must be from the line width to 10 mm"
 
 Options is cli.Cli {
   files as "CURVES",
@@ -49,6 +52,7 @@ Options is cli.Cli {
   braille_gap as "--braille-gap MM",
   dash_gap as "--dash-gap MM",
   line_width as "--line-width MM",
+  dot_size as "--dot-size MM",
   long_stretch as "--long-stretch MM",
   paper as "--paper",
   x_range as "--x-range LOW:HIGH",
@@ -76,6 +80,7 @@ fn Options.style(self) -> Style {
     dash_gap: @dash_gap.units,
     braille_gap: @braille_gap.units,
     long_stretch: @long_stretch?.units else (5 * (@line_gap.units + @line_width.units)),
+    given_dot_size: @dot_size?.units,
   }
 }
 

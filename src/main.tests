@@ -167,6 +167,89 @@ fn lines_of_width(width: Str, sheet: Int = 1) -> List<Text> {
     .map(row => "{row}")
 }
 
+// The radius of each dot on the first sheet that isn't braille.
+fn saved_radii() -> List<Text> {
+  saved_sheet(1)
+    .lines()
+    .filter(row => row.contains(`stroke="none"`))
+    .map(row => "{(row.cut_text(` r="`).1 else panic("a dot is a circle")).cut('"').0}")
+}
+
+const four_dots = "x,a\n2,2\n\n4,8\n\n6,4\n\n8,6\n"
+const one_sheet = CommandResult { stdout: "sheet-1.svg\nguide.txt\n" }
+
+fn run_on_ten_by_ten(csv: Str, options: Str) -> CommandResult {
+  write_file("c", csv)
+  run_command("c -t ueb -o out --x-range 0:10 --y-range 0:10 {options}")
+}
+
+test "lone dots have the size that she gave, and the guide says so" with scenarios {
+  with_tool(() => {
+    (size, radius) = each(("3", "1.5"), ("1", "0.5"), ("10", "5"))
+    expect run_on_ten_by_ten(four_dots, "--dot-size {size}") == one_sheet
+    expect saved_radii() == [radius, radius, radius, radius]
+    expect saved_guide().contains(" mm.\nLone dots are {size} mm across.\n\nThe axes ")
+  })
+}
+
+test "the value at a jump is a large dot between two usual lines" with scenarios {
+  with_tool(() => {
+    jump = "x,f\n1,2\n5,2\n\n5,5\n\n5,8\n9,8\n"
+    expect run_on_ten_by_ten(jump, "") == one_sheet
+    lines = lines_of_width("1")
+    expect run_on_ten_by_ten(jump, "--dot-size 2.5") == one_sheet
+    expect saved_radii() == ["1.25"] and lines_of_width("1") == lines
+  })
+}
+
+test "the dots of a dotted line keep their size" with scenarios {
+  with_tool(() => {
+    expect run_on_ten_by_ten("x,f,g,h,p\n0,1,3,5,\n5,1,3,5,8\n10,1,3,5,\n", "--dot-size 4")
+      == one_sheet
+    radii = saved_radii()
+    expect radii.size > 50 and radii.last() == "2"
+    expect radii[..radii.size - 1].all(radius => radius == "0.5")
+  })
+}
+
+test "the warning of dots that merge goes by their size" with scenarios {
+  with_tool(() => {
+    dots = "x,a\n2,2\n\n4,5\n\n4.22,5\n\n8,7\n"
+    expect run_on_ten_by_ten(dots, "") == one_sheet
+    warning = `"a" has dots that are too close to feel apart, as at (4.22, 5)`
+    expect run_on_ten_by_ten(dots, "--dot-size 4")
+      == CommandResult { ..one_sheet, stderr: "fingertips: warning: {warning}\n" }
+    expect saved_radii() == ["2", "2", "2", "2"]
+    expect saved_guide().ends_with("\nWarning: {warning}.\n")
+  })
+}
+
+test "a dot size that changes no dot only adds its line to the guide" with scenarios {
+  with_tool(() => {
+    (csv, size) =
+      each((four_dots, "1.5"), ("x,a\n0,0\n\n10,10\n", "1.5"), ("x,f\n0,0\n10,10\n", "10"))
+    expect run_on_ten_by_ten(csv, "--line-width 1.5") == one_sheet
+    (sheet, plain_guide) = (saved_sheet(1), saved_guide())
+    expect run_on_ten_by_ten(csv, "--line-width 1.5 --dot-size {size}") == one_sheet
+    expect saved_sheet(1) == sheet and saved_guide() != plain_guide
+    expect saved_guide().replace("Lone dots are {size} mm across.\n", "") == plain_guide
+  })
+}
+
+test "a dot size that isn't from the line width to 10 mm is refused" with scenarios {
+  with_tool(() => {
+    for size in [
+      "1.5 --line-width 2", "10.5", "10.001", "0.999", "-3", "big", "11 --line-width 11",
+    ] {
+      run = run_on_ten_by_ten(four_dots, "--dot-size {size}")
+      expect run.exit_code == 2 and run.stdout == "" and run.stderr.contains("--dot-size")
+    }
+
+    expect read_file("out/sheet-1.svg") is none
+    expect run_on_ten_by_ten(four_dots, "--line-width 11") == one_sheet
+  })
+}
+
 test "reference lines are half as wide as curves, and change no other ink" with scenarios {
   with_tool(() => {
     (option, width) =
