@@ -30,7 +30,7 @@ pub fn find(curve: Curve, line: Reference, axes: Axes) -> List<Meeting> {
     for contact in contacts(sides) {
       on_line = samples[contact.before + 1..contact.after]
       if on_line.size > 1 {
-        found.append(stretches_along(on_line.map(sample => window.snapped(sample.y)), window))
+        found.append(stretches_along(on_line.map(sample => sample.y), window))
         continue
       }
 
@@ -123,7 +123,7 @@ fn way_through(contact: Contact, sides: [Side]) -> Way {
 
 // A run of places on the line has a stretch from each turn to the next, cut off at the window.
 fn stretches_along(places: [F64], window: Range) -> List<Meeting> {
-  ends = ends_and_turns(places)
+  ends = ends_and_turns(places).map(place => window.snapped(place))
   var found = List<Meeting>()
   for i in 1..ends.size {
     (from, to) = (ends[i - 1], ends[i])

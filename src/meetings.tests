@@ -70,6 +70,7 @@ test "a stretch along the line is cut off at the axes" {
   expect meetings_of("11,5 15,5") == ""
   expect meetings_of("5,5 10.00001,5 7,5") == "5 to 10, 10 to 7"
   expect meetings_of("5,5 15,5 12,5 20,5 -5,5") == "5 to 10, 10 to 0"
+  expect meetings_of("10,5 10.00001,5 7,5") == "10 to 10, 10 to 7"
   expect meetings_of("15,5 10,5 15,5") == "10 to 10, 10 to 10"
 }
 
