@@ -1,6 +1,6 @@
 #!/bin/sh
 # Draws a million samples, a hundred curves, and noise that fills the plot, as a line and as dots.
-# The first and the third are drawn again with reference lines.
+# The first and the third are drawn again with reference lines, and the dots at their largest size.
 set -e
 table=$(dirname "$0")/../tables/ueb.txt
 
@@ -38,3 +38,5 @@ awk 'BEGIN { print "x,f"; for (i = 0; i < 200000; i++) print i "," rand() "\n" }
 "$PROGRAM" spaced.csv -t "$table" -o spaced > /dev/null 2> warnings
 grep -q 'no line, just 200,000 dots' spaced/guide.txt
 [ "$(grep -c 'has dots' warnings)" = 1 ]
+"$PROGRAM" spaced.csv -t "$table" -o spaced --dot-size 10 --y-lines ticks > /dev/null 2> warnings
+[ "$(grep -c ' r="5"' spaced/sheet-1.svg)" = 200000 ]

@@ -11,11 +11,12 @@ import random
 import re
 import subprocess
 import sys
-from dataclasses import dataclass
+from dataclasses import dataclass, replace
 from pathlib import Path
 
-from reading import TABLE, Axes, read_key, read_sheet
-from tracing import STEP, TOLERANCE, Trace, cuts_of, follow, is_outside, length_of, near, parts_of
+from reading import TABLE, Axes, Dot, read_key, read_sheet
+from tracing import STEP, TOLERANCE, Trace, course_of, cuts_of, follow, is_outside, length_of
+from tracing import near, near_edge, parts_of
 
 PLACE = r"\(([-\d.e]+), ([-\d.e]+)\)"
 
@@ -27,6 +28,7 @@ class Sizes:
     dash_gap: float
     line_width: float
     paper: str
+    dot_size: float = None
 
     @property
     def spacing(self):
@@ -49,7 +51,7 @@ def draw(curves, sizes, options):
     command = [os.environ["PROGRAM"], "-t", TABLE, "-o", "out"]
     command += [f"{index}.csv" for index in range(len(curves))]
     for option, value in vars(sizes).items():
-        command += ["--" + option.replace("_", "-"), *str(value).split()]
+        command += ["--" + option.replace("_", "-"), *str(value).split()] if value else []
     for option, value in options.items():
         command += ["--" + option.replace("_", "-"), value]
     run = subprocess.run(command, capture_output=True, text=True)
@@ -70,8 +72,11 @@ def longest_run(points, test):
 
 
 def check_braille(lines, labels, sizes):
-    reach = sizes.braille_gap + sizes.line_width / 2 + 0.7499
-    is_near_line = near([point for line in lines for point in follow(line)], reach)
+    ink = {}
+    for line in lines:
+        width = line.size if isinstance(line, Dot) else sizes.line_width
+        ink.setdefault(width, []).extend(follow(line))
+    is_near_line = near_edge(ink, sizes.braille_gap + 0.7499)
     for label in labels:
         assert not any(map(is_near_line, label.dots)), f"a line crowds {label.text}"
     for a, b in itertools.combinations(labels, 2):
@@ -79,26 +84,31 @@ def check_braille(lines, labels, sizes):
         assert nearest > sizes.braille_gap + 1.4999, f"{a.text} crowds {b.text}"
 
 
+def crowds(ink, other, gap):
+    return any(any(map(near_edge(other, gap + width / 2), points)) for width, points in ink.items())
+
+
 def check_curves(traces, axes, sizes):
     """Every curve can be followed, and is clear of the axes and of the others' ink."""
-    is_near_axes = near([p for line in axes.lines for p in follow(line)], sizes.spacing - 1e-6)
+    frame = {sizes.line_width: [point for line in axes.lines for point in follow(line)]}
     for trace in traces:
-        assert not any(map(is_near_axes, trace.ink)), f"{trace.name} crowds the axes"
+        assert not crowds(trace.ink, frame, sizes.line_gap - 1e-6), f"{trace.name} crowds the axes"
         for part in trace.parts:
             first, *inner, last = part.spaces() if part.marks else [math.inf] * 2
             breaks = [first, last] + [space for space in inner if space >= 2 * sizes.dash_spacing]
             assert max(breaks) < sizes.long_stretch + TOLERANCE, f"{trace.name} is lost"
     for a, b in itertools.permutations(traces, 2):
-        assert not any(map(near(b.ink, sizes.spacing), a.ink)), f"{a.name} crowds {b.name}"
-        is_near = near(b.course, sizes.spacing)
+        assert not crowds(a.ink, b.ink, sizes.line_gap), f"{a.name} crowds {b.name}"
+        is_near = near_edge(b.course, sizes.line_gap + sizes.line_width / 2)
         longest = max(longest_run(part.course, is_near) for part in a.parts)
         assert longest <= sizes.long_stretch, f"{a.name} follows {b.name}"
 
 
 def texture_of(trace, earlier, sizes):
     """Names a texture by the marks on both sides of its spaces, and measures those spaces."""
-    crossed = [point for other in earlier for point in other.course]
-    is_break, may_be_break = near(crossed, sizes.spacing), near(crossed, sizes.spacing + 0.5)
+    crossed = course_of(part for other in earlier for part in other.parts)
+    reach = sizes.line_gap + sizes.line_width / 2
+    is_break, may_be_break = near_edge(crossed, reach), near_edge(crossed, reach + 0.5)
     sure, unsure = set(), set()
     for part in trace.parts:
         for (a, b), (c, d) in zip(part.spans, part.spans[1:]):
@@ -138,9 +148,10 @@ def check_textures(traces, samples, guide, sizes):
 def check_labels(labels, traces, sizes):
     """A label's raised dots are nearer to its own curve's ink than to another, by a line gap."""
     for label, trace in zip(labels, traces):
-        own = min(abs(dot - point) for dot in label.dots for point in trace.ink)
-        rivals = [point for other in traces if other is not trace for point in other.course]
-        is_near_rival = near(rivals, own + sizes.line_gap - STEP / 10)
+        ink = [(point, width) for width, points in trace.ink.items() for point in points]
+        own = min(abs(dot - point) - width / 2 for dot in label.dots for point, width in ink)
+        rivals = course_of(part for other in traces if other is not trace for part in other.parts)
+        is_near_rival = near_edge(rivals, own + sizes.line_gap - STEP / 10)
         assert not any(map(is_near_rival, label.dots)), f"{label.text} could label another curve"
 
 
@@ -161,19 +172,32 @@ def check_course(name, samples, axes, guide):
 
 def check_dots(trace, axes, guide, sizes):
     """There's one warning if any two of a curve's lone dots lack the dash gap, and it gives one."""
-    dots = [part.marks[0][0] for part in trace.parts if part.length < TOLERANCE]
+    dots = [part.marks[0][0] for part in trace.parts if part.is_dot]
+    spacing = sizes.dash_gap + (sizes.dot_size or sizes.line_width)
     pairs = itertools.permutations(dots, 2)
-    merged = [a for a, b in pairs if abs(a - b) < sizes.dash_spacing - 1e-9]
+    merged = [a for a, b in pairs if abs(a - b) < spacing - 1e-9]
     said = re.findall(f'^Warning: "{re.escape(trace.name)}" .*dots.* {PLACE}', guide, re.M)
     assert len(said) == bool(merged), f"{trace.name} has {len(merged)} merged dots"
     assert all(any(axes.names(place, dot) for dot in merged) for place in said)
+
+
+def check_dot_sizes(trace, path):
+    """Each lone dot is one circle of her size, clear of the margins. Other dots keep theirs."""
+    width, height = map(float, re.search(r'viewBox="0 0 (\S+) (\S+)"', path.read_text()).groups())
+    for part in trace.parts:
+        dots = [mark for mark in part.marks if isinstance(mark, Dot)]
+        assert all(dot.has_size(part.width) for dot in dots), f"{trace.name} has a wrong size"
+        if part.is_dot:
+            [[center]] = dots
+            room = min(center.real, center.imag, width - center.real, height - center.imag)
+            assert room - part.width / 2 >= 10, f"a printer would cut a dot of {trace.name}"
 
 
 def check_graph(curves, sizes, **options):
     """Returns the number of sheets."""
     draw(curves, sizes, options)
     key_pages = [read_sheet(path, sizes.line_width) for path in numbered("key")]
-    sheets = [read_sheet(path, sizes.line_width) for path in numbered("sheet")]
+    sheets = [read_sheet(path, sizes.line_width, sizes.dot_size) for path in numbered("sheet")]
     for lines, labels in key_pages + sheets:
         check_braille(lines, labels, sizes)
     entries = read_key(key_pages)
@@ -201,9 +225,10 @@ def check_graph(curves, sizes, **options):
             name = label.text
             if name in key:
                 name = re.fullmatch(f"(.*), sheet {number}", key[name])[1]
-            traces.append(Trace(name, curves[name], axes, marks, sizes.dash_spacing))
+            traces.append(Trace(name, curves[name], axes, marks, sizes))
             check_course(name, curves[name], axes, guide)
             check_dots(traces[-1], axes, guide, sizes)
+            check_dot_sizes(traces[-1], numbered("sheet")[number - 1])
         assert not marks, f"the ink at {marks[0][0]} is on no curve"
         check_curves(traces, axes, sizes)
         check_textures(traces, samples, guide, sizes)
@@ -251,6 +276,25 @@ def check_random_scatter(seed):
         for _ in range(chance.randrange(2, 30)):
             samples += [None, (chance.uniform(4, 7), chance.uniform(4, 7))]
     check_graph(curves, Sizes(3, 3, chance.choice([0.5, 2, 4]), chance.choice([0.3, 1, 2]), "a4"))
+
+
+def random_dots(chance):
+    """A few lone dots, often on an edge or near the middle, and perhaps a line."""
+    samples = chance.choice([[], [], random_curve(chance)])
+    for _ in range(chance.choice([1, 1, 1, 2, 6])):
+        places = [0, 10, chance.uniform(0, 10), chance.uniform(4, 6), chance.uniform(4, 6)]
+        samples += [None, (chance.choice(places), chance.choice(places))]
+    return samples
+
+
+def check_random_dots(seed):
+    chance = random.Random(seed)
+    curves = {name: random_dots(chance) for name in ("p", "Q", "a long name", "r")}
+    curves["f"] = random_curve(chance)
+    gaps = [chance.choice(choices) for choices in [(0.5, 1.5, 3, 5), (0.5, 3, 5), (1, 2, 6)]]
+    paper = chance.choice(["a4", "letter --portrait"])
+    sizes = Sizes(*gaps, chance.choice([0.3, 1, 2]), paper, chance.choice([2, 3.5, 6, 10]))
+    check_graph(curves, sizes, x_range="0:10", y_range="0:10", title="Dots", y_name="a long name")
 
 
 def check_random_formula(seed):
@@ -309,6 +353,7 @@ DOTS = {
     "low": [(0, 0), (10, 1)],
     "middle": [(0, 4), (10, 5)],
 }
+TERMS = {"a": [sample for n in range(1, 21) for sample in [(n, 1 + (-1) ** n / n), None]]}
 LONG = "A Title of 2 or 3 rows that goes on (for α = 0.5) until no paper is wide enough for it"
 
 SIZES = [
@@ -326,9 +371,12 @@ if __name__ == "__main__":
         check_graph(GRAZES, sizes)
         check_graph(SCRAPS, sizes)
         assert check_graph(DOTS, sizes) == 2
+        for family, dot_size in itertools.product([TERMS, SHAPES, SCRAPS, DOTS], [3, 10]):
+            check_graph(family, replace(sizes, dot_size=dot_size))
     check_graph(WAVES, Sizes(3, 3, 18, 1, "a4 --portrait"))
     for seed in range(int(sys.argv[1]) if sys.argv[1:] else 40):
         print("random graph", seed)
         check_random_graph(seed)
         check_random_scatter(seed)
+        check_random_dots(seed)
         check_random_formula(seed)

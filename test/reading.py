@@ -62,10 +62,22 @@ def center(circle):
     return complex(float(circle.get("cx")), float(circle.get("cy")))
 
 
-def read_line(element, width):
+class Dot(list):
+    """A line of one point, with its diameter."""
+
+    def __init__(self, circle):
+        super().__init__([center(circle)])
+        self.size = 2 * float(circle.get("r"))
+
+    def has_size(self, size):
+        return abs(self.size - size) < 0.002
+
+
+def read_line(element, width, dot_size=None):
     if element.get("points") is None:
-        assert abs(float(element[0].get("r")) - width / 2) < 0.001
-        return [center(element[0])]
+        dot = Dot(element[0])
+        assert dot.has_size(width) or (dot_size and dot.has_size(dot_size))
+        return dot
     assert float(element.get("stroke-width")) == width
     return [complex(*map(float, pair.split(","))) for pair in element.get("points").split()]
 
@@ -81,14 +93,14 @@ def read_label(element, row_pitch):
     return Label(dots, text)
 
 
-def read_sheet(path, width, row_pitch=None):
+def read_sheet(path, width, dot_size=None, row_pitch=None):
     """Returns the lines, as lists of points, and the labels."""
     assert "transform" not in path.read_text()
     root = ElementTree.parse(path).getroot()
     assert root.get("viewBox") == f"0 0 {root.get('width')} {root.get('height')}".replace("mm", "")
     _, ink, braille = root
     labels = [read_label(label, row_pitch) for label in braille]
-    return [read_line(line, width) for line in ink], labels
+    return [read_line(line, width, dot_size) for line in ink], labels
 
 
 def read_key(pages):

@@ -13,9 +13,9 @@ from pathlib import Path
 from xml.etree import ElementTree
 
 from measure import CHEBYSHEV, GRAZES, POLES, SHAPES, SIZES, Sizes
-from measure import draw, graph_of, longest_run, numbered, random_curve
+from measure import draw, graph_of, longest_run, numbered, random_curve, random_dots
 from reading import Axes, read_line, read_sheet
-from tracing import STEP, TOLERANCE, follow, near, parts_of
+from tracing import STEP, TOLERANCE, Part, course_of, follow, near, near_edge, parts_of
 
 ROUNDING = 0.4  # Nearness is rounded toward wider gaps, by up to this many millimeters.
 ADDED_TO_GUIDE = "Reference lines|There's no room|It meets|It doesn't meet|Warning: the line"
@@ -59,8 +59,8 @@ def lines_of(options, axes):
     return list(lines.values())
 
 
-def course_of(samples, axes):
-    """Points all along a curve. A value that's a rounding error outside goes on the edge."""
+def drawn_parts(samples, axes, sizes):
+    """The unbroken parts of a curve. A value that's a rounding error outside goes on the edge."""
 
     def snapped(value, ticks):
         low, high = ticks[0][0], ticks[-1][0]
@@ -68,14 +68,14 @@ def course_of(samples, axes):
         return inside if abs(value - inside) <= (high - low) / 100_000 else value
 
     samples = [each and tuple(map(snapped, each, (axes.across, axes.up))) for each in samples]
-    return [point for part in parts_of(samples, axes) for point in follow(part)]
+    return [Part(points, sizes) for points in parts_of(samples, axes)]
 
 
 def check_gaps(line, spans, course, dots, sizes, width):
     """The line keeps both gaps, and has ink wherever the rules don't call for a break."""
-    to_curve = sizes.line_gap + (sizes.line_width + width) / 2
+    to_curve = sizes.line_gap + width / 2
     to_dot = sizes.braille_gap + width / 2 + 0.7499
-    is_near_curve, is_near_dot = near(course, to_curve), near(dots, to_dot)
+    is_near_curve, is_near_dot = near_edge(course, to_curve), near(dots, to_dot)
     for start, end in spans:
         assert -TOLERANCE < start and end < line.length + TOLERANCE, f"{line.name} is too long"
         assert end - start > sizes.spacing - TOLERANCE, f"{line.name} has a scrap"
@@ -85,7 +85,7 @@ def check_gaps(line, spans, course, dots, sizes, width):
         assert start - end - width > sizes.dash_gap - TOLERANCE, f"{line.name} has a short break"
 
     # A label's cells go beyond its raised dots, by up to a blank cell and two rows.
-    may_be_curve = near(course, to_curve + ROUNDING + STEP)
+    may_be_curve = near_edge(course, to_curve + ROUNDING + STEP)
     may_be_braille = near(dots, math.hypot(to_dot + 6, to_dot + 5) + ROUNDING)
     edges = [0, *itertools.chain(*spans), line.length]
     for start, end in zip(edges[::2], edges[1::2]):
@@ -157,7 +157,7 @@ def check_meetings(section, samples, lines):
 def check_graph(curves, sizes, x_lines, y_lines, width=None, **options):
     draw(curves, sizes, options)
     plain_files = {path: path.read_text() for path in Path("out").iterdir()}
-    sheets = [read_sheet(path, sizes.line_width) for path in numbered("sheet")]
+    sheets = [read_sheet(path, sizes.line_width, sizes.dot_size) for path in numbered("sheet")]
     options |= {"x_lines": x_lines, "y_lines": y_lines}
     draw(curves, sizes, options | ({"reference_width": str(width)} if width else {}))
     width = width or sizes.line_width / 2
@@ -174,14 +174,15 @@ def check_graph(curves, sizes, x_lines, y_lines, width=None, **options):
     assert sorted(re.findall(r"[xy] = [-\d.]*\d", opening)) == sorted(line.name for line in lines)
     for path, (_, labels), part in zip(numbered("sheet"), sheets, parts, strict=True):
         heading, *sections = part.split("\n\n")
-        course = []
+        drawn = []
         for name, samples in curves.items():
             for section in [text for text in sections if text.startswith(f"{name}: ")]:
                 check_meetings(section, samples, lines)
-                course += course_of(samples, axes)
+                drawn += drawn_parts(samples, axes, sizes)
         thin = ElementTree.parse(path).findall(f".//*[@stroke-width='{width:g}']")
         pieces = [read_line(element, width) for element in thin]
         dots = [dot for label in labels for dot in label.dots]
+        course = course_of(drawn)
         for line in lines:
             spans = line.take(pieces)
             check_gaps(line, spans, course, dots, sizes, width)
@@ -212,6 +213,13 @@ def check_random_graph(seed):
     check_graph(curves, sizes, *lists, width, x_range="0:10", y_range="0:10")
 
 
+def check_random_dots(seed):
+    chance = random.Random(seed)
+    curves = {name: random_dots(chance) for name in "pqr"}
+    sizes = Sizes(chance.choice([0.5, 3]), 3, 2, 1, "a4", chance.choice([2, 5, 10]))
+    check_graph(curves, sizes, "ticks", "0,5,10", x_range="0:10", y_range="0:10")
+
+
 def bessel(n):
     angles = [math.pi * (i + 0.5) / 100 for i in range(100)]
     return graph_of(lambda x: sum(math.cos(n * t - x * math.sin(t)) for t in angles) / 100, 0, 20)
@@ -227,3 +235,4 @@ if __name__ == "__main__":
     for seed in range(int(sys.argv[1]) if sys.argv[1:] else 40):
         print("random graph", seed)
         check_random_graph(seed)
+        check_random_dots(seed)

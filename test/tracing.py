@@ -31,6 +31,27 @@ def near(points, reach):
     )
 
 
+def near_edge(points_by_width, reach):
+    """Returns a test for being within reach of the edge of ink that's centered on the points."""
+    tests = [near(points, reach + width / 2) for width, points in points_by_width.items()]
+    return lambda point: any(test(point) for test in tests)
+
+
+def by_width(parts, points_of):
+    points = {}
+    for part in parts:
+        points.setdefault(part.width, []).extend(points_of(part))
+    return points
+
+
+def ink_of(parts):
+    return by_width(parts, lambda part: [point for mark in part.marks for point in follow(mark)])
+
+
+def course_of(parts):
+    return by_width(parts, lambda part: part.course)
+
+
 def visible_shares(a, b, axes):
     """How far from sample a to sample b a segment enters the axes, and how far it leaves them."""
     enters, leaves = 0, 1
@@ -84,11 +105,13 @@ def cuts_of(samples, axes):
 class Part:
     """An unbroken part of a curve. `spans` says how far along it each mark starts and ends."""
 
-    def __init__(self, points):
+    def __init__(self, points, sizes):
         self.points, self.marks, self.spans = points, [], []
         self.distances = [0, *itertools.accumulate(abs(b - a) for a, b in zip(points, points[1:]))]
         self.length = self.distances[-1]
         self.course = follow(points)
+        self.is_dot = self.length < TOLERANCE
+        self.width = (self.is_dot and sizes.dot_size) or sizes.line_width
 
     def locate(self, point, after, segment):
         """Returns the first distance after this one that's at the point, with its segment."""
@@ -135,17 +158,16 @@ class Part:
 class Trace:
     """A curve on a sheet. It takes its own marks from the front of the sheet's list."""
 
-    def __init__(self, name, samples, axes, marks, space):
+    def __init__(self, name, samples, axes, marks, sizes):
         self.name = name
-        self.parts = [Part(points) for points in parts_of(samples, axes)]
+        self.parts = [Part(points, sizes) for points in parts_of(samples, axes)]
         for part in self.parts:
-            part.take(marks, space)
+            part.take(marks, sizes.dash_spacing)
         self.marks = [mark for part in self.parts for mark in part.marks]
-        self.ink = [point for mark in self.marks for point in follow(mark)]
-        self.course = [point for part in self.parts for point in part.course]
+        self.ink, self.course = ink_of(self.parts), course_of(self.parts)
 
     def is_only_dots(self):
-        return all(part.length < TOLERANCE for part in self.parts)
+        return all(part.is_dot for part in self.parts)
 
     def is_one_dot(self):
         return len(self.parts) == 1 and self.is_only_dots()
