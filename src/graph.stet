@@ -84,6 +84,13 @@ pub fn draw(request: Request, table: Table, style: Style) -> Graph {
     }
   }
 
+  // No lone dot is left out, resized or moved.
+  claim if succeeds {
+    every sheet in result.sheets {
+      sheet.has_whole_dots(result.tracks, style.given_dot_size else style.line_width)
+    }
+  }
+
   // The pages keep the gap around braille that she asked for.
   claim if succeeds { result.axes.page.braille_gap == style.braille_gap }
 

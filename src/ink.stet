@@ -65,6 +65,13 @@ spec fn Ink.lies_on(self, track: Track, style: Style) -> Bool {
   }
 }
 
+// Whether one of the lines is a round dot of this size, with this center.
+pub spec fn has_dot(lines: [Line], center: Point, size: Int) -> Bool {
+  any line in lines {
+    line.width == size and every point in line.points { point == center }
+  }
+}
+
 // A length with no ink is a break, or else the space between two dashes.
 spec fn longest_hole(style: Style) -> Int {
   max(style.long_stretch, 2 * (style.dash_gap + style.line_width))

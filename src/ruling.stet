@@ -58,6 +58,14 @@ fn rule(edit sheet: Sheet, references: References, tracks: [Track], axes: Axes, 
     style,
   )
 
+  prove every member in sheet.members {
+    0 <= member < tracks.size and every stroke in tracks[member].strokes {
+      curves.surrounds(stroke)
+        and curves.reach_from(stroke)
+          == style.line_gap + (style.width_of(stroke) + width).ceil_div(2)
+    }
+  }
+
   braille =
     sheet.page.labels.map(label => label.bounds().grown(style.braille_gap + width.ceil_div(2)))
   sheet.rulings =

@@ -31,6 +31,16 @@ pub spec fn Sheet.keeps_gaps(self, tracks: [Track], axes: Axes, style: Style) ->
     }
 }
 
+// Whether each stroke of one point is on the page as a dot of this size, centered on that point.
+pub spec fn Sheet.has_whole_dots(self, tracks: [Track], size: Int) -> Bool {
+  opaque
+  every member in @members {
+    0 <= member < tracks.size and every stroke in tracks[member].strokes {
+      if stroke.points.size == 1 { ink.has_dot(@page.lines, stroke.points[0], size) }
+    }
+  }
+}
+
 // Whether each curve's label is on the page.
 pub spec fn Sheet.labels_each(self, tracks: [Track]) -> Bool {
   opaque
@@ -69,6 +79,10 @@ pub fn arrange(tracks: [Track], axes: Axes, table: Table, style: Style) -> List<
     every sheet in result {
       sheet.keeps_gaps(tracks, axes, style) and sheet.labels_each(tracks)
     }
+  }
+
+  claim if succeeds {
+    every sheet in result { sheet.has_whole_dots(tracks, style.dot_size()) }
   }
 
   claim if succeeds {
@@ -140,6 +154,7 @@ fn compose(members: [Int], number: Phrase, tracks: [Track], axes: Axes, style: S
       and sheet.page.extends(axes.page)
       and sheet.keeps_gaps(tracks, axes, style)
       and sheet.labels_each(tracks)
+      and sheet.has_whole_dots(tracks, style.dot_size())
       and not ink.has_dots_and_dotted_line(sheet.members, sheet.inks, tracks)
   }
 
@@ -158,5 +173,22 @@ fn compose(members: [Int], number: Phrase, tracks: [Track], axes: Axes, style: S
     labels.push(label)
   }
 
-  Sheet { members, inks, labels, page }
+  sheet = Sheet { members, inks, labels, page }
+  proof dots_are_whole(sheet, tracks, axes, style)
+  sheet
+}
+
+proof fn dots_are_whole(sheet: Sheet, tracks: [Track], axes: Axes, style: Style) {
+  require sheet.keeps_gaps(tracks, axes, style)
+  claim sheet.has_whole_dots(tracks, style.dot_size())
+
+  prove every rank, member in sheet.members {
+    every index, stroke in tracks[member].strokes {
+      if stroke.points.size == 1 {
+        ink.has_dot(sheet.page.lines, stroke.points[0], style.dot_size())
+      }
+    }
+  } by {
+    ink.traces_dot(sheet.inks[rank], tracks[member], index, style)
+  }
 }

@@ -65,7 +65,11 @@ pub fn Zone.around(strokes: [Stroke], plot: Rect, reach: Size, dot_reach: Size) 
 
   (disk, dot_disk) = (disk_of(reach + allowance), disk_of(dot_reach + allowance))
   var zone = Zone { plot, reach, dot_reach, disk, dot_disk }
-  for stroke in strokes { zone.cover_steps(stroke) }
+  for done, stroke in strokes {
+    invariant every earlier in strokes[..done] { zone.has_steps(earlier, earlier.length() + 1) }
+
+    zone.cover_steps(stroke)
+  }
 
   prove every stroke in strokes { zone.surrounds(stroke) } by { steps_surround(zone, stroke) }
   zone

@@ -241,3 +241,15 @@ proof fn holes_are_short(marks: [Piece], pieces: [Piece], stroke: Int, length: I
 
   claim has_no_long_hole(marks, stroke, length, longest_hole(style))
 }
+
+// A stroke of one point has a mark, and that mark can only be the point itself.
+pub proof fn traces_dot(ink: Ink, track: Track, index: Int, style: Style) {
+  require ink.traces(track, style), 0 <= index < track.strokes.size
+
+  spec stroke = track.strokes[index]
+  claim if stroke.points.size == 1 { has_dot(ink.lines, stroke.points[0], style.dot_size()) }
+
+  if stroke.points.size == 1 and ink.marks.find_where(mark => mark.stroke == index) is some(at) {
+    stroke.line_is_its_point(ink.lines[at].points, ink.marks[at].stretch)
+  }
+}

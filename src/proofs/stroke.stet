@@ -184,3 +184,8 @@ proof fn share_between(
   prove -whole * length <= error * length <= 2 * whole * length
   prove error.abs() <= 2 * whole
 }
+
+pub proof fn Stroke.line_is_its_point(self, points: [Point], stretch: Stretch) {
+  require @points.size == 1, @has_line(points, stretch)
+  claim every point in points { point == @points[0] }
+}
