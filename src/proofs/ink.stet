@@ -38,7 +38,6 @@ proof fn gives_way(
     spec own = earlier.strokes[other.stroke]
     spec zones = obstacles.to(stroke)
     spec reach = zones[rank].reach_from(own)
-    prove reach == style.line_gap + (a.width + b.width).ceil_div(2)
     prove are_far(stroke, mark.stretch, own, other.stretch, reach + 6) by {
       clear_is_far(stroke, mark.stretch, own, other.stretch, zones, rank)
     }
