@@ -48,7 +48,8 @@
   the line, and so is a stretch, with each segment rounded down to a micrometer. Lengths may be from
   0.1 to 1000 mm.
 - A lone dot is any part of a curve that has no length on the paper, such as a sample that's repeated
-  or a line that only touches an edge. Its radius is rounded down to a micrometer.
+  or a line that only touches an edge. A dot that's as wide as a line has its radius rounded down to
+  a micrometer, and a larger one is exact.
 - Every gap is measured from the edge of a lone dot, whatever its size. A dot never gets a break, so
   one that's too near an earlier curve moves its own curve to another sheet.
 - The axes run along the left and the bottom, clear of the curves, and not through zero. If a lone

@@ -7,6 +7,13 @@ pub type Millimeters = Decimal(3)
 // Writes a length in millimeters, with no unit.
 pub fn in_mm(length: Int) -> Text { Millimeters.units(length).text().without_trailing_zeros() }
 
+type FineMillimeters = Decimal(4)
+
+// The same for half of a length, with nothing lost if it's odd.
+pub fn half_in_mm(length: Int) -> Text {
+  FineMillimeters.units(5 * length).text().without_trailing_zeros()
+}
+
 pub data Point { x: Int, y: Int }
 
 pub fn Point.distance_to(self, other: Point) -> Int {

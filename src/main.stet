@@ -131,7 +131,8 @@ fn make_files(request: Request, lines: Wanted, table: Table, sizes: Style) -> Pr
   ruling.add_lines(edit drawn, lines, sizes)
   var files = List<File>()
   for index, sheet in drawn.sheets {
-    contents = svg.render(sheet.page, output.sheet_title(index, drawn.sheets.size))
+    title = output.sheet_title(index, drawn.sheets.size)
+    contents = svg.render(sheet.page, title, exact_size: sizes.wide_dot_size())
     files.push(File { name: output.sheet_name(index), contents })
   }
 

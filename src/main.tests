@@ -185,7 +185,7 @@ fn run_on_ten_by_ten(csv: Str, options: Str) -> CommandResult {
 
 test "lone dots have the size that she gave, and the guide says so" with scenarios {
   with_tool(() => {
-    (size, radius) = each(("3", "1.5"), ("1", "0.5"), ("10", "5"))
+    (size, radius) = each(("3", "1.5"), ("1", "0.5"), ("10", "5"), ("3.175", "1.5875"))
     expect run_on_ten_by_ten(four_dots, "--dot-size {size}") == one_sheet
     expect saved_radii() == [radius, radius, radius, radius]
     expect saved_guide().contains(" mm.\nLone dots are {size} mm across.\n\nThe axes ")

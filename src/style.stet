@@ -29,6 +29,11 @@ pub data Style {
 
 pub fn Style.dot_size(self) -> Int { @given_dot_size else @line_width }
 
+// The size of lone dots, if they're wider than lines.
+pub fn Style.wide_dot_size(self) -> Int? {
+  if @dot_size() == @line_width { none } else { @dot_size() }
+}
+
 // How much further from its center a lone dot reaches than a line does.
 pub fn Style.dot_overhang(self) -> Int { (@dot_size() - @line_width).ceil_div(2) }
 

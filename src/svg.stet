@@ -1,16 +1,17 @@
 // Writes a page as SVG, in black alone. One unit is one millimeter, and nothing is transformed.
 import markup
 import ./braille { Label }
-import ./geometry { Point, in_mm }
+import ./geometry { Point, half_in_mm, in_mm }
 import ./page { Line, Page }
 
-pub fn render(page: Page, title: Str) -> Text {
+// A dot's radius is rounded down to a micrometer, unless its diameter is `exact_size`.
+pub fn render(page: Page, title: Str, exact_size: Int? = none) -> Text {
   (width, height) = (in_mm(page.paper.width()), in_mm(page.paper.height()))
   document: Html = """
     <svg xmlns="http://www.w3.org/2000/svg" width="{width}mm" height="{height}mm" viewBox="0 0 {width} {height}">
     <title>{title}</title>
     <g fill="none" stroke="black" stroke-linecap="round" stroke-linejoin="round">
-    {page.lines.map(render_line)}</g>
+    {page.lines.map(line => render_line(line, exact_size))}</g>
     <g fill="black">
     {page.labels.map(render_label)}</g>
     </svg>
@@ -26,10 +27,11 @@ pub fn title_of(document: Str) -> Str? {
   (try rest).cut('\n').0.strip_prefix("<title>")?.strip_suffix("</title>")
 }
 
-fn render_line(line: Line) -> Html {
+fn render_line(line: Line, exact_size: Int?) -> Html {
   // Some printers drop a line of no length, so a dot is written as a circle.
   if line.points.all(point => point == line.points[0]) {
-    return "<g fill=\"black\" stroke=\"none\">{circle(line.points[0], line.width / 2)}</g>\n"
+    radius = if line.width == exact_size { half_in_mm(line.width) } else { in_mm(line.width / 2) }
+    return "<g fill=\"black\" stroke=\"none\">{circle(line.points[0], radius)}</g>\n"
   }
 
   points = line.points.map(point => "{in_mm(point.x)},{in_mm(point.y)}").join(" ")
@@ -38,10 +40,10 @@ fn render_line(line: Line) -> Html {
 
 // The print goes in a title, which a screen reader can speak and a printer doesn't print.
 fn render_label(label: Label) -> Html {
-  dots = label.dots().map(dot => circle(dot, braille.dot_radius))
+  dots = label.dots().map(dot => circle(dot, in_mm(braille.dot_radius)))
   "<g><title>{label.phrase.print}</title>{dots}</g>\n"
 }
 
-fn circle(center: Point, radius: Int) -> Html {
-  "<circle cx=\"{in_mm(center.x)}\" cy=\"{in_mm(center.y)}\" r=\"{in_mm(radius)}\"/>"
+fn circle(center: Point, radius: Str) -> Html {
+  "<circle cx=\"{in_mm(center.x)}\" cy=\"{in_mm(center.y)}\" r=\"{radius}\"/>"
 }

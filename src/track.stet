@@ -55,12 +55,7 @@ pub fn Track.new(label: Phrase, take strokes: List<Stroke>, plot: Rect, style: S
   claim result.suits(style) and result.label == label
 
   nearby = zone_for_width(style.line_width, strokes, plot, style)
-  wide_zone: Zone? = if style.dot_size() == style.line_width {
-    none
-  } else {
-    zone_for_width(style.dot_size(), strokes, plot, style)
-  }
-
+  wide_zone = style.wide_dot_size().map(size => zone_for_width(size, strokes, plot, style))
   tangle = first_tangle(strokes, plot, style)
   merged_dot = first_merged_dot(strokes, style.dot_spacing())
   Track { label, strokes, zone: nearby, wide_zone, tangle, merged_dot }
