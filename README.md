@@ -60,7 +60,7 @@ those dots another diameter, from the line width to 10 mm, and the guide then sa
 It applies to every lone dot, also in a curve that has lines, such as the value at a jump. Lines,
 braille and the dots of dotted and dash-dot lines keep their sizes. Your gaps are measured from a
 dot's edge, so larger dots can lengthen a break, move a label or a curve, or bring a warning that
-they're too close to feel apart. If one is at the edge of the plot, the plot shrinks a little.
+they're too close to feel apart. If one is near the plot's edge, the plot shrinks a little.
 
 ## Reference lines
 
@@ -119,10 +119,13 @@ Proved, for every graph that's drawn:
 - Two curves never share a sheet if an unbroken part of one stays within your line gap of the other
   for more than a long stretch. That curves aren't parted without need is only tested.
 - There's more than your line gap of white between any two curves on a sheet, at every point of
-  their ink. Their gap from the axes is only tested.
+  their ink, however large their dots. Their gap from the axes is only tested.
 - Until reference lines are added, a sheet's only lines are its axes and ink that runs along its
   curves. Every part of a curve has some ink, and no length without any is more than a long stretch,
   or twice the dash gap plus twice the line width if that's more.
+- Each lone dot of a plotted curve is on that curve's sheet as a whole dot of your size, centered on
+  its point. All other ink along a curve has the line width. That a dot is clear of the paper's
+  margins is only tested.
 - Adding reference lines to the finished sheets leaves all their other ink and braille as it was.
 - There's more than your line gap of white between a reference line and the whole course of each
   curve on its sheet, including lone dots, breaks and the spaces between dashes. That the line is in
@@ -150,8 +153,8 @@ curve's spaces keep nine tenths of your dash gap, and that breaks are no shorter
 
 The function that picks out meetings is proved to find each run of samples on a line and each step
 across it, once and in order, and nothing else. It's told which side each sample is on. Deciding
-that, working out the place and the word, keeping to the axes and writing the sentence are only
-tested.
+that, working out the place and the word, finding the turns, keeping to the axes and writing the
+sentence are only tested.
 
 Also only tested: that a label's raised dots are nearest to its own curve, the numbers on the axes,
 translation, the warnings, what the guide says of where a curve is cut off, and that a graph which
@@ -159,9 +162,9 @@ fits is drawn and not refused.
 
 test/measure.py checks the rules again by measuring the saved files, and shares no code with the
 program. It reads each label from its dots, and follows each mark along its curve. It draws smooth,
-broken, cut-off, upright and closed curves, lone points, and 40 each of random graphs, scatters and
-long formulas. To try more of those, run it in an empty folder with a count as its argument, and the
-built program's path in PROGRAM.
+broken, cut-off, upright and closed curves, lone points, and 40 each of random graphs, scatters,
+graphs with large dots and long formulas. To try more of those, run it in an empty folder with a
+count as its argument, and the built program's path in PROGRAM.
 
 test/references.py is run in the same way. It draws each graph with and without reference lines,
 compares the files, measures the lines' gaps and breaks, and works out each meeting again in exact
