@@ -22,8 +22,8 @@
 13. No reference line comes within my gaps of a curve or of braille.
 14. The guide lists every meeting of a curve with a line that I numbered, within the axes, and
     invents none.
-15. Every lone dot that's drawn is whole, has the size that I gave, and is centered where its numbers
-    say.
+15. Every lone dot that's drawn is whole, has the size that I gave, and is centered where its
+    numbers say.
 
 ## Other rules
 - Curves are taken in the order given, and each goes on the first sheet that can take it. That isn't
@@ -47,9 +47,9 @@
 - Nearness is rounded toward wider gaps, by up to 0.4 mm. The gap between dashes is measured along
   the line, and so is a stretch, with each segment rounded down to a micrometer. Lengths may be from
   0.1 to 1000 mm.
-- A lone dot is any part of a curve that has no length on the paper, such as a sample that's repeated
-  or a line that only touches an edge. A dot that's as wide as a line has its radius rounded down to
-  a micrometer, and a larger one is exact.
+- A lone dot is any part of a curve that has no length on the paper, such as a sample that's
+  repeated or a line that only touches an edge. A dot that's as wide as a line has its radius
+  rounded down to a micrometer, and a larger one is exact.
 - Every gap is measured from the edge of a lone dot, whatever its size. A dot never gets a break, so
   one that's too near an earlier curve moves its own curve to another sheet.
 - The axes run along the left and the bottom, clear of the curves, and not through zero. If a lone

@@ -39,6 +39,8 @@ pub fn Style.dot_overhang(self) -> Int { (@dot_size() - @line_width).ceil_div(2)
 
 // How wide a stroke's ink is.
 pub fn Style.width_of(self, stroke: Stroke) -> Int {
+  claim if stroke.points.size > 1 { result == @line_width }
+
   if stroke.is_dot() { @dot_size() } else { @line_width }
 }
 
