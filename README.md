@@ -108,9 +108,11 @@ the numbers on the axes, and for a key, the words "key" and "sheet" and a comma.
 
 ## What's proved, and what isn't
 
-Here a curve is the line that was plotted on the paper, in whole micrometers. Turning your samples
-into that line, lifting the pen where you parted them, and cutting it off at the axes, is only
-tested. So are reading your options, writing the pages as SVG and saving them.
+The proofs begin once your curves are plotted, as lines and lone dots on the paper. Getting there is
+only tested: reading your files and options, matching each name to its curve, placing the samples,
+lifting the pen and cutting curves off at the axes. So are writing the pages as SVG and saving them.
+
+A "long stretch" below is the length that `--long-stretch` gives. It's 20 mm with the default sizes.
 
 Proved, for every graph that's drawn:
 
@@ -119,10 +121,12 @@ Proved, for every graph that's drawn:
 - Two curves never share a sheet if an unbroken part of one stays within your line gap of the other
   for more than a long stretch. That curves aren't parted without need is only tested.
 - There's more than your line gap of white between any two curves on a sheet, at every point of
-  their ink, however large their dots. Their gap from the axes is only tested.
+  their ink, however large their dots. Their gap from the axes is only tested. A curve keeps no gap
+  from itself, so its dots can touch each other or its own line.
 - Until reference lines are added, a sheet's only lines are its axes and ink that runs along its
-  curves. Every part of a curve has some ink, and no length without any is more than a long stretch,
-  or twice the dash gap plus twice the line width if that's more.
+  curves.
+- Every part of a curve has some ink. No break or space in it is longer than a long stretch, or
+  twice the dash gap plus twice the line width if that's more.
 - Each lone dot of a plotted curve is on that curve's sheet as a whole dot of your size, centered on
   its point. All other ink along a curve has the line width. That a dot is clear of the paper's
   margins is only tested.
@@ -131,12 +135,13 @@ Proved, for every graph that's drawn:
   curve on its sheet, including lone dots, breaks and the spaces between dashes. That the line is in
   the right place, is whole elsewhere and keeps your gap from parallel ones is only tested.
 - Each curve that has a part within the axes is on exactly one sheet, and its label is there too.
-- The curves on a sheet are given different textures. That those can be felt is only tested.
-- A curve that's only dots, two or more, never shares a sheet with a dotted line.
+- The curves on a sheet are assigned different textures. A curve that's only dots, two or more,
+  never shares a sheet with a line that's assigned the dotted one. That each line is drawn in its
+  texture, and that you can feel it, is only tested.
 - Each sheet of curves is the same page of axes with more ink added.
 - A curve's label is its name, or an abbreviation with exactly one entry in the key, which gives
-  that name. No two curves' labels have the same cells, and no abbreviation has the cells of another
-  or of a curve's name that's spelled out. The title and the axes' names are only tested.
+  that name. No two curves' labels have the same cells. No abbreviation has the cells of another, or
+  of a curve's name that's spelled out. These rules are only tested for the title and the axes' names.
 - The key sheets have each abbreviation exactly once at the left margin, followed by every cell of
   its name that has dots. The name's spaces, where its rows end, its sample and its sheet number are
   only tested.
@@ -144,17 +149,17 @@ Proved, for every graph that's drawn:
   The rest of the guide, and joining its sections, are only tested.
 
 Checked on every call that adds ink: no line and no other label comes within your gap of any
-braille. The check is proved to let nothing through, along the whole of each line. That the key
-sheets are checked with the gap that you gave is only tested.
+braille. If one did, the graph would be refused. The check is proved to let nothing through, along
+the whole of each line. That the key sheets are checked with the gap that you gave is only tested.
 
-The function that cuts a line into dashes is proved to leave from one to two times the space that
-it's asked for, measured along the line. A space at a bend has less white than that. That most of a
-curve's spaces keep nine tenths of your dash gap, and that breaks are no shorter, is only tested.
+Your dash gap is only tested: most of a curve's spaces keep nine tenths of it in white, and breaks
+are no shorter. A space at a bend can have less. What's proved is one step: when a line is cut into
+dashes, each space is from one to two times the length asked for, measured along the line.
 
-The function that picks out meetings is proved to find each run of samples on a line and each step
-across it, once and in order, and nothing else. It's told which side each sample is on. Deciding
-that, working out the place and the word, finding the turns, keeping to the axes and writing the
-sentence are only tested.
+Where a curve meets a reference line is proved in part. Given which side of the line each sample is
+on, every run of samples on it and every step across it is found, once and in order, and nothing
+else is. Deciding the sides, working out the place and the word, finding the turns, keeping to the
+axes and writing the sentence are only tested.
 
 Also only tested: that a label's raised dots are nearest to its own curve, the numbers on the axes,
 translation, the warnings, what the guide says of where a curve is cut off, and that a graph which
