@@ -14,6 +14,7 @@ from pathlib import Path
 from reading import TABLE, read_sheet
 
 MM_PER_POINT = 25.4 / 72
+PAPERS = {"A4": (210, 297), "A3": (297, 420), "Letter": (215.9, 279.4), "Tabloid": (279.4, 431.8)}
 
 
 def print_to_pdf(sheet):
@@ -85,4 +86,7 @@ if __name__ == "__main__":
     if not shutil.which("chromium"):
         Path(os.environ["SKIP_FILE"]).write_text("Chromium isn't installed")
         sys.exit()
-    check_paper(["--paper", "letter", "--portrait"], 215.9 + 279.4j, "Letter paper, portrait")
+    for name, (short, long) in PAPERS.items():
+        options = ["--paper", name.lower()]
+        check_paper(options, complex(long, short), f"{name} paper, landscape")
+        check_paper([*options, "--portrait"], complex(short, long), f"{name} paper, portrait")
