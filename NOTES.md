@@ -6,7 +6,7 @@
   there be one?
 
 ## Rules that always hold
-1. My braille is always full size and upright.
+1. My braille is always full size and upright, on the paper too if I print it as the guide says.
 2. No line touches my braille, or comes nearer to it than the gap that I gave. Nor does other braille.
 3. Curves that I couldn't tell apart over a long stretch are never on the same sheet.
 4. Two curves on a sheet always have my gap between them, and the breaks that make it are small.

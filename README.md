@@ -11,10 +11,14 @@ close go on separate sheets with the same axes, and long names move into a key.
 
 That saves a folder, and prints the names of its files:
 
-- sheet-1.svg, sheet-2.svg and so on are the graph. Print them at 100 percent, never "fit to page".
+- sheet-1.svg, sheet-2.svg and so on are the graph.
 - key-1.svg and so on are the key in braille, if anything was abbreviated.
 - guide.txt says in plain text what's on each sheet, where the labels and breaks are, and which
   curves ran too close. It says where the axes cut a curve off, and has the key too.
+
+Print the sheets and the key on the paper that the guide names, at 100 percent, with no margins. Fit
+to page would shrink the braille. Each file states its paper and orientation, so Chromium prints it
+as one page, at full size, with its default settings.
 
 An earlier graph in that folder is replaced, and any edits that you made to its files can be lost.
 Keep edited copies somewhere else.
@@ -174,3 +178,7 @@ count as its argument, and the built program's path in PROGRAM.
 test/references.py is run in the same way. It draws each graph with and without reference lines,
 compares the files, measures the lines' gaps and breaks, and works out each meeting again in exact
 fractions.
+
+That sheets print at full size is only tested. test/printing.py prints a sheet and a key from
+Chromium to PDF, on every paper and both ways up, and measures each braille dot. It's skipped if
+Chromium isn't installed. No printer or other program has been tried.

@@ -100,7 +100,7 @@ fn introduction(request: Request, style: Style) -> List<Text> {
     } else {
       "{output.guide_heading}: {request.title}"
     },
-    "Print on {style.paper.title} paper, {orientation}, at 100 percent. Fit to page would shrink the braille.",
+    "Print on {style.paper.title} paper, {orientation}, at 100 percent, with no margins. Fit to page would shrink the braille.",
     "Each sheet has its number in the top right corner.",
     "Lines are {in_mm(style.line_width)} mm wide, and at least {in_mm(style.line_gap)} mm from other curves and {in_mm(style.braille_gap)} mm from braille.",
     "Where two curves meet, the one that's listed later has a break of at most {in_mm(style.long_stretch)} mm.",

@@ -10,7 +10,7 @@ test "the guide says what's on each sheet, and why" {
 
   expect write(request, graph.draw(request, ueb(), usual_style), 1, usual_style) == """
     Tactile graph: Lines
-    Print on A4 paper, landscape, at 100 percent. Fit to page would shrink the braille.
+    Print on A4 paper, landscape, at 100 percent, with no margins. Fit to page would shrink the braille.
     Each sheet has its number in the top right corner.
     Lines are 1 mm wide, and at least 3 mm from other curves and 3 mm from braille.
     Where two curves meet, the one that's listed later has a break of at most 20 mm.

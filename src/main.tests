@@ -33,6 +33,17 @@ test "a new graph leaves no sheet of the old one" with scenarios {
   })
 }
 
+test "a graph whose sheets don't state their paper can still be replaced" with scenarios {
+  with_tool(() => {
+    root = `<svg xmlns="http://www.w3.org/2000/svg" width="297mm" height="210mm">`
+    write_file("out/sheet-1.svg", "{root}\n<title>Sheet 1 of 1</title>\n<g></g>\n</svg>\n")
+    write_file("out/key-1.svg", "{root}\n<title>Key 1</title>\n<g></g>\n</svg>\n")
+    write_file("out/guide.txt", "Tactile graph\nPrint on A4 paper, landscape, at 100 percent.\n")
+    expect run_command("twins -t ueb -o out")
+      == CommandResult { stdout: "sheet-1.svg\nsheet-2.svg\nguide.txt\n" }
+  })
+}
+
 test "a curve that isn't drawn gets a warning" with scenarios {
   with_tool(() => {
     expect run_command("crossing -t ueb -o out --x-range 0:0.2 --y-range 0:0.2") == CommandResult {

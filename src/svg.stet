@@ -7,17 +7,24 @@ import ./page { Line, Page }
 // A dot's radius is rounded down to a micrometer, unless its diameter is `exact_size`.
 pub fn render(page: Page, title: Str, exact_size: Int? = none) -> Text {
   (width, height) = (in_mm(page.paper.width()), in_mm(page.paper.height()))
-  document: Html = """
-    <svg xmlns="http://www.w3.org/2000/svg" width="{width}mm" height="{height}mm" viewBox="0 0 {width} {height}">
-    <title>{title}</title>
+  heading: Html = "<title>{title}</title>"
+  ink: Html = """
     <g fill="none" stroke="black" stroke-linecap="round" stroke-linejoin="round">
     {page.lines.map(line => render_line(line, exact_size))}</g>
     <g fill="black">
     {page.labels.map(render_label)}</g>
+    """
+
+  // Without the page rule, a browser picks its own paper and shrinks the sheet to fit its margins.
+  // Html allows no style in an SVG, so this frame is plain text, and her words go in as Html.
+  """
+    <svg xmlns="http://www.w3.org/2000/svg" width="{width}mm" height="{height}mm" viewBox="0 0 {width} {height}">
+    {heading.xml()}
+    <style>@page \{ size: {width}mm {height}mm; margin: 0 }</style>
+    {ink.xml()}
     </svg>
 
     """
-  document.xml()
 }
 
 // The title of a document that begins as those of `render` do.

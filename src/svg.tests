@@ -9,6 +9,7 @@ test "a page is written at its true size, with braille as circles and its print 
   expect render(sheet, "f & g") == """
     <svg xmlns="http://www.w3.org/2000/svg" width="297mm" height="210mm" viewBox="0 0 297 210">
     <title>f &amp; g</title>
+    <style>@page \{ size: 297mm 210mm; margin: 0 }</style>
     <g fill="none" stroke="black" stroke-linecap="round" stroke-linejoin="round">
     <polyline stroke-width="1" points="0,50.5 0.001,60"/>
     <g fill="black" stroke="none"><circle cx="0" cy="90" r="0.5"/></g>

@@ -98,7 +98,7 @@ def read_sheet(path, width, dot_size=None, row_pitch=None):
     assert "transform" not in path.read_text()
     root = ElementTree.parse(path).getroot()
     assert root.get("viewBox") == f"0 0 {root.get('width')} {root.get('height')}".replace("mm", "")
-    _, ink, braille = root
+    _title, _style, ink, braille = root
     labels = [read_label(label, row_pitch) for label in braille]
     return [read_line(line, width, dot_size) for line in ink], labels
 
