@@ -68,6 +68,34 @@ test "an edge isn't called a peak" with scenarios {
   })
 }
 
+test "a flat dip is where the samples are lowest" with scenarios {
+  with_tool(() => {
+    places = List.filled_by(201, step => F64(step - 100) / 10.0)
+    write_file("f", "x,f\n" + places.map(x => "{x},{x.powi(4).to_fixed(4)}\n").join(""))
+    expect run_command("f -t ueb -o out") == one_sheet
+    expect saved_guide().ends_with("\nIt's highest at (-10, 10000) and lowest at (0, 0).\n")
+  })
+}
+
+test "a curve that only falls is lowest at its end" with scenarios {
+  with_tool(() => {
+    places = List.filled_by(201, step => F64(step) / 10.0)
+    write_file("f", "x,f\n" + places.map(x => "{x},{(-x).exp().to_fixed(12)}\n").join(""))
+    expect run_command("f -t ueb -o out --y-range 0:0.5") == one_sheet
+    expect saved_guide()
+      .ends_with("\nWithin the axes, it's highest at (0.7, 0.5) and lowest at (20, 0).\n")
+  })
+}
+
+test "a curve that's too small to show is only level at this scale" with scenarios {
+  with_tool(() => {
+    write_file("f", "x,f,g\n0,2,8\n5,2.000001,8\n10,2,8\n")
+    expect run_command("f -t ueb -o out --y-range 0:10") == one_sheet
+    expect saved_guide().contains(" to (10, 2).\nIt's level at this scale.\n")
+    expect saved_guide().ends_with(" to (10, 8).\nIt's level.\n")
+  })
+}
+
 test "a blank line lifts the pen, but not before the first sample or after the last"
     with scenarios {
   with_tool(() => {
