@@ -16,7 +16,7 @@ from pathlib import Path
 
 from reading import TABLE, Axes, Dot, read_key, read_sheet
 from tracing import STEP, TOLERANCE, Trace, course_of, cuts_of, follow, is_outside, length_of
-from tracing import near, near_edge, parts_of
+from tracing import near, near_edge, parts_of, places_within
 
 PLACE = r"\(([-\d.e]+), ([-\d.e]+)\)"
 
@@ -155,9 +155,14 @@ def check_labels(labels, traces, sizes):
         assert not any(map(is_near_rival, label.dots)), f"{label.text} could label another curve"
 
 
+def section_on(name, guide):
+    [section] = [text for text in guide.split("\n\n") if text.startswith(f"{name}: ")]
+    return section
+
+
 def check_course(name, samples, axes, guide):
     """The guide gives each place where a curve is cut off, and no peak for one that goes on."""
-    [section] = [text for text in guide.split("\n\n") if text.startswith(f"{name}: ")]
+    section = section_on(name, guide)
     note = re.search(r"^Some of it is outside the axes\.$(\nIt's cut off at .*)?", section, re.M)
     if not any(is_outside(sample, axes) for sample in samples if sample):
         assert not re.search("the axes|cut off", section), f"{name} is all there"
@@ -168,6 +173,26 @@ def check_course(name, samples, axes, guide):
     said, cuts = re.findall(PLACE, note[0]), cuts_of(samples, axes)
     assert section.count("cut off") == bool(cuts), f"{name} is cut off at {cuts}"
     assert len(said) == len(cuts) and all(map(axes.names, said, cuts)), f"{name} is cut at {cuts}"
+
+
+def check_heights(name, samples, axes, guide):
+    """The guide names the first highest and lowest places, unless no finger could feel a rise."""
+    places, section = list(places_within(samples, axes)), section_on(name, guide)
+    extremes = [choose(places, key=lambda place: place[1]) for choose in (max, min)]
+    top, bottom = (axes.place(*place) for place in extremes)
+    [said] = re.findall("t's ((?:level|highest|a single dot).*)", section)
+    wrong = f"{name} is {said} Its extremes are {[(float(x), float(y)) for x, y in extremes]}."
+    if said.startswith("a single dot"):
+        assert abs(top - bottom) < 0.1, wrong
+    elif extremes[0][1] == extremes[1][1]:
+        assert said == "level.", wrong
+    elif said == "level at this scale.":
+        assert bottom.imag - top.imag < 0.1, wrong
+    else:
+        numbers = re.fullmatch(rf"highest at {PLACE} and lowest at {PLACE}\.", said)
+        assert numbers, wrong
+        assert axes.names(numbers.groups()[:2], top), wrong
+        assert axes.names(numbers.groups()[2:], bottom), wrong
 
 
 def check_dots(trace, axes, guide, sizes):
@@ -227,6 +252,7 @@ def check_graph(curves, sizes, **options):
                 name = re.fullmatch(f"(.*), sheet {number}", key[name])[1]
             traces.append(Trace(name, curves[name], axes, marks, sizes))
             check_course(name, curves[name], axes, guide)
+            check_heights(name, curves[name], axes, guide)
             check_dots(traces[-1], axes, guide, sizes)
             check_dot_sizes(traces[-1], numbered("sheet")[number - 1])
         assert not marks, f"the ink at {marks[0][0]} is on no curve"
@@ -295,6 +321,25 @@ def check_random_dots(seed):
     paper = chance.choice(["a4", "letter --portrait"])
     sizes = Sizes(*gaps, chance.choice([0.3, 1, 2]), paper, chance.choice([2, 3.5, 6, 10]))
     check_graph(curves, sizes, x_range="0:10", y_range="0:10", title="Dots", y_name="a long name")
+
+
+def check_random_plateaus(seed):
+    """Heights often tie, or differ by less than the paper can show, inside or on an edge."""
+    chance = random.Random(seed)
+    curves = {"base": [(1, 2), (9, 8)]}
+    for name in "fghpq":
+        levels = chance.choices([2, 3.3, 4.1, 8], k=2) + chance.choice([[], [], [0.1], [9.7]])
+        rise, samples = chance.choice([0, 1e-12, 1e-7]), []
+        for x in sorted(chance.sample([-2, 0.1, 1, 2.5, 4, 5, 6, 7.5, 9, 9.9, 12], 5)):
+            y = chance.choice(levels)
+            samples += [None] * (chance.random() < 0.1)
+            samples += [(x, round(y + rise * chance.randrange(3) * (1 if y < 5 else -1), 12))]
+        curves[name] = samples[:: chance.choice([1, -1])]
+    draw(curves, SIZES[0], {"x_range": "1:9", "y_range": "2:8"})
+    axes, guide = Axes(*read_sheet(numbered("sheet")[0], 1)), Path("out/guide.txt").read_text()
+    for name, samples in curves.items():
+        if any(places_within(samples, axes)):
+            check_heights(name, samples, axes, guide)
 
 
 def check_random_formula(seed):
@@ -379,4 +424,5 @@ if __name__ == "__main__":
         check_random_graph(seed)
         check_random_scatter(seed)
         check_random_dots(seed)
+        check_random_plateaus(seed)
         check_random_formula(seed)

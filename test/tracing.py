@@ -2,6 +2,8 @@
 import bisect
 import itertools
 import math
+from fractions import Fraction
+from types import SimpleNamespace
 
 STEP = 0.2  # Lines are followed in steps of at most this many millimeters.
 TOLERANCE = 0.01  # Ink may be this far from where the numbers put it.
@@ -100,6 +102,23 @@ def cuts_of(samples, axes):
                 ends += [part[-1]] if part is not parts[-1] or is_outside(branch[-1], axes) else []
                 cuts += ends if length_of(part) > TOLERANCE else ends[:1]
     return cuts
+
+
+def places_within(samples, axes):
+    """The samples within the axes and the places where the curve is cut off, as exact fractions."""
+
+    def exact(pairs):
+        return [pair and tuple(Fraction(str(value)) for value in pair) for pair in pairs]
+
+    samples, axes = exact(samples), SimpleNamespace(across=exact(axes.across), up=exact(axes.up))
+    for previous, sample in zip([None, *samples], samples):
+        if previous and sample:
+            enters, leaves = visible_shares(previous, sample, axes)
+            for end, share in (previous, enters), (sample, leaves):
+                if enters <= leaves and is_outside(end, axes):
+                    yield tuple(a + (b - a) * share for a, b in zip(previous, sample))
+        if sample and not is_outside(sample, axes):
+            yield sample
 
 
 class Part:
