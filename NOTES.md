@@ -24,6 +24,8 @@
     invents none.
 15. Every lone dot that's drawn is whole, has the size that I gave, and is centered where its
     numbers say.
+16. No sample within the axes is higher than the one that the guide calls highest, or lower than its
+    lowest.
 
 ## Other rules
 - Curves are taken in the order given, and each goes on the first sheet that can take it. That isn't
@@ -58,7 +60,7 @@
 - Axes are widened to the next round tick, even if a range was given. x and y have separate scales,
   so a circle is usually an ellipse.
 - A sample that's outside the axes by up to a 100,000th of their length is drawn on their edge, and
-  counts as inside.
+  counts as inside. It keeps its own value when the highest and lowest are chosen.
 - If a drawn curve has any sample outside the axes, the guide says so, and gives its highest and
   lowest places as "within the axes". It lists each place where the line leaves or enters them, in
   the order drawn. A line that only touches an edge from outside is a dot, and is cut off there

@@ -51,6 +51,11 @@ command. They share one x axis, which takes the first file's heading. If the hea
 than their spacing, as "seconds" and "milliseconds" do, a warning lists them. Nothing is converted.
 With `--x-name` there's no warning.
 
+The guide says where each curve is highest and lowest. It goes by the values that you gave, among the
+samples within the axes and the places where the curve is cut off, and of equal ones it takes the
+first drawn. A curve is "level" if those values are all equal, and "level at this scale" if they
+differ but it's drawn flat.
+
 Values that agree to twelve digits, such as timestamps in nanoseconds, are drawn as a constant.
 Subtract a common start from them first.
 
@@ -112,9 +117,10 @@ the numbers on the axes, and for a key, the words "key" and "sheet" and a comma.
 
 ## What's proved, and what isn't
 
-The proofs begin once your curves are plotted, as lines and lone dots on the paper. Getting there is
-only tested: reading your files and options, matching each name to its curve, placing the samples,
-lifting the pen and cutting curves off at the axes. So are writing the pages as SVG and saving them.
+The proofs about ink begin once your curves are plotted, as lines and lone dots on the paper. Getting
+there is only tested: reading your files and options, matching each name to its curve, placing the
+samples, lifting the pen and cutting curves off at the axes. So are writing the pages as SVG and
+saving them.
 
 A "long stretch" below is the length that `--long-stretch` gives. It's 20 mm with the default sizes.
 
@@ -160,6 +166,11 @@ Your dash gap is only tested: most of a curve's spaces keep nine tenths of it in
 are no shorter. A space at a bend can have less. What's proved is one step: when a line is cut into
 dashes, each space is from one to two times the length asked for, measured along the line.
 
+Where a curve is highest and lowest is proved in part. No sample that counts as within the axes is
+higher than the place that's chosen as highest, or lower than the one chosen as lowest. That those
+places are on the curve and are the first of their height is only tested. So are which samples count
+as within the axes, the height where a curve is cut off, the word "level" and writing the sentence.
+
 Where a curve meets a reference line is proved in part. Given which side of the line each sample is
 on, every run of samples on it and every step across it is found, once and in order, and nothing
 else is. Deciding the sides, working out the place and the word, finding the turns, keeping to the
@@ -172,8 +183,8 @@ fits is drawn and not refused.
 test/measure.py checks the rules again by measuring the saved files, and shares no code with the
 program. It reads each label from its dots, and follows each mark along its curve. It draws smooth,
 broken, cut-off, upright and closed curves, lone points, and 40 each of random graphs, scatters,
-graphs with large dots and long formulas. To try more of those, run it in an empty folder with a
-count as its argument, and the built program's path in PROGRAM.
+graphs with large dots, nearly level curves and long formulas. To try more of those, run it in an
+empty folder with a count as its argument, and the built program's path in PROGRAM.
 
 test/references.py is run in the same way. It draws each graph with and without reference lines,
 compares the files, measures the lines' gaps and breaks, and works out each meeting again in exact

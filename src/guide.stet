@@ -8,7 +8,7 @@ import ./ink { Ink }
 import ./key { Entry }
 import ./meetings { Meeting }
 import ./output
-import ./plotting { Clipping }
+import ./plotting { Clipping, Extremes }
 import ./reference { Direction, Reference, References }
 import ./samples { Curve, Sample }
 import ./scale { Scale }
@@ -48,9 +48,10 @@ fn sections_of(
   for index, sheet in graph.sheets {
     sections.push(about_sheet(graph, index))
     for rank, member in sheet.members {
+      curve = request.curves[member]
       sections.push(
-        about_curve(graph, member, sheet.inks[rank], sheet.labels[rank], too_close[member])
-          + about_meetings(request.curves[member], graph)
+        about_curve(curve, graph, member, sheet.inks[rank], sheet.labels[rank], too_close[member])
+          + about_meetings(curve, graph)
       )
     }
   }
@@ -156,7 +157,14 @@ fn close_names(graph: Graph, style: Style) -> List<List<Text>> {
   names
 }
 
-fn about_curve(graph: Graph, index: Int, ink: Ink, label: Label, too_close: [Text]) -> List<Text> {
+fn about_curve(
+  curve: Curve,
+  graph: Graph,
+  index: Int,
+  ink: Ink,
+  label: Label,
+  too_close: [Text],
+) -> List<Text> {
   track = graph.tracks[index]
   axes = graph.axes
   feel: Text = if track.is_only_dots() {
@@ -169,7 +177,7 @@ fn about_curve(graph: Graph, index: Int, ink: Ink, label: Label, too_close: [Tex
     "{graph.names[index].print}: {feel}.",
     "Its label, {track.label.print}, is {label_place(label, axes)}.",
   ]
-  lines.append(about_course(track.strokes, graph.clippings[index], axes))
+  lines.append(about_course(curve, track.strokes, graph.clippings[index], axes))
   if not ink.breaks.is_empty() {
     count = ink.breaks.size.with_noun("break", "breaks")
     lines.push("It has {count}, at {places(ink.breaks, axes)}.")
@@ -189,25 +197,26 @@ fn label_place(label: Label, axes: Axes) -> Text {
   "in the right margin, level with {axes.numbers_at(start).1}"
 }
 
-fn about_course(strokes: [Stroke], clipping: Clipping, axes: Axes) -> List<Text> {
+fn about_course(curve: Curve, strokes: [Stroke], clipping: Clipping, axes: Axes) -> List<Text> {
   points = strokes.flat_map(stroke => stroke.points)
-  highest = points.min_by(point => point.y) else panic("a curve on a sheet has a point")
-  lowest = points.max_by(point => point.y) else panic("a curve on a sheet has a point")
   hidden = about_clipping(clipping, axes)
   if points.size == 1 {
-    return ["It's a single dot, at {place(highest, axes)}."] + hidden
+    return ["It's a single dot, at {place(points[0], axes)}."] + hidden
   }
 
   parts: Text = if strokes.size > 1 { ", in {strokes.size} separate parts" } else { "" }
   ends = "It runs from {place(points[0], axes)} to {place(points[points.size - 1], axes)}{parts}."
   opening = if clipping.has_sample_outside { "Within the axes, it's" } else { "It's" }
-  heights: Text = if highest.y == lowest.y {
-    "{opening} level."
-  } else {
-    "{opening} highest at {place(highest, axes)} and lowest at {place(lowest, axes)}."
-  }
+  [ends] + hidden + ["{opening} {about_heights(curve, points, axes)}."]
+}
 
-  [ends] + hidden + [heights]
+// `points` are the curve's on the paper.
+fn about_heights(curve: Curve, points: [Point], axes: Axes) -> Text {
+  Extremes { highest, lowest } = plotting.extremes(curve, axes.x.window(), axes.y.window())
+    else panic("a curve on a sheet has a place within the axes")
+  if highest.y == lowest.y { return "level" }
+  if points.all(point => point.y == points[0].y) { return "level at this scale" }
+  "highest at {place(axes.point_of(highest), axes)} and lowest at {place(axes.point_of(lowest), axes)}"
 }
 
 fn about_clipping(clipping: Clipping, axes: Axes) -> List<Text> {

@@ -57,7 +57,7 @@ fn course_of(rows: Str) -> List<Text> {
   }
 
   drawn = graph.draw(request, ueb(), usual_style)
-  about_course(drawn.tracks[0].strokes, drawn.clippings[0], drawn.axes)
+  about_course(request.curves[0], drawn.tracks[0].strokes, drawn.clippings[0], drawn.axes)
 }
 
 const outside = "Some of it is outside the axes."
@@ -82,6 +82,27 @@ test "a part that's wholly outside is mentioned, though no line is cut" {
 
 test "a sample that's put on the edge for rounding counts as inside" {
   expect course_of("-1e-9,0 2,4.00001 4,0")[1..] == ["It's highest at (2, 4) and lowest at (0, 0)."]
+}
+
+fn heights_of(rows: Str) -> Text { course_of(rows).last() else panic("a curve has a course") }
+
+test "samples that are put on the edge are compared as she gave them" {
+  expect heights_of("0,0 1,4.00001 2,4.00002 3,4 4,-1e-9")
+    == "It's highest at (2, 4) and lowest at (4, 0)."
+  expect heights_of("0,4 4,4.00001") == "It's level at this scale."
+  expect heights_of(each("-9,4.00001 2,4.00001", "0,4.00001 2,4.00001 3,9", "9,0 4.00001,1 0,1"))
+    == "Within the axes, it's level."
+}
+
+test "of equal heights, the first drawn is named, even where it's cut off" {
+  expect heights_of(each("1,0 2,4 3,-0 4,4", "1,-0 2,4 3,0 4,4"))
+    == "It's highest at (2, 4) and lowest at (1, 0)."
+  expect heights_of("-1,3.3 2,0.1 5,3.3")
+    == "Within the axes, it's highest at (0, 2.235) and lowest at (2, 0.1)."
+  expect heights_of("5,3.3 2,0.1 -1,3.3")
+    == "Within the axes, it's highest at (4, 2.235) and lowest at (2, 0.1)."
+  expect heights_of("-1,0.1 1,0.5 2,0.3 3,2")
+    == "Within the axes, it's highest at (3, 2) and lowest at (0, 0.3)."
 }
 
 test "a dot isn't called a line" {

@@ -1,4 +1,6 @@
 // Turns a curve's samples into strokes on the paper, and cuts off what's outside the axes.
+import arrays
+import big { Integer }
 import ./axes { Axes }
 import ./geometry { Point }
 import ./samples { Curve, Sample }
@@ -14,8 +16,7 @@ pub fn plot(curve: Curve, axes: Axes) -> (List<Stroke>, Clipping) {
   (x_window, y_window) = (axes.x.window(), axes.y.window())
   var runs = List<List<Point>>(), clipping = Clipping {}
   for branch in curve.branches {
-    samples =
-      branch.map(sample => Sample { x: x_window.snapped(sample.x), y: y_window.snapped(sample.y) })
+    samples = branch.map(sample => snapped(sample, x_window, y_window))
     if samples.any(sample => not (x_window.has(sample.x) and y_window.has(sample.y))) {
       clipping.has_sample_outside = true
     }
@@ -42,6 +43,56 @@ pub fn plot(curve: Curve, axes: Axes) -> (List<Stroke>, Clipping) {
   }
 
   (runs.map(points => Stroke(points)), clipping)
+}
+
+fn snapped(sample: Sample, x_window: Range, y_window: Range) -> Sample {
+  Sample { x: x_window.snapped(sample.x), y: y_window.snapped(sample.y) }
+}
+
+pub data Extremes { highest: Sample, lowest: Sample }
+
+// Goes by the values as given, since the paper rounds small differences away. Of equal places, it
+// takes the first drawn.
+pub fn extremes(curve: Curve, x_window: Range, y_window: Range) -> Extremes? {
+  claim every branch in curve.branches {
+    every sample in branch {
+      if x_window.takes_in(sample.x) and y_window.takes_in(sample.y) {
+        result is some(found) and not (sample.y > found.highest.y or sample.y < found.lowest.y)
+      }
+    }
+  }
+
+  places = curve.branches.flat_map(branch => places_within(branch, x_window, y_window))
+  Extremes {
+    highest: try places.max_by(place => place.y),
+    lowest: try places.min_by(place => place.y),
+  }
+}
+
+spec fn has_samples(places: [Sample], samples: [Sample], x_window: Range, y_window: Range) -> Bool {
+  every sample in samples {
+    if x_window.takes_in(sample.x) and y_window.takes_in(sample.y) {
+      any place in places { identical(place, sample) }
+    }
+  }
+}
+
+// The samples that are within the axes and the places where the line is cut off, in order.
+fn places_within(branch: [Sample], x_window: Range, y_window: Range) -> List<Sample> {
+  claim has_samples(result, branch, x_window, y_window)
+
+  var places = List<Sample>()
+  for index, sample in branch {
+    invariant has_samples(places, branch[..index], x_window, y_window)
+
+    if index > 0 {
+      places.append(Segment { from: branch[index - 1], to: sample }.cuts(x_window, y_window))
+    }
+
+    if x_window.takes_in(sample.x) and y_window.takes_in(sample.y) { places.push(sample) }
+  }
+
+  places
 }
 
 // The y values at the corners and the ends of the part of a curve that's within a range of x.
@@ -84,6 +135,42 @@ fn Segment.transposed(self) -> Segment {
 fn Segment.within_x(self, window: Range) -> Segment? {
   if max(@from.x, @to.x) < window.low or min(@from.x, @to.x) > window.high { return none }
   Segment { from: slide_into(window, @from, @to), to: slide_into(window, @to, @from) }
+}
+
+// Where the segment enters and leaves the axes, with the heights that its own ends give it there.
+fn Segment.cuts(self, x_window: Range, y_window: Range) -> List<Sample> {
+  whole = Segment { from: snapped(@from, x_window, y_window), to: snapped(@to, x_window, y_window) }
+  visible = whole.within(x_window, y_window) else return []
+  var cuts = List<Sample>()
+  for (end, cut) in [(whole.from, visible.from), (whole.to, visible.to)] {
+    if cut == end { continue }
+
+    // Snapping an end onto an edge can leave the cut just beyond it.
+    (x, y) = (between(cut.x, @from.x, @to.x), between(cut.y, @from.y, @to.y))
+    is_at_side = not x_window.has(end.x) and cut.x == end.x.clamp(x_window.low, x_window.high)
+    cuts.push(Sample { x, y: if is_at_side { @exact_height(x) } else { y } })
+  }
+
+  cuts
+}
+
+fn between(value: F64, one: F64, other: F64) -> F64 {
+  value.clamp(min(one, other), max(one, other))
+}
+
+// Works in decimals, as she wrote them, and rounds only once, so that equal heights stay equal.
+fn Segment.exact_height(self, x: F64) -> F64 {
+  decimals = arrays.map(
+    [x, @from.x, @to.x, @from.y, @to.y],
+    value => value.decimal_digits() else panic("samples are finite"),
+  )
+  places = max(decimals.map(((_, exponent)) => -exponent).max() else 0, 0)
+  ten = Integer.from_int(10)
+  [at, from_x, to_x, from_y, to_y] =
+    arrays.map(decimals, ((digits, exponent)) => ten.pow(exponent + places).mul_int(digits))
+  weighted = from_y.mul(to_x.sub(at)).add(to_y.mul(at.sub(from_x)))
+  weighted.divide_to_float(to_x.sub(from_x).mul(ten.pow(places)))
+    else panic("x is between two different ends")
 }
 
 // Moves one end of a segment toward the other until its x is in the window.

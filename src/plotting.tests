@@ -37,3 +37,15 @@ test "a sample that's a rounding error beyond the range of x counts toward that 
   curve = samples.parse("x,f\n1.0000000000000002,7").curves[0]
   expect heights_within(curve, Range { low: 0.0, high: 1.0 }).has(7.0)
 }
+
+test "any finite segment has finite extremes, or none" (values: [F64; 4]) {
+  if not values.all(value => value.is_finite()) { return }
+  [x1, y1, x2, y2] = values
+  curve = Curve { name: "f", branches: [[Sample { x: x1, y: y1 }, Sample { x: x2, y: y2 }]] }
+  axes = ten_by_ten()
+  found = extremes(curve, axes.x.window(), axes.y.window())
+  expect (found is none) == plot(curve, axes).0.is_empty()
+  if found is some(ends) {
+    expect min(y1, y2) <= ends.lowest.y <= ends.highest.y <= max(y1, y2)
+  }
+}
