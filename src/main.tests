@@ -194,6 +194,25 @@ test "dots that merge get a warning, and are still drawn" with scenarios {
   })
 }
 
+test "short lines that merge into a bar get one warning, and are still drawn" with scenarios {
+  with_tool(() => {
+    write_file("f", "x,f\n" + List.filled_by(200, n => "{n},0\n{n + 1},1\n\n").join(""))
+    (range, start) = each(("0:10", "(0, 0)"), ("0:5", "(1, 0)"))
+    warning = "\"f\" runs too close to itself, from {start}; a narrower range may help"
+    expect run_command("f -t ueb -o out --y-range {range}")
+      == CommandResult { ..one_sheet, stderr: "fingertips: warning: {warning}\n" }
+    expect saved_guide().ends_with("\nWarning: {warning}.\n") and saved_guide().count("itself") == 1
+    expect lines_of_width("1").size == 200 + 12  // The axes are one line, and have 11 ticks.
+  })
+}
+
+test "lines that are near each other only at their ends get no warning" with scenarios {
+  with_tool(() => {
+    write_file("f", "x,f\n0,1\n2,1\n\n2.1,1\n4,1\n\n4.1,1\n6,1\n\n6.1,1\n8,1\n\n8.1,1\n10,1\n")
+    expect run_command("f -t ueb -o out --y-range 0:10") == one_sheet
+  })
+}
+
 fn saved_sheet(number: Int) -> Text {
   read_file("out/sheet-{number}.svg") else panic("that sheet was saved")
 }
