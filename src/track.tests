@@ -56,6 +56,44 @@ test "a curve that doubles back is tangled, but not one that turns or crosses it
   expect track_through([(60, 60), (120, 120), (120, 60), (60, 120), (60, 60)]).tangle is none
 }
 
+// The lines that are all within reach of the others, measured point against segment.
+fn lines_within(reach: Int, strokes: [Stroke]) -> List<Stroke> {
+  lines = strokes.filter(stroke => not stroke.is_dot())
+  var found = List<Stroke>()
+  for index, line in lines {
+    others = lines[..index] + lines[index + 1..]
+    if line.walk(20)
+        .all(((_, point)) => others.any(other => distance_from(other, point) <= reach)) {
+      found.push(line)
+    }
+  }
+
+  found
+}
+
+fn distance_from(line: Stroke, point: Point) -> Int {
+  point.distance_to_segment(line.start(), line.end())
+}
+
+type Place = Int where 100 <= it <= 124
+type Offset = Int where -6 <= it <= 6
+
+// No line here is a long stretch by itself. Some parts are lone dots, which don't count.
+test "short lines are tangled if those that are wholly near the others add up to a long stretch" (
+  parts: [(Place, Place, Offset, Offset); 8],
+) {
+  sizes = Style { ..usual_style, long_stretch: each(9, 20) * mm, given_dot_size: each(1, 6) * mm }
+  curve = track_of(parts.map(((x, y, across, down)) => [(x, y), (x + across, y + down)]), sizes)
+  if curve.tangle is some(point) {
+    // Nearness may be rounded toward wider gaps.
+    near = lines_within(4400, curve.strokes)
+    expect near.sum(line => line.length()) > sizes.long_stretch
+    expect near.any(line => distance_from(line, point) <= 2)
+  } else {
+    expect lines_within(4000, curve.strokes).sum(line => line.length()) <= sizes.long_stretch
+  }
+}
+
 test "two dots merge unless they have the whole dash gap between them" {
   (across, down) = each((3000, 0), (0, -3000), (-1800, 2400), (1800, 2400))
   first = Point { x: each(99_000, 101_999), y: each(99_000, 101_999) }
