@@ -80,7 +80,8 @@
 - A word that's longer than a row of the key is divided, with no hyphen, but never within a number
   or a sign of the table. A name with a number that no row can hold is refused.
 - A curve that's outside the axes, or runs too close to itself, gets a warning on standard error and
-  in the guide. The exit code is still 0, unless nothing is drawn.
+  in the guide. The exit code is still 0, unless nothing is drawn. If only short lines together run
+  too close, the place is the start of the first of them.
 - So does a curve with two lone dots that have less than the dash gap of white between them, even if
   it has lines too, or the dots coincide. The warning gives the first dot that's too near an earlier
   one. All the dots are still drawn.

@@ -59,6 +59,12 @@ differ but it's drawn flat.
 Values that agree to twelve digits, such as timestamps in nanoseconds, are drawn as a constant.
 Subtract a common start from them first.
 
+A curve gets one warning if it runs too close to itself, since another sheet wouldn't help. That's
+when an unbroken part of it stays within your line gap of what was drawn before it for more than a
+long stretch (`--long-stretch`, 20 mm with the default sizes). Short lines count too. Take each line
+of the curve that's within your line gap of the curve's other lines along its whole length. If their
+lengths add up to more than a long stretch, you get the warning, with a place on one of them.
+
 ## Lone dots
 
 A sample that's joined to no other is a round, solid dot, as wide as a line. `--dot-size` gives

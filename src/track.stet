@@ -9,9 +9,10 @@ import ./style { Style }
 import ./zone { Zone, are_in_order, have_step, near_stretches, nearest_step, take_in }
 
 // Other curves' lines stay out of `zone`. If lone dots are wider, they stay out of `wide_zone`.
-// `tangle` is where it first runs too close to itself for a long stretch. Another sheet wouldn't
-// help with that, so the reader is warned. She's also warned of `merged_dot`, which is the first of
-// its lone dots to have less than the dash gap of white from an earlier one.
+// `tangle` is where it first runs too close to itself for a long stretch, of one line or else of
+// several together. Another sheet wouldn't help with that, so the reader is warned. She's also
+// warned of `merged_dot`, which is the first of its lone dots to have less than the dash gap of
+// white from an earlier one.
 pub type Track {
   pub readonly label: Phrase,
   pub readonly strokes: List<Stroke>,
@@ -56,7 +57,7 @@ pub fn Track.new(label: Phrase, take strokes: List<Stroke>, plot: Rect, style: S
 
   nearby = zone_for_width(style.line_width, strokes, plot, style)
   wide_zone = style.wide_dot_size().map(size => zone_for_width(size, strokes, plot, style))
-  tangle = first_tangle(strokes, plot, style)
+  tangle = first_tangle(strokes, plot, style) else first_crowded_line(strokes, plot, style)
   merged_dot = first_merged_dot(strokes, style.dot_spacing())
   Track { label, strokes, zone: nearby, wide_zone, tangle, merged_dot }
 }
@@ -74,6 +75,14 @@ fn first_tangle(strokes: [Stroke], plot: Rect, style: Style) -> Point? {
   }
 
   none
+}
+
+// Lines that are each shorter than a long stretch can still merge, as a fine sawtooth's do.
+fn first_crowded_line(strokes: [Stroke], plot: Rect, style: Style) -> Point? {
+  if strokes.count(stroke => not stroke.is_dot()) < 2 { return none }
+  lines = strokes.filter(stroke => not stroke.is_dot())
+  crowded = zone.crowded_lines(lines, plot, style.line_spacing())
+  if crowded.sum(line => line.length()) > style.long_stretch { crowded[0].start() } else { none }
 }
 
 // The dots so far are kept in the squares of a grid, so that each is only compared with those

@@ -56,6 +56,14 @@ test "a curve that doubles back is tangled, but not one that turns or crosses it
   expect track_through([(60, 60), (120, 120), (120, 60), (60, 120), (60, 60)]).tangle is none
 }
 
+test "lines that merge count for their whole length, in any order, but only if it's over a stretch" {
+  long: List<(Int, Int)> = [(60, 100), (160, 100)]
+  (end, is_tangled) = each((130, false), (131, true))
+  short: List<List<(Int, Int)>> = [[(70, 103), (80, 103)], [(120, 103), (end, 103)]]
+  curve = track_of(each([long] + short, short + [long], [short[0], long, short[1]]), usual_style)
+  expect curve.tangle == if is_tangled { Point { x: 70 * mm, y: 103 * mm } } else { none }
+}
+
 // The lines that are all within reach of the others, measured point against segment.
 fn lines_within(reach: Int, strokes: [Stroke]) -> List<Stroke> {
   lines = strokes.filter(stroke => not stroke.is_dot())

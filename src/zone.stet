@@ -288,3 +288,23 @@ pub fn doubled_stretches(
     stretches
   })
 }
+
+// The lines that are within reach of the other lines along their whole length, in order.
+pub fn crowded_lines(lines: [Stroke], plot: Rect, reach: Int) -> List<Stroke> {
+  // A line's steps that are clear of the earlier lines all have to be near later ones.
+  var earlier = Zone.around([], plot, reach, reach), clear_steps = List<List<Point>>()
+  for line in lines {
+    clear_steps.push(
+      line.walk(pixel).map(((_, point)) => point).filter(point => not earlier.has(point))
+    )
+    earlier.cover_steps(line)
+  }
+
+  var later = Zone.around([], plot, reach, reach), crowded = List<Stroke>()
+  for index, line in reverse lines {
+    if clear_steps[index].all(point => later.has(point)) { crowded.push(line) }
+    later.cover_steps(line)
+  }
+
+  crowded.reversed()
+}

@@ -1,6 +1,7 @@
 #!/bin/sh
 # Draws a million samples, a hundred curves, and noise that fills the plot, as a line and as dots.
 # The first and the third are drawn again with reference lines, and the dots at their largest size.
+# Last comes a sawtooth of very many short lines.
 set -e
 table=$(dirname "$0")/../tables/ueb.txt
 
@@ -40,3 +41,7 @@ grep -q 'no line, just 200,000 dots' spaced/guide.txt
 [ "$(grep -c 'has dots' warnings)" = 1 ]
 "$PROGRAM" spaced.csv -t "$table" -o spaced --dot-size 10 --y-lines ticks > /dev/null 2> warnings
 [ "$(grep -c ' r="5"' spaced/sheet-1.svg)" = 200000 ]
+
+awk 'BEGIN { print "x,f"; for (i = 0; i < 100000; i++) print i ",0\n" i + 1 ",1\n" }' > saw.csv
+"$PROGRAM" saw.csv -t "$table" -o saw --y-range 0:10 > /dev/null 2> warnings
+[ "$(grep -c 'runs too close to itself' warnings)" = 1 ]
