@@ -260,6 +260,27 @@ test "the value at a jump is a large dot between two usual lines" with scenarios
   })
 }
 
+test "the guide says which curve each value at a jump belongs to" with scenarios {
+  with_tool(() => {
+    (u, v) = each((4, 5), (5, 4))
+    write_file("c", "x,u,v\n0,1,2\n5,1,2\n\n5,{u},{v}\n\n5,7,8\n10,7,8\n")
+    expect run_command("c -t ueb -o out --dot-size 3") == one_sheet
+    expect saved_guide().contains(" and lowest at (0, 1).\nIt has 1 lone dot, at (5, {u}).\n\nv: ")
+    expect saved_guide().ends_with(" and lowest at (0, 2).\nIt has 1 lone dot, at (5, {v}).\n")
+  })
+}
+
+test "the guide lists the lone dots of a curve that has a line, in order" with scenarios {
+  with_tool(() => {
+    write_file("c", "x,f\n0,0\n5,5\n\n7,1\n\n10,9\n")
+    expect run_command("c -t ueb -o out") == one_sheet
+    expect saved_guide().ends_with("\nIt has 2 lone dots, at (7, 1), (10, 9).\n")
+
+    expect run_on_ten_by_ten("x,f\n9,1\n\n2,1\n6,1\n\n0,1\n", "") == one_sheet
+    expect saved_guide().ends_with("\nIt's level.\nIt has 2 lone dots, at (9, 1), (0, 1).\n")
+  })
+}
+
 test "the dots of a dotted line keep their size" with scenarios {
   with_tool(() => {
     expect run_on_ten_by_ten("x,f,g,h,p\n0,1,3,5,\n5,1,3,5,8\n10,1,3,5,\n", "--dot-size 4")
