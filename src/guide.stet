@@ -197,7 +197,20 @@ fn label_place(label: Label, axes: Axes) -> Text {
   "in the right margin, level with {axes.numbers_at(start).1}"
 }
 
+// Whether the last of these lines gives the place of every lone dot, if the curve has a line too.
+spec fn lists_lone_dots(lines: [Text], strokes: [Stroke], axes: Axes) -> Bool {
+  if any stroke in strokes { stroke.length() > 0 } {
+    every stroke in strokes {
+      if stroke.length() == 0 {
+        lines.last() is some(line) and line.contains(place(stroke.points[0], axes))
+      }
+    }
+  }
+}
+
 fn about_course(curve: Curve, strokes: [Stroke], clipping: Clipping, axes: Axes) -> List<Text> {
+  claim lists_lone_dots(result, strokes, axes)
+
   points = strokes.flat_map(stroke => stroke.points)
   hidden = about_clipping(clipping, axes)
   if points.size == 1 {

@@ -206,6 +206,20 @@ def check_dots(trace, axes, guide, sizes):
     assert all(any(axes.names(place, dot) for dot in merged) for place in said)
 
 
+def check_dot_list(trace, axes, guide):
+    """A curve that has lines too has all its lone dots listed, straight after its heights."""
+    dots = [part.marks[0][0] for part in trace.parts if part.is_dot]
+    section = section_on(trace.name, guide)
+    if not dots or trace.is_only_dots():
+        assert "lone dot" not in section, f"{trace.name} needs no list of dots"
+        return
+    count = f"{len(dots)} lone dot" + "s" * (len(dots) > 1)
+    said = re.search(rf"t's (?:highest|level).*\nIt has {count}, at (.*)\.$", section, re.M)
+    assert said, f"nothing says that {trace.name} has {count}"
+    for numbers, dot in zip(re.findall(PLACE, said[1]), dots, strict=True):
+        assert axes.names(numbers, dot), f"{trace.name} has no dot at {numbers}"
+
+
 def check_dot_sizes(trace, path):
     """Each lone dot is one circle of her size, clear of the margins. Other dots keep theirs."""
     width, height = map(float, re.search(r'viewBox="0 0 (\S+) (\S+)"', path.read_text()).groups())
@@ -254,6 +268,7 @@ def check_graph(curves, sizes, **options):
             check_course(name, curves[name], axes, guide)
             check_heights(name, curves[name], axes, guide)
             check_dots(traces[-1], axes, guide, sizes)
+            check_dot_list(traces[-1], axes, guide)
             check_dot_sizes(traces[-1], numbered("sheet")[number - 1])
         assert not marks, f"the ink at {marks[0][0]} is on no curve"
         check_curves(traces, axes, sizes)
