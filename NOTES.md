@@ -1,9 +1,7 @@
 # Notes
 
 ## Open questions
-- A large dot can touch a line of its own curve, as the value at a small jump may. Both are drawn in
-  full, and there's no warning, since the one about dots only compares them with each other. Should
-  there be one?
+None.
 
 ## Rules that always hold
 1. My braille is always full size and upright, on the paper too if I print it as the guide says.
@@ -26,6 +24,7 @@
     numbers say.
 16. No sample within the axes is higher than the one that the guide calls highest, or lower than its
     lowest.
+17. The guide lists every lone dot of a curve that also has lines.
 
 ## Other rules
 - Curves are taken in the order given, and each goes on the first sheet that can take it. That isn't
@@ -82,9 +81,12 @@
 - A curve that's outside the axes, or runs too close to itself, gets a warning on standard error and
   in the guide. The exit code is still 0, unless nothing is drawn. If only short lines together run
   too close, the place is the start of the first of them.
-- So does a curve with two lone dots that have less than the dash gap of white between them, even if
-  it has lines too, or the dots coincide. The warning gives the first dot that's too near an earlier
-  one. All the dots are still drawn.
+- A line that stays within the line gap of its own curve's earlier dots for more than a long stretch
+  runs too close to itself, whether or not it touches them. Dots don't count in the rule for short
+  lines.
+- A warning also goes to a curve with two lone dots that have less than the dash gap of white
+  between them, even if it has lines too, or the dots coincide. The warning gives the first dot
+  that's too near an earlier one. All the dots are still drawn.
 - Two curves whose names have the same dots are refused. So is text whose digits would read as
   letters, or the reverse, because the table lacks an indicator.
 - A curve that's named by a number gets no warning, though its label feels like a tick's.

@@ -77,6 +77,10 @@ braille and the dots of dotted and dash-dot lines keep their sizes. Your gaps ar
 dot's edge, so larger dots can lengthen a break, move a label or a curve, or bring a warning that
 they're too close to feel apart. If one is near the plot's edge, the plot shrinks a little.
 
+A dot has no texture to say whose it is. So for a curve that has both lines and lone dots, the guide
+lists the dots in the order drawn, as in "It has 2 lone dots, at (7, 1), (10, 9)." There's no
+warning just because a large dot touches its own curve's line, so one can mark a step's closed end.
+
 ## Reference lines
 
 `--y-lines` draws level lines, and `--x-lines` upright ones. Give each one list of numbers, with
@@ -162,7 +166,9 @@ Proved, for every graph that's drawn:
   its name that has dots. The name's spaces, where its rows end, its sample and its sheet number are
   only tested.
 - The guide's section on the key has one line for each entry, with its abbreviation and its name.
-  The rest of the guide, and joining its sections, are only tested.
+- The sentences on the course of a curve that has lines end with one that has the place of each of
+  its lone dots. Their order and count, and turning a place into numbers, are only tested. So is
+  putting the guide together from these parts and the rest.
 
 Checked on every call that adds ink: no line and no other label comes within your gap of any
 braille. If one did, the graph would be refused. The check is proved to let nothing through, along

@@ -220,7 +220,19 @@ fn about_course(curve: Curve, strokes: [Stroke], clipping: Clipping, axes: Axes)
   parts: Text = if strokes.size > 1 { ", in {strokes.size} separate parts" } else { "" }
   ends = "It runs from {place(points[0], axes)} to {place(points[points.size - 1], axes)}{parts}."
   opening = if clipping.has_sample_outside { "Within the axes, it's" } else { "It's" }
-  [ends] + hidden + ["{opening} {about_heights(curve, points, axes)}."]
+  [ends]
+    + hidden
+    + ["{opening} {about_heights(curve, points, axes)}."]
+    + about_lone_dots(strokes, axes)
+}
+
+// Only a curve's lines have its texture, so nothing on the sheet says whose its other dots are.
+fn about_lone_dots(strokes: [Stroke], axes: Axes) -> List<Text> {
+  claim lists_lone_dots(result, strokes, axes)
+
+  dots = strokes.filter(stroke => stroke.is_dot()).map(stroke => stroke.start())
+  if dots.is_empty() or dots.size == strokes.size { return [] }
+  ["It has {dots.size.with_noun("lone dot", "lone dots")}, at {places(dots, axes)}."]
 }
 
 // `points` are the curve's on the paper.
@@ -269,6 +281,8 @@ fn place_along(value: F64, direction: Direction, axes: Axes) -> Text {
 }
 
 fn places(points: [Point], axes: Axes) -> Text {
+  claim every point in points { result.contains(place(point, axes)) }
+
   points.map(point => place(point, axes)).join(", ")
 }
 

@@ -281,6 +281,14 @@ test "the guide lists the lone dots of a curve that has a line, in order" with s
   })
 }
 
+test "a large dot at the closed end of a step is listed, and gets no warning" with scenarios {
+  with_tool(() => {
+    steps = "x,f\n0,2\n5,2\n\n5,6\n\n5,6\n10,6\n"
+    expect run_on_ten_by_ten(steps, "--dot-size {each(3, 10)}") == one_sheet
+    expect saved_guide().ends_with("\nIt has 1 lone dot, at (5, 6).\n")
+  })
+}
+
 test "the dots of a dotted line keep their size" with scenarios {
   with_tool(() => {
     expect run_on_ten_by_ten("x,f,g,h,p\n0,1,3,5,\n5,1,3,5,8\n10,1,3,5,\n", "--dot-size 4")
