@@ -109,6 +109,25 @@ test "a label in the margin keeps the gap from a large dot in the plot's corner"
   expect bounds.left - graph.axes.plot.right == 8000 and sizes.printable().contains(bounds)
 }
 
+// From the nearest raised dot of a curve's label to its nearest line, on the first sheet.
+fn distance_to_own_line(graph: Graph, rank: Int = 0) -> Int {
+  sheet = graph.sheets[0]
+  var distances = List<Int>()
+  for stroke in graph.tracks[sheet.members[rank]].strokes {
+    for i in 1..stroke.points.size {
+      for dot in sheet.labels[rank].dots() {
+        distances.push(dot.distance_to_segment(stroke.points[i - 1], stroke.points[i]))
+      }
+    }
+  }
+
+  distances.min() else panic("the curve has a line")
+}
+
+test "a label goes by its curve's line, and not by a dot that's further right" {
+  expect distance_to_own_line(drawn(request_for("x,f\n0,0\n5,5\n\n7,1\n\n10,9"))) <= 15_000
+}
+
 type Gap = Int where 100 <= it <= 100_000
 
 test "with any gaps, the layout fits or says that there's no room" (
