@@ -1,3 +1,4 @@
+import arrays
 import ./fixtures { request_for, ueb, usual_style, with_dots_of }
 import ./geometry { Point }
 import ./labeling
@@ -126,6 +127,16 @@ fn distance_to_own_line(graph: Graph, rank: Int = 0) -> Int {
 
 test "a label goes by its curve's line, and not by a dot that's further right" {
   expect distance_to_own_line(drawn(request_for("x,f\n0,0\n5,5\n\n7,1\n\n10,9"))) <= 15_000
+}
+
+type Tick = Int where 0 <= it <= 10
+
+// Dots that repeat are many parts, but take no more room, so there's always some beside the line.
+test "wherever a curve's dots are, its label is beside its line" (places: [(Tick, Tick); 5]) {
+  if places[0] == places[1] { return }
+  [from, to, first, second, third] = arrays.map(places, ((x, y)) => "{x},{y}\n")
+  rows = "{first}\n{from}{to}\n" + "{second}\n{third}\n".repeat(each(1, 101))
+  expect distance_to_own_line(ten_by_ten_graph(rows, with_dots_of(each(1, 4)))) <= 15_000
 }
 
 type Gap = Int where 100 <= it <= 100_000
