@@ -77,6 +77,9 @@ braille and the dots of dotted and dash-dot lines keep their sizes. Your gaps ar
 dot's edge, so larger dots can lengthen a break, move a label or a curve, or bring a warning that
 they're too close to feel apart. If one is near the plot's edge, the plot shrinks a little.
 
+A curve that has a line gets its label beside one of its lines. Only if there's no room there does
+it go by a dot or in the margin.
+
 A dot has no texture to say whose it is. So for a curve that has both lines and lone dots, the guide
 lists the dots in the order drawn, as in "It has 2 lone dots, at (7, 1), (10, 9)." There's no
 warning just because a large dot touches its own curve's line, so one can mark a step's closed end.
@@ -188,9 +191,9 @@ on, every run of samples on it and every step across it is found, once and in or
 else is. Deciding the sides, working out the place and the word, finding the turns, keeping to the
 axes and writing the sentence are only tested.
 
-Also only tested: that a label's raised dots are nearest to its own curve, the numbers on the axes,
-translation, the warnings, what the guide says of where a curve is cut off, and that a graph which
-fits is drawn and not refused.
+Also only tested: that a label's raised dots are nearest to its own curve, and beside a line if there's
+room, the numbers on the axes, translation, the warnings, what the guide says of where a curve is
+cut off, and that a graph which fits is drawn and not refused.
 
 test/measure.py checks the rules again by measuring the saved files, and shares no code with the
 program. It reads each label from its dots, and follows each mark along its curve. It draws smooth,

@@ -110,13 +110,13 @@ test "a label in the margin keeps the gap from a large dot in the plot's corner"
   expect bounds.left - graph.axes.plot.right == 8000 and sizes.printable().contains(bounds)
 }
 
-// From the nearest raised dot of a curve's label to its nearest line, on the first sheet.
-fn distance_to_own_line(graph: Graph, rank: Int = 0) -> Int {
+// From the nearest raised dot of the first curve's label to that curve's nearest line.
+fn distance_to_own_line(graph: Graph) -> Int {
   sheet = graph.sheets[0]
   var distances = List<Int>()
-  for stroke in graph.tracks[sheet.members[rank]].strokes {
+  for stroke in graph.tracks[sheet.members[0]].strokes {
     for i in 1..stroke.points.size {
-      for dot in sheet.labels[rank].dots() {
+      for dot in sheet.labels[0].dots() {
         distances.push(dot.distance_to_segment(stroke.points[i - 1], stroke.points[i]))
       }
     }

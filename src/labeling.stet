@@ -13,9 +13,9 @@ const max_anchors = 100
 // The sides of a place on which a label is tried, beginning with the right.
 const sides = [(1, 0), (1, -1), (1, 1), (0, -1), (0, 1), (-1, -1), (-1, 1), (-1, 0)]
 
-// Looks beside the pieces that have ink, from right to left. `rivals` are the strokes of the
-// sheet's other curves, which have to be further from the label's raised dots than its own, by a
-// line gap.
+// Looks beside the pieces that have ink, from right to left, and by lone dots only if the lines
+// have no room. `rivals` are the strokes of the sheet's other curves, which have to be further from
+// the label's raised dots than its own, by a line gap.
 pub fn beside(
   track: Track,
   pieces: [Piece],
@@ -26,9 +26,24 @@ pub fn beside(
 ) -> Label? {
   claim if result is some(label) { label.phrase == track.label }
 
+  lines = pieces.filter(piece => not track.strokes[piece.stroke].is_dot())
+  dots = pieces.filter(piece => track.strokes[piece.stroke].is_dot())
+  first_clear(track, anchors(track, lines, style), rivals, page, plot, style)
+    else first_clear(track, anchors(track, dots, style), rivals, page, plot, style)
+}
+
+fn first_clear(
+  track: Track,
+  places: [Anchor],
+  rivals: [Stroke],
+  page: Page,
+  plot: Rect,
+  style: Style,
+) -> Label? {
+  claim if result is some(label) { label.phrase == track.label }
+
   // Any further out, it could be read as part of an axis.
   room = Rect { ..plot.grown(cell_height / 2), left: plot.left, right: style.printable().right }
-  places = anchors(track, pieces, style)
   for slack in [0, 2 * mm] {
     for anchor in places {
       distance = style.label_spacing() + anchor.overhang + slack

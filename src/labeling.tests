@@ -36,6 +36,17 @@ test "a curve that's hemmed in on both sides has no place for a label" {
   ]) is none
 }
 
+test "a label goes by a dot only if there's no room beside the line" {
+  curve = track_of([[(60, 100), (160, 100)], [(200, 140)]], usual_style)
+  whole = curve.give_way(track.Obstacles {}, usual_style) else panic("nothing is near")
+  rivals = track_of([[(45, 94), (200, 94)], [(45, 106), (200, 106)]], usual_style).strokes
+  axes = ten_by_ten()
+  (count, corner) =
+    each((1, Point { x: 163_500, y: 103_500 }), (2, Point { x: 203_500, y: 136_750 }))
+  expect beside(curve, whole.pieces, rivals[..count], axes.page, axes.plot, usual_style)?.corner
+    == corner
+}
+
 // Labels a dot that's 9 mm across, at 100 mm each way.
 fn corner_beside_dot(rival: [List<(Int, Int)>]) -> Point? {
   sizes = with_dots_of(9)
