@@ -1,4 +1,5 @@
 import arrays
+import random
 import ./fixtures { request_for, ueb, usual_style, with_dots_of }
 import ./geometry { Point }
 import ./labeling
@@ -137,6 +138,12 @@ test "wherever a curve's dots are, its label is beside its line" (places: [(Tick
   [from, to, first, second, third] = arrays.map(places, ((x, y)) => "{x},{y}\n")
   rows = "{first}\n{from}{to}\n" + "{second}\n{third}\n".repeat(each(1, 101))
   expect distance_to_own_line(ten_by_ten_graph(rows, with_dots_of(each(1, 4)))) <= 15_000
+}
+
+test "a scribble's label is beside it, though nearly all of its length has no room" {
+  var rng = random.new(each(0..3)), rows = ""
+  for _ in 0..1000 { rows.add("{5.0 * rng.float()},{10.0 * rng.float()}\n") }
+  expect distance_to_own_line(ten_by_ten_graph(rows + each("", "\n10,9"), usual_style)) <= 15_000
 }
 
 type Gap = Int where 100 <= it <= 100_000
