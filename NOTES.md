@@ -75,6 +75,8 @@ None.
   for rounding. Each turn along a line starts a new stretch, and each stretch is cut off at the
   axes. One that only reaches the edge is "10 to 10 along it", so a turn there from outside gives
   that twice. A closed curve that starts on a line meets it "at an end" twice.
+- Room for a label is sought at about a hundred places along a curve's lines, then at their
+  outermost points, and then by its dots. A curve with room only by a dot still shares its sheet.
 - A title or an axis name moves into the key only if it's longer than its row. Numbers never do.
 - A word that's longer than a row of the key is divided, with no hyphen, but never within a number
   or a sign of the table. A name with a number that no row can hold is refused.

@@ -29,6 +29,7 @@ pub fn beside(
   lines = pieces.filter(piece => not track.strokes[piece.stroke].is_dot())
   dots = pieces.filter(piece => track.strokes[piece.stroke].is_dot())
   first_clear(track, anchors(track, lines, style), rivals, page, plot, style)
+    else first_clear(track, outermost(track, lines), rivals, page, plot, style)
     else first_clear(track, anchors(track, dots, style), rivals, page, plot, style)
 }
 
@@ -98,6 +99,16 @@ fn anchors(track: Track, pieces: [Piece], style: Style) -> List<Anchor> {
   }
 
   places.sorted_by(anchor => -anchor.point.x)
+}
+
+// The place that's furthest toward each side. All of a dense line's anchors can be deep inside it,
+// but no part of it is beyond these.
+fn outermost(track: Track, lines: [Piece]) -> List<Anchor> {
+  points = lines.flat_map(piece => track.strokes[piece.stroke].points_in(piece.stretch))
+  sides.filter_map(((across, down)) => {
+    point = try points.max_by(corner => across * corner.x + down * corner.y)
+    Anchor { point, overhang: 0 }
+  })
 }
 
 fn label_near(anchor: Point, side: (Int, Int), distance: Int, phrase: Phrase) -> Label {
