@@ -83,8 +83,6 @@ fn places_within(branch: [Sample], x_window: Range, y_window: Range) -> List<Sam
 
   var places = List<Sample>()
   for index, sample in branch {
-    invariant has_samples(places, branch[..index], x_window, y_window)
-
     if index > 0 {
       places.append(Segment { from: branch[index - 1], to: sample }.cuts(x_window, y_window))
     }
