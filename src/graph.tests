@@ -1,4 +1,3 @@
-import arrays
 import random
 import ./fixtures { request_for, ueb, usual_style, with_dots_of }
 import ./geometry { Point }
@@ -135,8 +134,8 @@ type Tick = Int where 0 <= it <= 10
 // Dots that repeat are many parts, but take no more room, so there's always some beside the line.
 test "wherever a curve's dots are, its label is beside its line" (places: [(Tick, Tick); 5]) {
   if places[0] == places[1] { return }
-  [from, to, first, second, third] = arrays.map(places, ((x, y)) => "{x},{y}\n")
-  rows = "{first}\n{from}{to}\n" + "{second}\n{third}\n".repeat(each(1, 101))
+  row = places.map(((x, y)) => "{x},{y}\n")
+  rows = "{row[2]}\n{row[0]}{row[1]}\n" + "{row[3]}\n{row[4]}\n".repeat(each(1, 101))
   expect distance_to_own_line(ten_by_ten_graph(rows, with_dots_of(each(1, 4)))) <= 15_000
 }
 

@@ -1,5 +1,4 @@
 // Turns a curve's samples into strokes on the paper, and cuts off what's outside the axes.
-import arrays
 import big { Integer }
 import ./axes { Axes }
 import ./geometry { Point }
@@ -158,14 +157,15 @@ fn between(value: F64, one: F64, other: F64) -> F64 {
 
 // Works in decimals, as she wrote them, and rounds only once, so that equal heights stay equal.
 fn Segment.exact_height(self, x: F64) -> F64 {
-  decimals = arrays.map(
-    [x, @from.x, @to.x, @from.y, @to.y],
-    value => value.decimal_digits() else panic("samples are finite"),
+  decimals = [x, @from.x, @to.x, @from.y, @to.y].map(
+    value => value.decimal_digits() else panic("samples are finite")
   )
-  places = max(decimals.map(((_, exponent)) => -exponent).max() else 0, 0)
+  var places = 0
+  for (_, exponent) in decimals { places = max(places, -exponent) }
+
   ten = Integer.from_int(10)
-  [at, from_x, to_x, from_y, to_y] =
-    arrays.map(decimals, ((digits, exponent)) => ten.pow(exponent + places).mul_int(digits))
+  scaled = decimals.map(((digits, exponent)) => ten.pow(exponent + places).mul_int(digits))
+  [at, from_x, to_x, from_y, to_y] = scaled else panic("there are five numbers")
   weighted = from_y.mul(to_x.sub(at)).add(to_y.mul(at.sub(from_x)))
   weighted.divide_to_float(to_x.sub(from_x).mul(ten.pow(places)))
     else panic("x is between two different ends")
