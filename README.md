@@ -130,10 +130,10 @@ the numbers on the axes, and for a key, the words "key" and "sheet" and a comma.
 
 ## What's proved, and what isn't
 
-The proofs about ink begin once your curves are plotted, as lines and lone dots on the paper. Getting
-there is only tested: reading your files and options, matching each name to its curve, placing the
-samples, lifting the pen and cutting curves off at the axes. So are writing the pages as SVG and
-saving them.
+The proofs about ink begin once your curves are plotted, as lines and lone dots on the paper.
+Getting there is only tested: reading your files and options, matching each name to its curve,
+placing the samples, lifting the pen and cutting curves off at the axes. So are writing the pages as
+SVG and saving them.
 
 A "long stretch" below is the length that `--long-stretch` gives. It's 20 mm with the default sizes.
 
@@ -169,9 +169,9 @@ Proved, for every graph that's drawn:
   its name that has dots. The name's spaces, where its rows end, its sample and its sheet number are
   only tested.
 - The guide's section on the key has one line for each entry, with its abbreviation and its name.
-- The sentences on the course of a curve that has lines end with one that has the place of each of
-  its lone dots. Their order and count, and turning a place into numbers, are only tested. So is
-  putting the guide together from these parts and the rest.
+- For a curve that has a line, a sentence is written that gives the place of each of its lone dots.
+  Their order and count, and turning a place into numbers, are only tested. So is putting the guide
+  together from that sentence, the key's section and the rest.
 
 Checked on every call that adds ink: no line and no other label comes within your gap of any
 braille. If one did, the graph would be refused. The check is proved to let nothing through, along
@@ -191,9 +191,9 @@ on, every run of samples on it and every step across it is found, once and in or
 else is. Deciding the sides, working out the place and the word, finding the turns, keeping to the
 axes and writing the sentence are only tested.
 
-Also only tested: that a label's raised dots are nearest to its own curve, and beside a line if there's
-room, the numbers on the axes, translation, the warnings, what the guide says of where a curve is
-cut off, and that a graph which fits is drawn and not refused.
+Also only tested: that a label's raised dots are nearest to its own curve, that it's beside a line
+if there's room, the numbers on the axes, translation, the warnings, what the guide says of where a
+curve is cut off, and that a graph which fits is drawn and not refused.
 
 test/measure.py checks the rules again by measuring the saved files, and shares no code with the
 program. It reads each label from its dots, and follows each mark along its curve. It draws smooth,

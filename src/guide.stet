@@ -226,7 +226,7 @@ fn about_course(curve: Curve, strokes: [Stroke], clipping: Clipping, axes: Axes)
     + about_lone_dots(strokes, axes)
 }
 
-// Only a curve's lines have its texture, so nothing on the sheet says whose its other dots are.
+// Only a curve's lines have its texture, so nothing on the sheet says which lone dots are its own.
 fn about_lone_dots(strokes: [Stroke], axes: Axes) -> List<Text> {
   claim lists_lone_dots(result, strokes, axes)
 

@@ -1,4 +1,5 @@
-// Turns a curve's samples into strokes on the paper, and cuts off what's outside the axes.
+// Turns a curve's samples into strokes on the paper, and cuts off what's outside the axes. It also
+// finds the highest and lowest places of what's left.
 import big { Integer }
 import ./axes { Axes }
 import ./geometry { Point }
