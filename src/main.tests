@@ -1,4 +1,5 @@
-// These tests run the real main on a simulated machine.
+// These tests run the real main on a simulated machine. The helpers come first, and then a section
+// for each subject.
 import math
 import server/scenarios {
   CommandResult, check_all_or_nothing, check_concurrent, read_file, run_command, write_file,
@@ -8,10 +9,24 @@ import ./page as pages
 
 const crossing = "x,f,falling line\n0,0,1\n1,1,0\n"
 const twins = "x,f,g\n0,0,0.01\n1,1,1\n"
+const four_dots = "x,a\n2,2\n\n4,8\n\n6,4\n\n8,6\n"
 
 fn with_tool(scene: fn()) {
   files: List<(Str, [u8])> = [("ueb", ueb_text), ("crossing", crossing), ("twins", twins)]
   scenarios.run(main, autostart: false, files: files, scene)
+}
+
+fn run_on_ten_by_ten(csv: Str, options: Str) -> CommandResult {
+  write_file("c", csv)
+  run_command("c -t ueb -o out --x-range 0:10 --y-range 0:10 {options}")
+}
+
+const one_sheet = CommandResult { stdout: "sheet-1.svg\nguide.txt\n" }
+const two_sheets = CommandResult { stdout: "sheet-1.svg\nsheet-2.svg\nguide.txt\n" }
+const sheet_and_key = CommandResult { stdout: "sheet-1.svg\nkey-1.svg\nguide.txt\n" }
+
+fn with_warning(saved: CommandResult, warning: Str) -> CommandResult {
+  CommandResult { ..saved, stderr: "fingertips: warning: {warning}\n" }
 }
 
 fn refusal(exit_code: Int, message: Str) -> CommandResult {
@@ -20,44 +35,110 @@ fn refusal(exit_code: Int, message: Str) -> CommandResult {
 
 fn saved_guide() -> Text { read_file("out/guide.txt") else panic("a graph was saved") }
 
-test "a new graph leaves no sheet of the old one" with scenarios {
+// What the saved guide says of where curves meet lines.
+fn saved_meetings() -> List<Text> {
+  saved_guide()
+    .lines()
+    .filter(line => line.starts_with("It meets ") or line.starts_with("It doesn't meet "))
+    .map(line => "{line}")
+}
+
+fn saved_sheet(number: Int) -> Text {
+  read_file("out/sheet-{number}.svg") else panic("that sheet was saved")
+}
+
+// The rows of a saved sheet that draw a line of this width.
+fn lines_of_width(width: Str, sheet: Int = 1) -> List<Text> {
+  saved_sheet(sheet)
+    .lines()
+    .filter(row => row.contains("stroke-width=\"{width}\""))
+    .map(row => "{row}")
+}
+
+// The radius of each dot on the first sheet that isn't braille.
+fn saved_radii() -> List<Text> {
+  saved_sheet(1)
+    .lines()
+    .filter(row => row.contains(`stroke="none"`))
+    .map(row => "{(row.cut_text(` r="`).1 else panic("a dot is a circle")).cut('"').0}")
+}
+
+// ---- Reading the samples ----
+
+test "a blank line lifts the pen, but not before the first sample or after the last"
+    with scenarios {
   with_tool(() => {
-    expect run_command("twins -t ueb -o out")
-      == CommandResult { stdout: "sheet-1.svg\nsheet-2.svg\nguide.txt\n" }
-    expect run_command("crossing -t ueb -o out")
-      == CommandResult { stdout: "sheet-1.svg\nkey-1.svg\nguide.txt\n" }
-    expect read_file("out/sheet-2.svg") is none
-    expect run_command("twins -t ueb -o out --title Twins").exit_code == 0
-    expect read_file("out/key-1.svg") is none
-    expect run_command("crossing -t ueb -o out").exit_code == 0
+    write_file("g", "x,g\n3,1\n7,1\n")
+    write_file("f", "x,f\n0,0\n1,1\n\n9,1\n10,0\n")
+    expect run_command("f g -t ueb -o out --y-range 0:2") == one_sheet
+    expect saved_guide().contains("It runs from (0, 0) to (10, 0), in 2 separate parts.\n")
+
+    write_file("f", "\nx,f\n\n0,0\n1,1\n9,1\n10,0\n  \n\n")
+    expect run_command("f g -t ueb -o out --y-range 0:2") == two_sheets
+    expect saved_guide().contains("It runs from (0, 0) to (10, 0).\n")
   })
 }
 
-test "a graph whose sheets don't state their paper can still be replaced" with scenarios {
+test "seconds and milliseconds get a warning, unless she names the axis" with scenarios {
   with_tool(() => {
-    root = `<svg xmlns="http://www.w3.org/2000/svg" width="297mm" height="210mm">`
-    write_file("out/sheet-1.svg", "{root}\n<title>Sheet 1 of 1</title>\n<g></g>\n</svg>\n")
-    write_file("out/key-1.svg", "{root}\n<title>Key 1</title>\n<g></g>\n</svg>\n")
-    write_file("out/guide.txt", "Tactile graph\nPrint on A4 paper, landscape, at 100 percent.\n")
-    expect run_command("twins -t ueb -o out")
-      == CommandResult { stdout: "sheet-1.svg\nsheet-2.svg\nguide.txt\n" }
+    write_file("a", "seconds,f\n0,0\n9,1\n")
+    write_file("b", "milliseconds,g\n0,2\n9,3\n")
+    warning = `the x headings differ ("seconds", "milliseconds"), but all the files share one axis`
+    expect run_command("a b -t ueb -o out") == with_warning(one_sheet, warning)
+    expect saved_guide().contains("\nAlong the bottom is seconds, ")
+    expect saved_guide().ends_with("\nWarning: {warning}.\n")
+
+    expect run_command("a b -t ueb -o out --x-name time") == one_sheet
+    expect not saved_guide().contains("Warning")
   })
 }
+
+// The braille table has no euro sign, which doesn't matter in a heading that isn't drawn.
+table Heading | written: Str | tidied: Str {
+  plain       | "t in s"     | "t in s"
+  spaced      | " t  in s "  | "t in s"
+  capital     | "T in s"     | "T in s"
+  longer      | "t in ms"    | "t in ms"
+  unprintable | "€"          | "€"
+}
+
+test "no file's x heading is dropped without a word" (headings: [Heading; 4]) with scenarios {
+  if headings[0] is :unprintable { return }
+  with_tool(() => {
+    var different = List<Text>()
+    for index, heading in headings {
+      write_file("{index}", "{heading.written},f{index}\n0,{index}\n1,{index}\n")
+      different.push_unique(heading.tidied)
+    }
+
+    run = run_command("0 1 2 3 -t ueb -o out")
+    expect run.exit_code == 0
+    in_guide = saved_guide().lines().filter(line => line.starts_with("Warning: "))
+    for warnings in [run.stderr.lines(), in_guide] {
+      expect warnings.size == if different.size == 1 { 0 } else { 1 }
+      for warning in warnings {
+        parts = warning.split('"').list()
+        expect List.filled_by(parts.size / 2, index => "{parts[2 * index + 1]}") == different
+      }
+    }
+
+    expect run_command("0 1 2 3 -t ueb -o out --x-name t").stderr == ""
+  })
+}
+
+// ---- Where a curve is cut off, highest and lowest ----
 
 test "a curve that isn't drawn gets a warning" with scenarios {
   with_tool(() => {
-    expect run_command("crossing -t ueb -o out --x-range 0:0.2 --y-range 0:0.2") == CommandResult {
-      stdout: "sheet-1.svg\nkey-1.svg\nguide.txt\n",
-      stderr: "fingertips: warning: \"falling line\" is outside the axes, and isn't drawn\n",
-    }
+    expect run_command("crossing -t ueb -o out --x-range 0:0.2 --y-range 0:0.2")
+      == with_warning(sheet_and_key, `"falling line" is outside the axes, and isn't drawn`)
   })
 }
 
 test "an edge isn't called a peak" with scenarios {
   with_tool(() => {
     write_file("f", "x,f\n0,0\n2,8\n4,0\n")
-    expect run_command("f -t ueb -o out --y-range 0:4")
-      == CommandResult { stdout: "sheet-1.svg\nguide.txt\n" }
+    expect run_command("f -t ueb -o out --y-range 0:4") == one_sheet
     expect saved_guide().ends_with("""
       It runs from (0, 0) to (4, 0), in 2 separate parts.
       Some of it is outside the axes.
@@ -96,70 +177,7 @@ test "a curve that's too small to show is only level at this scale" with scenari
   })
 }
 
-test "a blank line lifts the pen, but not before the first sample or after the last"
-    with scenarios {
-  with_tool(() => {
-    write_file("g", "x,g\n3,1\n7,1\n")
-    write_file("f", "x,f\n0,0\n1,1\n\n9,1\n10,0\n")
-    expect run_command("f g -t ueb -o out --y-range 0:2")
-      == CommandResult { stdout: "sheet-1.svg\nguide.txt\n" }
-    expect saved_guide().contains("It runs from (0, 0) to (10, 0), in 2 separate parts.\n")
-
-    write_file("f", "\nx,f\n\n0,0\n1,1\n9,1\n10,0\n  \n\n")
-    expect run_command("f g -t ueb -o out --y-range 0:2")
-      == CommandResult { stdout: "sheet-1.svg\nsheet-2.svg\nguide.txt\n" }
-    expect saved_guide().contains("It runs from (0, 0) to (10, 0).\n")
-  })
-}
-
-test "seconds and milliseconds get a warning, unless she names the axis" with scenarios {
-  with_tool(() => {
-    write_file("a", "seconds,f\n0,0\n9,1\n")
-    write_file("b", "milliseconds,g\n0,2\n9,3\n")
-    warning = `the x headings differ ("seconds", "milliseconds"), but all the files share one axis`
-    stdout = "sheet-1.svg\nguide.txt\n"
-    expect run_command("a b -t ueb -o out")
-      == CommandResult { stdout, stderr: "fingertips: warning: {warning}\n" }
-    expect saved_guide().contains("\nAlong the bottom is seconds, ")
-    expect saved_guide().ends_with("\nWarning: {warning}.\n")
-
-    expect run_command("a b -t ueb -o out --x-name time") == CommandResult { stdout }
-    expect not saved_guide().contains("Warning")
-  })
-}
-
-// The braille table has no euro sign, which doesn't matter in a heading that isn't drawn.
-table Heading | written: Str | tidied: Str {
-  plain       | "t in s"     | "t in s"
-  spaced      | " t  in s "  | "t in s"
-  capital     | "T in s"     | "T in s"
-  longer      | "t in ms"    | "t in ms"
-  unprintable | "€"          | "€"
-}
-
-test "no file's x heading is dropped without a word" (headings: [Heading; 4]) with scenarios {
-  if headings[0] is :unprintable { return }
-  with_tool(() => {
-    var different = List<Text>()
-    for index, heading in headings {
-      write_file("{index}", "{heading.written},f{index}\n0,{index}\n1,{index}\n")
-      different.push_unique(heading.tidied)
-    }
-
-    run = run_command("0 1 2 3 -t ueb -o out")
-    expect run.exit_code == 0
-    in_guide = saved_guide().lines().filter(line => line.starts_with("Warning: "))
-    for warnings in [run.stderr.lines(), in_guide] {
-      expect warnings.size == if different.size == 1 { 0 } else { 1 }
-      for warning in warnings {
-        parts = warning.split('"').list()
-        expect List.filled_by(parts.size / 2, index => "{parts[2 * index + 1]}") == different
-      }
-    }
-
-    expect run_command("0 1 2 3 -t ueb -o out --x-name t").stderr == ""
-  })
-}
+// ---- Sharing out the sheets ----
 
 test "a row of dots doesn't share a sheet with a dotted line, but one dot does" with scenarios {
   with_tool(() => {
@@ -169,38 +187,23 @@ test "a row of dots doesn't share a sheet with a dotted line, but one dot does" 
       step => "{F64(step) / 10.0},{(3.0 + F64(step) / 60.0).to_fixed(4)}\n,\n",
     )
     write_file("p", "x,p\n" + row.join(""))
-    expect run_command("p lines -t ueb -o out")
-      == CommandResult { stdout: "sheet-1.svg\nsheet-2.svg\nguide.txt\n" }
+    expect run_command("p lines -t ueb -o out") == two_sheets
     expect saved_guide().contains("sheet-1.svg, has 2 curves.\n\np: no line, just 61 dots.\n")
     expect saved_guide().contains("sheet-2.svg, has 1 curve.\n\ng: solid line.\n")
 
     write_file("p", "x,p\n3,4\n")
-    expect run_command("p lines -t ueb -o out")
-      == CommandResult { stdout: "sheet-1.svg\nguide.txt\n" }
+    expect run_command("p lines -t ueb -o out") == one_sheet
   })
 }
 
-test "dots that merge get a warning, and are still drawn" with scenarios {
-  with_tool(() => {
-    write_file("p", "x,p\n0,0\n,\n5,5\n,\n5.05,5\n,\n10,10\n")
-    warning = `"p" has dots that are too close to feel apart, as at (5.05, 5)`
-    expect run_command("p -t ueb -o out") == CommandResult {
-      stdout: "sheet-1.svg\nguide.txt\n",
-      stderr: "fingertips: warning: {warning}\n",
-    }
-
-    expect saved_guide().contains("\np: no line, just 4 dots.\n")
-    expect saved_guide().ends_with("\nWarning: {warning}.\n")
-  })
-}
+// ---- Curves that are too close to themselves ----
 
 test "short lines that merge into a bar get one warning, and are still drawn" with scenarios {
   with_tool(() => {
     write_file("f", "x,f\n" + List.filled_by(200, n => "{n},0\n{n + 1},1\n\n").join(""))
     (range, start) = each(("0:10", "(0, 0)"), ("0:5", "(1, 0)"))
     warning = "\"f\" runs too close to itself, from {start}; a narrower range may help"
-    expect run_command("f -t ueb -o out --y-range {range}")
-      == CommandResult { ..one_sheet, stderr: "fingertips: warning: {warning}\n" }
+    expect run_command("f -t ueb -o out --y-range {range}") == with_warning(one_sheet, warning)
     expect saved_guide().ends_with("\nWarning: {warning}.\n") and saved_guide().count("itself") == 1
     expect lines_of_width("1").size == 200 + 12  // The axes are one line, and have 11 ticks.
   })
@@ -213,33 +216,28 @@ test "lines that are near each other only at their ends get no warning" with sce
   })
 }
 
-fn saved_sheet(number: Int) -> Text {
-  read_file("out/sheet-{number}.svg") else panic("that sheet was saved")
+test "dots that merge get a warning, and are still drawn" with scenarios {
+  with_tool(() => {
+    write_file("p", "x,p\n0,0\n,\n5,5\n,\n5.05,5\n,\n10,10\n")
+    warning = `"p" has dots that are too close to feel apart, as at (5.05, 5)`
+    expect run_command("p -t ueb -o out") == with_warning(one_sheet, warning)
+    expect saved_guide().contains("\np: no line, just 4 dots.\n")
+    expect saved_guide().ends_with("\nWarning: {warning}.\n")
+  })
 }
 
-// The rows of a saved sheet that draw a line of this width.
-fn lines_of_width(width: Str, sheet: Int = 1) -> List<Text> {
-  saved_sheet(sheet)
-    .lines()
-    .filter(row => row.contains("stroke-width=\"{width}\""))
-    .map(row => "{row}")
+test "the warning of dots that merge goes by their size" with scenarios {
+  with_tool(() => {
+    dots = "x,a\n2,2\n\n4,5\n\n4.22,5\n\n8,7\n"
+    expect run_on_ten_by_ten(dots, "") == one_sheet
+    warning = `"a" has dots that are too close to feel apart, as at (4.22, 5)`
+    expect run_on_ten_by_ten(dots, "--dot-size 4") == with_warning(one_sheet, warning)
+    expect saved_radii() == ["2", "2", "2", "2"]
+    expect saved_guide().ends_with("\nWarning: {warning}.\n")
+  })
 }
 
-// The radius of each dot on the first sheet that isn't braille.
-fn saved_radii() -> List<Text> {
-  saved_sheet(1)
-    .lines()
-    .filter(row => row.contains(`stroke="none"`))
-    .map(row => "{(row.cut_text(` r="`).1 else panic("a dot is a circle")).cut('"').0}")
-}
-
-const four_dots = "x,a\n2,2\n\n4,8\n\n6,4\n\n8,6\n"
-const one_sheet = CommandResult { stdout: "sheet-1.svg\nguide.txt\n" }
-
-fn run_on_ten_by_ten(csv: Str, options: Str) -> CommandResult {
-  write_file("c", csv)
-  run_command("c -t ueb -o out --x-range 0:10 --y-range 0:10 {options}")
-}
+// ---- Lone dots ----
 
 test "lone dots have the size that she gave, and the guide says so" with scenarios {
   with_tool(() => {
@@ -299,18 +297,6 @@ test "the dots of a dotted line keep their size" with scenarios {
   })
 }
 
-test "the warning of dots that merge goes by their size" with scenarios {
-  with_tool(() => {
-    dots = "x,a\n2,2\n\n4,5\n\n4.22,5\n\n8,7\n"
-    expect run_on_ten_by_ten(dots, "") == one_sheet
-    warning = `"a" has dots that are too close to feel apart, as at (4.22, 5)`
-    expect run_on_ten_by_ten(dots, "--dot-size 4")
-      == CommandResult { ..one_sheet, stderr: "fingertips: warning: {warning}\n" }
-    expect saved_radii() == ["2", "2", "2", "2"]
-    expect saved_guide().ends_with("\nWarning: {warning}.\n")
-  })
-}
-
 test "a dot size that changes no dot only adds its line to the guide" with scenarios {
   with_tool(() => {
     (csv, size) =
@@ -337,6 +323,8 @@ test "a dot size that isn't from the line width to 10 mm is refused" with scenar
   })
 }
 
+// ---- Reference lines ----
+
 test "reference lines are half as wide as curves, and change no other ink" with scenarios {
   with_tool(() => {
     (option, width) =
@@ -356,11 +344,7 @@ test "the guide lists the lines that are drawn, and warns once of one that isn't
     write_file("f", "x,f\n0,2\n2,-2\n4,2\n")
     warning = "the line y = 50 is outside the axes, and isn't drawn"
     expect run_command("f -t ueb -o out --y-range 0:2 --y-lines 0,50,5e1 --x-lines 2,0.5")
-      == CommandResult {
-        stdout: "sheet-1.svg\nguide.txt\n",
-        stderr: "fingertips: warning: {warning}\n",
-      }
-
+      == with_warning(one_sheet, warning)
     expect saved_guide().contains("""
        between ticks.
       Reference lines: y = 0, x = 0.5, x = 2.
@@ -380,7 +364,7 @@ test "a sheet that has none of a line says so" with scenarios {
   with_tool(() => {
     write_file("f", "x,f,g\n0,0,0\n4,0,0\n10,0,6\n")
     expect run_command("f -t ueb -o out --y-lines {each("0", "ticks")} --reference-width 0.3")
-      == CommandResult { stdout: "sheet-1.svg\nsheet-2.svg\nguide.txt\n" }
+      == two_sheets
     expect saved_guide()
       .contains("sheet-1.svg, has 1 curve.\nThere's no room here for y = 0.\n\nf: ")
     expect saved_guide().contains("sheet-2.svg, has 1 curve.\n\ng: ")
@@ -388,19 +372,26 @@ test "a sheet that has none of a line says so" with scenarios {
   })
 }
 
-// What the saved guide says of where curves meet lines.
-fn saved_meetings() -> List<Text> {
-  saved_guide()
-    .lines()
-    .filter(line => line.starts_with("It meets ") or line.starts_with("It doesn't meet "))
-    .map(line => "{line}")
+test "reference lines that can't be drawn as asked are refused, and save nothing" with scenarios {
+  with_tool(() => {
+    write_file("f", "x,f\n0,0\n10,10\n")
+    expect run_command("f -t ueb -o out --y-lines 1,1.01")
+      == refusal(1, "the lines y = 1 and y = 1.01 would have less than the line gap between them")
+    for option in ["--x-lines 1,,2", "--y-lines 5 --reference-width 1", "--reference-width 2"] {
+      run = run_command("f -t ueb -o out {option}")
+      expect run.exit_code == 2 and run.stdout == ""
+    }
+
+    expect read_file("out/sheet-1.svg") is none
+  })
 }
+
+// ---- Where curves meet reference lines ----
 
 test "the guide names each way of meeting a line" with scenarios {
   with_tool(() => {
     write_file("f", "x,f\n0,-1\n2,1\n4,-1\n5,0\n6,-1\n7,0\n8,0\n9,1\n10,0\n")
-    expect run_command("f -t ueb -o out --y-lines 0")
-      == CommandResult { stdout: "sheet-1.svg\nguide.txt\n" }
+    expect run_command("f -t ueb -o out --y-lines 0") == one_sheet
     expect saved_meetings()
       == ["It meets y = 0 at 1 going up, 3 going down, 5 touching, 7 to 8 along it, 10 at an end."]
     expect lines_of_width("0.5").size > 0
@@ -410,7 +401,7 @@ test "the guide names each way of meeting a line" with scenarios {
 test "a curve that turns back along a line gets a stretch each way" with scenarios {
   with_tool(() => {
     write_file("f", "x,f\n0,4\n2,0\n8,0\n5,0\n5,-4\n")
-    expect run_command("f -t ueb -o out --y-lines 0").stdout == "sheet-1.svg\nguide.txt\n"
+    expect run_command("f -t ueb -o out --y-lines 0").stdout == one_sheet.stdout
     expect saved_meetings() == ["It meets y = 0 at 2 to 8 along it, 8 to 5 along it."]
     expect not saved_guide().contains("Lone dots")
   })
@@ -419,8 +410,7 @@ test "a curve that turns back along a line gets a stretch each way" with scenari
 test "level lines come first, in her order, and none is met across a pen lift" with scenarios {
   with_tool(() => {
     write_file("f", "x,f\n-2,-1\n-1,-2\n\n1,2\n2,1\n")
-    expect run_command("f -t ueb -o out --x-lines 0 --y-lines 0,1.5")
-      == CommandResult { stdout: "sheet-1.svg\nguide.txt\n" }
+    expect run_command("f -t ueb -o out --x-lines 0 --y-lines 0,1.5") == one_sheet
     expect saved_meetings() == [
       "It doesn't meet y = 0 within the axes.",
       "It meets y = 1.5 at 1.5 going down.",
@@ -439,8 +429,7 @@ test "level lines come first, in her order, and none is met across a pen lift" w
 test "ticks add no sentences" with scenarios {
   with_tool(() => {
     write_file("f", "x,f,g\n0,-4,-3.9\n10,6,6\n")
-    expect run_command("f -t ueb -o out --x-lines ticks --y-lines ticks,0,0.0")
-      == CommandResult { stdout: "sheet-1.svg\nsheet-2.svg\nguide.txt\n" }
+    expect run_command("f -t ueb -o out --x-lines ticks --y-lines ticks,0,0.0") == two_sheets
     expect saved_meetings() == ["It meets y = 0 at 4 going up.", "It meets y = 0 at 3.94 going up."]
     expect saved_guide().contains(": y = -4, y = -2, y = 0, y = 2, y = 4, y = 6, x = 0, x = 1, ")
     expect not saved_guide().contains("no room")
@@ -482,17 +471,26 @@ test "a circle meets zero where rounding leaves its samples beside it" with scen
   })
 }
 
-test "reference lines that can't be drawn as asked are refused, and save nothing" with scenarios {
-  with_tool(() => {
-    write_file("f", "x,f\n0,0\n10,10\n")
-    expect run_command("f -t ueb -o out --y-lines 1,1.01")
-      == refusal(1, "the lines y = 1 and y = 1.01 would have less than the line gap between them")
-    for option in ["--x-lines 1,,2", "--y-lines 5 --reference-width 1", "--reference-width 2"] {
-      run = run_command("f -t ueb -o out {option}")
-      expect run.exit_code == 2 and run.stdout == ""
-    }
+// ---- Saving the folder ----
 
-    expect read_file("out/sheet-1.svg") is none
+test "a new graph leaves no sheet of the old one" with scenarios {
+  with_tool(() => {
+    expect run_command("twins -t ueb -o out") == two_sheets
+    expect run_command("crossing -t ueb -o out") == sheet_and_key
+    expect read_file("out/sheet-2.svg") is none
+    expect run_command("twins -t ueb -o out --title Twins").exit_code == 0
+    expect read_file("out/key-1.svg") is none
+    expect run_command("crossing -t ueb -o out").exit_code == 0
+  })
+}
+
+test "a graph whose sheets don't state their paper can still be replaced" with scenarios {
+  with_tool(() => {
+    root = `<svg xmlns="http://www.w3.org/2000/svg" width="297mm" height="210mm">`
+    write_file("out/sheet-1.svg", "{root}\n<title>Sheet 1 of 1</title>\n<g></g>\n</svg>\n")
+    write_file("out/key-1.svg", "{root}\n<title>Key 1</title>\n<g></g>\n</svg>\n")
+    write_file("out/guide.txt", "Tactile graph\nPrint on A4 paper, landscape, at 100 percent.\n")
+    expect run_command("twins -t ueb -o out") == two_sheets
   })
 }
 
@@ -540,6 +538,21 @@ test "nothing that she put in a graph's folder is lost, whatever it's called" wi
   })
 }
 
+test "whatever fails, the folder holds the old graph or the new one" with scenarios {
+  with_tool(() => {
+    expect run_command("twins -t ueb -o out").exit_code == 0
+    check_all_or_nothing("crossing -t ueb -o out")
+  })
+}
+
+test "two runs at once don't mix their sheets, though one may be refused" with scenarios {
+  with_tool(() => check_concurrent("twins -t ueb -o out", "crossing -t ueb -o out", busy: [
+    "it's busy",
+  ]))
+}
+
+// ---- Mistakes in what she gave ----
+
 test "each mistake is explained, and saves nothing" with scenarios {
   with_tool(() => {
     expect run_command("nothing -t ueb -o out") == refusal(2, "nothing: no such file or folder")
@@ -558,19 +571,6 @@ test "each mistake is explained, and saves nothing" with scenarios {
 
     expect read_file("out/sheet-1.svg") is none
   })
-}
-
-test "whatever fails, the folder holds the old graph or the new one" with scenarios {
-  with_tool(() => {
-    expect run_command("twins -t ueb -o out").exit_code == 0
-    check_all_or_nothing("crossing -t ueb -o out")
-  })
-}
-
-test "two runs at once don't mix their sheets, though one may be refused" with scenarios {
-  with_tool(() => check_concurrent("twins -t ueb -o out", "crossing -t ueb -o out", busy: [
-    "it's busy",
-  ]))
 }
 
 test "damaged samples are drawn or refused, without a panic" (position: u8, byte: u8) {
