@@ -79,6 +79,18 @@ test "a blank line lifts the pen, but not before the first sample or after the l
   })
 }
 
+test "nan and inf lift the pen in a curve's column, and are refused as x" with scenarios {
+  with_tool(() => {
+    write_file("c", "x,f\n0,0\ninf,1\n2,2\n")
+    expect run_command("c -t ueb -o out") == refusal(2, `c: line 3: "inf" isn't a finite number`)
+    expect read_file("out/sheet-1.svg") is none
+
+    write_file("c", "x,f\n0,0\n2,2\n3,NaN\n4,4\n6,1\n7,-inf\n8,3\n10,5\n")
+    expect run_command("c -t ueb -o out") == one_sheet
+    expect saved_guide().contains("\nIt runs from (0, 0) to (10, 5), in 3 separate parts.\n")
+  })
+}
+
 test "seconds and milliseconds get a warning, unless she names the axis" with scenarios {
   with_tool(() => {
     write_file("a", "seconds,f\n0,0\n9,1\n")
@@ -135,6 +147,16 @@ test "a curve that isn't drawn gets a warning" with scenarios {
   })
 }
 
+test "a curve that isn't drawn keeps its entry in the key" with scenarios {
+  with_tool(() => {
+    write_file("c", "x,f,far above\n0,0,50\n10,10,60\n")
+    warning = `"far above" is outside the axes, and isn't drawn`
+    expect run_command("c -t ueb -o out --y-range 0:10") == with_warning(sheet_and_key, warning)
+    expect saved_guide().contains("\nWarning: {warning}.\n")
+    expect saved_guide().ends_with("\nfa (⠋⠁) means far above.\n")
+  })
+}
+
 test "an edge isn't called a peak" with scenarios {
   with_tool(() => {
     write_file("f", "x,f\n0,0\n2,8\n4,0\n")
@@ -144,6 +166,18 @@ test "an edge isn't called a peak" with scenarios {
       Some of it is outside the axes.
       It's cut off at (1, 4), (3, 4).
       Within the axes, it's highest at (1, 4) and lowest at (0, 0).
+
+      """)
+  })
+}
+
+test "of two cuts at one height, the first is highest, and both are listed" with scenarios {
+  with_tool(() => {
+    write_file("c", "x,f\n5,3.3\n2,0.1\n-1,3.3\n")
+    expect run_command("c -t ueb -o out --x-range 0:4 --y-range 0:4") == one_sheet
+    expect saved_guide().ends_with("""
+      It's cut off at (4, 2.235), (0, 2.235).
+      Within the axes, it's highest at (4, 2.235) and lowest at (2, 0.1).
 
       """)
   })
@@ -178,6 +212,25 @@ test "a curve that's too small to show is only level at this scale" with scenari
 }
 
 // ---- Sharing out the sheets ----
+
+test "four curves get the four textures, and a fifth starts another sheet" with scenarios {
+  with_tool(() => {
+    write_file("c", "x,f,g,h,k,m\n0,1,3,5,7,9\n10,1,3,5,7,9\n")
+    expect run_command("c -t ueb -o out --y-range 0:10") == two_sheets
+    expect saved_guide()
+        .lines()
+        .filter(line => line.ends_with(" line.") or line.starts_with("Sheet "))
+      == [
+        "Sheet 1, in sheet-1.svg, has 4 curves.",
+        "f: solid line.",
+        "g: dashed line.",
+        "h: dotted line.",
+        "k: dash-dot line.",
+        "Sheet 2, in sheet-2.svg, has 1 curve.",
+        "m: solid line.",
+      ]
+  })
+}
 
 test "a row of dots doesn't share a sheet with a dotted line, but one dot does" with scenarios {
   with_tool(() => {
@@ -289,11 +342,12 @@ test "a large dot at the closed end of a step is listed, and gets no warning" wi
 
 test "the dots of a dotted line keep their size" with scenarios {
   with_tool(() => {
-    expect run_on_ten_by_ten("x,f,g,h,p\n0,1,3,5,\n5,1,3,5,8\n10,1,3,5,\n", "--dot-size 4")
-      == one_sheet
+    (sizes, lone, dotted) =
+      each(("--dot-size 4", "2", "0.5"), ("--line-width 0.333 --dot-size 3.175", "1.5875", "0.166"))
+    expect run_on_ten_by_ten("x,f,g,h,p\n0,1,3,5,\n5,1,3,5,8\n10,1,3,5,\n", sizes) == one_sheet
     radii = saved_radii()
-    expect radii.size > 50 and radii.last() == "2"
-    expect radii[..radii.size - 1].all(radius => radius == "0.5")
+    expect radii.size > 50 and radii.last() == lone
+    expect radii[..radii.size - 1].all(radius => radius == dotted)
   })
 }
 
@@ -506,6 +560,17 @@ test "a folder that holds anything else is left alone" with scenarios {
   })
 }
 
+test "a folder of her own notes gets nothing added" with scenarios {
+  with_tool(() => {
+    write_file("c", "x,f\n0,0\n10,10\n")
+    write_file("out/notes.txt", "my notes\n")
+    run = run_command("c -t ueb -o out")
+    expect run.exit_code == 3 and run.stdout == "" and run.stderr.contains("folder")
+    expect read_file("out/notes.txt") == "my notes\n"
+    expect read_file("out/sheet-1.svg") is none and read_file("out/guide.txt") is none
+  })
+}
+
 test "a folder without a first sheet isn't taken for a graph" with scenarios {
   with_tool(() => {
     write_file("notes/guide.txt", "Tactile graphs that I need")
@@ -560,6 +625,9 @@ test "each mistake is explained, and saves nothing" with scenarios {
       == refusal(2, "twins: line 1: expected a character and its dots, as in: b 12")
     expect run_command("twins crossing -t ueb -o out")
       == refusal(1, `the curves "f" and "f" have the same name in braille`)
+    write_file("c", "x,f,⠋\n0,0,5\n10,1,6\n")
+    expect run_command("c -t ueb -o out")
+      == refusal(1, `the curves "f" and "⠋" have the same name in braille`)
     expect run_command("twins -t ueb -o out --title 5€")
       == refusal(1, `the braille table has no entry for "€" (U+20AC), which "5€" needs`)
     expect run_command("twins -t ueb -o out --braille-gap 1000")
