@@ -2,9 +2,9 @@
 import ./axes { Axes, Captions }
 import ./braille_table { Table }
 import ./geometry { Point, mm }
-import ./graph { Request }
+import ./graph { Graph, Request }
 import ./reference { LineList, Wanted }
-import ./samples
+import ./samples { Curve }
 import ./scale { Range }
 import ./stroke { Stroke }
 import ./style { Style }
@@ -55,6 +55,23 @@ pub fn track_of(parts: [List<(Int, Int)>], sizes: Style, name: Str = "ab") -> Tr
 pub fn request_for(csv: Str) -> Request {
   file = samples.parse(csv)
   Request { title: "", x_name: file.x_name, y_name: "y", curves: file.curves, max_label_cells: 6 }
+}
+
+// A space ends a row, as a new line does, so that "0,0 1,1" is two samples.
+fn csv_of(header: Str, rows: Str) -> Text { "{header}\n{rows.replace(" ", "\n")}" }
+
+pub fn curve_of(rows: Str) -> Curve { samples.parse(csv_of("x,f", rows)).curves[0] }
+
+// Draws the rows on axes that both run from 0 to `end`.
+pub fn graph_of(
+  rows: Str,
+  sizes: Style = usual_style,
+  end: F64 = 10.0,
+  header: Str = "x,f",
+) -> Graph {
+  range = Range { low: 0.0, high: end }
+  request = Request { ..request_for(csv_of(header, rows)), x_range: range, y_range: range }
+  graph.draw(request, ueb(), sizes)
 }
 
 // Takes the lists as they're typed, or "" for no lines.

@@ -1,5 +1,5 @@
 import random
-import ./fixtures { request_for, ueb, usual_style, with_dots_of }
+import ./fixtures { graph_of, request_for, ueb, usual_style, with_dots_of }
 import ./geometry { Point }
 import ./labeling
 
@@ -64,29 +64,22 @@ test "any finite samples are drawn, unless no axis could be numbered for them" (
 
 type Halves = Int where 0 <= it <= 2
 
-fn points_in_unit_square(csv: Str) -> List<List<Point>> {
-  unit = Range { low: 0.0, high: 1.0 }
-  graph = drawn(Request { ..request_for(csv), x_range: unit, y_range: unit })
-  graph.tracks[0].strokes.map(stroke => stroke.points)
+fn points_in_unit_square(rows: Str) -> List<List<Point>> {
+  graph_of(rows, end: 1.0).tracks[0].strokes.map(stroke => stroke.points)
 }
 
 test "rounding errors in the samples don't change what's drawn" (corners: [(Halves, Halves); 4]) {
   // These are the last digit of a double, of a single and of a number that has underflowed.
   error = each(2e-16, 1.2e-7, 5e-324) * each(-1.0, 1.0)
-  var exact = "x,f", noisy = "x,f"
+  var exact = "", noisy = ""
   for index, (across, up) in corners {
     (x, y) = (F64(across) / 2.0, F64(up) / 2.0)
     nudge = if index % 2 == 0 { error } else { 0.0 }
-    exact.add("\n{x},{y}")
-    noisy.add("\n{x + nudge},{y + nudge}")
+    exact.add("{x},{y} ")
+    noisy.add("{x + nudge},{y + nudge} ")
   }
 
   expect points_in_unit_square(noisy) == points_in_unit_square(exact)
-}
-
-fn ten_by_ten_graph(rows: Str, sizes: Style) -> Graph {
-  range = Range { low: 0.0, high: 10.0 }
-  draw(Request { ..request_for("x,f\n{rows}"), x_range: range, y_range: range }, ueb(), sizes)
 }
 
 test "the plot shrinks only if a large dot is near its edge" {
@@ -98,14 +91,14 @@ test "the plot shrinks only if a large dot is near its edge" {
     ("5,0.1", true),
     ("5,9.9", true),
   )
-  usual = ten_by_ten_graph(rows, usual_style).axes.plot
-  plot = ten_by_ten_graph(rows, with_dots_of(10)).axes.plot
+  usual = graph_of(rows).axes.plot
+  plot = graph_of(rows, with_dots_of(10)).axes.plot
   expect usual.contains(plot) and (plot != usual) == shrinks
 }
 
 test "a label in the margin keeps the gap from a large dot in the plot's corner" {
   sizes = with_dots_of(10)
-  graph = ten_by_ten_graph("10,10", sizes)
+  graph = graph_of("10,10", sizes)
   bounds = labeling.in_margin(graph.tracks[0], graph.axes, sizes).bounds()
   expect bounds.left - graph.axes.plot.right == 8000 and sizes.printable().contains(bounds)
 }
@@ -136,13 +129,13 @@ test "wherever a curve's dots are, its label is beside its line" (places: [(Tick
   if places[0] == places[1] { return }
   row = places.map(((x, y)) => "{x},{y}\n")
   rows = "{row[2]}\n{row[0]}{row[1]}\n" + "{row[3]}\n{row[4]}\n".repeat(each(1, 101))
-  expect distance_to_own_line(ten_by_ten_graph(rows, with_dots_of(each(1, 4)))) <= 15_000
+  expect distance_to_own_line(graph_of(rows, with_dots_of(each(1, 4)))) <= 15_000
 }
 
 test "a scribble's label is beside it, though nearly all of its length has no room" {
   var rng = random.new(each(0..3)), rows = ""
   for _ in 0..1000 { rows.add("{5.0 * rng.float()},{10.0 * rng.float()}\n") }
-  expect distance_to_own_line(ten_by_ten_graph(rows + each("", "\n10,9"), usual_style)) <= 15_000
+  expect distance_to_own_line(graph_of(rows + each("", "\n10,9"))) <= 15_000
 }
 
 type Gap = Int where 100 <= it <= 100_000
@@ -176,7 +169,7 @@ test "dots on every edge are whole, and keep the gap from the axes" (
   (line_width, size) = (min(widths[0], widths[1]), max(widths[0], widths[1]))
   [line_gap, braille_gap] = gaps
   sizes = Style { ..usual_style, paper, line_width, line_gap, braille_gap, given_dot_size: size }
-  graph = ten_by_ten_graph("0,0\n\n0,10\n\n10,10\n\n10,0", sizes)
+  graph = graph_of("0,0\n\n0,10\n\n10,10\n\n10,0", sizes)
   dots = graph.sheets[0].inks[0].lines
   expect dots.size == 4
   for dot in dots {

@@ -1,4 +1,4 @@
-import ./fixtures { request_for, ueb, usual_style }
+import ./fixtures { curve_of, graph_of, request_for, ueb, usual_style }
 import ./scale { Range }
 
 test "the guide says what's on each sheet, and why" {
@@ -49,15 +49,8 @@ test "the guide says what's on each sheet, and why" {
 
 // What the guide says of a curve after its label, on axes from 0 to 4.
 fn course_of(rows: Str) -> List<Text> {
-  range = Range { low: 0.0, high: 4.0 }
-  request = Request {
-    ..request_for("x,f\n{rows.replace(" ", "\n")}"),
-    x_range: range,
-    y_range: range,
-  }
-
-  drawn = graph.draw(request, ueb(), usual_style)
-  about_course(request.curves[0], drawn.tracks[0].strokes, drawn.clippings[0], drawn.axes)
+  drawn = graph_of(rows, end: 4.0)
+  about_course(curve_of(rows), drawn.tracks[0].strokes, drawn.clippings[0], drawn.axes)
 }
 
 const outside = "Some of it is outside the axes."

@@ -1,18 +1,16 @@
 import ./fixtures { ten_by_ten, track_of, track_through, usual_style, with_dots_of }
 
+// Where the label goes, if the whole of the curve has ink.
+fn corner_beside(curve: Track, rivals: [Stroke], sizes: Style = usual_style) -> Point? {
+  whole = curve.give_way(track.Obstacles {}, sizes) else panic("nothing is near")
+  axes = ten_by_ten()
+  beside(curve, whole.pieces, rivals, axes.page, axes.plot, sizes)?.corner
+}
+
 // Labels a level line from 60 to 160 mm across, and 100 mm down.
 fn corner_among(rivals: [Track], name: Str = "ab") -> Point? {
   line = track_through([(60, 100), (160, 100)], name)
-  whole = line.give_way(track.Obstacles {}, usual_style) else panic("nothing is near")
-  axes = ten_by_ten()
-  beside(
-    line,
-    whole.pieces,
-    rivals.flat_map(rival => rival.strokes),
-    axes.page,
-    axes.plot,
-    usual_style,
-  )?.corner
+  corner_beside(line, rivals.flat_map(rival => rival.strokes))
 }
 
 test "a label goes at the right end of its curve" {
@@ -38,22 +36,16 @@ test "a curve that's hemmed in on both sides has no place for a label" {
 
 test "a label goes by a dot only if there's no room beside the line" {
   curve = track_of([[(60, 100), (160, 100)], [(200, 140)]], usual_style)
-  whole = curve.give_way(track.Obstacles {}, usual_style) else panic("nothing is near")
   rivals = track_of([[(45, 94), (200, 94)], [(45, 106), (200, 106)]], usual_style).strokes
-  axes = ten_by_ten()
   (count, corner) =
     each((1, Point { x: 163_500, y: 103_500 }), (2, Point { x: 203_500, y: 136_750 }))
-  expect beside(curve, whole.pieces, rivals[..count], axes.page, axes.plot, usual_style)?.corner
-    == corner
+  expect corner_beside(curve, rivals[..count]) == corner
 }
 
 // Labels a dot that's 9 mm across, at 100 mm each way.
 fn corner_beside_dot(rival: [List<(Int, Int)>]) -> Point? {
   sizes = with_dots_of(9)
-  dot = track_of([[(100, 100)]], sizes, "l")
-  whole = dot.give_way(track.Obstacles {}, sizes) else panic("nothing is near")
-  axes = ten_by_ten()
-  beside(dot, whole.pieces, track_of(rival, sizes).strokes, axes.page, axes.plot, sizes)?.corner
+  corner_beside(track_of([[(100, 100)]], sizes, "l"), track_of(rival, sizes).strokes, sizes)
 }
 
 const right_of_dot = Point { x: 107_500, y: 96_750 }

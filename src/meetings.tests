@@ -1,10 +1,10 @@
-import ./fixtures { ten_by_ten, usual_style, wanted_lines }
+import ./fixtures { curve_of, ten_by_ten, usual_style, wanted_lines }
 
 // Where a curve meets y = 5, on axes from 0 to 10. Its mirror image has to meet x = 5 there too.
 fn meetings_of(rows: Str) -> Text {
   axes = ten_by_ten()
   lines = reference.place(wanted_lines("5", "5"), axes, usual_style).drawn
-  curve = samples.parse("x,f\n{rows.replace(" ", "\n")}").curves[0]
+  curve = curve_of(rows)
   branches = curve.branches.map(branch => branch.map(sample => sample.transposed()))
   found = find(curve, lines[0], axes)
   expect find(Curve { ..curve, branches }, lines[1], axes) == found

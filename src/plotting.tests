@@ -1,8 +1,7 @@
-import ./fixtures { ten_by_ten }
+import ./fixtures { curve_of, ten_by_ten }
 
 fn strokes_of(rows: Str) -> List<List<Point>> {
-  curve = samples.parse("x,f\n{rows.replace(" ", "\n")}").curves[0]
-  plot(curve, ten_by_ten()).0.map(stroke => stroke.points)
+  plot(curve_of(rows), ten_by_ten()).0.map(stroke => stroke.points)
 }
 
 fn at(x: F64, y: F64) -> Point { ten_by_ten().point_of(Sample { x, y }) }
@@ -34,7 +33,7 @@ test "a value that has all but underflowed draws no stray line" {
 }
 
 test "a sample that's a rounding error beyond the range of x counts toward that of y" {
-  curve = samples.parse("x,f\n1.0000000000000002,7").curves[0]
+  curve = curve_of("1.0000000000000002,7")
   expect heights_within(curve, Range { low: 0.0, high: 1.0 }).has(7.0)
 }
 
