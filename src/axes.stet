@@ -5,6 +5,7 @@ import ./geometry { Point, Rect, mm }
 import ./page { Line, Page }
 import ./samples { Sample }
 import ./scale { Range, Scale }
+import ./segment { Window }
 import ./style { NoRoom, Style }
 
 const tick_length = 4 * mm
@@ -160,6 +161,8 @@ fn choices(range: Range, axis: Str) -> List<Scale> {
 fn numbers_of(choice: Scale, table: Table) -> List<Phrase> {
   choice.numbers().map(number => table.translate_number(number))
 }
+
+pub fn Axes.window(self) -> Window { Window { x: @x.window(), y: @y.window() } }
 
 // Where a sample goes on the paper. One that the scale's slack left a fraction of a micrometer
 // outside the plot goes on its edge.

@@ -237,7 +237,7 @@ fn about_lone_dots(strokes: [Stroke], axes: Axes) -> List<Text> {
 
 // `points` are the curve's on the paper.
 fn about_heights(curve: Curve, points: [Point], axes: Axes) -> Text {
-  Extremes { highest, lowest } = plotting.extremes(curve, axes.x.window(), axes.y.window())
+  Extremes { highest, lowest } = plotting.extremes(curve, axes.window())
     else panic("a curve on a sheet has a place within the axes")
   if highest.y == lowest.y { return "level" }
   if points.all(point => point.y == points[0].y) { return "level at this scale" }

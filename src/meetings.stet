@@ -1,10 +1,10 @@
 // Finds where a curve meets a reference line. It goes by the samples and not by the ink, which is
 // rounded and cut off at the axes.
 import ./axes { Axes }
-import ./plotting
 import ./reference { Reference }
 import ./samples { Curve, Sample }
 import ./scale { Range }
+import ./segment { Segment }
 
 // A sample is on a line if it's within this share of the axis's range, so sin x meets zero at 2π.
 const tolerance = 1e-12
@@ -34,8 +34,7 @@ pub fn find(curve: Curve, line: Reference, axes: Axes) -> List<Meeting> {
         continue
       }
 
-      at = on_line.first()?.y
-        else plotting.height_at(value, samples[contact.before], samples[contact.after])
+      at = on_line.first()?.y else Segment.ending_at(contact.after, samples).rough_height_at(value)
       if window.takes_in(at) { found.push(Meeting { at, way: way_through(contact, sides) }) }
     }
   }

@@ -42,7 +42,7 @@ test "any finite segment has finite extremes, or none" (values: [F64; 4]) {
   [x1, y1, x2, y2] = values
   curve = Curve { name: "f", branches: [[Sample { x: x1, y: y1 }, Sample { x: x2, y: y2 }]] }
   axes = ten_by_ten()
-  found = extremes(curve, axes.x.window(), axes.y.window())
+  found = extremes(curve, axes.window())
   expect (found is none) == plot(curve, axes).0.is_empty()
   if found is some(ends) {
     expect min(y1, y2) <= ends.lowest.y <= ends.highest.y <= max(y1, y2)
