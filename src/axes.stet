@@ -164,12 +164,12 @@ fn numbers_of(choice: Scale, table: Table) -> List<Phrase> {
 
 pub fn Axes.window(self) -> Window { Window { x: @x.window(), y: @y.window() } }
 
-// Where a sample goes on the paper. One that the scale's slack left a fraction of a micrometer
+// Where a sample goes on the paper. One that a rounding error or the scale's slack left just
 // outside the plot goes on its edge.
 pub fn Axes.point_of(self, sample: Sample) -> Point {
   Point {
-    x: @plot.left + offset(sample.x, @x.ends(), @plot.width()),
-    y: @plot.bottom - offset(sample.y, @y.ends(), @plot.height()),
+    x: @plot.left + offset(sample.x, @x.ends, @plot.width()),
+    y: @plot.bottom - offset(sample.y, @y.ends, @plot.height()),
   }
 }
 

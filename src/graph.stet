@@ -3,15 +3,14 @@
 import ./axes { Axes, Captions }
 import ./braille { Cell, Phrase }
 import ./braille_table { Table }
-import ./geometry { Rect }
+import ./clipping
 import ./ink
 import ./key { Key }
-import ./plotting { Clipping }
+import ./plotting { Extent, Plotted }
 import ./reference { References }
 import ./samples { Curve }
 import ./scale { Range }
 import ./sheets { Sheet, can_be_told_apart, times_drawn }
-import ./stroke { Stroke }
 import ./style { NoRoom, Style }
 import ./texture { Texture }
 import ./track { Track }
@@ -28,11 +27,11 @@ pub data Request {
   y_range: Range? = none,
 }
 
-// `names`, `tracks` and `clippings` have an item for each of the request's curves.
+// `names`, `tracks` and `extents` have an item for each of the request's curves.
 pub data Graph {
   names: List<Phrase>,
   tracks: List<Track>,
-  clippings: List<Clipping>,
+  extents: List<Extent>,
   key: Key,
   axes: Axes,
   sheets: List<Sheet>,
@@ -117,44 +116,37 @@ pub fn draw(request: Request, table: Table, style: Style) -> Graph {
   }
 
   label_width = labels.map(label => label.width()).max() else 0
-  (frame, plotted) = plot_on_axes(request, captions, label_width, table, style)
-  var tracks = List<Track>(), clippings = List<Clipping>()
-  for index, (strokes, clipping) in take plotted {
+  frame = axes_for(request, captions, label_width, table, style)
+  var tracks = List<Track>(), extents = List<Extent>()
+  for index, curve in request.curves {
+    Plotted { strokes, extent } = plotting.plot(curve, frame)
     tracks.push(Track(labels[index], strokes, frame.plot, style))
-    clippings.push(clipping)
+    extents.push(extent)
   }
 
   drawn = sheets.arrange(tracks, frame, table, style)
   if drawn.is_empty() { fail Undrawable.all_outside }
-  Graph { names, tracks, clippings, key: abbreviations, axes: frame, sheets: drawn }
+  Graph { names, tracks, extents, key: abbreviations, axes: frame, sheets: drawn }
 }
 
-// Lays out the axes and plots each curve. The plot only gives up room to large dots if one of them
-// is near its edge.
-fn plot_on_axes(
+// The plot only gives up room to large dots if one of them is near its edge.
+fn axes_for(
   request: Request,
   captions: Captions,
   label_width: Int,
   table: Table,
   style: Style,
-) -> (Axes, List<(List<Stroke>, Clipping)>) {
-  claim if succeeds {
-    result.0.page.braille_gap == style.braille_gap and result.1.size == request.curves.size
-  }
+) -> Axes {
+  claim if succeeds { result.page.braille_gap == style.braille_gap }
 
   (x_range, y_range) = ranges_of(request) else fail Undrawable.all_outside
   usual = axes.lay_out(style, table, captions, x_range, y_range, label_width)
-  plotted = request.curves.map(curve => plotting.plot(curve, usual))
-  inner = usual.plot.grown(-style.dot_overhang())
-  if plotted.all(((strokes, _)) => has_every_dot(inner, strokes)) { return (usual, plotted) }
-
-  roomy = axes.lay_out(style, table, captions, x_range, y_range, label_width, style.dot_overhang())
-  replotted = request.curves.map(curve => plotting.plot(curve, roomy))
-  (roomy, replotted)
-}
-
-fn has_every_dot(area: Rect, strokes: [Stroke]) -> Bool {
-  strokes.all(stroke => not stroke.is_dot() or area.has(stroke.start()))
+  overhang = style.dot_overhang()
+  inner = usual.plot.grown(-overhang)
+  has_room = overhang == 0
+    or request.curves.all(curve => plotting.lone_dots(curve, usual).all(dot => inner.has(dot)))
+  if has_room { return usual }
+  axes.lay_out(style, table, captions, x_range, y_range, label_width, overhang)
 }
 
 // The index of the sheet that has the curve with this label, and the texture of its line, if it has
@@ -187,7 +179,7 @@ fn check_distinct(names: [Phrase]) {
 fn ranges_of(request: Request) -> (Range, Range)? {
   x_range = try (request.x_range else Range.around(request.curves.flat_map(x_values)))
   y_range = try (request.y_range
-    else Range.around(request.curves.flat_map(curve => plotting.heights_within(curve, x_range))))
+    else Range.around(request.curves.flat_map(curve => clipping.heights_within(curve, x_range))))
   (x_range, y_range)
 }
 

@@ -16,7 +16,7 @@ test "long names and captions move into the key" {
 
 test "the y axis fits what's within the range of x" {
   request = Request { ..request_for("x,f\n0,0\n100,100"), x_range: Range { low: 2.0, high: 5.0 } }
-  expect drawn(request).axes.y.ends() == Range { low: 2.0, high: 5.0 }
+  expect drawn(request).axes.y.ends == Range { low: 2.0, high: 5.0 }
 }
 
 test "a curve outside the axes is on no sheet, and a graph of none is refused" {

@@ -8,7 +8,7 @@ import ./ink { Ink }
 import ./key { Entry }
 import ./meetings { Meeting }
 import ./output
-import ./plotting { Clipping, Extremes }
+import ./plotting { Extent, Extremes }
 import ./reference { Direction, Reference, References }
 import ./samples { Curve, Sample }
 import ./scale { Scale }
@@ -50,7 +50,7 @@ fn sections_of(
     for rank, member in sheet.members {
       curve = request.curves[member]
       sections.push(
-        about_curve(curve, graph, member, sheet.inks[rank], sheet.labels[rank], too_close[member])
+        about_curve(graph, member, sheet.inks[rank], sheet.labels[rank], too_close[member])
           + about_meetings(curve, graph)
       )
     }
@@ -157,14 +157,7 @@ fn close_names(graph: Graph, style: Style) -> List<List<Text>> {
   names
 }
 
-fn about_curve(
-  curve: Curve,
-  graph: Graph,
-  index: Int,
-  ink: Ink,
-  label: Label,
-  too_close: [Text],
-) -> List<Text> {
+fn about_curve(graph: Graph, index: Int, ink: Ink, label: Label, too_close: [Text]) -> List<Text> {
   track = graph.tracks[index]
   axes = graph.axes
   feel: Text = if track.is_only_dots() {
@@ -177,7 +170,7 @@ fn about_curve(
     "{graph.names[index].print}: {feel}.",
     "Its label, {track.label.print}, is {label_place(label, axes)}.",
   ]
-  lines.append(about_course(curve, track.strokes, graph.clippings[index], axes))
+  lines.append(about_course(track.strokes, graph.extents[index], axes))
   if not ink.breaks.is_empty() {
     count = ink.breaks.size.with_noun("break", "breaks")
     lines.push("It has {count}, at {places(ink.breaks, axes)}.")
@@ -208,21 +201,21 @@ spec fn lists_lone_dots(lines: [Text], strokes: [Stroke], axes: Axes) -> Bool {
   }
 }
 
-fn about_course(curve: Curve, strokes: [Stroke], clipping: Clipping, axes: Axes) -> List<Text> {
+fn about_course(strokes: [Stroke], extent: Extent, axes: Axes) -> List<Text> {
   claim lists_lone_dots(result, strokes, axes)
 
   points = strokes.flat_map(stroke => stroke.points)
-  hidden = about_clipping(clipping, axes)
+  hidden = about_clipping(extent, axes)
   if points.size == 1 {
     return ["It's a single dot, at {place(points[0], axes)}."] + hidden
   }
 
   parts: Text = if strokes.size > 1 { ", in {strokes.size} separate parts" } else { "" }
   ends = "It runs from {place(points[0], axes)} to {place(points[points.size - 1], axes)}{parts}."
-  opening = if clipping.has_sample_outside { "Within the axes, it's" } else { "It's" }
+  opening = if extent.has_sample_outside { "Within the axes, it's" } else { "It's" }
   [ends]
     + hidden
-    + ["{opening} {about_heights(curve, points, axes)}."]
+    + ["{opening} {about_heights(extent, points, axes)}."]
     + about_lone_dots(strokes, axes)
 }
 
@@ -236,18 +229,18 @@ fn about_lone_dots(strokes: [Stroke], axes: Axes) -> List<Text> {
 }
 
 // `points` are the curve's on the paper.
-fn about_heights(curve: Curve, points: [Point], axes: Axes) -> Text {
-  Extremes { highest, lowest } = plotting.extremes(curve, axes.window())
-    else panic("a curve on a sheet has a place within the axes")
+fn about_heights(extent: Extent, points: [Point], axes: Axes) -> Text {
+  Extremes { highest, lowest } =
+    extent.extremes else panic("a curve on a sheet has a place within the axes")
   if highest.y == lowest.y { return "level" }
   if points.all(point => point.y == points[0].y) { return "level at this scale" }
   "highest at {place(axes.point_of(highest), axes)} and lowest at {place(axes.point_of(lowest), axes)}"
 }
 
-fn about_clipping(clipping: Clipping, axes: Axes) -> List<Text> {
+fn about_clipping(extent: Extent, axes: Axes) -> List<Text> {
   var lines = List<Text>()
-  if clipping.has_sample_outside { lines.push("Some of it is outside the axes.") }
-  if not clipping.cuts.is_empty() { lines.push("It's cut off at {places(clipping.cuts, axes)}.") }
+  if extent.has_sample_outside { lines.push("Some of it is outside the axes.") }
+  if not extent.cuts.is_empty() { lines.push("It's cut off at {places(extent.cuts, axes)}.") }
   lines
 }
 

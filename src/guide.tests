@@ -1,4 +1,4 @@
-import ./fixtures { curve_of, graph_of, request_for, ueb, usual_style }
+import ./fixtures { graph_of, request_for, ueb, usual_style }
 import ./scale { Range }
 
 test "the guide says what's on each sheet, and why" {
@@ -50,7 +50,7 @@ test "the guide says what's on each sheet, and why" {
 // What the guide says of a curve after its label, on axes from 0 to 4.
 fn course_of(rows: Str) -> List<Text> {
   drawn = graph_of(rows, end: 4.0)
-  about_course(curve_of(rows), drawn.tracks[0].strokes, drawn.clippings[0], drawn.axes)
+  about_course(drawn.tracks[0].strokes, drawn.extents[0], drawn.axes)
 }
 
 const outside = "Some of it is outside the axes."

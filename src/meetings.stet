@@ -18,7 +18,7 @@ pub data Meeting { at: F64, way: Way }
 // The meetings that are within the axes, in the order drawn.
 pub fn find(curve: Curve, line: Reference, axes: Axes) -> List<Meeting> {
   value = line.number.value
-  ends = line.direction.scale(axes).ends()
+  ends = line.direction.scale(axes).ends
   window = line.direction.other().scale(axes).window()
   var found = List<Meeting>()
   for branch in curve.branches {

@@ -1,7 +1,8 @@
 import ./fixtures { curve_of, ten_by_ten }
+import ./scale { Range }
 
 fn strokes_of(rows: Str) -> List<List<Point>> {
-  plot(curve_of(rows), ten_by_ten()).0.map(stroke => stroke.points)
+  plot(curve_of(rows), ten_by_ten()).strokes.map(stroke => stroke.points)
 }
 
 fn at(x: F64, y: F64) -> Point { ten_by_ten().point_of(Sample { x, y }) }
@@ -34,17 +35,16 @@ test "a value that has all but underflowed draws no stray line" {
 
 test "a sample that's a rounding error beyond the range of x counts toward that of y" {
   curve = curve_of("1.0000000000000002,7")
-  expect heights_within(curve, Range { low: 0.0, high: 1.0 }).has(7.0)
+  expect clipping.heights_within(curve, Range { low: 0.0, high: 1.0 }).has(7.0)
 }
 
 test "any finite segment has finite extremes, or none" (values: [F64; 4]) {
   if not values.all(value => value.is_finite()) { return }
   [x1, y1, x2, y2] = values
   curve = Curve { name: "f", branches: [[Sample { x: x1, y: y1 }, Sample { x: x2, y: y2 }]] }
-  axes = ten_by_ten()
-  found = extremes(curve, axes.window())
-  expect (found is none) == plot(curve, axes).0.is_empty()
-  if found is some(ends) {
+  Plotted { strokes, extent } = plot(curve, ten_by_ten())
+  expect (extent.extremes is none) == strokes.is_empty()
+  if extent.extremes is some(ends) {
     expect min(y1, y2) <= ends.lowest.y <= ends.highest.y <= max(y1, y2)
   }
 }

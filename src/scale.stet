@@ -48,8 +48,9 @@ data Step { digit: Int, exponent: Int }
 
 fn Step.times(self, count: Int) -> F64 { F64.from_decimal(count * @digit, @exponent) }
 
-// Has a tick at each whole number of steps from `first` to `last`.
-pub type Scale { step: Step, first: Int, last: Int, asked: Range }
+// Has a tick at each whole number of steps from `first` to `last`. `ends` has the values of those
+// two, which are slow to work out and are needed for every sample.
+pub type Scale { step: Step, first: Int, last: Int, pub readonly ends: Range, asked: Range }
 
 // Lists the scales that cover the range in at most `max_steps` steps, the finest first. There are
 // none if the range is at the very limits of floating point.
@@ -75,18 +76,16 @@ fn with_step(range: Range, step: Step) -> Scale? {
   slack = 1e-6
   first = try (range.low / size + slack).floor().to_int()
   last = try (range.high / size - slack).ceil().to_int()
-  if not (step.times(last) - step.times(first)).is_finite() { return none }
-  Scale { step, first, last, asked: range }
+  ends = Range { low: step.times(first), high: step.times(last) }
+  if not (ends.high - ends.low).is_finite() { return none }
+  Scale { step, first, last, ends, asked: range }
 }
 
 pub fn Scale.steps(self) -> Int { @last - @first }
 
-// The values of the first and the last tick.
-pub fn Scale.ends(self) -> Range { Range { low: @step.times(@first), high: @step.times(@last) } }
-
 // The values that are drawn, which include any that the slack left just past an end.
 pub fn Scale.window(self) -> Range {
-  Range { low: min(@ends().low, @asked.low), high: max(@ends().high, @asked.high) }
+  Range { low: min(@ends.low, @asked.low), high: max(@ends.high, @asked.high) }
 }
 
 // The number that's `part / whole` of the way along the axis, to a hundredth of a step.

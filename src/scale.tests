@@ -38,7 +38,7 @@ test "every scale covers its range, and each number says where its tick is" (
   scales = covering(range, 12)
   expect not scales.is_empty()
   for scale in scales {
-    Range { low, high } = scale.ends()
+    Range { low, high } = scale.ends
     tolerance = (high - low) * 1e-6
     expect low <= range.low + tolerance and range.high - tolerance <= high
     for index, number in scale.numbers() {
