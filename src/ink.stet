@@ -131,13 +131,19 @@ pub fn for_sheet(members: [Int], tracks: [Track], style: Style) -> List<Ink>? {
   var inks = List<Ink>(), obstacles = Obstacles {}
   for rank, member in members {
     invariant inks.size == rank
-      and obstacles.to_lines.size == rank
-      and obstacles.to_dots.size == rank
+      and obstacles.barring_lines.size == rank
+      and obstacles.barring_dots.size == rank
     invariant every earlier in 0..rank {
       0 <= members[earlier] < tracks.size
         and inks[earlier].traces(tracks[members[earlier]], style)
-        and identical(obstacles.to_lines[earlier], tracks[members[earlier]].zone)
-        and identical(obstacles.to_dots[earlier], tracks[members[earlier]].zone_for_dots())
+        and identical(
+          obstacles.barring_lines[earlier],
+          tracks[members[earlier]].clearance.barring(:line),
+        )
+        and identical(
+          obstacles.barring_dots[earlier],
+          tracks[members[earlier]].clearance.barring(:dot),
+        )
         and Int(inks[earlier].texture) == earlier
     }
 
@@ -148,8 +154,7 @@ pub fn for_sheet(members: [Int], tracks: [Track], style: Style) -> List<Ink>? {
     }
 
     inks.push(ink)
-    obstacles.to_lines.push(track.zone)
-    obstacles.to_dots.push(track.zone_for_dots())
+    obstacles.add(track.clearance)
   }
 
   inks

@@ -1,6 +1,7 @@
 // Draws the reference lines. They go on sheets that are already finished, so they can't move a
 // curve or a label, and they give way to both.
 import ./axes { Axes }
+import ./clearance
 import ./geometry { Rect }
 import ./graph { Graph }
 import ./ink
@@ -51,7 +52,7 @@ fn rule(edit sheet: Sheet, references: References, tracks: [Track], axes: Axes, 
 
   // The tracks' own zones are for a wider line, and don't reach back to the axes.
   width = references.width
-  curves = track.zone_for_width(
+  curves = clearance.zone_barring(
     width,
     sheet.members.flat_map(member => tracks[member].strokes),
     Rect { ..axes.plot, left: axes.corner.x, bottom: axes.corner.y },

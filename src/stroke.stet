@@ -47,6 +47,13 @@ pub fn Stroke.length(self) -> Int { @distances[@distances.size - 1] }
 // Whether it's a lone dot, and not a line.
 pub fn Stroke.is_dot(self) -> Bool { @length() == 0 }
 
+// The two kinds of stroke, whose ink may differ in width.
+pub type Kind = line | dot
+
+pub fn Stroke.kind(self) -> Kind {
+  if @is_dot() { :dot } else { :line }
+}
+
 // The point at a distance along the stroke. Claims take a curve to be these points, of which
 // there's one for every micrometer.
 pub spec fn Stroke.place(self, distance: Int) -> Point {

@@ -2,13 +2,13 @@
 part proofs/track
 
 import ./braille { Phrase }
+import ./clearance { Clearance }
 import ./distance { are_within }
 import ./geometry { Point, Rect }
-import ./stroke { Stretch, Stroke }
+import ./stroke { Kind, Stretch, Stroke }
 import ./style { Style }
 import ./zone { Zone, are_in_order, have_step, near_stretches, nearest_step, take_in }
 
-// Other curves' lines stay out of `zone`. If lone dots are wider, they stay out of `wide_zone`.
 // `tangle` is where it first runs too close to itself for a long stretch, of one line or else of
 // several together. Another sheet wouldn't help with that, so the reader is warned. She's also
 // warned of `merged_dot`, which is the first of its lone dots to have less than the dash gap of
@@ -16,60 +16,31 @@ import ./zone { Zone, are_in_order, have_step, near_stretches, nearest_step, tak
 pub type Track {
   pub readonly label: Phrase,
   pub readonly strokes: List<Stroke>,
-  pub readonly zone: Zone,
-  wide_zone: Zone?,
+  pub readonly clearance: Clearance,
   pub readonly tangle: Point?,
   pub readonly merged_dot: Point?,
 }
-  claim every stroke in @strokes {
-    @zone.surrounds(stroke) and @zone_for_dots().surrounds(stroke)
-  }
+  claim every stroke in @strokes { @clearance.surrounds(stroke) }
 
-// Where another curve's lone dot would be too near.
-pub fn Track.zone_for_dots(self) -> read Zone {
-  if @wide_zone is some(wide) { wide } else { @zone }
-}
-
-// Whether the track's zones were made for the reader's gap.
-pub spec fn Track.suits(self, style: Style) -> Bool {
-  is_for_width(@zone, style.line_width, style)
-    and is_for_width(@zone_for_dots(), style.dot_size(), style)
-}
-
-// Whether ink of this width has the reader's gap from what the zone surrounds, if it stays outside.
-pub spec fn is_for_width(zone: Zone, width: Int, style: Style) -> Bool {
-  zone.reach == style.line_gap + (style.line_width + width).ceil_div(2)
-    and zone.dot_reach == style.line_gap + (style.dot_size() + width).ceil_div(2)
-}
-
-// Where ink of this width would be too near the strokes.
-pub fn zone_for_width(width: Int, strokes: [Stroke], plot: Rect, style: Style) -> Zone {
-  claim is_for_width(result, width, style)
-  claim every stroke in strokes { result.surrounds(stroke) }
-
-  (reach, dot_reach) =
-    (style.spacing(style.line_width, width), style.spacing(style.dot_size(), width))
-  Zone.around(strokes, plot, reach, dot_reach)
-}
+pub spec fn Track.suits(self, style: Style) -> Bool { @clearance.suits(style) }
 
 pub fn Track.new(label: Phrase, take strokes: List<Stroke>, plot: Rect, style: Style) -> Track {
   claim result.suits(style) and result.label == label
 
-  nearby = zone_for_width(style.line_width, strokes, plot, style)
-  wide_zone = style.wide_dot_size().map(size => zone_for_width(size, strokes, plot, style))
+  nearby = Clearance(strokes, plot, style)
   tangle = first_tangle(strokes, plot, style) else first_crowded_line(strokes, plot, style)
   merged_dot = first_merged_dot(strokes, style.dot_spacing())
-  Track { label, strokes, zone: nearby, wide_zone, tangle, merged_dot }
+  Track { label, strokes, clearance: nearby, tangle, merged_dot }
 }
 
 // Whether no two of its samples are joined, so that it has no line to carry a texture.
-pub fn Track.is_only_dots(self) -> Bool { @strokes.all(stroke => stroke.length() == 0) }
+pub fn Track.is_only_dots(self) -> Bool { @strokes.all(stroke => stroke.is_dot()) }
 
 pub fn Track.is_several_dots(self) -> Bool { @strokes.size > 1 and @is_only_dots() }
 
 fn first_tangle(strokes: [Stroke], plot: Rect, style: Style) -> Point? {
-  dot_reach = style.spacing(style.dot_size(), style.line_width)
-  for index, stretches in zone.doubled_stretches(strokes, plot, style.line_spacing(), dot_reach) {
+  reach = clearance.reach_barring(style.line_width, style)
+  for index, stretches in zone.doubled_stretches(strokes, plot, reach) {
     long = stretches.first_where(stretch => stretch.length() > style.long_stretch) else continue
     return strokes[index].point_at(long.from)
   }
@@ -81,7 +52,7 @@ fn first_tangle(strokes: [Stroke], plot: Rect, style: Style) -> Point? {
 fn first_crowded_line(strokes: [Stroke], plot: Rect, style: Style) -> Point? {
   if strokes.count(stroke => not stroke.is_dot()) < 2 { return none }
   lines = strokes.filter(stroke => not stroke.is_dot())
-  crowded = zone.crowded_lines(lines, plot, style.line_spacing())
+  crowded = zone.crowded_lines(lines, plot, clearance.reach_barring(style.line_width, style))
   if crowded.sum(line => line.length()) > style.long_stretch { crowded[0].start() } else { none }
 }
 
@@ -90,7 +61,7 @@ fn first_crowded_line(strokes: [Stroke], plot: Rect, style: Style) -> Point? {
 fn first_merged_dot(strokes: [Stroke], spacing: Int) -> Point? {
   var squares = Map<(Int, Int), List<Point>>()
   for stroke in strokes {
-    if stroke.length() > 0 { continue }
+    if not stroke.is_dot() { continue }
     dot = stroke.start()
     (column, row) = (dot.x / spacing, dot.y / spacing)
     for across in column - 1..=column + 1 {
@@ -157,7 +128,7 @@ fn Track.crowds(self, stroke: Stroke, style: Style) -> Bool {
     }
   }
 
-  stretches = near_stretches(stroke, [@zone], 0, style.line_spacing())
+  stretches = near_stretches(stroke, [@clearance.barring(:line)], 0, style.line_spacing())
   prove every to in 0..=stroke.length() {
     every from in 0..=to {
       if @suits(style) and @stays_beside(stroke, from, to, style) {
@@ -201,10 +172,17 @@ pub spec fn can_be_followed(pieces: [Piece], stroke: Int, length: Int, longest: 
 }
 
 // The zones of the curves that come earlier on a sheet.
-pub data Obstacles { to_lines: List<read Zone> = [], to_dots: List<read Zone> = [] }
+pub data Obstacles { barring_lines: List<read Zone> = [], barring_dots: List<read Zone> = [] }
 
-pub fn Obstacles.to(self, stroke: Stroke) -> [read Zone] {
-  if stroke.is_dot() { @to_dots } else { @to_lines }
+pub fn Obstacles.add(edit self, earlier: Clearance) {
+  from earlier
+
+  @barring_lines.push(earlier.barring(:line))
+  @barring_dots.push(earlier.barring(:dot))
+}
+
+pub fn Obstacles.barring(self, kind: Kind) -> [read Zone] {
+  if kind is :dot { @barring_dots } else { @barring_lines }
 }
 
 // Opens a break wherever the track is in another's zone, at least as long as the space between two
@@ -214,7 +192,11 @@ pub fn Track.give_way(self, obstacles: Obstacles, style: Style) -> Broken? {
   claim if result is some(broken) {
     every piece in broken.pieces {
       0 <= piece.stroke < @strokes.size
-        and is_clear(@strokes[piece.stroke], piece.stretch, obstacles.to(@strokes[piece.stroke]))
+        and is_clear(
+          @strokes[piece.stroke],
+          piece.stretch,
+          obstacles.barring(@strokes[piece.stroke].kind()),
+        )
     }
   }
 
@@ -230,7 +212,12 @@ pub fn Track.give_way(self, obstacles: Obstacles, style: Style) -> Broken? {
       can_be_followed(broken.pieces, done, @strokes[done].length(), style.long_stretch)
     }
 
-    gaps = near_stretches(stroke, obstacles.to(stroke), style.dash_spacing(), style.line_spacing())
+    gaps = near_stretches(
+      stroke,
+      obstacles.barring(stroke.kind()),
+      style.dash_spacing(),
+      style.line_spacing(),
+    )
     kept = try around_small_gaps(gaps, stroke.length(), style.long_stretch)
     for gap in gaps { broken.breaks.push(stroke.point_at(gap.middle())) }
     broken.pieces.append(kept.map(stretch => Piece { stroke: index, stretch }))

@@ -5,11 +5,7 @@ fn level(y: Int) -> Track { track_through([(60, y), (160, y)]) }
 
 fn broken_by(track: Track, others: [Track]) -> Broken? {
   var obstacles = Obstacles {}
-  for other in others {
-    obstacles.to_lines.push(other.zone)
-    obstacles.to_dots.push(other.zone_for_dots())
-  }
-
+  for other in others { obstacles.add(other.clearance) }
   track.give_way(obstacles, usual_style)
 }
 

@@ -5,7 +5,7 @@ part proofs/zone
 import bitset { BitSet }
 import ./distance { are_within, is_short }
 import ./geometry { Point, Rect }
-import ./stroke { Stretch, Stroke }
+import ./stroke { Kind, Stretch, Stroke }
 
 // The side of a pixel, and the step by which strokes are followed.
 const pixel = 100
@@ -18,25 +18,28 @@ const step_error = pixel / 2 + 7
 // gap wider.
 const allowance = 141 + 2 * step_error
 
-// It goes `reach` from a line, and `dot_reach` from a lone dot, which may be wider than a line.
+// How far a zone goes from the strokes that it surrounds. A lone dot may be wider than a line.
+pub data Reach { from_line: Size, from_dot: Size }
+
+// The disks that are put around one kind of stroke. `half_widths` gives their shape in pixels, at
+// each number of rows from the middle, and `centers` has the pixels that already have one.
+data Disks { half_widths: List<Int>, centers: BitSet = BitSet() }
+
 pub type Zone {
   plot: Rect,
-  pub readonly reach: Size,
-  pub readonly dot_reach: Size,
-  // The half width of a disk at each number of rows from its middle, in pixels.
-  disk: List<Int>,
-  dot_disk: List<Int>,
-  centers: BitSet = BitSet(),
-  dot_centers: BitSet = BitSet(),
+  pub readonly reach: Reach,
+  around_lines: Disks,
+  around_dots: Disks,
   covered: BitSet = BitSet(),
 }
-  claim is_disk(@disk, @reach + allowance) and is_disk(@dot_disk, @dot_reach + allowance)
-  claim has_disks(@covered, @plot, @centers, @reach + allowance)
-  claim has_disks(@covered, @plot, @dot_centers, @dot_reach + allowance)
+  claim are_covered(@around_lines, @covered, @plot, @reach.from_line + allowance)
+  claim are_covered(@around_dots, @covered, @plot, @reach.from_dot + allowance)
 
-pub spec fn Zone.reach_from(self, stroke: Stroke) -> Int {
-  if stroke.is_dot() { @dot_reach } else { @reach }
+pub spec fn Reach.of(self, kind: Kind) -> Int {
+  if kind is :dot { @from_dot } else { @from_line }
 }
+
+pub spec fn Zone.reach_from(self, stroke: Stroke) -> Int { @reach.of(stroke.kind()) }
 
 // What `has` answers. It refuses a point outside the plot, so such a point is never found clear.
 pub spec fn Zone.holds(self, point: Point) -> Bool {
@@ -58,13 +61,18 @@ pub spec fn Zone.surrounds(self, stroke: Stroke) -> Bool {
   }
 }
 
-// Has every point of the plot that's within `reach` of a line, or `dot_reach` of a lone dot.
-pub fn Zone.around(strokes: [Stroke], plot: Rect, reach: Size, dot_reach: Size) -> Zone {
-  claim result.reach == reach and result.dot_reach == dot_reach
+// Has every point of the plot that's within reach of the strokes.
+pub fn Zone.around(strokes: [Stroke], plot: Rect, reach: Reach) -> Zone {
+  claim result.reach == reach
   claim every stroke in strokes { result.surrounds(stroke) }
 
-  (disk, dot_disk) = (disk_of(reach + allowance), disk_of(dot_reach + allowance))
-  var zone = Zone { plot, reach, dot_reach, disk, dot_disk }
+  var zone = Zone {
+    plot,
+    reach,
+    around_lines: Disks { half_widths: disk_of(reach.from_line + allowance) },
+    around_dots: Disks { half_widths: disk_of(reach.from_dot + allowance) },
+  }
+
   for done, stroke in strokes {
     invariant every earlier in strokes[..done] { zone.has_steps(earlier, earlier.length() + 1) }
 
@@ -95,7 +103,7 @@ fn Zone.cover_steps(edit self, stroke: Stroke) {
     invariant _rest.stroke == stroke and _rest.step == pixel and _rest.ahead % pixel == 0
     invariant @keeps(old self), @has_steps(stroke, _rest.ahead - pixel + 1)
 
-    @cover(point, stroke.is_dot())
+    @cover(point, stroke.kind())
   }
 }
 
@@ -107,18 +115,21 @@ fn Zone.pixel_of(self, point: Point) -> (Int, Int) {
   ((point.x - @plot.left) / pixel, (point.y - @plot.top) / pixel)
 }
 
-fn Zone.cover(edit self, center: Point, is_dot: Bool) {
-  claim @keeps(old self), @has_center(center, is_dot)
+fn Zone.cover(edit self, center: Point, kind: Kind) {
+  claim @keeps(old self), @has_center(center, kind)
 
   (column, middle) = @pixel_of(center)
-  index = middle * @columns() + column
-  if is_dot {
-    if not @dot_centers.add(index) { return }
-    add_disk(edit @covered, @dot_disk, @plot, column, middle, proof_only(@dot_reach + allowance))
-  } else {
-    if not @centers.add(index) { return }
-    add_disk(edit @covered, @disk, @plot, column, middle, proof_only(@reach + allowance))
-  }
+  columns = @columns()
+  edit disks = if kind is :dot { @around_dots } else { @around_lines }
+  if not disks.centers.add(middle * columns + column) { return }
+  add_disk(
+    edit @covered,
+    disks.half_widths,
+    @plot,
+    column,
+    middle,
+    proof_only(@reach.of(kind) + allowance),
+  )
 }
 
 fn add_disk(
@@ -263,25 +274,20 @@ fn add_step(
 
 // The stretches of each stroke that are within reach of an earlier part of the same curve, as
 // those of a fast oscillation are.
-pub fn doubled_stretches(
-  strokes: [Stroke],
-  plot: Rect,
-  reach: Int,
-  dot_reach: Int,
-) -> List<List<Stretch>> {
+pub fn doubled_stretches(strokes: [Stroke], plot: Rect, reach: Reach) -> List<List<Stretch>> {
   // The last few millimeters are always within reach, so they wait here before they count.
-  lag = 2 * (reach + allowance) / pixel
-  var behind = Zone.around([], plot, reach, dot_reach), recent = Deque<(Point, Bool)>()
+  lag = 2 * (reach.from_line + allowance) / pixel
+  var behind = Zone.around([], plot, reach), recent = Deque<(Point, Kind)>()
   strokes.map(stroke => {
     var stretches = List<Stretch>()
     for (distance, point) in stroke.walk(pixel) {
-      recent.push_back((point, stroke.is_dot()))
-      if recent.size > lag and recent.pop_front() is some((oldest, is_dot)) {
-        behind.cover(oldest, is_dot)
+      recent.push_back((point, stroke.kind()))
+      if recent.size > lag and recent.pop_front() is some((oldest, kind)) {
+        behind.cover(oldest, kind)
       }
 
       if behind.has(point) {
-        add_step(edit stretches, distance, stroke.length(), 0, reach)
+        add_step(edit stretches, distance, stroke.length(), 0, reach.from_line)
       }
     }
 
@@ -290,9 +296,9 @@ pub fn doubled_stretches(
 }
 
 // The lines that are within reach of the other lines along their whole length, in order.
-pub fn crowded_lines(lines: [Stroke], plot: Rect, reach: Int) -> List<Stroke> {
+pub fn crowded_lines(lines: [Stroke], plot: Rect, reach: Reach) -> List<Stroke> {
   // A line's steps that are clear of the earlier lines all have to be near later ones.
-  var earlier = Zone.around([], plot, reach, reach), clear_steps = List<List<Point>>()
+  var earlier = Zone.around([], plot, reach), clear_steps = List<List<Point>>()
   for line in lines {
     clear_steps.push(
       line.walk(pixel).map(((_, point)) => point).filter(point => not earlier.has(point))
@@ -300,7 +306,7 @@ pub fn crowded_lines(lines: [Stroke], plot: Rect, reach: Int) -> List<Stroke> {
     earlier.cover_steps(line)
   }
 
-  var later = Zone.around([], plot, reach, reach), crowded = List<Stroke>()
+  var later = Zone.around([], plot, reach), crowded = List<Stroke>()
   for index, line in reverse lines {
     if clear_steps[index].all(point => later.has(point)) { crowded.push(line) }
     later.cover_steps(line)

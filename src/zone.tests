@@ -18,9 +18,9 @@ test "a zone has every point within reach, and none that's 0.4 mm beyond it" (
 ) {
   from = Point { x: Int(ends[0]) * 99, y: Int(ends[1]) * 99 }
   to = each(from, Point { x: Int(ends[2]) * 99, y: Int(ends[3]) * 99 })
-  (line_reach, dot_reach) = (200 + Int(size) * 23, 200 + Int(dot_size) * 23)
-  zone = Zone.around([Stroke([from, to])], square, line_reach, dot_reach)
-  reach = if from == to { dot_reach } else { line_reach }
+  (from_line, from_dot) = (200 + Int(size) * 23, 200 + Int(dot_size) * 23)
+  zone = Zone.around([Stroke([from, to])], square, Reach { from_line, from_dot })
+  reach = if from == to { from_dot } else { from_line }
   for x in 0..square.right by 317 {
     for y in 0..square.bottom by 317 {
       distance = distance_to_segment(Point { x, y }, from, to)
@@ -34,7 +34,11 @@ test "a zone has every point within reach, and none that's 0.4 mm beyond it" (
 
 test "a dot has its whole reach even where its own line has already been" {
   (middle, end) = (Point { x: 10 * mm, y: 10 * mm }, Point { x: 20 * mm, y: 10 * mm })
-  zone = Zone.around([Stroke([middle, end]), Stroke([middle])], square, mm, 5 * mm)
+  zone = Zone.around([Stroke([middle, end]), Stroke([middle])], square, Reach {
+    from_line: mm,
+    from_dot: 5 * mm,
+  })
+
   expect zone.has(Point { ..middle, y: 15 * mm }) and not zone.has(Point { ..end, y: 15 * mm })
 }
 

@@ -7,7 +7,7 @@ spec fn avoid(marks: [Piece], track: Track, obstacles: Obstacles) -> Bool {
       and is_clear(
         track.strokes[mark.stroke],
         mark.stretch,
-        obstacles.to(track.strokes[mark.stroke]),
+        obstacles.barring(track.strokes[mark.stroke].kind()),
       )
   }
 }
@@ -23,8 +23,10 @@ proof fn gives_way(
 ) {
   require ink.lies_on(track, style), avoid(ink.marks, track, obstacles)
   require earlier_ink.lies_on(earlier, style), earlier.suits(style)
-  require 0 <= rank < obstacles.to_lines.size, identical(obstacles.to_lines[rank], earlier.zone)
-  require rank < obstacles.to_dots.size, identical(obstacles.to_dots[rank], earlier.zone_for_dots())
+  require 0 <= rank < obstacles.barring_lines.size,
+    identical(obstacles.barring_lines[rank], earlier.clearance.barring(:line))
+  require rank < obstacles.barring_dots.size,
+    identical(obstacles.barring_dots[rank], earlier.clearance.barring(:dot))
   claim keep_apart(ink, earlier_ink, style.line_gap)
 
   prove every i, a in ink.lines {
@@ -36,7 +38,7 @@ proof fn gives_way(
     spec other = earlier_ink.marks[j]
     spec stroke = track.strokes[mark.stroke]
     spec own = earlier.strokes[other.stroke]
-    spec zones = obstacles.to(stroke)
+    spec zones = obstacles.barring(stroke.kind())
     spec reach = zones[rank].reach_from(own)
     prove are_far(stroke, mark.stretch, own, other.stretch, reach + 6) by {
       clear_is_far(stroke, mark.stretch, own, other.stretch, zones, rank)

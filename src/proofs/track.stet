@@ -3,16 +3,18 @@ part of track
 
 proof fn step_is_in_zone(track: Track, other: Stroke, at: Int, style: Style) {
   require 0 <= at <= other.length(), track.suits(style), track.passes_near(other.place(at), style)
-  claim track.zone.holds(other.place(nearest_step(other, at)))
+
+  spec nearby = track.clearance.barring(:line)
+  claim nearby.holds(other.place(nearest_step(other, at)))
 
   prove every own in track.strokes {
     every own_at in 0..=own.length() {
-      if are_within(other.place(at), own.place(own_at), track.zone.reach_from(own)) {
-        track.zone.holds(other.place(nearest_step(other, at)))
+      if are_within(other.place(at), own.place(own_at), nearby.reach_from(own)) {
+        nearby.holds(other.place(nearest_step(other, at)))
       }
     }
   } by {
-    track.zone.catches(own, own_at, other, at, track.zone.reach_from(own))
+    nearby.catches(own, own_at, other, at, nearby.reach_from(own))
   }
 }
 

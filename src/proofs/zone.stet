@@ -50,31 +50,29 @@ spec fn has_disk(covered: BitSet, plot: Rect, column: Int, middle: Int, radius: 
   }
 }
 
-spec fn has_disks(covered: BitSet, plot: Rect, centers: BitSet, radius: Int) -> Bool {
-  every column in 0..columns_of(plot) {
+// Whether the disks have this radius, and the whole of each is covered.
+spec fn are_covered(disks: Disks, covered: BitSet, plot: Rect, radius: Int) -> Bool {
+  is_disk(disks.half_widths, radius) and every column in 0..columns_of(plot) {
     every row in 0..rows_of(plot) {
-      if has_bit(centers, index_of(plot, column, row)) {
+      if has_bit(disks.centers, index_of(plot, column, row)) {
         has_disk(covered, plot, column, row, radius)
       }
     }
   }
 }
 
-spec fn Zone.has_center(self, point: Point, is_dot: Bool) -> Bool {
+spec fn Zone.has_center(self, point: Point, kind: Kind) -> Bool {
   is_in(@plot, point)
     and has_bit(
-      if is_dot { @dot_centers } else { @centers },
+      if kind is :dot { @around_dots.centers } else { @around_lines.centers },
       index_of(@plot, (point.x - @plot.left) / pixel, (point.y - @plot.top) / pixel),
     )
 }
 
 spec fn Zone.keeps(self, earlier: Zone) -> Bool {
-  @plot == earlier.plot
-    and @reach == earlier.reach
-    and @dot_reach == earlier.dot_reach
-    and every point: Point, is_dot: Bool {
-      if earlier.has_center(point, is_dot) { @has_center(point, is_dot) }
-    }
+  @plot == earlier.plot and @reach == earlier.reach and every point: Point, kind: Kind {
+    if earlier.has_center(point, kind) { @has_center(point, kind) }
+  }
 }
 
 spec fn is_step(stroke: Stroke, at: Int) -> Bool { at % pixel == 0 or at == stroke.length() }
@@ -82,7 +80,7 @@ spec fn is_step(stroke: Stroke, at: Int) -> Bool { at % pixel == 0 or at == stro
 // Whether each step that's before `end` is the center of a disk.
 spec fn Zone.has_steps(self, stroke: Stroke, end: Int) -> Bool {
   every at in 0..min(end, stroke.length() + 1) {
-    if is_step(stroke, at) { @has_center(stroke.place(at), stroke.is_dot()) }
+    if is_step(stroke, at) { @has_center(stroke.place(at), stroke.kind()) }
   }
 }
 
@@ -113,7 +111,7 @@ proof fn steps_surround(zone: Zone, stroke: Stroke) {
     spec center = stroke.place(nearest_step(stroke, at))
     is_near_a_step(stroke, at)
     distance.chain(point, stroke.place(at), center, reach + step_error + 3, step_error - 3)
-    disk_holds(zone, center, stroke.is_dot(), point)
+    disk_holds(zone, center, stroke.kind(), point)
   }
 }
 
@@ -129,10 +127,10 @@ pub proof fn Zone.catches(self, own: Stroke, own_at: Int, other: Stroke, at: Int
   distance.chain(step, other.place(at), own.place(own_at), step_error - 3, @reach_from(own) + 6)
 }
 
-proof fn disk_holds(zone: Zone, center: Point, is_dot: Bool, point: Point) {
-  spec reach = if is_dot { zone.dot_reach } else { zone.reach }
+proof fn disk_holds(zone: Zone, center: Point, kind: Kind, point: Point) {
+  spec reach = zone.reach.of(kind)
 
-  require zone.has_center(center, is_dot), are_within(point, center, reach + 2 * step_error)
+  require zone.has_center(center, kind), are_within(point, center, reach + 2 * step_error)
 
   claim zone.holds(point)
 
