@@ -132,13 +132,13 @@ fn make_files(request: Request, lines: Wanted, table: Table, sizes: Style) -> Pr
   var files = List<File>()
   for index, sheet in drawn.sheets {
     title = output.sheet_title(index, drawn.sheets.size)
-    contents = svg.render(sheet.page, title, exact_size: sizes.wide_dot_size())
+    contents = svg.render(sheet.page, title, sizes.line_width)
     files.push(File { name: output.sheet_name(index), contents })
   }
 
   key_pages = key_sheets.lay_out(drawn, table, sizes)
   for index, page in key_pages {
-    contents = svg.render(page, output.key_title(index))
+    contents = svg.render(page, output.key_title(index), sizes.line_width)
     files.push(File { name: output.key_name(index), contents })
   }
 

@@ -15,7 +15,8 @@ pub table Paper | title: Str | short_side: Int | long_side: Int {
 const margin = 10 * mm
 
 // A gap is white space, measured from one edge of the ink to the next. `given_dot_size` is the
-// diameter that she asked for lone dots, which is at least the line width.
+// diameter that she asked for lone dots, which is at least the line width. Only the guide cares
+// whether she gave one, so all that's drawn goes by `dot_size()`.
 pub data Style {
   paper: Paper,
   is_portrait: Bool,
@@ -28,11 +29,6 @@ pub data Style {
 }
 
 pub fn Style.dot_size(self) -> Int { @given_dot_size else @line_width }
-
-// The size of lone dots, if they're wider than lines.
-pub fn Style.wide_dot_size(self) -> Int? {
-  if @dot_size() == @line_width { none } else { @dot_size() }
-}
 
 // How much further from its center a lone dot reaches than a line does.
 pub fn Style.dot_overhang(self) -> Int { (@dot_size() - @line_width).ceil_div(2) }

@@ -4,13 +4,12 @@ import ./braille { Label }
 import ./geometry { Point, half_in_mm, in_mm }
 import ./page { Line, Page }
 
-// A dot's radius is rounded down to a micrometer, unless its diameter is `exact_size`.
-pub fn render(page: Page, title: Str, exact_size: Int? = none) -> Text {
+pub fn render(page: Page, title: Str, line_width: Int) -> Text {
   (width, height) = (in_mm(page.paper.width()), in_mm(page.paper.height()))
   heading: Html = "<title>{title}</title>"
   ink: Html = """
     <g fill="none" stroke="black" stroke-linecap="round" stroke-linejoin="round">
-    {page.lines.map(line => render_line(line, exact_size))}</g>
+    {page.lines.map(line => render_line(line, line_width))}</g>
     <g fill="black">
     {page.labels.map(render_label)}</g>
     """
@@ -34,15 +33,22 @@ pub fn title_of(document: Str) -> Str? {
   (try rest).cut('\n').0.strip_prefix("<title>")?.strip_suffix("</title>")
 }
 
-fn render_line(line: Line, exact_size: Int?) -> Html {
+fn render_line(line: Line, line_width: Int) -> Html {
   // Some printers drop a line of no length, so a dot is written as a circle.
   if line.points.all(point => point == line.points[0]) {
-    radius = if line.width == exact_size { half_in_mm(line.width) } else { in_mm(line.width / 2) }
+    radius = radius_of(line.width, line_width)
     return "<g fill=\"black\" stroke=\"none\">{circle(line.points[0], radius)}</g>\n"
   }
 
   points = line.points.map(point => "{in_mm(point.x)},{in_mm(point.y)}").join(" ")
   "<polyline stroke-width=\"{in_mm(line.width)}\" points=\"{points}\"/>\n"
+}
+
+// A large dot has to be the size that she gave, and the guide states, even if its radius then ends
+// in half a micrometer. Any other dot only has to match the lines, so it's written in whole
+// micrometers like the rest of the page, and rounding down can't narrow a gap.
+fn radius_of(dot_size: Int, line_width: Int) -> Text {
+  if dot_size > line_width { half_in_mm(dot_size) } else { in_mm(dot_size / 2) }
 }
 
 // The print goes in a title, which a screen reader can speak and a printer doesn't print.

@@ -6,7 +6,7 @@ test "a page is written at its true size, with braille as circles and its print 
   sheet.draw(Line { points: [Point { x: 0, y: 50_500 }, Point { x: 1, y: 60_000 }], width: mm })
   sheet.draw(Line { points: [Point { x: 0, y: 90_000 }, Point { x: 0, y: 90_000 }], width: mm })
   sheet.write(Label { corner: Point { x: 0, y: 0 }, phrase: Phrase { print: "<", cells: [3] } })
-  expect render(sheet, "f & g") == """
+  expect render(sheet, "f & g", mm) == """
     <svg xmlns="http://www.w3.org/2000/svg" width="297mm" height="210mm" viewBox="0 0 297 210">
     <title>f &amp; g</title>
     <style>@page \{ size: 297mm 210mm; margin: 0 }</style>
