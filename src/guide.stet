@@ -75,12 +75,12 @@ pub fn warnings(request: Request, graph: Graph) -> List<Text> {
       found.push("\"{name}\" is outside the axes, and isn't drawn")
     }
 
-    if track.tangle is some(point) {
+    if track.warnings.too_close_to_itself is some(point) {
       start = place(point, graph.axes)
       found.push("\"{name}\" runs too close to itself, from {start}; a narrower range may help")
     }
 
-    if track.merged_dot is some(point) {
+    if track.warnings.merged_dot is some(point) {
       example = place(point, graph.axes)
       found.push("\"{name}\" has dots that are too close to feel apart, as at {example}")
     }

@@ -111,7 +111,7 @@ test "the guide names the curves that were parted" {
   expect guide.contains("It's level.\nIt runs too close to share a sheet with: g.\n")
 }
 
-test "a curve that crowds itself gets a warning" {
+test "a curve that's too close to itself gets a warning" {
   request = request_for("x,f\n0,0\n10,0\n0,0")
   expect warnings(request, graph.draw(request, ueb(), usual_style))
     == [`"f" runs too close to itself, from (9.9, 0); a narrower range may help`]

@@ -7,18 +7,14 @@ import ./distance { are_within }
 import ./geometry { Point, Rect }
 import ./stroke { Kind, Stretch, Stroke }
 import ./style { Style }
+import ./warnings { Warnings }
 import ./zone { Zone, are_in_order, have_step, near_stretches, nearest_step, take_in }
 
-// `tangle` is where it first runs too close to itself for a long stretch, of one line or else of
-// several together. Another sheet wouldn't help with that, so the reader is warned. She's also
-// warned of `merged_dot`, which is the first of its lone dots to have less than the dash gap of
-// white from an earlier one.
 pub type Track {
   pub readonly label: Phrase,
   pub readonly strokes: List<Stroke>,
   pub readonly clearance: Clearance,
-  pub readonly tangle: Point?,
-  pub readonly merged_dot: Point?,
+  pub readonly warnings: Warnings,
 }
   claim every stroke in @strokes { @clearance.surrounds(stroke) }
 
@@ -27,55 +23,18 @@ pub spec fn Track.suits(self, style: Style) -> Bool { @clearance.suits(style) }
 pub fn Track.new(label: Phrase, take strokes: List<Stroke>, plot: Rect, style: Style) -> Track {
   claim result.suits(style) and result.label == label
 
-  nearby = Clearance(strokes, plot, style)
-  tangle = first_tangle(strokes, plot, style) else first_crowded_line(strokes, plot, style)
-  merged_dot = first_merged_dot(strokes, style.dot_spacing())
-  Track { label, strokes, clearance: nearby, tangle, merged_dot }
+  Track {
+    label,
+    clearance: Clearance(strokes, plot, style),
+    warnings: warnings.find(strokes, plot, style),
+    strokes,
+  }
 }
 
 // Whether no two of its samples are joined, so that it has no line to carry a texture.
 pub fn Track.is_only_dots(self) -> Bool { @strokes.all(stroke => stroke.is_dot()) }
 
 pub fn Track.is_several_dots(self) -> Bool { @strokes.size > 1 and @is_only_dots() }
-
-fn first_tangle(strokes: [Stroke], plot: Rect, style: Style) -> Point? {
-  reach = clearance.reach_barring(style.line_width, style)
-  for index, stretches in zone.doubled_stretches(strokes, plot, reach) {
-    long = stretches.first_where(stretch => stretch.length() > style.long_stretch) else continue
-    return strokes[index].point_at(long.from)
-  }
-
-  none
-}
-
-// Lines that are each shorter than a long stretch can still merge, as a fine sawtooth's do.
-fn first_crowded_line(strokes: [Stroke], plot: Rect, style: Style) -> Point? {
-  if strokes.count(stroke => not stroke.is_dot()) < 2 { return none }
-  lines = strokes.filter(stroke => not stroke.is_dot())
-  crowded = zone.crowded_lines(lines, plot, clearance.reach_barring(style.line_width, style))
-  if crowded.sum(line => line.length()) > style.long_stretch { crowded[0].start() } else { none }
-}
-
-// The dots so far are kept in the squares of a grid, so that each is only compared with those
-// around it.
-fn first_merged_dot(strokes: [Stroke], spacing: Int) -> Point? {
-  var squares = Map<(Int, Int), List<Point>>()
-  for stroke in strokes {
-    if not stroke.is_dot() { continue }
-    dot = stroke.start()
-    (column, row) = (dot.x / spacing, dot.y / spacing)
-    for across in column - 1..=column + 1 {
-      for down in row - 1..=row + 1 {
-        earlier = squares.get((across, down)) else continue
-        if earlier.any(other => dot.distance_to(other) < spacing) { return dot }
-      }
-    }
-
-    squares.get_or_insert((column, row), []).push(dot)
-  }
-
-  none
-}
 
 // Whether a long stretch of one curve leaves no more than the reader's gap to the other, all along
 // it. This is the rule itself, with no zones or steps.

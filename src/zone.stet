@@ -8,7 +8,7 @@ import ./geometry { Point, Rect }
 import ./stroke { Kind, Stretch, Stroke }
 
 // The side of a pixel, and the step by which strokes are followed.
-const pixel = 100
+pub const pixel = 100
 
 // Each point of a line, with its rounding, is within this of one of the steps along its stroke. Ink
 // is up to 3 from a place on the stroke, and rounding adds up to 4 to the half step from there.
@@ -16,7 +16,7 @@ const step_error = pixel / 2 + 7
 
 // Covers a pixel's diagonal and the error on each of two strokes, so that rounding can only make a
 // gap wider.
-const allowance = 141 + 2 * step_error
+pub const allowance = 141 + 2 * step_error
 
 // How far a zone goes from the strokes that it surrounds. A lone dot may be wider than a line.
 pub data Reach { from_line: Size, from_dot: Size }
@@ -96,7 +96,8 @@ fn half_width(radius: Int, row: Int) -> Int {
   (radius * radius - (row * pixel) * (row * pixel)).isqrt() / pixel
 }
 
-fn Zone.cover_steps(edit self, stroke: Stroke) {
+// Adds the whole of a stroke to what the zone surrounds.
+pub fn Zone.cover_steps(edit self, stroke: Stroke) {
   claim @keeps(old self), @has_steps(stroke, stroke.length() + 1)
 
   for (_, point) in stroke.walk(pixel) {
@@ -115,7 +116,8 @@ fn Zone.pixel_of(self, point: Point) -> (Int, Int) {
   ((point.x - @plot.left) / pixel, (point.y - @plot.top) / pixel)
 }
 
-fn Zone.cover(edit self, center: Point, kind: Kind) {
+// Adds one step of a stroke of this kind.
+pub fn Zone.cover(edit self, center: Point, kind: Kind) {
   claim @keeps(old self), @has_center(center, kind)
 
   (column, middle) = @pixel_of(center)
@@ -235,7 +237,7 @@ pub fn near_stretches(
 }
 
 // Adds the steps on both sides of a distance, to the last stretch or else as a new one.
-fn add_step(
+pub fn add_step(
   edit stretches: List<Stretch>,
   distance: Int,
   length: Int,
@@ -270,47 +272,4 @@ fn add_step(
   }
 
   stretches.push(Stretch { from, to: if length - to < shortest_clear { length } else { to } })
-}
-
-// The stretches of each stroke that are within reach of an earlier part of the same curve, as
-// those of a fast oscillation are.
-pub fn doubled_stretches(strokes: [Stroke], plot: Rect, reach: Reach) -> List<List<Stretch>> {
-  // The last few millimeters are always within reach, so they wait here before they count.
-  lag = 2 * (reach.from_line + allowance) / pixel
-  var behind = Zone.around([], plot, reach), recent = Deque<(Point, Kind)>()
-  strokes.map(stroke => {
-    var stretches = List<Stretch>()
-    for (distance, point) in stroke.walk(pixel) {
-      recent.push_back((point, stroke.kind()))
-      if recent.size > lag and recent.pop_front() is some((oldest, kind)) {
-        behind.cover(oldest, kind)
-      }
-
-      if behind.has(point) {
-        add_step(edit stretches, distance, stroke.length(), 0, reach.from_line)
-      }
-    }
-
-    stretches
-  })
-}
-
-// The lines that are within reach of the other lines along their whole length, in order.
-pub fn crowded_lines(lines: [Stroke], plot: Rect, reach: Reach) -> List<Stroke> {
-  // A line's steps that are clear of the earlier lines all have to be near later ones.
-  var earlier = Zone.around([], plot, reach), clear_steps = List<List<Point>>()
-  for line in lines {
-    clear_steps.push(
-      line.walk(pixel).map(((_, point)) => point).filter(point => not earlier.has(point))
-    )
-    earlier.cover_steps(line)
-  }
-
-  var later = Zone.around([], plot, reach), crowded = List<Stroke>()
-  for index, line in reverse lines {
-    if clear_steps[index].all(point => later.has(point)) { crowded.push(line) }
-    later.cover_steps(line)
-  }
-
-  crowded.reversed()
 }
