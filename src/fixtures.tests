@@ -52,6 +52,8 @@ pub fn track_of(parts: [List<(Int, Int)>], sizes: Style, name: Str = "ab") -> Tr
   Track(ueb().translate(name), strokes, ten_by_ten().plot, sizes)
 }
 
+pub fn level_track(y: Int) -> Track { track_through([(60, y), (160, y)]) }
+
 pub fn request_for(csv: Str) -> Request {
   file = samples.parse(csv)
   Request { title: "", x_name: file.x_name, y_name: "y", curves: file.curves, max_label_cells: 6 }

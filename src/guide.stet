@@ -8,13 +8,13 @@ import ./ink { Ink }
 import ./key { Entry }
 import ./meetings { Meeting }
 import ./output
+import ./parting { run_too_close }
 import ./plotting { Extent, Extremes }
 import ./reference { Direction, Reference, References }
 import ./samples { Curve, Sample }
 import ./scale { Scale }
 import ./stroke { Stroke }
 import ./style { Style }
-import ./track { run_too_close }
 
 pub fn write(request: Request, graph: Graph, key_sheet_count: Int, style: Style) -> Text {
   sections_of(request, graph, key_sheet_count, style)

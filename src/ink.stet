@@ -1,6 +1,7 @@
 // Turns the curves of one sheet into raised lines, with the reader's gap between any two of them.
 part proofs/ink
 
+import ./breaks { Obstacles, is_clear }
 import ./distance { along, are_within, is_at, is_short }
 import ./geometry { Point }
 import ./page { Line }
@@ -8,7 +9,7 @@ import ./spaces
 import ./stroke { Stretch, Stroke }
 import ./style { Style }
 import ./texture { Texture }
-import ./track { Obstacles, Piece, Track, is_clear }
+import ./track { Piece, Track }
 import ./zone { Zone }
 
 // How one curve is drawn. There's a line for each of its `marks`, which are its dashes and dots.
@@ -175,7 +176,7 @@ fn for_track(track: Track, texture: Texture, obstacles: Obstacles, style: Style)
     ink.texture == texture and ink.traces(track, style) and avoid(ink.marks, track, obstacles)
   }
 
-  broken = try track.give_way(obstacles, style)
+  broken = try breaks.give_way(track, obstacles, style)
   if not shows_texture(broken.pieces, texture, style) { return none }
   marks = marks_of(broken.pieces, texture, style.dash_spacing())
   prove every index, stroke in track.strokes {

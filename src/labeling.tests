@@ -1,8 +1,9 @@
+import ./breaks
 import ./fixtures { ten_by_ten, track_of, track_through, usual_style, with_dots_of }
 
 // Where the label goes, if the whole of the curve has ink.
 fn corner_beside(curve: Track, rivals: [Stroke], sizes: Style = usual_style) -> Point? {
-  whole = curve.give_way(track.Obstacles {}, sizes) else panic("nothing is near")
+  whole = breaks.give_way(curve, breaks.Obstacles {}, sizes) else panic("nothing is near")
   axes = ten_by_ten()
   beside(curve, whole.pieces, rivals, axes.page, axes.plot, sizes)?.corner
 }

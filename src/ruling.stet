@@ -1,6 +1,7 @@
 // Draws the reference lines. They go on sheets that are already finished, so they can't move a
 // curve or a label, and they give way to both.
 import ./axes { Axes }
+import ./breaks
 import ./clearance
 import ./geometry { Rect }
 import ./graph { Graph }
@@ -84,7 +85,7 @@ fn give_way(course: Stroke, width: Int, curves: Zone, braille: [Rect], style: St
 
   gaps = near_stretches(course, [curves], style.dash_spacing(), style.line_spacing(), braille)
   var lines = List<Line>()
-  for piece in track.between(gaps, course.length()) {
+  for piece in breaks.around_gaps(gaps, course.length()) {
     line = Line { points: course.points_in(piece), width }
     prove every stroke: Stroke {
       if curves.surrounds(stroke) { ink.keeps_from(line, stroke, curves.reach_from(stroke)) }

@@ -5,9 +5,10 @@ import ./braille_table { Table }
 import ./ink { Ink }
 import ./labeling
 import ./page { Line, Page }
+import ./parting { run_too_close, shadows }
 import ./style { Style }
 import ./texture { Texture }
-import ./track { Track, run_too_close }
+import ./track { Track }
 
 // `members` are indexes of tracks. `inks` and `labels` have an item for each of them. `rulings` has
 // the ink of each of the graph's reference lines, once they've been added.
@@ -56,8 +57,8 @@ pub spec fn can_be_told_apart(members: [Int], tracks: [Track], style: Style) -> 
     0 <= a < tracks.size and every b in members {
       if 0 <= b < a {
         not run_too_close(tracks[a], tracks[b], style)
-          and not tracks[a].shadows(tracks[b], style)
-          and not tracks[b].shadows(tracks[a], style)
+          and not shadows(tracks[a], tracks[b], style)
+          and not shadows(tracks[b], tracks[a], style)
       }
     }
   }

@@ -234,7 +234,7 @@ proof fn stays_marked(piece: Piece, marks: [Piece], more: [Piece], longest: Int)
 }
 
 proof fn holes_are_short(marks: [Piece], pieces: [Piece], stroke: Int, length: Int, style: Style) {
-  require track.can_be_followed(pieces, stroke, length, style.long_stretch),
+  require breaks.can_be_followed(pieces, stroke, length, style.long_stretch),
     length <= Int.max_value()
   require every piece in pieces {
     is_marked(piece, marks, 2 * (style.dash_gap + style.line_width))
