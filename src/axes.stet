@@ -164,21 +164,22 @@ fn numbers_of(choice: Scale, table: Table) -> List<Phrase> {
 
 pub fn Axes.window(self) -> Window { Window { x: @x.window(), y: @y.window() } }
 
-// Where a sample goes on the paper. One that a rounding error or the scale's slack left just
-// outside the plot goes on its edge.
+// Where a value goes on the paper. One that a rounding error or the scale's slack left just outside
+// the plot goes on its edge.
+pub fn Axes.across(self, x: F64) -> Int { @plot.left + offset(x, @x.ends, @plot.width()) }
+pub fn Axes.down(self, y: F64) -> Int { @plot.bottom - offset(y, @y.ends, @plot.height()) }
+
 pub fn Axes.point_of(self, sample: Sample) -> Point {
-  Point {
-    x: @plot.left + offset(sample.x, @x.ends, @plot.width()),
-    y: @plot.bottom - offset(sample.y, @y.ends, @plot.height()),
-  }
+  Point { x: @across(sample.x), y: @down(sample.y) }
 }
 
-// What the two axes read at a point on the paper.
-pub fn Axes.numbers_at(self, point: Point) -> (Text, Text) {
-  (
-    @x.number_at(point.x - @plot.left, @plot.width()),
-    @y.number_at(@plot.bottom - point.y, @plot.height()),
-  )
+// What each axis reads at a place on the paper.
+pub fn Axes.x_number_at(self, across: Int) -> Text {
+  @x.number_at(across - @plot.left, @plot.width())
+}
+
+pub fn Axes.y_number_at(self, down: Int) -> Text {
+  @y.number_at(@plot.bottom - down, @plot.height())
 }
 
 fn offset(value: F64, ends: Range, length: Int) -> Int {

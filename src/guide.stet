@@ -11,7 +11,7 @@ import ./output
 import ./parting { run_too_close }
 import ./plotting { Extent, Extremes }
 import ./reference { Direction, Reference, References }
-import ./samples { Curve, Sample }
+import ./samples { Curve }
 import ./scale { Scale }
 import ./stroke { Stroke }
 import ./style { Style }
@@ -187,7 +187,7 @@ fn label_place(label: Label, axes: Axes) -> Text {
   bounds = label.bounds()
   start = Point { x: bounds.left, y: (bounds.top + bounds.bottom) / 2 }
   if start.x <= axes.plot.right { return "at {place(start, axes)}" }
-  "in the right margin, level with {axes.numbers_at(start).1}"
+  "in the right margin, level with {axes.y_number_at(start.y)}"
 }
 
 // Whether the last of these lines gives the place of every lone dot, if the curve has a line too.
@@ -268,9 +268,12 @@ fn about_meeting(meeting: Meeting, direction: Direction, axes: Axes) -> Text {
   }
 }
 
+// The value goes by way of the paper, so that it's rounded just as the guide's other places are.
 fn place_along(value: F64, direction: Direction, axes: Axes) -> Text {
-  (across, up) = axes.numbers_at(axes.point_of(Sample { x: value, y: value }))
-  if direction is :level { across } else { up }
+  match direction {
+    :level => axes.x_number_at(axes.across(value))
+    :upright => axes.y_number_at(axes.down(value))
+  }
 }
 
 fn places(points: [Point], axes: Axes) -> Text {
@@ -280,8 +283,7 @@ fn places(points: [Point], axes: Axes) -> Text {
 }
 
 fn place(point: Point, axes: Axes) -> Text {
-  (across, up) = axes.numbers_at(point)
-  "({across}, {up})"
+  "({axes.x_number_at(point.x)}, {axes.y_number_at(point.y)})"
 }
 
 fn about_key(graph: Graph, key_sheet_count: Int) -> List<Text> {

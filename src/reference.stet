@@ -1,7 +1,6 @@
 // The level and upright reference lines that the reader asks for, and where they lie on the axes.
 import ./axes { Axes }
 import ./geometry { Point }
-import ./samples { Sample }
 import ./scale { Scale }
 import ./stroke { Stroke }
 import ./style { Style }
@@ -65,10 +64,15 @@ pub fn Direction.scale(self, axes: Axes) -> Scale {
 
 // The whole line, from its axis to the far side of the plot.
 pub fn Reference.course(self, axes: Axes) -> Stroke {
-  Point { x, y } = axes.point_of(Sample { x: @number.value, y: @number.value })
   match @direction {
-    :level => Stroke([Point { x: axes.corner.x, y }, Point { x: axes.plot.right, y }])
-    :upright => Stroke([Point { x, y: axes.corner.y }, Point { x, y: axes.plot.top }])
+    :level => {
+      y = axes.down(@number.value)
+      Stroke([Point { x: axes.corner.x, y }, Point { x: axes.plot.right, y }])
+    }
+    :upright => {
+      x = axes.across(@number.value)
+      Stroke([Point { x, y: axes.corner.y }, Point { x, y: axes.plot.top }])
+    }
   }
 }
 

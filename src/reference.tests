@@ -1,4 +1,5 @@
 import ./fixtures { ten_by_ten, usual_style, wanted_lines }
+import ./samples { Sample }
 
 fn placed(level: Str, upright: Str = "") -> References {
   place(wanted_lines(level, upright), ten_by_ten(), usual_style)

@@ -1,6 +1,5 @@
 import ./fixtures { graph_of, usual_style, wanted_lines, with_dots_of }
 import ./geometry { Point, mm }
-import ./samples { Sample }
 
 // Draws curves on axes from 0 to 10.
 fn ruled(
@@ -20,8 +19,6 @@ fn Graph.spans(self) -> List<(Int, Int)> {
   @sheets[0].rulings[0].map(line => (line.points[0].x, line.points[1].x))
 }
 
-fn Graph.across(self, x: F64) -> Int { @axes.point_of(Sample { x, y: 0.0 }).x }
-
 test "a line is whole where nothing is near, even where it crosses another" {
   drawn = ruled("8,8 10,10", "0,5", "0,5")
   for index, line in drawn.references.drawn {
@@ -34,7 +31,7 @@ test "a line stops a gap short of a curve or a dot, rounded up by at most 0.4 mm
   drawn = ruled(each("5,10 5,0", "5,5 , 9,9"), "5")
   [(start, before), (after, end)] = drawn.spans() else panic("there's one break")
   expect start == drawn.axes.corner.x and end == drawn.axes.plot.right
-  for distance in [drawn.across(5.0) - before, after - drawn.across(5.0)] {
+  for distance in [drawn.axes.across(5.0) - before, after - drawn.axes.across(5.0)] {
     expect 3750 < distance <= 4150
   }
 }
@@ -42,14 +39,14 @@ test "a line stops a gap short of a curve or a dot, rounded up by at most 0.4 mm
 test "a line stops the same gap short of a large dot's edge" {
   drawn = ruled("5,5 , 9,9", "5", sizes: with_dots_of(6))
   [(_, before), (after, _)] = drawn.spans() else panic("there's one break")
-  for distance in [drawn.across(5.0) - before, after - drawn.across(5.0)] {
+  for distance in [drawn.axes.across(5.0) - before, after - drawn.axes.across(5.0)] {
     expect 6250 < distance <= 6650
   }
 }
 
 test "a line gives way to a curve at the edge, even between the axis and the plot" {
   drawn = ruled("0,0 0,10", "5")
-  expect drawn.spans() is [(start, _)] and start > drawn.across(0.0) + 3750
+  expect drawn.spans() is [(start, _)] and start > drawn.axes.across(0.0) + 3750
 }
 
 test "a line doesn't pass through a curve's break, or between its dashes" {
@@ -58,7 +55,7 @@ test "a line doesn't pass through a curve's break, or between its dashes" {
   sheet = drawn.sheets[0]
   expect sheet.inks[1].breaks.size == 1 and sheet.inks[1].texture is :dashed
   expect drawn.spans().is_empty()
-  y = drawn.axes.point_of(Sample { x: 0.0, y: 5.0 }).y
+  y = drawn.axes.down(5.0)
   expect sheet.rulings.all(lines => lines.all(line => line.points[0].y < y or line.points[1].y > y))
 }
 
