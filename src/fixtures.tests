@@ -2,8 +2,9 @@
 import ./axes { Axes, Captions }
 import ./braille_table { Table }
 import ./geometry { Point, mm }
-import ./graph { Graph, Request }
+import ./graph { Graph }
 import ./reference { LineList, Wanted }
+import ./request { Request }
 import ./samples { Curve }
 import ./scale { Range }
 import ./stroke { Stroke }

@@ -2,6 +2,7 @@ import random
 import ./fixtures { graph_of, request_for, ueb, usual_style, with_dots_of }
 import ./geometry { Point }
 import ./labeling
+import ./scale { Range }
 
 fn drawn(request: Request) -> Graph { draw(request, ueb(), usual_style) }
 
@@ -23,20 +24,14 @@ test "a curve outside the axes is on no sheet, and a graph of none is refused" {
   request = request_for(two_lines)
   low = drawn(Request { ..request, y_range: Range { low: 0.0, high: 10.0 } })
   expect low.sheets.map(sheet => sheet.members) == [[0]]
-  expect drawn(Request {
-    ..request,
-    y_range: Range { low: 20.0, high: 30.0 },
-  }) fails Undrawable.all_outside
+  expect drawn(Request { ..request, y_range: Range { low: 20.0, high: 30.0 } }) fails AllOutside {}
 
-  expect drawn(Request {
-    ..request,
-    x_range: Range { low: 20.0, high: 30.0 },
-  }) fails Undrawable.all_outside
+  expect drawn(Request { ..request, x_range: Range { low: 20.0, high: 30.0 } }) fails AllOutside {}
 }
 
 test "two curves can't have names that feel the same" {
-  expect drawn(request_for("x,f,⠋\n0,1,2")) fails Undrawable.same_name("f", "⠋")
-  expect drawn(request_for("x,f,f\u{a0}\n0,1,2")) fails Undrawable.same_name("f", "f")
+  expect drawn(request_for("x,f,⠋\n0,1,2")) fails naming.SameName { first: "f", second: "⠋" }
+  expect drawn(request_for("x,f,f\u{a0}\n0,1,2")) fails naming.SameName { first: "f", second: "f" }
 }
 
 test "an abbreviation doesn't feel like a name that ends in a blank cell" {

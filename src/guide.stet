@@ -3,7 +3,7 @@
 import ./axes { Axes }
 import ./braille { Label }
 import ./geometry { Point, in_mm }
-import ./graph { Graph, Request }
+import ./graph { Graph }
 import ./ink { Ink }
 import ./key { Entry }
 import ./meetings { Meeting }
@@ -11,6 +11,7 @@ import ./output
 import ./parting { run_too_close }
 import ./plotting { Extent, Extremes }
 import ./reference { Direction, Reference, References }
+import ./request { Request }
 import ./samples { Curve }
 import ./scale { Scale }
 import ./stroke { Stroke }

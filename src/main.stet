@@ -4,11 +4,12 @@ import io
 import system
 import ./braille_table { Table }
 import ./geometry { Millimeters }
-import ./graph { Request }
+import ./graph
 import ./guide
 import ./key_sheets
 import ./output { File }
 import ./reference { LineList, Wanted }
+import ./request { Request }
 import ./ruling
 import ./samples { SampleFile }
 import ./scale { Range }
