@@ -36,12 +36,12 @@ test "two curves can't have names that feel the same" {
 
 test "an abbreviation doesn't feel like a name that ends in a blank cell" {
   graph = drawn(request_for("x,damped sine,ds\u{2800}\n0,1,2"))
-  expect graph.tracks.map(track => track.label.print) == ["da", "ds"]
+  expect graph.curves.map(curve => curve.track.label.print) == ["da", "ds"]
 }
 
 test "an abbreviation doesn't feel like the title or the name of an axis" {
   graph = drawn(Request { ..request_for("ds,damped sine\n0,1"), title: "da", y_name: "dm" })
-  expect graph.tracks[0].label.print == "dp"
+  expect graph.curves[0].track.label.print == "dp"
 }
 
 test "any finite samples are drawn, unless no axis could be numbered for them" (values: [F64; 6]) {
@@ -60,7 +60,7 @@ test "any finite samples are drawn, unless no axis could be numbered for them" (
 type Halves = Int where 0 <= it <= 2
 
 fn points_in_unit_square(rows: Str) -> List<List<Point>> {
-  graph_of(rows, end: 1.0).tracks[0].strokes.map(stroke => stroke.points)
+  graph_of(rows, end: 1.0).curves[0].track.strokes.map(stroke => stroke.points)
 }
 
 test "rounding errors in the samples don't change what's drawn" (corners: [(Halves, Halves); 4]) {
@@ -94,7 +94,7 @@ test "the plot shrinks only if a large dot is near its edge" {
 test "a label in the margin keeps the gap from a large dot in the plot's corner" {
   sizes = with_dots_of(10)
   graph = graph_of("10,10", sizes)
-  bounds = labeling.in_margin(graph.tracks[0], graph.axes, sizes).bounds()
+  bounds = labeling.in_margin(graph.curves[0].track, graph.axes, sizes).bounds()
   expect bounds.left - graph.axes.plot.right == 8000 and sizes.printable().contains(bounds)
 }
 
@@ -102,7 +102,7 @@ test "a label in the margin keeps the gap from a large dot in the plot's corner"
 fn distance_to_own_line(graph: Graph) -> Int {
   sheet = graph.sheets[0]
   var distances = List<Int>()
-  for stroke in graph.tracks[sheet.members[0]].strokes {
+  for stroke in graph.curves[sheet.members[0]].track.strokes {
     for i in 1..stroke.points.size {
       for dot in sheet.labels[0].dots() {
         distances.push(dot.distance_to_segment(stroke.points[i - 1], stroke.points[i]))

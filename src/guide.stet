@@ -1,24 +1,23 @@
 // Writes the plain text guide. It's meant for a screen reader or a braille display, so it has one
 // fact on each line, and no columns or drawn characters.
-import ./axes { Axes }
+import ./axes { Axes, Captions }
 import ./braille { Label }
 import ./geometry { Point, in_mm }
 import ./graph { Graph }
-import ./ink { Ink }
 import ./key { Entry }
 import ./meetings { Meeting }
 import ./output
 import ./parting { run_too_close }
 import ./plotting { Extent, Extremes }
 import ./reference { Direction, Reference, References }
-import ./request { Request }
 import ./samples { Curve }
 import ./scale { Scale }
+import ./sheets { Sheet }
 import ./stroke { Stroke }
 import ./style { Style }
 
-pub fn write(request: Request, graph: Graph, key_sheet_count: Int, style: Style) -> Text {
-  sections_of(request, graph, key_sheet_count, style)
+pub fn write(graph: Graph, key_sheet_count: Int, style: Style) -> Text {
+  sections_of(graph, key_sheet_count, style)
     .filter(lines => not lines.is_empty())
     .map(lines => lines.join("\n") + "\n")
     .join("\n")
@@ -32,46 +31,38 @@ spec fn lists_key(lines: [Text], entries: [Entry]) -> Bool {
   }
 }
 
-fn sections_of(
-  request: Request,
-  graph: Graph,
-  key_sheet_count: Int,
-  style: Style,
-) -> List<List<Text>> {
+fn sections_of(graph: Graph, key_sheet_count: Int, style: Style) -> List<List<Text>> {
   claim graph.key.entries.is_empty()
     or (result.last() is some(lines) and lists_key(lines, graph.key.in_order()))
 
   too_close = close_names(graph, style)
   var sections: List<List<Text>> = [
-    introduction(request, style),
-    about_axes(request, graph.axes) + about_references(graph.references),
+    introduction(graph.captions.title.print, style),
+    about_axes(graph.captions, graph.axes) + about_references(graph.references),
   ]
   for index, sheet in graph.sheets {
     sections.push(about_sheet(graph, index))
     for rank, member in sheet.members {
-      curve = request.curves[member]
-      sections.push(
-        about_curve(graph, member, sheet.inks[rank], sheet.labels[rank], too_close[member])
-          + about_meetings(curve, graph)
-      )
+      sections.push(about_curve(graph, sheet, rank, too_close[member]))
     }
   }
 
-  sections.push(warnings(request, graph).map(warning => "Warning: {warning}."))
+  sections.push(warnings(graph).map(warning => "Warning: {warning}."))
   sections.push(about_key(graph, key_sheet_count))
   sections
 }
 
 // What the reader should know before she uses any paper.
-pub fn warnings(request: Request, graph: Graph) -> List<Text> {
+pub fn warnings(graph: Graph) -> List<Text> {
   var found = List<Text>()
-  if request.x_headings.size > 1 {
-    headings = request.x_headings.map(heading => "\"{heading}\"").join(", ")
+  if graph.x_headings.size > 1 {
+    headings = graph.x_headings.map(heading => "\"{heading}\"").join(", ")
     found.push("the x headings differ ({headings}), but all the files share one axis")
   }
 
-  for index, track in graph.tracks {
-    name = graph.names[index].print
+  for curve in graph.curves {
+    name = curve.name.print
+    track = curve.track
     if track.strokes.is_empty() {
       found.push("\"{name}\" is outside the axes, and isn't drawn")
     }
@@ -94,14 +85,10 @@ pub fn warnings(request: Request, graph: Graph) -> List<Text> {
   found
 }
 
-fn introduction(request: Request, style: Style) -> List<Text> {
+fn introduction(title: Str, style: Style) -> List<Text> {
   orientation = if style.is_portrait { "portrait" } else { "landscape" }
   var lines: List<Text> = [
-    if request.title.is_empty() {
-      output.guide_heading
-    } else {
-      "{output.guide_heading}: {request.title}"
-    },
+    if title.is_empty() { output.guide_heading } else { "{output.guide_heading}: {title}" },
     "Print on {style.paper.title} paper, {orientation}, at 100 percent, with no margins. Fit to page would shrink the braille.",
     "Each sheet has its number in the top right corner.",
     "Lines are {in_mm(style.line_width)} mm wide, and at least {in_mm(style.line_gap)} mm from other curves and {in_mm(style.braille_gap)} mm from braille.",
@@ -111,11 +98,11 @@ fn introduction(request: Request, style: Style) -> List<Text> {
   lines
 }
 
-fn about_axes(request: Request, axes: Axes) -> List<Text> {
+fn about_axes(captions: Captions, axes: Axes) -> List<Text> {
   [
     "The axes are the same on every sheet. A tick at zero is longer than the others.",
-    about_axis("Along the bottom", request.x_name, axes.x),
-    about_axis("Up the left side", request.y_name, axes.y),
+    about_axis("Along the bottom", captions.x_name.print, axes.x),
+    about_axis("Up the left side", captions.y_name.print, axes.y),
     "Places are given as (across, up), to a hundredth of the step between ticks.",
   ]
 }
@@ -146,20 +133,24 @@ fn about_sheet(graph: Graph, index: Int) -> List<Text> {
 // For each curve, the names of those that run too close to it. Measuring a pair is slow, so it's
 // done once for both of them.
 fn close_names(graph: Graph, style: Style) -> List<List<Text>> {
-  var names = List.filled(graph.tracks.size, List<Text>())
-  for later, track in graph.tracks {
+  var names = List.filled(graph.curves.size, List<Text>())
+  for later, curve in graph.curves {
     for earlier in 0..later {
-      if not run_too_close(track, graph.tracks[earlier], style) { continue }
-      names[later].push(graph.names[earlier].print)
-      names[earlier].push(graph.names[later].print)
+      other = graph.curves[earlier]
+      if not run_too_close(curve.track, other.track, style) { continue }
+      names[later].push(other.name.print)
+      names[earlier].push(curve.name.print)
     }
   }
 
   names
 }
 
-fn about_curve(graph: Graph, index: Int, ink: Ink, label: Label, too_close: [Text]) -> List<Text> {
-  track = graph.tracks[index]
+// `rank` is the curve's position on its sheet.
+fn about_curve(graph: Graph, sheet: Sheet, rank: Int, too_close: [Text]) -> List<Text> {
+  curve = graph.curves[sheet.members[rank]]
+  track = curve.track
+  ink = sheet.inks[rank]
   axes = graph.axes
   feel: Text = if track.is_only_dots() {
     "no line, just {track.strokes.size.with_noun("dot", "dots")}"
@@ -168,10 +159,10 @@ fn about_curve(graph: Graph, index: Int, ink: Ink, label: Label, too_close: [Tex
   }
 
   var lines: List<Text> = [
-    "{graph.names[index].print}: {feel}.",
-    "Its label, {track.label.print}, is {label_place(label, axes)}.",
+    "{curve.name.print}: {feel}.",
+    "Its label, {track.label.print}, is {label_place(sheet.labels[rank], axes)}.",
   ]
-  lines.append(about_course(track.strokes, graph.extents[index], axes))
+  lines.append(about_course(track.strokes, curve.extent, axes))
   if not ink.breaks.is_empty() {
     count = ink.breaks.size.with_noun("break", "breaks")
     lines.push("It has {count}, at {places(ink.breaks, axes)}.")
@@ -181,7 +172,7 @@ fn about_curve(graph: Graph, index: Int, ink: Ink, label: Label, too_close: [Tex
     lines.push("It runs too close to share a sheet with: {too_close.join("; ")}.")
   }
 
-  lines
+  lines + about_meetings(curve.given, graph)
 }
 
 fn label_place(label: Label, axes: Axes) -> Text {

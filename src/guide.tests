@@ -1,4 +1,5 @@
 import ./fixtures { graph_of, request_for, ueb, usual_style }
+import ./request { Request }
 import ./scale { Range }
 
 test "the guide says what's on each sheet, and why" {
@@ -8,7 +9,7 @@ test "the guide says what's on each sheet, and why" {
     y_range: Range { low: 0.0, high: 10.0 },
   }
 
-  expect write(request, graph.draw(request, ueb(), usual_style), 1, usual_style) == """
+  expect write(graph.draw(request, ueb(), usual_style), 1, usual_style) == """
     Tactile graph: Lines
     Print on A4 paper, landscape, at 100 percent, with no margins. Fit to page would shrink the braille.
     Each sheet has its number in the top right corner.
@@ -50,7 +51,7 @@ test "the guide says what's on each sheet, and why" {
 // What the guide says of a curve after its label, on axes from 0 to 4.
 fn course_of(rows: Str) -> List<Text> {
   drawn = graph_of(rows, end: 4.0)
-  about_course(drawn.tracks[0].strokes, drawn.extents[0], drawn.axes)
+  about_course(drawn.curves[0].track.strokes, drawn.curves[0].extent, drawn.axes)
 }
 
 const outside = "Some of it is outside the axes."
@@ -100,19 +101,19 @@ test "of equal heights, the first drawn is named, even where it's cut off" {
 
 test "a dot isn't called a line" {
   request = request_for("x,f,center\n0,0,\n5,0,5\n10,0,")
-  guide = write(request, graph.draw(request, ueb(), usual_style), 0, usual_style)
+  guide = write(graph.draw(request, ueb(), usual_style), 0, usual_style)
   expect guide.contains("\ncenter: no line, just 1 dot.\n")
 }
 
 test "the guide names the curves that were parted" {
   request = request_for("x,f,g\n0,1,1\n1,1,1")
-  guide = write(request, graph.draw(request, ueb(), usual_style), 0, usual_style)
+  guide = write(graph.draw(request, ueb(), usual_style), 0, usual_style)
   expect guide.ends_with("It's level.\nIt runs too close to share a sheet with: f.\n")
   expect guide.contains("It's level.\nIt runs too close to share a sheet with: g.\n")
 }
 
 test "a curve that's too close to itself gets a warning" {
   request = request_for("x,f\n0,0\n10,0\n0,0")
-  expect warnings(request, graph.draw(request, ueb(), usual_style))
+  expect warnings(graph.draw(request, ueb(), usual_style))
     == [`"f" runs too close to itself, from (9.9, 0); a narrower range may help`]
 }

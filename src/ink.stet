@@ -94,7 +94,7 @@ spec fn has_mark_in(marks: [Piece], stroke: Int, from: Int, to: Int) -> Bool {
 
 // Whether one of a sheet's curves is several dots and nothing else, and another is a dotted line.
 // Those feel the same, whatever texture the dots were given.
-pub spec fn has_dots_and_dotted_line(members: [Int], inks: [Ink], tracks: [Track]) -> Bool {
+pub spec fn has_dots_and_dotted_line(members: [Int], inks: [Ink], tracks: [read Track]) -> Bool {
   opaque
   (any member in members {
     0 <= member < tracks.size
@@ -111,7 +111,7 @@ pub spec fn has_dots_and_dotted_line(members: [Int], inks: [Ink], tracks: [Track
 
 // Each curve gives way to those before it. Returns none if that takes more than small breaks, or if
 // a curve's texture couldn't be felt, or would feel like another curve's dots.
-pub fn for_sheet(members: [Int], tracks: [Track], style: Style) -> List<Ink>? {
+pub fn for_sheet(members: [Int], tracks: [read Track], style: Style) -> List<Ink>? {
   proved require every track in tracks { track.suits(style) }
   claim if result is some(inks) {
     inks.size == members.size and every rank, ink in inks {

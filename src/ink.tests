@@ -8,7 +8,8 @@ type Parts = List<List<(Int, Int)>>
 fn inked(curves: [Parts]) -> List<Ink>? {
   sizes = with_dots_of(6)
   members = List.filled_by(curves.size, index => index)
-  for_sheet(members, curves.map(parts => track_of(parts, sizes)), sizes)
+  tracks = curves.map(parts => track_of(parts, sizes))
+  for_sheet(members, tracks.map(each => each), sizes)
 }
 
 fn level(y: Int) -> Parts { [[(60, y), (160, y)]] }

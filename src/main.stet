@@ -127,7 +127,7 @@ fn read_request(options: Options) -> Request {
 
 data Product { files: List<File>, warnings: List<Text> }
 
-fn make_files(request: Request, lines: Wanted, table: Table, sizes: Style) -> Product {
+fn make_files(take request: Request, lines: Wanted, table: Table, sizes: Style) -> Product {
   var drawn = graph.draw(request, table, sizes)
   ruling.add_lines(edit drawn, lines, sizes)
   var files = List<File>()
@@ -143,9 +143,9 @@ fn make_files(request: Request, lines: Wanted, table: Table, sizes: Style) -> Pr
     files.push(File { name: output.key_name(index), contents })
   }
 
-  contents = guide.write(request, drawn, key_pages.size, sizes)
+  contents = guide.write(drawn, key_pages.size, sizes)
   files.push(File { name: output.guide_name, contents })
-  Product { files, warnings: guide.warnings(request, drawn) }
+  Product { files, warnings: guide.warnings(drawn) }
 }
 
 fn run(options: Options) {

@@ -4,7 +4,7 @@ import ./axes { Axes }
 import ./breaks
 import ./clearance
 import ./geometry { Rect }
-import ./graph { Graph }
+import ./graph { Graph, tracks_of }
 import ./ink
 import ./page { Line }
 import ./reference { References, Wanted }
@@ -16,7 +16,7 @@ import ./zone { Zone, near_stretches }
 
 // Whether this is the plain sheet with only lines added, which keep the reader's gap from the whole
 // course of each of its curves. The page itself keeps her gap around braille.
-spec fn is_ruled(sheet: Sheet, plain: Sheet, tracks: [Track], style: Style) -> Bool {
+spec fn is_ruled(sheet: Sheet, plain: Sheet, tracks: [read Track], style: Style) -> Bool {
   identical(sheet, Sheet { ..plain, page: sheet.page, rulings: sheet.rulings })
     and sheet.page.extends(plain.page)
     and sheet.page.labels == plain.page.labels
@@ -37,18 +37,19 @@ pub fn add_lines(edit graph: Graph, wanted: Wanted, style: Style) {
   claim identical(graph, Graph { ..old graph, sheets: graph.sheets, references: graph.references })
   claim if succeeds {
     graph.sheets.size == (old graph).sheets.size and every index, sheet in graph.sheets {
-      is_ruled(sheet, (old graph).sheets[index], (old graph).tracks, style)
+      is_ruled(sheet, (old graph).sheets[index], tracks_of((old graph).curves), style)
     }
   }
 
   graph.references = reference.place(wanted, graph.axes, style)
   if graph.references.drawn.is_empty() { return }
+  tracks = tracks_of(graph.curves)
   for edit sheet in graph.sheets {
-    rule(edit sheet, graph.references, graph.tracks, graph.axes, style)
+    rule(edit sheet, graph.references, tracks, graph.axes, style)
   }
 }
 
-fn rule(edit sheet: Sheet, references: References, tracks: [Track], axes: Axes, style: Style) {
+fn rule(edit sheet: Sheet, references: References, tracks: [read Track], axes: Axes, style: Style) {
   claim if succeeds { is_ruled(sheet, old sheet, tracks, style) }
 
   // The tracks' own zones are for a wider line, and don't reach back to the axes.

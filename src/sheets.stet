@@ -22,7 +22,7 @@ pub data Sheet {
 
 // Whether the page's only lines are the axes and ink along the sheet's curves, and every two of
 // those curves have the reader's gap between them.
-pub spec fn Sheet.keeps_gaps(self, tracks: [Track], axes: Axes, style: Style) -> Bool {
+pub spec fn Sheet.keeps_gaps(self, tracks: [read Track], axes: Axes, style: Style) -> Bool {
   opaque
   @page.lines == axes.page.lines + @inks.flat_map(each => each.lines)
     and ink.are_distinct(@inks, style)
@@ -33,7 +33,7 @@ pub spec fn Sheet.keeps_gaps(self, tracks: [Track], axes: Axes, style: Style) ->
 }
 
 // Whether each stroke of one point is on the page as a dot of this size, centered on that point.
-pub spec fn Sheet.has_whole_dots(self, tracks: [Track], size: Int) -> Bool {
+pub spec fn Sheet.has_whole_dots(self, tracks: [read Track], size: Int) -> Bool {
   opaque
   every member in @members {
     0 <= member < tracks.size and every stroke in tracks[member].strokes {
@@ -43,7 +43,7 @@ pub spec fn Sheet.has_whole_dots(self, tracks: [Track], size: Int) -> Bool {
 }
 
 // Whether each curve's label is on the page.
-pub spec fn Sheet.labels_each(self, tracks: [Track]) -> Bool {
+pub spec fn Sheet.labels_each(self, tracks: [read Track]) -> Bool {
   opaque
   @labels.size == @members.size and every rank, member in @members {
     0 <= member < tracks.size
@@ -52,7 +52,7 @@ pub spec fn Sheet.labels_each(self, tracks: [Track]) -> Bool {
   }
 }
 
-pub spec fn can_be_told_apart(members: [Int], tracks: [Track], style: Style) -> Bool {
+pub spec fn can_be_told_apart(members: [Int], tracks: [read Track], style: Style) -> Bool {
   every a in members {
     0 <= a < tracks.size and every b in members {
       if 0 <= b < a {
@@ -70,7 +70,7 @@ pub spec fn times_drawn(sheets: [Sheet], track: Int) -> Int {
 
 // Puts each curve in turn on the first sheet that can take it. One that has no strokes, because it
 // lies outside the axes, goes on none.
-pub fn arrange(tracks: [Track], axes: Axes, table: Table, style: Style) -> List<Sheet> {
+pub fn arrange(tracks: [read Track], axes: Axes, table: Table, style: Style) -> List<Sheet> {
   proved require every track in tracks { track.suits(style) }
   claim if succeeds {
     every sheet in result { can_be_told_apart(sheet.members, tracks, style) }
@@ -125,7 +125,7 @@ pub fn arrange(tracks: [Track], axes: Axes, table: Table, style: Style) -> List<
 fn first_fit(
   newcomer: Int,
   sheets: [Sheet],
-  tracks: [Track],
+  tracks: [read Track],
   axes: Axes,
   table: Table,
   style: Style,
@@ -148,7 +148,13 @@ fn first_fit(
 }
 
 // Returns none if the curves can't all be drawn on one sheet, or if a label has no clear place.
-fn compose(members: [Int], number: Phrase, tracks: [Track], axes: Axes, style: Style) -> Sheet? {
+fn compose(
+  members: [Int],
+  number: Phrase,
+  tracks: [read Track],
+  axes: Axes,
+  style: Style,
+) -> Sheet? {
   proved require every track in tracks { track.suits(style) }
   claim if succeeds and result is some(sheet) {
     sheet.members == members
@@ -179,7 +185,7 @@ fn compose(members: [Int], number: Phrase, tracks: [Track], axes: Axes, style: S
   sheet
 }
 
-proof fn dots_are_whole(sheet: Sheet, tracks: [Track], axes: Axes, style: Style) {
+proof fn dots_are_whole(sheet: Sheet, tracks: [read Track], axes: Axes, style: Style) {
   require sheet.keeps_gaps(tracks, axes, style)
   claim sheet.has_whole_dots(tracks, style.dot_size())
 

@@ -3,7 +3,9 @@ import ./geometry { Point, mm }
 import ./page { Line }
 import ./stroke { Stroke }
 
-fn arranged(tracks: [Track]) -> List<Sheet> { arrange(tracks, ten_by_ten(), ueb(), usual_style) }
+fn arranged(tracks: [Track]) -> List<Sheet> {
+  arrange(tracks.map(each => each), ten_by_ten(), ueb(), usual_style)
+}
 
 fn level_lines(heights: [Int]) -> List<List<Int>> {
   arranged(heights.map(y => track_through([(45, y), (250, y)]))).map(sheet => sheet.members)
