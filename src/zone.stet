@@ -121,9 +121,9 @@ pub fn Zone.cover(edit self, center: Point, kind: Kind) {
   claim @keeps(old self), @has_center(center, kind)
 
   (column, middle) = @pixel_of(center)
-  columns = @columns()
+  index = middle * @columns() + column
   edit disks = if kind is :dot { @around_dots } else { @around_lines }
-  if not disks.centers.add(middle * columns + column) { return }
+  if not disks.centers.add(index) { return }
   add_disk(
     edit @covered,
     disks.half_widths,
