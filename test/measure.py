@@ -6,69 +6,21 @@ random graphs to try.
 """
 import itertools
 import math
-import os
 import random
 import re
-import subprocess
 import sys
-from dataclasses import dataclass, replace
+from dataclasses import replace
 from pathlib import Path
 
-from reading import TABLE, Axes, Dot, read_key, read_sheet
+from curves import CHEBYSHEV, DOTS, GRAZES, POLES, POWERS, SCRAPS, SHAPES, TERMS, WAVES
+from curves import random_curve, random_dots
+from drawing import SIZES, Sizes, draw, numbered
+from reading import Axes, Dot, read_key, read_sheet
 from tracing import STEP, TOLERANCE, Trace, course_of, cuts_of, follow, is_outside, length_of
-from tracing import near, near_edge, parts_of, places_within
+from tracing import longest_run, near_edge, parts_of, places_within
 
 PLACE = r"\(([-\d.e]+), ([-\d.e]+)\)"
-
-
-@dataclass
-class Sizes:
-    line_gap: float
-    braille_gap: float
-    dash_gap: float
-    line_width: float
-    paper: str
-    dot_size: float = None
-
-    @property
-    def spacing(self):
-        return self.line_gap + self.line_width
-
-    @property
-    def dash_spacing(self):
-        return self.dash_gap + self.line_width
-
-    @property
-    def long_stretch(self):
-        return 5 * self.spacing
-
-
-def draw(curves, sizes, options):
-    for index, (name, samples) in enumerate(curves.items()):
-        lifts = itertools.cycle(["", "0,", "  "])
-        rows = ["{},{}".format(*sample) if sample else next(lifts) for sample in samples]
-        Path(f"{index}.csv").write_text("\n".join([f"x,{name}", *rows, ""]))
-    command = [os.environ["PROGRAM"], "-t", TABLE, "-o", "out"]
-    command += [f"{index}.csv" for index in range(len(curves))]
-    for option, value in vars(sizes).items():
-        command += ["--" + option.replace("_", "-"), *str(value).split()] if value else []
-    for option, value in options.items():
-        command += ["--" + option.replace("_", "-"), value]
-    run = subprocess.run(command, capture_output=True, text=True)
-    assert run.returncode == 0, run.stderr
-
-
-def numbered(prefix):
-    count = len(list(Path("out").glob(f"{prefix}-*.svg")))
-    return [Path(f"out/{prefix}-{number + 1}.svg") for number in range(count)]
-
-
-def longest_run(points, test):
-    longest = run = 0
-    for a, b in zip(points, points[1:]):
-        run = run + abs(b - a) if test(a) and test(b) else 0
-        longest = max(longest, run)
-    return longest
+LONG = "A Title of 2 or 3 rows that goes on (for α = 0.5) until no paper is wide enough for it"
 
 
 def check_braille(lines, labels, sizes):
@@ -279,26 +231,6 @@ def check_graph(curves, sizes, **options):
     return len(sheets)
 
 
-def sampled(function, low, high, count=300):
-    return [function(low + (high - low) * i / count) for i in range(count + 1)]
-
-
-def graph_of(function, low, high):
-    return sampled(lambda x: (x, function(x)), low, high)
-
-
-def circle(x, y, radius):
-    return sampled(lambda t: (x + radius * math.cos(t), y + radius * math.sin(t)), 0, math.tau, 90)
-
-
-def random_curve(chance):
-    x, y, size, rate = (chance.uniform(*ends) for ends in [(0, 10), (0, 10), (0.1, 5), (0.2, 2)])
-    corners = [(chance.randrange(11), chance.randrange(11)) for _ in range(chance.randrange(1, 6))]
-    lifted = [step for corner in corners for step in [corner] + [None] * chance.randrange(2)]
-    wave = sampled(lambda t: (t, y + size * math.sin(x + rate * t)), 0, 10, 60)
-    return chance.choice([corners, lifted, wave, wave, circle(x, y, size + 0.5)])
-
-
 def check_random_graph(seed):
     chance = random.Random(seed)
     names = chance.sample(["α", "αx", "β(x)", "a", "Q", "-1", "x'", "a long name", "al", "Λ 2"], 6)
@@ -317,15 +249,6 @@ def check_random_scatter(seed):
         for _ in range(chance.randrange(2, 30)):
             samples += [None, (chance.uniform(4, 7), chance.uniform(4, 7))]
     check_graph(curves, Sizes(3, 3, chance.choice([0.5, 2, 4]), chance.choice([0.3, 1, 2]), "a4"))
-
-
-def random_dots(chance):
-    """A few lone dots, often on an edge or near the middle, and perhaps a line."""
-    samples = chance.choice([[], [], random_curve(chance)])
-    for _ in range(chance.choice([1, 1, 1, 2, 6])):
-        places = [0, 10, chance.uniform(0, 10), chance.uniform(4, 6), chance.uniform(4, 6)]
-        samples += [None, (chance.choice(places), chance.choice(places))]
-    return samples
 
 
 def check_random_dots(seed):
@@ -369,58 +292,6 @@ def check_random_formula(seed):
     felt, given = (re.findall(r"[\d.]+|\S", text) for text in (meaning, f"{name}, sheet 1"))
     assert felt == given, f"the key gives {meaning} for {name}"
 
-
-CHEBYSHEV = {f"T{n}": graph_of(lambda x: math.cos(n * math.acos(x)), -1, 1) for n in range(6)}
-WAVES = {f"shifted wave {n}": graph_of(lambda x: math.sin(x + n * n / 10), -1, 6) for n in range(8)}
-POWERS = {f"x to the {n}": graph_of(lambda x: x**n, 0, 1) for n in (0, 0.5, 1, 2, 3, 9)}
-
-# These lift the pen, and leave the axes on every side.
-POLES = {
-    "1/x": graph_of(lambda x: 1 / x, -9, -0.01) + [None] + graph_of(lambda x: 1 / x, 0.01, 9),
-    "floor": [sample for n in range(-6, 6) for sample in [(n, n), (n + 1, n), None]],
-    "tall wave": graph_of(lambda x: 9 * math.sin(x), -9, 9),
-    "asymptote": [(0, -99), (0, 99)],
-    "outside": [(-9, 7), (9, 8)],
-    "edge": [(-9, 3), (9, 3)],
-}
-SHAPES = {
-    "circle": circle(4, 5, 3),
-    "square": [(5, 3), (9, 3), (9, 7), (5, 7), (5, 3)],
-    "upright": [(2, 0), (2, 10)],
-    "figure eight": sampled(lambda t: (5 + 5 * math.sin(t), 5 + 5 * math.sin(2 * t)), 0, math.tau),
-    "center": [(4, 5)],
-    "on the circle": [(4, 8)],
-    "corners": [(0, 0), None, (10, 0), None, (10, 10), None, (0, 10)],
-}
-
-# Each bump comes a little nearer to the level line, so that some only graze the gap around it.
-GRAZES = {
-    "level": [(0, 0), (10, 0)],
-    "bumps": [sample for n in range(10) for sample in [(n, 9), (n + 0.5, 0.55 - n / 25)]],
-}
-
-# No part of these is long enough for dashes.
-SCRAPS = {
-    "line": [(0, 0), (10, 0)],
-    "ticks": [sample for n in range(10) for sample in [(n, 3), (n + 0.2, 3), None]],
-    "scatter": [sample for n in range(10) for sample in [(n, 6 + n % 2), None]],
-    "more scatter": [sample for n in range(10) for sample in [(n, 9 + n % 2), None]],
-}
-
-# The second line would be dotted, like the row.
-DOTS = {
-    "row": [sample for n in range(21) for sample in [(n / 2, 9), None]],
-    "low": [(0, 0), (10, 1)],
-    "middle": [(0, 4), (10, 5)],
-}
-TERMS = {"a": [sample for n in range(1, 21) for sample in [(n, 1 + (-1) ** n / n), None]]}
-LONG = "A Title of 2 or 3 rows that goes on (for α = 0.5) until no paper is wide enough for it"
-
-SIZES = [
-    Sizes(3, 3, 2, 1, "a4"),
-    Sizes(1.5, 1.5, 2, 0.6, "letter --portrait"),
-    Sizes(6, 6, 2, 2, "a3"),
-]
 
 if __name__ == "__main__":
     for sizes in SIZES:

@@ -12,10 +12,10 @@ from fractions import Fraction
 from pathlib import Path
 from xml.etree import ElementTree
 
-from measure import CHEBYSHEV, GRAZES, POLES, SHAPES, SIZES, Sizes
-from measure import draw, graph_of, longest_run, numbered, random_curve, random_dots
+from curves import CHEBYSHEV, GRAZES, POLES, SHAPES, graph_of, random_curve, random_dots
+from drawing import SIZES, Sizes, draw, numbered
 from reading import Axes, read_line, read_sheet
-from tracing import STEP, TOLERANCE, Part, course_of, follow, near, near_edge, parts_of
+from tracing import STEP, TOLERANCE, Part, course_of, follow, longest_run, near, near_edge, parts_of
 
 ROUNDING = 0.4  # Nearness is rounded toward wider gaps, by up to this many millimeters.
 ADDED_TO_GUIDE = "Reference lines|There's no room|It meets|It doesn't meet|Warning: the line"
@@ -154,7 +154,7 @@ def check_meetings(section, samples, lines):
             assert abs(float(number) - place) < step * 0.0051, f"{sentence} should give {meetings}"
 
 
-def check_graph(curves, sizes, x_lines, y_lines, width=None, **options):
+def check_lines(curves, sizes, x_lines, y_lines, width=None, **options):
     draw(curves, sizes, options)
     plain_files = {path: path.read_text() for path in Path("out").iterdir()}
     sheets = [read_sheet(path, sizes.line_width, sizes.dot_size) for path in numbered("sheet")]
@@ -201,7 +201,7 @@ def random_walk(chance):
     return samples
 
 
-def check_random_graph(seed):
+def check_lines_among_curves(seed):
     chance = random.Random(seed)
     curves = {name: random_curve(chance) for name in ("a long name", "f")}
     curves |= {name: random_walk(chance) for name in "gh"}
@@ -210,14 +210,14 @@ def check_random_graph(seed):
     items = ["0", "5", "5.0", "10", "3", "8", "-2", "ticks"]
     lists = [",".join(chance.choices(items, k=chance.randrange(1, 6))) for _ in "xy"]
     width = chance.choice([None, 0.1, 0.39])
-    check_graph(curves, sizes, *lists, width, x_range="0:10", y_range="0:10")
+    check_lines(curves, sizes, *lists, width, x_range="0:10", y_range="0:10")
 
 
-def check_random_dots(seed):
+def check_lines_among_dots(seed):
     chance = random.Random(seed)
     curves = {name: random_dots(chance) for name in "pqr"}
     sizes = Sizes(chance.choice([0.5, 3]), 3, 2, 1, "a4", chance.choice([2, 5, 10]))
-    check_graph(curves, sizes, "ticks", "0,5,10", x_range="0:10", y_range="0:10")
+    check_lines(curves, sizes, "ticks", "0,5,10", x_range="0:10", y_range="0:10")
 
 
 def bessel(n):
@@ -227,12 +227,12 @@ def bessel(n):
 
 if __name__ == "__main__":
     for sizes in SIZES:
-        check_graph({f"J{n}": bessel(n) for n in range(4)}, sizes, "ticks", "0")
-        check_graph(CHEBYSHEV, sizes, "-1,0,1", "ticks,1,0")
-        check_graph(POLES, sizes, "0,-4", "3,0,7", x_range="-4:4", y_range="-3:3", title="Poles")
-        check_graph(SHAPES, sizes, "2,4,9", "5,8,3", width=0.3)
-        check_graph(GRAZES, sizes, "ticks", "0,9")
+        check_lines({f"J{n}": bessel(n) for n in range(4)}, sizes, "ticks", "0")
+        check_lines(CHEBYSHEV, sizes, "-1,0,1", "ticks,1,0")
+        check_lines(POLES, sizes, "0,-4", "3,0,7", x_range="-4:4", y_range="-3:3", title="Poles")
+        check_lines(SHAPES, sizes, "2,4,9", "5,8,3", width=0.3)
+        check_lines(GRAZES, sizes, "ticks", "0,9")
     for seed in range(int(sys.argv[1]) if sys.argv[1:] else 40):
         print("random graph", seed)
-        check_random_graph(seed)
-        check_random_dots(seed)
+        check_lines_among_curves(seed)
+        check_lines_among_dots(seed)

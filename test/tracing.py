@@ -21,6 +21,14 @@ def length_of(points):
     return sum(abs(b - a) for a, b in zip(points, points[1:]))
 
 
+def longest_run(points, test):
+    longest = run = 0
+    for a, b in zip(points, points[1:]):
+        run = run + abs(b - a) if test(a) and test(b) else 0
+        longest = max(longest, run)
+    return longest
+
+
 def near(points, reach):
     """Returns a test for being within reach of the points."""
     grid = {}
