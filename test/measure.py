@@ -184,50 +184,80 @@ def check_dot_sizes(trace, path):
             assert room - part.width / 2 >= 10, f"a printer would cut a dot of {trace.name}"
 
 
-def check_graph(curves, sizes, **options):
-    """Returns the number of sheets."""
-    draw(curves, sizes, options)
-    key_pages = [read_sheet(path, sizes.line_width) for path in numbered("key")]
-    sheets = [read_sheet(path, sizes.line_width, sizes.dot_size) for path in numbered("sheet")]
-    for lines, labels in key_pages + sheets:
+def without_sheet(meaning):
+    return re.sub(r", sheet \d+$", "", meaning)
+
+
+def check_key(curves, guide, sizes):
+    """Returns what each abbreviation means, and the marks of the sample beside each name."""
+    pages = [read_sheet(path, sizes.line_width) for path in numbered("key")]
+    for lines, labels in pages:
         check_braille(lines, labels, sizes)
-    entries = read_key(key_pages)
+    entries = read_key(pages)
     key = {abbreviation: meaning for abbreviation, meaning, _ in entries}
     assert len(key) == len(entries), "an abbreviation has two entries"
     assert not key.keys() & curves.keys(), "an abbreviation is a curve's name"
-    samples = {re.sub(r", sheet \d+$", "", meaning): sample for _, meaning, sample in entries}
-    guide = Path("out/guide.txt").read_text()
     in_guide = re.findall(r"^(\S+) \(\S+\) means (.*)\.$", guide, re.M)
-    assert in_guide == [(short, re.sub(r", sheet \d+$", "", long)) for short, long in key.items()]
+    assert in_guide == [(short, without_sheet(long)) for short, long in key.items()]
+    return key, {without_sheet(meaning): sample for _, meaning, sample in entries}
 
+
+def check_frame(number, sheet, first_sheet, key, options):
+    """A sheet has its number, and the first one's axes and captions. Returns its other labels."""
     captions = [options.get("title"), options.get("y_name", "y"), options.get("x_name", "x")]
     captions = [caption for caption in captions if caption]
-    first_axes, drawn = Axes(*sheets[0]), []
-    for number, (lines, labels) in enumerate(sheets, 1):
-        axes = Axes(lines, labels)
-        assert vars(axes) == vars(first_axes), f"sheet {number} has other axes"
-        assert labels[: len(captions)] == sheets[0][1][: len(captions)]
-        labels = [label for label in labels if label not in axes.labels]
-        meanings = [key.get(label.text, label.text) for label in labels]
-        assert meanings[: len(captions) + 1] == [*captions, str(number)]
+    axes, labels = Axes(*sheet), sheet[1]
+    assert vars(axes) == vars(Axes(*first_sheet)), f"sheet {number} has other axes"
+    assert labels[: len(captions)] == first_sheet[1][: len(captions)]
+    labels = [label for label in labels if label not in axes.labels]
+    meanings = [key.get(label.text, label.text) for label in labels]
+    assert meanings[: len(captions) + 1] == [*captions, str(number)]
+    return labels[len(captions) + 1 :]
 
-        marks, curve_labels, traces = lines[len(axes.lines) :], labels[len(captions) + 1 :], []
-        for label in curve_labels:
-            name = label.text
-            if name in key:
-                name = re.fullmatch(f"(.*), sheet {number}", key[name])[1]
-            traces.append(Trace(name, curves[name], axes, marks, sizes))
-            check_course(name, curves[name], axes, guide)
-            check_heights(name, curves[name], axes, guide)
-            check_dots(traces[-1], axes, guide, sizes)
-            check_dot_list(traces[-1], axes, guide)
-            check_dot_sizes(traces[-1], numbered("sheet")[number - 1])
-        assert not marks, f"the ink at {marks[0][0]} is on no curve"
+
+def name_of(label, number, key):
+    """The curve that a label names. If it's in the key, that has to give this sheet."""
+    if label.text not in key:
+        return label.text
+    return re.fullmatch(f"(.*), sheet {number}", key[label.text])[1]
+
+
+def traces_of(names, curves, lines, axes, sizes):
+    """Shares out a sheet's ink among the named curves, which have to account for all of it."""
+    marks = lines[len(axes.lines) :]
+    traces = [Trace(name, curves[name], axes, marks, sizes) for name in names]
+    assert not marks, f"the ink at {marks[0][0]} is on no curve"
+    return traces
+
+
+def check_section(trace, samples, axes, guide, sizes):
+    """What the guide says of one curve is true."""
+    check_course(trace.name, samples, axes, guide)
+    check_heights(trace.name, samples, axes, guide)
+    check_dots(trace, axes, guide, sizes)
+    check_dot_list(trace, axes, guide)
+
+
+def check_graph(curves, sizes, **options):
+    """Returns the number of sheets."""
+    draw(curves, sizes, options)
+    guide, paths = Path("out/guide.txt").read_text(), numbered("sheet")
+    key, samples = check_key(curves, guide, sizes)
+    sheets = [read_sheet(path, sizes.line_width, sizes.dot_size) for path in paths]
+    axes, drawn = Axes(*sheets[0]), []
+    for number, (path, (lines, labels)) in enumerate(zip(paths, sheets), 1):
+        check_braille(lines, labels, sizes)
+        curve_labels = check_frame(number, (lines, labels), sheets[0], key, options)
+        names = [name_of(label, number, key) for label in curve_labels]
+        traces = traces_of(names, curves, lines, axes, sizes)
+        for trace in traces:
+            check_section(trace, curves[trace.name], axes, guide, sizes)
+            check_dot_sizes(trace, path)
         check_curves(traces, axes, sizes)
         check_textures(traces, samples, guide, sizes)
         check_labels(curve_labels, traces, sizes)
-        drawn += [trace.name for trace in traces]
-    assert sorted(drawn) == sorted(name for name in curves if parts_of(curves[name], first_axes))
+        drawn += names
+    assert sorted(drawn) == sorted(name for name in curves if parts_of(curves[name], axes))
     return len(sheets)
 
 

@@ -15,7 +15,8 @@ from xml.etree import ElementTree
 from curves import CHEBYSHEV, GRAZES, POLES, SHAPES, graph_of, random_curve, random_dots
 from drawing import SIZES, Sizes, draw, numbered
 from reading import Axes, read_line, read_sheet
-from tracing import STEP, TOLERANCE, Part, course_of, follow, longest_run, near, near_edge, parts_of
+from tracing import STEP, TOLERANCE, Part, course_of, follow, is_on_axis, longest_run, near
+from tracing import near_edge, parts_of, limits_of
 
 ROUNDING = 0.4  # Nearness is rounded toward wider gaps, by up to this many millimeters.
 ADDED_TO_GUIDE = "Reference lines|There's no room|It meets|It doesn't meet|Warning: the line"
@@ -63,9 +64,7 @@ def drawn_parts(samples, axes, sizes):
     """The unbroken parts of a curve. A value that's a rounding error outside goes on the edge."""
 
     def snapped(value, ticks):
-        low, high = ticks[0][0], ticks[-1][0]
-        inside = min(max(value, low), high)
-        return inside if abs(value - inside) <= (high - low) / 100_000 else value
+        return min(max(value, ticks[0][0]), ticks[-1][0]) if is_on_axis(value, ticks) else value
 
     samples = [each and tuple(map(snapped, each, (axes.across, axes.up))) for each in samples]
     return [Part(points, sizes) for points in parts_of(samples, axes)]
@@ -104,7 +103,7 @@ def meetings_of(samples, line):
     """Gives the places and the words of each meeting, by looking at one sample at a time."""
     reach = Fraction(line.ticks[-1][0] - line.ticks[0][0]) / 10**12
     low, high = line.other_ticks[0][0], line.other_ticks[-1][0]
-    slack = (high - low) / 100_000
+    lowest, highest = limits_of(line.other_ticks)
     going = {1: ["going right", "going up"][line.axis], -1: ["going left", "going down"][line.axis]}
     for is_joined, part in itertools.groupby(samples, bool):
         part = [sample for sample, _ in itertools.groupby(part)] if is_joined else []
@@ -122,9 +121,9 @@ def meetings_of(samples, line):
                     yield stretch, "along it"
                     stretch = None
                 heading = step or (heading if stretch else 0)
-                if min(pair) <= high + slack and max(pair) >= low - slack:
+                if min(pair) <= highest and max(pair) >= lowest:
                     stretch = [(stretch or ends)[0], ends[1]]
-                if stretch and (after != 0 or not low - slack <= place <= high + slack):
+                if stretch and (after != 0 or not lowest <= place <= highest):
                     yield stretch, "along it"
                     stretch = None
             elif side == 0 and after != 0 and None in (before, after):
@@ -134,7 +133,7 @@ def meetings_of(samples, line):
             elif side != 0 and before == -side:
                 place -= (place - places[i - 1]) * offsets[i] / (offsets[i] - offsets[i - 1])
                 word = going[side]
-            if word and low - slack <= place <= high + slack:
+            if word and lowest <= place <= highest:
                 yield [place], word
 
 

@@ -89,13 +89,20 @@ def parts_of(samples, axes):
     return parts
 
 
+def limits_of(ticks):
+    """The lowest and highest values that count as on an axis, allowing for rounding errors."""
+    low, high = ticks[0][0], ticks[-1][0]
+    allowance = (high - low) / 100_000
+    return low - allowance, high + allowance
+
+
+def is_on_axis(value, ticks):
+    low, high = limits_of(ticks)
+    return low <= value <= high
+
+
 def is_outside(sample, axes):
-    """Whether a sample is beyond the axes by more than a rounding error."""
-    for value, ticks in zip(sample, (axes.across, axes.up)):
-        low, high = ticks[0][0], ticks[-1][0]
-        if max(low - value, value - high) > (high - low) / 100_000:
-            return True
-    return False
+    return not all(map(is_on_axis, sample, (axes.across, axes.up)))
 
 
 def cuts_of(samples, axes):
