@@ -113,7 +113,12 @@ fn plot_curve(take given: Curve, name: Name, frame: Axes, style: Style) -> Graph
 }
 
 // Sheets are made from the tracks alone.
-pub fn tracks_of(curves: [GraphCurve]) -> List<read Track> { curves.map(curve => curve.track) }
+pub fn tracks_of(curves: [GraphCurve]) -> List<read Track> {
+  claim result.size == curves.size
+    and every i, curve in curves { identical(result[i], curve.track) }
+
+  curves.map(curve => curve.track)
+}
 
 // The plot only gives up room to large dots if one of them is near its edge.
 fn axes_for(request: Request, names: Names, table: Table, style: Style) -> Axes {
