@@ -1,20 +1,37 @@
 # Graphs for the Fingertips
 
-Redraws sampled curves as tactile graphs, for paper that raises black ink. Each curve gets a texture
-and a full-size braille label, and one of two crossing lines gets a small break. Curves that run too
-close go on separate sheets with the same axes, and long names move into a key.
+This command redraws numerical curves as graphs that can be read by touch. It's for a blind reader
+who prints at home, on paper that raises black ink. You give it your curves as CSV files, a braille
+table, and the smallest gaps that your fingers can feel. It saves SVG sheets to print, and a guide
+to them in plain text.
 
-## Build and run
+Each curve gets a texture and a full-size braille label, and one of two crossing lines gets a small
+break. Curves that run too close go on separate sheets with the same axes, and long names move into
+a key.
+
+## Draw a graph
+
+The program is written in Stet. From the top of this project, build it and draw the example:
 
     stet build
-    tmp/main examples/waves.csv --table tables/ueb.txt --out tmp/waves --y-range -2:2 --title "Waves"
+    tmp/main examples/waves.csv --table tables/ueb.txt --out tmp/waves --y-range -2:2 --title Waves
 
-That saves a folder, and prints the names of its files:
+That saves the folder tmp/waves, and prints the names of its files:
 
-- sheet-1.svg, sheet-2.svg and so on are the graph.
-- key-1.svg and so on are the key in braille, if anything was abbreviated.
-- guide.txt says in plain text what's on each sheet, where the labels and breaks are, and which
-  curves ran too close. It says where the axes cut a curve off, and has the key too.
+- sheet-1.svg and sheet-2.svg are the graph. Its five curves need two sheets.
+- key-1.svg is the key in braille. There's only a key if something was abbreviated.
+- guide.txt says what's on each sheet, where the labels and breaks are, and which curves ran too
+  close. It says where the axes cut a curve off, and has the key too.
+
+Here's a part of that guide:
+
+    Sheet 1, in sheet-1.svg, has 3 curves.
+
+    sin x: solid line.
+    Its label, sin x, is in the right margin, level with -0.28.
+    It runs from (0, 0) to (6, -0.28).
+    It's highest at (1.55, 1) and lowest at (4.7, -1).
+    It runs too close to share a sheet with: Taylor cubic.
 
 Print the sheets and the key on the paper that the guide names, at 100 percent, with no margins. Fit
 to page would shrink the braille. Each file states its paper and orientation, so Chromium prints it
@@ -42,18 +59,21 @@ Curves are CSV. The first row has names, the first column is x, and each other c
     1,0.841,1
 
 Rows are joined in order by straight lines, so x may turn back, as it does for a circle. An empty
-cell, `nan` or `inf` lifts the pen, so put one at each pole or jump. A line that's empty, or has
-only spaces, lifts it for every curve in the file, so a double-spaced file gives dots. Before the
-first sample or after the last, such a line changes nothing.
+cell, `nan` or `inf` in a curve's column lifts the pen, so put one at each pole or jump. They only
+do that there. As the x of a sample, they're refused, with exit code 2.
+
+A line that's empty, or has only spaces, lifts the pen for every curve in the file, so a
+double-spaced file gives dots. Before the first sample or after the last, such a line changes
+nothing.
 
 Curves that were sampled at different values of x go in separate files, and you name them all in one
 command. They share one x axis, which takes the first file's heading. If the headings differ in more
 than their spacing, as "seconds" and "milliseconds" do, a warning lists them. Nothing is converted.
 With `--x-name` there's no warning.
 
-The guide says where each curve is highest and lowest. It goes by the values that you gave, among the
-samples within the axes and the places where the curve is cut off, and of equal ones it takes the
-first drawn. A curve is "level" if those values are all equal, and "level at this scale" if they
+The guide says where each curve is highest and lowest. It goes by the values that you gave, among
+the samples within the axes and the places where the curve is cut off, and of equal ones it takes
+the first drawn. A curve is "level" if those values are all equal, and "level at this scale" if they
 differ but it's drawn flat.
 
 Values that agree to twelve digits, such as timestamps in nanoseconds, are drawn as a constant.
@@ -69,13 +89,14 @@ lengths add up to more than a long stretch, you get the warning, with a place on
 
 A sample that's joined to no other is a round, solid dot, as wide as a line. `--dot-size` gives
 those dots another diameter, from the line width to 10 mm, and the guide then says what it is.
+This draws twenty terms of a sequence, from a double-spaced file:
 
-    tmp/main terms.csv -t tables/ueb.txt -o tmp/terms --dot-size 3
+    tmp/main examples/terms.csv -t tables/ueb.txt -o tmp/terms --dot-size 3
 
-It applies to every lone dot, also in a curve that has lines, such as the value at a jump. Lines,
-braille and the dots of dotted and dash-dot lines keep their sizes. Your gaps are measured from a
-dot's edge, so larger dots can lengthen a break, move a label or a curve, or bring a warning that
-they're too close to feel apart. If one is near the plot's edge, the plot shrinks a little.
+The size applies to every lone dot, also in a curve that has lines, such as the value at a jump.
+Lines, braille and the dots of dotted and dash-dot lines keep their sizes. Your gaps are measured
+from a dot's edge, so larger dots can lengthen a break, move a label or a curve, or bring a warning
+that they're too close to feel apart. If one is near the plot's edge, the plot shrinks a little.
 
 A curve that has a line gets its label beside one of its lines. Only if there's no room there does
 it go by a dot or in the margin.
@@ -98,10 +119,14 @@ width. It stops your gaps short of curves and braille, and moves neither. If not
 on a sheet, the guide says so. A value outside the axes gets a warning. Parallel lines with less
 than your line gap between them are refused, with exit code 1.
 
-For each line that you gave by number, the guide says where each curve meets it within the axes:
+For each line that you gave by number, the guide says where each curve meets it within the axes.
+For sin x, the command above gives:
 
-    It meets y = 0 at 1 going up, 3 going down, 5 touching, 7 to 8 along it, 10 at an end.
-    It doesn't meet x = 2 within the axes.
+    It doesn't meet y = -1 within the axes.
+    It meets y = 0 at 0 at an end, 3.14 going down.
+    It doesn't meet y = 1 within the axes.
+
+Each place comes with one of these words:
 
 - "going up", "down", "right" or "left" is a passage from one side of the line to the other.
 - "touching" is a sample on the line whose neighbors are both on one side.
@@ -128,83 +153,119 @@ Unicode braille in a name, such as ⠭⠘⠆, is printed as it is, so you can wr
 yourself. A character that the table lacks is an error. Besides your names, the table has to cover
 the numbers on the axes, and for a key, the words "key" and "sheet" and a comma.
 
-## What's proved, and what isn't
+## What's proved
 
-The proofs about ink begin once your curves are plotted, as lines and lone dots on the paper.
-Getting there is only tested: reading your files and options, matching each name to its curve,
-placing the samples, lifting the pen and cutting curves off at the axes. So are writing the pages as
-SVG and saving them.
+The compiler proves these for every graph that's drawn. The proofs about ink begin once your curves
+are plotted, as lines and lone dots on the paper, and they end before the pages are written as SVG.
+A "long stretch" is the length that `--long-stretch` gives, which is 20 mm with the default sizes.
 
-A "long stretch" below is the length that `--long-stretch` gives. It's 20 mm with the default sizes.
-
-Proved, for every graph that's drawn:
+### Braille and the key
 
 - Each braille dot is centered on an upright, full-size grid, with 2.5 mm from dot to dot and 6 mm
   from cell to cell. Just the dots that a cell has are raised.
-- Two curves never share a sheet if an unbroken part of one stays within your line gap of the other
-  for more than a long stretch. That curves aren't parted without need is only tested.
-- There's more than your line gap of white between any two curves on a sheet, at every point of
-  their ink, however large their dots. Their gap from the axes is only tested. A curve keeps no gap
-  from itself, so its dots can touch each other or its own line.
-- Until reference lines are added, a sheet's only lines are its axes and ink that runs along its
-  curves.
-- Every part of a curve has some ink. No break or space in it is longer than a long stretch, or
-  twice the dash gap plus twice the line width if that's more.
-- Each lone dot of a plotted curve is on that curve's sheet as a whole dot of your size, centered on
-  its point. All other ink along a curve has the line width. That a dot is clear of the paper's
-  margins is only tested.
-- Adding reference lines to the finished sheets leaves all their other ink and braille as it was.
-- There's more than your line gap of white between a reference line and the whole course of each
-  curve on its sheet, including lone dots, breaks and the spaces between dashes. That the line is in
-  the right place, is whole elsewhere and keeps your gap from parallel ones is only tested.
-- Each curve that has a part within the axes is on exactly one sheet, and its label is there too.
-- The curves on a sheet are assigned different textures. A curve that's only dots, two or more,
-  never shares a sheet with a line that's assigned the dotted one. That each line is drawn in its
-  texture, and that you can feel it, is only tested.
-- Each sheet of curves is the same page of axes with more ink added.
+- The gap around braille is checked on every call that adds ink. If a line or another label came
+  within it, the graph would be refused. That check is proved to let nothing through, along the
+  whole of each line.
 - A curve's label is its name, or an abbreviation with exactly one entry in the key, which gives
   that name. No two curves' labels have the same cells. No abbreviation has the cells of another, or
-  of a curve's name that's spelled out. These rules are only tested for the title and the axes' names.
+  of a curve's name that's spelled out.
 - The key sheets have each abbreviation exactly once at the left margin, followed by every cell of
-  its name that has dots. The name's spaces, where its rows end, its sample and its sheet number are
-  only tested.
-- The guide's section on the key has one line for each entry, with its abbreviation and its name.
+  its name that has dots.
+
+### Sheets and curves
+
+- Each curve that has a part within the axes is on exactly one sheet, and its label is there too.
+- Each sheet of curves is the same page of axes with more ink added. Until reference lines are
+  added, its only lines are its axes and ink that runs along its curves.
+- Two curves never share a sheet if an unbroken part of one stays within your line gap of the other
+  for more than a long stretch.
+- There's more than your line gap of white between any two curves on a sheet, at every point of
+  their ink, however large their dots. A curve keeps no gap from itself, so its dots can touch each
+  other or its own line.
+- Every part of a curve has some ink. No break or space in it is longer than a long stretch, or
+  twice the dash gap plus twice the line width if that's more.
+- The curves on a sheet are assigned different textures. A curve that's only dots, two or more,
+  never shares a sheet with a line that's assigned the dotted one.
+- In the step that cuts a line into dashes, each space is from one to two times the length asked
+  for, measured along the line.
+- Each lone dot of a plotted curve is on that curve's sheet as a whole dot of your size, centered on
+  its point. All other ink along a curve has the line width.
+
+### Reference lines
+
+- Adding reference lines to the finished sheets leaves all their other ink and braille as it was.
+- There's more than your line gap of white between a reference line and the whole course of each
+  curve on its sheet, including lone dots, breaks and the spaces between dashes.
+- Given which side of a line each sample is on, every run of samples on it and every step across it
+  is found, once and in order, and nothing else is.
+
+### The guide
+
+- No sample that counts as within the axes is higher than the place that's chosen as highest, or
+  lower than the one chosen as lowest.
 - For a curve that has a line, a sentence is written that gives the place of each of its lone dots.
-  Their order and count, and turning a place into numbers, are only tested. So is putting the guide
-  together from that sentence, the key's section and the rest.
+- The section on the key has one line for each entry, with its abbreviation and its name.
 
-Checked on every call that adds ink: no line and no other label comes within your gap of any
-braille. If one did, the graph would be refused. The check is proved to let nothing through, along
-the whole of each line. That the key sheets are checked with the gap that you gave is only tested.
+## What's only tested
 
-Your dash gap is only tested: most of a curve's spaces keep nine tenths of it in white, and breaks
-are no shorter. A space at a bend can have less. What's proved is one step: when a line is cut into
-dashes, each space is from one to two times the length asked for, measured along the line.
+Nothing else is proved. These things have been tried on examples and on random graphs, but no proof
+says that they hold for every graph.
 
-Where a curve is highest and lowest is proved in part. No sample that counts as within the axes is
-higher than the place that's chosen as highest, or lower than the one chosen as lowest. That those
-places are on the curve and are the first of their height is only tested. So are which samples count
-as within the axes, the height where a curve is cut off, the word "level" and writing the sentence.
+### From your files to the paper
 
-Where a curve meets a reference line is proved in part. Given which side of the line each sample is
-on, every run of samples on it and every step across it is found, once and in order, and nothing
-else is. Deciding the sides, working out the place and the word, finding the turns, keeping to the
-axes and writing the sentence are only tested.
+- Your files and options are read correctly, and each name is matched to its curve and translated.
+- Samples are put in the right places, the pen is lifted, and curves are cut off at the axes, which
+  have the right numbers.
+- A graph that fits is drawn and not refused, and gets the right warnings.
+- The pages are written as SVG and saved, and they print at full size.
 
-Also only tested: that a label's raised dots are nearest to its own curve, that it's beside a line
-if there's room, the numbers on the axes, translation, the warnings, what the guide says of where a
-curve is cut off, and that a graph which fits is drawn and not refused.
+### Braille and the key
 
-test/measure.py checks the rules again by measuring the saved files, and shares no code with the
-program. It reads each label from its dots, and follows each mark along its curve. It draws smooth,
-broken, cut-off, upright and closed curves, lone points, and 40 each of random graphs, scatters,
-graphs with large dots, nearly level curves and long formulas. To try more of those, run it in an
-empty folder with a count as its argument, and the built program's path in PROGRAM.
+- The title and the axes' names follow the same rules for abbreviations as the curves' labels.
+- A label's raised dots are nearest to its own curve, and it's beside a line if there's room.
+- The key sheets are checked with the braille gap that you gave.
+- An entry in the key has its name's spaces, rows that end in the right places, and the right sample
+  and sheet number.
 
-test/references.py is run in the same way. It draws each graph with and without reference lines,
-compares the files, measures the lines' gaps and breaks, and works out each meeting again in exact
-fractions.
+### Sheets and curves
 
-That sheets print at full size is only tested. test/printing.py prints a sheet and a key from
-Chromium to PDF, on every paper and both ways up, and measures each braille dot. It's skipped if
-Chromium isn't installed. No printer or other program has been tried.
+- Curves aren't parted without need, and they keep your gap from the axes.
+- Each line is drawn in its texture, so that you can feel it.
+- Most of a curve's spaces keep nine tenths of your dash gap in white, and breaks are no shorter. A
+  space at a bend can have less.
+- A lone dot is clear of the paper's margins.
+
+### Reference lines
+
+- A line is in the right place, is whole where nothing is near, and keeps your gap from parallel
+  ones.
+- For meetings, each sample's side is decided correctly, and so are the places, the words and the
+  turns. Only those within the axes are listed.
+
+### The guide
+
+- The highest and lowest places are on the curve, and are the first of their height. The right
+  samples count as within the axes, a curve has the right height where it's cut off, and the word
+  "level" is used correctly.
+- The guide says where a curve is cut off, and gives the right count and order of its lone dots.
+- Places are turned into the right numbers, the sentences on heights and meetings are written
+  correctly, and the guide is put together from all its sections.
+
+## Run the checks
+
+`stet prove --thorough` proves the claims. `stet test --thorough --scripts` runs the tests in src/,
+and then the scripts in test/, which try the built program and share no code with it.
+
+- test/measure.py checks the rules again by measuring the saved files. It reads each label from its
+  dots, and follows each mark along its curve. It draws smooth, broken, cut-off, upright and closed
+  curves, lone points, and 40 each of random graphs, scatters, graphs with large dots, nearly level
+  curves and long formulas. To try more of those, run it in an empty folder with a count as its
+  argument, and the built program's path in PROGRAM.
+- test/references.py is run in the same way. It draws each graph with and without reference lines,
+  compares the files, measures the lines' gaps and breaks, and works out each meeting again in exact
+  fractions.
+- test/printing.py prints a sheet and a key from Chromium to PDF, on every paper and both ways up,
+  and measures each braille dot. It's skipped if Chromium isn't installed. No printer or other
+  program has been tried.
+- test/readme.py runs the commands on this page, and finds the lines that it quotes in their guides.
+- test/run.sh tries a few exit codes, and test/large.sh tries very large inputs.
