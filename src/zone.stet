@@ -74,6 +74,7 @@ pub fn Zone.around(strokes: [Stroke], plot: Rect, reach: Reach) -> Zone {
   }
 
   for done, stroke in strokes {
+    // Covering one stroke takes nothing away from those before it.
     invariant every earlier in strokes[..done] { zone.has_steps(earlier, earlier.length() + 1) }
 
     zone.cover_steps(stroke)
